@@ -1,0 +1,83 @@
+// How likely she is to catch something, and what she learns by trying.
+import ./calendar { Weather }
+import ./mind { Score }
+import ./plan { Drill }
+import ./prey { Prey }
+
+const winter_hindrance = 10
+const most_local_knowledge = 15
+
+pub type Field = meadow | hedgerow | riverbank
+
+// The meadow is the richest field, but only the hedgerow has any shelter.
+table hindrance(field: Field, weather: Weather) -> Int {
+  :meadow    | _ => weather.hindrance
+  :hedgerow  | _ => 2 + weather.hindrance / 2
+  :riverbank | _ => 4 + weather.hindrance
+}
+
+// What lives in each field, by a roll from 0 to 9.
+pub table prey_in(field: Field, roll: Int) -> Prey {
+  :meadow    | 0..=7 => :field_vole
+  :meadow    | _     => :shrew
+  :hedgerow  | 0..=6 => :wood_mouse
+  :hedgerow  | 7     => :field_vole
+  :hedgerow  | _     => :shrew
+  :riverbank | 0..=3 => :young_rat
+  :riverbank | 4..=5 => :field_vole
+  :riverbank | _     => :shrew
+}
+
+pub table prey_of(drill: Drill) -> Prey? {
+  :lure       => none
+  :crickets   => :cricket
+  :live_mouse => :brown_mouse
+}
+
+type LocalKnowledge = Int where 0 <= it <= most_local_knowledge
+
+pub data Craft {
+  skill: Score = 0,
+  // How well she knows each field, in the order of `Field`.
+  local_knowledge: [LocalKnowledge; 3] = [0; 3],
+}
+
+// Her chance with one pounce, out of 100.
+pub fn Craft.chance_at(self, drill: Drill) -> Int {
+  (50 + 3 * (@skill - drill.difficulty)).clamp(0, 90)
+}
+
+// Her chance with one strike, out of 100. A mouse on the shelf is certain, and this never is.
+pub fn Craft.chance_in(self, field: Field, weather: Weather, is_winter: Bool) -> Int {
+  claim 0 < result <= 65
+
+  ability = @skill / 2 + @local_knowledge[Int(field)]
+  max(3, ability - hindrance(field, weather) - (if is_winter { winter_hindrance } else { 0 }))
+}
+
+// A near miss teaches half as much as a catch, and a hopeless pounce teaches nothing.
+pub fn Craft.practice(edit self, drill: Drill, is_catch: Bool) {
+  claim @skill >= old @skill and @local_knowledge == old @local_knowledge
+
+  if @skill < drill.ceiling and @chance_at(drill) > 0 {
+    @skill += if is_catch { 2 } else { 1 }
+  }
+}
+
+// Every trip teaches her the field, even if she catches nothing. Catches sharpen her skill too, but
+// only until the frost.
+pub fn Craft.hunt(edit self, field: Field, catches: Size, is_winter: Bool) {
+  claim every other: Field {
+    every weather: Weather {
+      every is_cold: Bool {
+        @chance_in(other, weather, is_cold) >= (old self).chance_in(other, weather, is_cold)
+      }
+    }
+  }
+
+  claim @local_knowledge[Int(field)] == min(old @local_knowledge[Int(field)] + 1, 15)
+  claim @skill == if is_winter { old @skill } else { min(old @skill + catches, 100) }
+
+  @local_knowledge[Int(field)] = min(@local_knowledge[Int(field)] + 1, most_local_knowledge)
+  if not is_winter { @skill = min(@skill + catches, 100) }
+}

@@ -1,0 +1,157 @@
+// The owl as a whole, and how she spends a night.
+import random { Rng }
+
+import ./body { Body }
+import ./calendar { Weather }
+import ./hunting { Craft, Field }
+import ./mind { Memory, Place }
+import ./plan { Approach, Drill, Plan }
+import ./prey { Prey }
+
+const strikes_per_trip = 3
+
+// Indoors she's fed by hand, and gets more than the shelf would ever hold.
+const mice_in_care = 5
+
+// One flight to one place. At the shelf, `tries` is how many mice were there.
+pub data Trip { place: Place, tries: Size, catches: Size }
+
+// All that she meets in one night.
+pub data Evening { night: Int, weather: Weather, plan: Plan, is_free: Bool }
+
+pub data Owl {
+  body: Body = Body(),
+  memory: Memory = Memory { successes: [50, none, none, none, none] },
+  craft: Craft = Craft {},
+  // An owlet has to find the nerve to feed herself.
+  nerve: Int = 0,
+}
+
+// She visits each place at most once, for as long as one seems worth the flight.
+pub fn Owl.spend_night(edit self, evening: Evening, edit rng: Rng) -> List<Trip> {
+  // She goes nowhere but where her hunger and her memory have just sent her.
+  claim before Owl.visit(_, place, _, _) {
+    last mind.choose returned some(chosen) and chosen == place
+  }
+
+  claim @body.weight >= old @body.weight - old @body.weight / 12
+
+  @body.pass_day()
+  var trips = List<Trip>(), places = places_open(evening)
+  while mind.choose(@body.hunger(), @memory, places) is some(place) {
+    trips.push(@visit(place, evening, edit rng))
+    places.retain(other => other != place)
+  }
+
+  was_fed = trips.any(trip => trip.place == :shelf and trip.catches > 0)
+  if not calendar.is_winter(evening.night) { @get_used_to(evening.plan.approach, was_fed) }
+  trips
+}
+
+pub fn Owl.spend_night_in_care(edit self, night: Int) -> Trip {
+  claim @body.weight == old @body.weight - old @body.weight / 12 + 45
+
+  @body.pass_day()
+  for _ in 0..mice_in_care { @body.eat(:white_mouse, night) }
+  @get_used_to(:openly, true)
+  Trip { place: :shelf, tries: mice_in_care, catches: mice_in_care }
+}
+
+fn places_open(evening: Evening) -> List<Place> {
+  if evening.is_free { return [:shelf, :meadow, :hedgerow, :riverbank] }
+  if evening.plan.drill is none { [:shelf] } else { [:shelf, :practice] }
+}
+
+fn Owl.visit(edit self, place: Place, evening: Evening, edit rng: Rng) -> Trip {
+  claim @body.weight >= old @body.weight
+
+  weight_before = @body.weight
+  trip = match place {
+    :shelf => @visit_shelf(evening)
+    :practice => @practice(evening.plan.drill else panic("no drill was set up"), evening, edit rng)
+    :meadow => @hunt(place, :meadow, evening, edit rng)
+    :hedgerow => @hunt(place, :hedgerow, evening, edit rng)
+    :riverbank => @hunt(place, :riverbank, evening, edit rng)
+  }
+
+  @memory.remember(place, worth_of(trip, @body.weight - weight_before))
+  trip
+}
+
+// A practice catch counts as a success even if it's only a lure, and the shelf is remembered for
+// all that it held, even if she was too full to finish.
+fn worth_of(trip: Trip, grams_eaten: Int) -> Int {
+  match trip.place {
+    :shelf => trip.tries * Prey.white_mouse.grams
+    :practice => trip.catches * Prey.brown_mouse.grams
+    else => grams_eaten * 3 / 2
+  }
+}
+
+fn Owl.visit_shelf(edit self, evening: Evening) -> Trip {
+  claim @body.weight >= old @body.weight
+
+  most = min(evening.plan.ration, @mice_dared(evening.plan.approach))
+  var taken = 0
+  while taken < most and @body.hunger() > 0 {
+    @body.eat(:white_mouse, evening.night)
+    taken += 1
+  }
+
+  Trip { place: :shelf, tries: evening.plan.ration, catches: taken }
+}
+
+// At first she'll only eat a full meal from your hand.
+fn Owl.mice_dared(self, approach: Approach) -> Int {
+  match approach {
+    :openly => 4
+    :screened => 1 + @nerve / 2
+    :unseen => @nerve / 3
+  }
+}
+
+fn Owl.practice(edit self, drill: Drill, evening: Evening, edit rng: Rng) -> Trip {
+  claim @body.weight >= old @body.weight
+
+  var trip = Trip { place: :practice, tries: 0, catches: 0 }
+  while trip.tries < evening.plan.approach.practice_tries and @body.hunger() > 0 {
+    is_catch = rng.below(100) < @craft.chance_at(drill)
+    @craft.practice(drill, is_catch)
+    trip.tries += 1
+    if not is_catch { continue }
+    trip.catches += 1
+    if hunting.prey_of(drill) is some(prey) { @body.eat(prey, evening.night) }
+  }
+
+  trip
+}
+
+fn Owl.hunt(edit self, place: Place, field: Field, evening: Evening, edit rng: Rng) -> Trip {
+  claim @body.weight >= old @body.weight
+
+  is_winter = calendar.is_winter(evening.night)
+  chance = @craft.chance_in(field, evening.weather, is_winter)
+  var trip = Trip { place, tries: 0, catches: 0 }
+  while trip.tries < strikes_per_trip and @body.hunger() > 0 {
+    trip.tries += 1
+    if rng.below(100) >= chance { continue }
+    trip.catches += 1
+    @body.eat(hunting.prey_in(field, rng.below(10)), evening.night)
+  }
+
+  @craft.hunt(field, trip.catches, is_winter)
+  trip
+}
+
+table fondness_gained(approach: Approach, was_fed: Bool) -> Int {
+  :openly   | true  => 6
+  :openly   | false => 3
+  :screened | true  => 1
+  :screened | false => 0
+  :unseen   | _     => -2
+}
+
+fn Owl.get_used_to(edit self, approach: Approach, was_fed: Bool) {
+  @memory.fondness = (@memory.fondness + fondness_gained(approach, was_fed)).clamp(0, 100)
+  @nerve += 1
+}

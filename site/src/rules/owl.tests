@@ -1,0 +1,43 @@
+fn in_aviary(plan: Plan) -> Evening { Evening { night: 1, weather: :clear, plan, is_free: false } }
+
+fn night_of(edit owl: Owl, evening: Evening) -> List<Trip> {
+  var rng = random.new(1)
+  owl.spend_night(evening, edit rng)
+}
+
+test "a new owlet eats four mice from your hand, one from a glove, and none alone" {
+  for (approach, mice, fondness) in [
+    (Approach.openly, 4, 16),
+    (Approach.screened, 1, 11),
+    (Approach.unseen, 0, 8),
+  ] {
+    var owl = Owl {}
+    trips = night_of(edit owl, in_aviary(Plan { ration: 4, approach }))
+    expect trips == [Trip { place: :shelf, tries: 4, catches: mice }]
+    expect owl.body.weight == 253 + 9 * mice and owl.memory.fondness == fondness
+  }
+}
+
+test "she practices while she's hungry, and stops once the shelf has filled her up" {
+  var owl = Owl { nerve: 12 }
+  feast = in_aviary(Plan { ration: 4, approach: :screened, drill: :lure })
+  expect night_of(edit owl, feast).map(trip => trip.place) == [:shelf, :practice]
+  for _ in 0..12 { _ = night_of(edit owl, feast) }
+  expect night_of(edit owl, feast).map(trip => trip.place) == [:shelf]
+}
+
+test "a night's meals are just what her trips caught" (plan: Plan, is_free: Bool, seed: u16) {
+  var owl = Owl { craft: Craft { skill: 50 }, nerve: 6 }, rng = random.new(seed)
+  trips = owl.spend_night(Evening { night: 9, weather: :clear, plan, is_free }, edit rng)
+  eaten = owl.body.eaten.map(meal => meal.prey)
+  caught_at = trips.flat_map(trip => List.filled(trip.catches, trip.place))
+
+  expect eaten.count(prey => prey == :white_mouse) == caught_at.count(place => place == :shelf)
+  expect eaten.count(prey => prey == :white_mouse) <= plan.ration
+  expect eaten.count(prey => prey.is_wild)
+    == caught_at.count(place => place is not :shelf | :practice)
+  expect eaten.count(prey => prey is :cricket | :brown_mouse)
+    == (if plan.drill == :lure { 0 } else { caught_at.count(place => place == :practice) })
+  expect is_free or not eaten.any(prey => prey.is_wild)
+  expect Set.of(trips.map(trip => trip.place)).size == trips.size
+}
