@@ -36,9 +36,14 @@ pub fn Owl.spend_night(edit self, evening: Evening, edit rng: Rng) -> List<Trip>
 
   claim @body.weight >= old @body.weight - old @body.weight / 12
 
+  // She never goes badly hungry without trying the shelf, so its scale always catches a low weight.
+  claim if @body.weight <= 290 { result.any(trip => trip.place == :shelf) }
+
   @body.pass_day()
   var trips = List<Trip>(), places = places_open(evening)
   while mind.choose(@body.hunger(), @memory, places) is some(place) {
+    invariant places.has(:shelf) or trips.any(trip => trip.place == :shelf)
+
     trips.push(@visit(place, evening, edit rng))
     places.retain(other => other != place)
   }
@@ -63,7 +68,7 @@ fn places_open(evening: Evening) -> List<Place> {
 }
 
 fn Owl.visit(edit self, place: Place, evening: Evening, edit rng: Rng) -> Trip {
-  claim @body.weight >= old @body.weight
+  claim @body.weight >= old @body.weight and result.place == place
 
   weight_before = @body.weight
   trip = match place {

@@ -1,0 +1,28 @@
+// The whole truth about one night. The player sees only part of it, which notebook.stet picks out.
+import ./calendar { Weather }
+import ./mind { Score }
+import ./owl { Trip }
+import ./plan { Plan }
+
+// Below this weight, the player is warned.
+pub const low_weight = 260
+
+pub type Home = aviary | fields | care_room
+
+pub data Night {
+  number: Int,
+  weather: Weather,
+  home: Home,
+  plan: Plan,
+  trips: List<Trip>,
+  // These two are as they stood in the morning.
+  weight: Int,
+  fondness: Score,
+}
+
+pub fn Night.trip_to_shelf(self) -> Trip? { @trips.first_where(trip => trip.place == :shelf) }
+
+// She was free and there was food on the shelf, and she didn't even come to look.
+pub fn Night.is_shelf_untouched(self) -> Bool {
+  @home == :fields and @plan.ration > 0 and @trip_to_shelf() is none
+}

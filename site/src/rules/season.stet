@@ -1,0 +1,168 @@
+// A whole game, from her arrival to the spring, and the moves that the player may make in it.
+import json { Json }
+import random
+
+import ./calendar { fledging_night, last_winter_night }
+import ./night { Night, low_weight }
+import ./owl { Evening, Owl }
+import ./plan { Plan, Ration }
+import ./body
+
+// Below this weight, nothing can be done but to bring her back.
+const critical_weight = 225
+
+// She stays in the care room until she weighs this much.
+const recovered_weight = 295
+
+// After this many nights with an untouched shelf, the player may leave her before the frost.
+pub const nights_to_be_sure = 5
+
+// `step_away` leaves her until spring, while a neighbor puts that many mice on the shelf each
+// night.
+pub type Move = spend_night(Plan) | open_door | bring_back | step_away(Ration)
+pub Move is Json
+
+pub type Season {
+  seed: Int,
+  pub readonly owl: Owl = Owl {},
+  pub readonly nights: List<Night> = [],
+  pub readonly is_free: Bool = false,
+}
+  // She never starves, whatever the player does.
+  claim @owl.body.weight > 200
+  // The weight that's written down each morning is her real one.
+  claim @owl.body.weight == (@nights.last()?.weight else body.arrival_weight)
+  // A night on which she's too light is never one on which she stayed away from the scale.
+  claim every night in @nights { night.weight > 290 or night.trip_to_shelf() is not none }
+
+pub fn Season.new(seed: Int) -> Season { Season { seed } }
+
+// The number of the night that's coming.
+pub fn Season.tonight(self) -> Int { @nights.size + 1 }
+
+pub fn Season.forecast(self) -> calendar.Weather { calendar.weather_on(@seed, @tonight()) }
+
+pub fn Season.is_underweight(self) -> Bool { @owl.body.weight < low_weight }
+
+pub fn Season.is_critical(self) -> Bool { @owl.body.weight < critical_weight }
+
+pub fn Season.is_winter(self) -> Bool { calendar.is_winter(@tonight()) }
+
+// The spring visit waits for as long as she's underweight, so that she can still be brought back.
+pub fn Season.is_spring(self) -> Bool {
+  claim if @owl.body.weight < 260 { not result }
+
+  @nights.size >= last_winter_night and not @is_underweight()
+}
+
+// How many nights in a row the shelf has been left untouched.
+pub fn Season.untouched_streak(self) -> Int {
+  last_touched = @nights.find_last_where(night => not night.is_shelf_untouched()) else -1
+  @nights.size - 1 - last_touched
+}
+
+pub fn Season.allows(self, move: Move) -> Bool {
+  // An underweight owl can always be brought back, and is never let out.
+  claim if @owl.body.weight < 260 and move == :bring_back { result }
+  claim if @owl.body.weight < 260 and move == :open_door { not result }
+
+  if @is_spring() { return false }
+  match move {
+    :spend_night(_) => not @is_critical() and not @is_winter()
+    :open_door =>
+      not @is_free and not @is_underweight() and @tonight() >= fledging_night and not @is_winter()
+    :bring_back => @is_underweight()
+    :step_away(_) =>
+      not @is_critical() and (@is_winter() or @untouched_streak() >= nights_to_be_sure)
+  }
+}
+
+// A move that isn't allowed changes nothing.
+pub fn Season.play(edit self, move: Move) {
+  claim if not (old self).allows(move) { identical(self, old self) }
+
+  // Bringing her back always works.
+  claim if move == :bring_back and old @owl.body.weight < 260 {
+    not @is_free and @owl.body.weight >= 295
+  }
+
+  // Time never runs on past a warning, unless she's being nursed.
+  claim if move != :bring_back {
+    every i in old @nights.size..@nights.size - 1 { @nights[i].weight >= 260 }
+  }
+
+  // The first warning comes while the player still has a choice.
+  claim if old @owl.body.weight >= 260 { not @is_critical() }
+
+  if not @allows(move) { return }
+  match move {
+    :spend_night(plan) => @spend_night(plan)
+    :open_door => @is_free = true
+    :bring_back => @nurse()
+    :step_away(ration) => @wait_for_spring(ration)
+  }
+}
+
+fn Season.spend_night(edit self, plan: Plan) {
+  proved require not @is_critical()
+  claim @nights.size == old @nights.size + 1 and @nights[..old @nights.size] == old @nights
+  claim if old @owl.body.weight >= low_weight { not @is_critical() }
+
+  number = @tonight()
+  weather = @forecast()
+  var rng = random.stream(@seed, number)
+  evening = Evening { night: number, weather, plan, is_free: @is_free }
+  trips = @owl.spend_night(evening, edit rng)
+  _ = @owl.body.cast_pellet(number)
+  @nights.push(Night {
+    number,
+    weather,
+    home: if @is_free { :fields } else { :aviary },
+    plan,
+    trips,
+    weight: @owl.body.weight,
+    fondness: @owl.memory.fondness,
+  })
+}
+
+// Stops early on the first morning that she's underweight. An owl who winters in the aviary is
+// always fed in full.
+fn Season.wait_for_spring(edit self, ration: Ration) {
+  proved require not @is_critical()
+  claim every i in old @nights.size..@nights.size - 1 { @nights[i].weight >= low_weight }
+  claim if old @owl.body.weight >= low_weight { not @is_critical() }
+
+  plan = Plan { ration: if @is_free { ration } else { 4 }, approach: :unseen }
+  @spend_night(plan)
+  while not @is_underweight() and not @is_spring() { @spend_night(plan) }
+}
+
+fn Season.nurse(edit self) {
+  claim not @is_free and @owl.body.weight >= recovered_weight
+
+  @is_free = false
+  while @owl.body.weight < recovered_weight {
+    decreases recovered_weight - @owl.body.weight
+
+    number = @tonight()
+    weather = @forecast()
+    trip = @owl.spend_night_in_care(number)
+    _ = @owl.body.cast_pellet(number)
+    @nights.push(Night {
+      number,
+      weather,
+      home: :care_room,
+      plan: Plan { ration: 4, approach: :openly },
+      trips: [trip],
+      weight: @owl.body.weight,
+      fondness: @owl.memory.fondness,
+    })
+  }
+}
+
+// A game is saved as its seed and its moves, so a damaged save can't hold an impossible owl.
+pub fn replay(seed: Int, moves: [Move]) -> Season {
+  var season = Season(seed)
+  for move in moves { season.play(move) }
+  season
+}
