@@ -12,7 +12,7 @@ pub type Hunger = Int where 0 <= it <= 100
 
 // `number` is the meal's place among all that she has eaten, so no two meals are equal.
 pub data Meal { number: Int, night: Int, prey: Prey }
-pub data Pellet { night: Int, meals: List<Meal> }
+pub data Pellet { night: Int, meals: List<Meal>, is_found: Bool }
 
 pub type Body {
   pub readonly weight: Int = arrival_weight,
@@ -65,7 +65,7 @@ pub fn Body.eat(edit self, prey: Prey, night: Int) {
 }
 
 // Coughs up all that she has eaten since the last pellet, if that's enough to make one.
-pub fn Body.cast_pellet(edit self, night: Int) -> Pellet? {
+pub fn Body.cast_pellet(edit self, night: Int, is_found: Bool = true) -> Pellet? {
   claim @weight == old @weight and @eaten == old @eaten
   claim (result is none) == (old @eaten.size - old @digested < 2)
   claim if result is some(pellet) {
@@ -75,8 +75,27 @@ pub fn Body.cast_pellet(edit self, night: Int) -> Pellet? {
   }
 
   if @eaten.size - @digested < fewest_meals_in_pellet { return none }
-  pellet = Pellet { night, meals: @eaten[@digested..] }
+  pellet = Pellet { night, meals: @eaten[@digested..], is_found }
   @pellets.push(pellet)
   @digested = @eaten.size
   pellet
+}
+
+// These are the only pellets that the page ever shows.
+pub fn Body.found_pellets(self) -> List<Pellet> {
+  claim every pellet in result {
+    pellet.is_found and every meal in pellet.meals { @eaten.has(meal) }
+  }
+
+  claim every pellet in @pellets {
+    if pellet.is_found { result.has(pellet) }
+  }
+
+  claim every j in 0..result.size {
+    every i in 0..j {
+      every meal in result[i].meals { not result[j].meals.has(meal) }
+    }
+  }
+
+  @pellets.filter(pellet => pellet.is_found)
 }

@@ -113,7 +113,7 @@ fn Season.spend_night(edit self, plan: Plan) {
   var rng = random.stream(@seed, number)
   evening = Evening { night: number, weather, plan, is_free: @is_free }
   trips = @owl.spend_night(evening, edit rng)
-  _ = @owl.body.cast_pellet(number)
+  _ = @owl.body.cast_pellet(number, is_found: rng.below(100) < chance_of_pellet(evening))
   @nights.push(Night {
     number,
     weather,
@@ -123,6 +123,19 @@ fn Season.spend_night(edit self, plan: Plan) {
     weight: @owl.body.weight,
     fondness: @owl.memory.fondness,
   })
+}
+
+// The chance, out of 100, that you find the night's pellet. Once she's free, the nearer you go the
+// more you find. Nobody looks in winter, until the spring visit.
+fn chance_of_pellet(evening: Evening) -> Int {
+  if evening.night >= last_winter_night { return 100 }
+  if calendar.is_winter(evening.night) { return 0 }
+  if not evening.is_free { return 100 }
+  match evening.plan.approach {
+    :openly => 100
+    :screened => 70
+    :unseen => 35
+  }
 }
 
 // Stops early on the first morning that she's underweight. An owl who winters in the aviary is

@@ -1,0 +1,76 @@
+// What the volunteer gets to know. Until the spring visit, the page tells of each night from an
+// Entry, and never from the Night itself.
+import ./calendar { Weather }
+import ./mind { Score }
+import ./night { Home, Night, low_weight }
+import ./owl { Trip }
+import ./plan { Plan }
+import ./season { Season }
+
+// How she behaves toward people.
+pub type Manner = wary | watchful | expectant | devoted
+
+pub table manner_of(fondness: Score) -> Manner {
+  0..=19  => :wary
+  20..=39 => :watchful
+  40..=59 => :expectant
+  else    => :devoted
+}
+
+// What the camera and the scale record when she's in front of them.
+pub data Sighting { weight: Int, manner: Manner }
+
+pub data Entry {
+  night: Int,
+  weather: Weather,
+  home: Home,
+  plan: Plan,
+  // Her trips to the shelf and to practice, in order. Those to the fields are left out.
+  trips: List<Trip>,
+  sighting: Sighting?,
+}
+
+pub fn observe(night: Night) -> Entry {
+  claim every trip in result.trips { trip.place is :shelf | :practice }
+
+  // Once she's free, she's seen on just those nights when she comes to the shelf.
+  claim (result.sighting is none) == (night.home == :fields and night.trip_to_shelf() is none)
+  claim if result.sighting is some(seen) { seen.weight == night.weight }
+
+  is_seen = night.home != :fields or night.trip_to_shelf() is not none
+  Entry {
+    night: night.number,
+    weather: night.weather,
+    home: night.home,
+    plan: night.plan,
+    trips: night.trips.filter(trip => trip.place is :shelf | :practice),
+    sighting: if is_seen {
+      Sighting { weight: night.weight, manner: manner_of(night.fondness) }
+    } else {
+      none
+    },
+  }
+}
+
+pub fn entries_of(season: Season) -> List<Entry> {
+  claim result.size == season.nights.size
+
+  // Every morning on which she was too light has a warning in the notebook, and no other has.
+  claim every i, night in season.nights { result[i].is_warning() == (night.weight < 260) }
+
+  season.nights.map(observe)
+}
+
+pub fn Entry.is_warning(self) -> Bool { @sighting is some(seen) and seen.weight < low_weight }
+
+pub fn Entry.trip_to(self, place: mind.Place) -> Trip? {
+  @trips.first_where(trip => trip.place == place)
+}
+
+pub fn Entry.mice_taken(self) -> Int { @trip_to(:shelf)?.catches else 0 }
+
+// The latest night on which she was seen, and what was seen.
+pub fn last_sighting(entries: [Entry]) -> (Int, Sighting)? {
+  entry = try entries.last_where(entry => entry.sighting is not none)
+  (entry.night, try entry.sighting)
+}
