@@ -12,7 +12,7 @@ const feast_grams = 36
 const first_hope = 40
 
 // A place's pull and her hunger have to add up to this before she'll stir.
-const worth_the_flight = 60
+const worth_the_flight = 55
 
 pub data Memory {
   // How well each place has fed her lately, in the order of `Place`. It's none until she tries it.
@@ -42,10 +42,10 @@ pub fn Memory.remember(edit self, place: Place, grams: Int) {
   @successes[Int(place)] = (2 * @hope(place) + outcome) / 3
 }
 
-// The shelf has two pulls that no other place has. It's where you fed her, and the hungrier she is,
-// the more she wants a meal that can't run away.
+// The shelf has two pulls that no other place has. It's where you fed her, and once she's badly
+// hungry, she wants a meal that can't run away.
 pub fn Memory.pull(self, place: Place, hunger: Hunger) -> Int {
-  if place == :shelf { @hope(place) + @fondness / 2 + hunger / 2 } else { @hope(place) }
+  if place == :shelf { @hope(place) + @fondness / 2 + max(0, hunger - 50) } else { @hope(place) }
 }
 
 // Returns where she goes next among `places`, or none if she stays on her perch.
@@ -56,7 +56,7 @@ pub fn choose(hunger: Hunger, memory: Memory, places: [Place]) -> Place? {
   }
 
   claim (result is none)
-    == (hunger == 0 or every place in places { memory.pull(place, hunger) + hunger < 60 })
+    == (hunger == 0 or every place in places { memory.pull(place, hunger) + hunger < 55 })
 
   // However badly things have gone, a starving owl doesn't sit still with somewhere left to try.
   claim if hunger >= 60 and not places.is_empty() { result is not none }

@@ -10,14 +10,14 @@ test "she goes where she remembers doing best" {
 }
 
 test "hunger, or the memory of your hand, brings her back to a poor shelf" {
-  expect choose(70, weaned(0), shelf_and_meadow) == some(Place.shelf)
-  expect choose(20, weaned(50), shelf_and_meadow) == some(Place.shelf)
+  expect choose(85, weaned(0), shelf_and_meadow) == some(Place.shelf)
+  expect choose(20, weaned(70), shelf_and_meadow) == some(Place.shelf)
 }
 
 test "a full owl stays put, and a peckish one won't bother with a poor shelf" {
   expect choose(0, weaned(100), shelf_and_meadow) is none
-  expect choose(23, weaned(0), [Place.shelf]) is none
-  expect choose(24, weaned(0), [Place.shelf]) == some(Place.shelf)
+  expect choose(29, weaned(0), [Place.shelf]) is none
+  expect choose(30, weaned(0), [Place.shelf]) == some(Place.shelf)
 }
 
 test "good practice gives her hope for fields that she has never seen" {

@@ -8,7 +8,7 @@ import ./mind { Memory, Place }
 import ./plan { Approach, Drill, Plan }
 import ./prey { Prey }
 
-const strikes_per_trip = 3
+const strikes_per_trip = 4
 
 // Indoors she's fed by hand, and gets more than the shelf would ever hold.
 const mice_in_care = 5
@@ -83,13 +83,13 @@ fn Owl.visit(edit self, place: Place, evening: Evening, edit rng: Rng) -> Trip {
   trip
 }
 
-// A practice catch counts as a success even if it's only a lure, and the shelf is remembered for
+// Practice is play, so even a miss is worth something. The shelf is remembered for
 // all that it held, even if she was too full to finish.
 fn worth_of(trip: Trip, grams_eaten: Int) -> Int {
   match trip.place {
     :shelf => trip.tries * Prey.white_mouse.grams
-    :practice => trip.catches * Prey.brown_mouse.grams
-    else => grams_eaten * 3 / 2
+    :practice => 15 + 7 * trip.catches
+    else => grams_eaten * 2
   }
 }
 
@@ -153,7 +153,7 @@ table fondness_gained(approach: Approach, was_fed: Bool) -> Int {
   :openly   | false => 3
   :screened | true  => 1
   :screened | false => 0
-  :unseen   | _     => -2
+  :unseen   | _     => -3
 }
 
 fn Owl.get_used_to(edit self, approach: Approach, was_fed: Bool) {

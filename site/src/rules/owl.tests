@@ -9,7 +9,7 @@ test "a new owlet eats four mice from your hand, one from a glove, and none alon
   for (approach, mice, fondness) in [
     (Approach.openly, 4, 16),
     (Approach.screened, 1, 11),
-    (Approach.unseen, 0, 8),
+    (Approach.unseen, 0, 7),
   ] {
     var owl = Owl {}
     trips = night_of(edit owl, in_aviary(Plan { ration: 4, approach }))

@@ -1,0 +1,31 @@
+// What the spring visit finds.
+import ./notebook
+import ./season { Season }
+
+// She's judged on her last month, in which a wild owl may still take the odd easy meal.
+pub const nights_judged = 30
+const most_visits_if_wild = 3
+
+pub type Ending = wild | lodger | tame | second_chance | resident
+
+table ending_for(is_free: Bool, trusts_people: Bool, needs_shelf: Bool) -> Ending {
+  true  | false | false => :wild
+  true  | false | true  => :lodger
+  true  | true  | _     => :tame
+  false | false | _     => :second_chance
+  false | true  | _     => :resident
+}
+
+// On how many of the last `nights_judged` nights she came to the shelf.
+pub fn recent_visits(season: Season) -> Size {
+  recent = season.nights[max(0, season.nights.size - nights_judged)..]
+  recent.count(night => night.trip_to_shelf() is not none)
+}
+
+pub fn ending_of(season: Season) -> Ending {
+  // An owl who is caged, or who looks to people for food, is never called wild.
+  claim if result == :wild { season.is_free and season.owl.memory.fondness < 40 }
+
+  trusts_people = notebook.manner_of(season.owl.memory.fondness) is :expectant | :devoted
+  ending_for(season.is_free, trusts_people, recent_visits(season) > most_visits_if_wild)
+}

@@ -1,0 +1,35 @@
+import ./volunteers { Volunteer, play_out }
+
+// In how many of twenty seasons this way of playing comes to this ending.
+fn seasons_ending(volunteer: Volunteer, ending: Ending) -> Int {
+  List
+    .filled_by(20, seed => ending_of(season.replay(seed, play_out(volunteer, seed))))
+    .count(found => found == ending)
+}
+
+test "weaning her at the right pace nearly always makes a wild owl" {
+  expect seasons_ending(:careful, :wild) >= 18
+}
+
+test "feeding her in plain sight to the end makes a tame one" {
+  expect seasons_ending(:doting, :tame) >= 18
+}
+
+test "never cutting her meals makes a lodger" { expect seasons_ending(:generous, :lodger) >= 18 }
+
+test "an owl who is let out early, or with no practice, usually has to be brought back" {
+  expect seasons_ending(:hasty, :second_chance) >= 12 and seasons_ending(:hasty, :wild) == 0
+  expect seasons_ending(:untaught, :second_chance) >= 18
+}
+
+test "an owl who is never let out stays for good" {
+  expect seasons_ending(:jailer, :resident) == 20
+}
+
+test "in a whole season, the pellets hold each meal once, in the order she ate them" {
+  for volunteer in Volunteer.all {
+    body = season.replay(7, play_out(volunteer, 7)).owl.body
+    in_pellets = body.pellets.flat_map(pellet => pellet.meals)
+    expect in_pellets == body.eaten[..in_pellets.size] and body.eaten.size - in_pellets.size <= 1
+  }
+}
