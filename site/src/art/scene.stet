@@ -1,0 +1,32 @@
+// The whole picture, drawn from a plain description of it.
+import browser
+
+import ./aviary
+import ./bird { Pose }
+import ./land
+import ./paint { height, width }
+import ./sky { Sky }
+
+pub data Scene {
+  sky: Sky,
+  owls: List<Pose>,
+  // From 0 while the door is shut to 1 when it's wide open.
+  door: F64 = 0.0,
+}
+
+pub fn draw(pen: CanvasRenderingContext2D, scene: Scene, seconds: F64) {
+  scale = F64(pen.canvas.width) / width
+  pen.set_transform(scale, 0, 0, scale, 0, 0)
+  pen.clear_rect(0, 0, width, height)
+
+  land.draw(pen, scene.sky.time_of_year)
+  aviary.draw(pen, scene.door, scene.sky.time_of_year == :winter)
+  land.draw_grass(pen, scene.sky, seconds)
+  scene.sky.shade(pen, 0.8)
+
+  // She's shaded less than her surroundings, since a barn owl seems to shine in the dark.
+  for pose in scene.owls { bird.draw(pen, pose, seconds) }
+  scene.sky.shade(pen, 0.3)
+  scene.sky.draw_behind(pen, seconds)
+  scene.sky.draw_falling(pen, seconds)
+}
