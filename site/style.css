@@ -1,5 +1,81 @@
 @import "stet/look";
 
-@palette { color: #e0a850 }
+@palette { color: #e8b866 }
 
+:root {
+  --serif: "Iowan Old Style", "Palatino Linotype", Palatino, Georgia, "Liberation Serif", serif;
+  --font-heading: var(--serif);
+  --radius: 10px;
+  --night: #12152b;
+  --dusk: #1d2140;
+  --line: #363b63;
+  --moonlight: #f3ecdc;
+  --mist: #aeb1cf;
+  --gold: #e8b866;
+  --ember: #ff9d85;
+  --moss: #9fcf8a;
+}
+
+html, body { background: var(--night) }
+
+main {
+  display: grid;
+  grid-template-columns: minmax(0, 1fr) 23.5rem;
+  gap: 1rem;
+  max-width: 84rem;
+  margin: 0 auto;
+  padding: 0.9rem 1.5rem 3rem;
+  background: none;
+  color: var(--moonlight);
+}
+
+main > header {
+  grid-column: 1 / -1;
+  display: flex;
+  align-items: center;
+  justify-content: space-between;
+  min-height: 2.25rem;
+}
+
+h1, h2, h3 { font-weight: 500; letter-spacing: 0 }
+h1 { font-size: 1.65rem; font-style: italic }
+
+.view, .panel { background: var(--dusk); border-radius: 14px }
+.view { overflow: hidden }
 .stage { display: block; width: 100%; height: auto }
+
+/* The panel of choices */
+
+.panel { display: flex; flex-direction: column; gap: 1rem; padding: 1.25rem; outline: none }
+.panel h2 { font-size: 1.6rem; line-height: 1.15 }
+.panel > p { font: 1.1rem/1.45 var(--serif) }
+.tonight small { font-size: 1rem; color: var(--mist) }
+.tonight p { color: var(--mist) }
+
+.picker { display: grid; gap: 0.35rem; min-width: 0; margin: 0; padding: 0; border: 0 }
+.picker legend { margin-bottom: 0.35rem; padding: 0; font-size: 0.9rem; font-weight: 600 }
+.picker small { color: var(--mist); font-size: 0.8rem }
+.picker .segmented { display: flex; width: 100%; background: var(--night) }
+.picker button { flex: auto; min-height: 2.25rem; padding-inline: 0.4rem; font-size: 0.85rem; color: var(--mist) }
+.picker button[aria-pressed="true"] { background: var(--moonlight); color: var(--night) }
+
+.moves { display: grid; gap: 0.5rem; margin-top: auto }
+.moves button { min-height: 2.75rem; font-size: 1rem }
+.moves button:not(.primary) { background: none; border-color: var(--line) }
+.moves .primary { background: var(--gold); color: var(--night) }
+
+/* The morning report */
+
+.report { display: grid; gap: 0.7rem; padding: 0.9rem 1.25rem 1rem }
+.account { font: 1.2rem/1.35 var(--serif) }
+.readings { display: flex; flex-wrap: wrap; gap: 0.5rem 2.5rem; margin: 0 }
+.readings dt { font-size: 0.75rem; color: var(--mist) }
+.readings dd { margin: 0; font-weight: 600 }
+
+@media (max-width: 56rem) {
+  main { grid-template-columns: minmax(0, 1fr); gap: 0.6rem; padding: 0.6rem 0.6rem 2rem }
+  h1 { font-size: 1.25rem }
+  .panel { padding: 1rem; gap: 0.75rem }
+  .account { font-size: 1.05rem }
+  .readings { column-gap: 1.25rem; font-size: 0.9rem }
+}

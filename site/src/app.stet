@@ -1,8 +1,34 @@
+import ./game
+import ./planner { Planner }
+import ./report { Report }
 import ./stage { Stage }
 
 view Page() {
   <main class="dark">
-    <h1>"The Owl Who Should Leave"</h1>
-    <Stage/>
+    <header>
+      <h1>"The Owl Who Should Leave"</h1>
+    </header>
+    <div class="view">
+      <Stage/>
+      if game.has_begun { <Report/> }
+    </div>
+    <section class="panel" id="panel" aria-label="What to do" tabindex="-1">
+      if game.has_begun { <Planner/> } else { <Welcome/> }
+    </section>
   </main>
+}
+
+view Welcome() {
+  <h2>"Someone found her under the barn"</h2>
+  <p>
+    "She's an orphaned barn owl. She stares at everything, and she remembers who brings dinner."
+  </p>
+  <p>
+    "You have forty nights until the frost. Feed her up, teach her to hunt, and open the door. "
+    "Then give her a little less, and be there a little less, until she has no use for you."
+  </p>
+  <p>"The best thing that you can hope to find is a feeding shelf that nobody has touched."</p>
+  <div class="moves">
+    <button class="primary" on.click={game.begin()}>"Take her in"</button>
+  </div>
 }

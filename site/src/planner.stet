@@ -1,0 +1,124 @@
+// The controls for an evening.
+import icons { Icon }
+
+import ./game
+import ./rules/calendar { Weather }
+import ./rules/plan { Approach, Drill, Plan, Ration }
+
+const rations: [Ration; 5] = [0, 1, 2, 3, 4]
+const drills: [Drill?; 4] = [none, :lure, :crickets, :live_mouse]
+
+table ration_hint(ration: Ration, is_free: Bool) -> Str {
+  0 | false => "She'll have only what she catches."
+  0 | true  => "A bare shelf can't show that she doesn't need it."
+  1 | _     => "A safety net. She has to catch the rest."
+  2 | _     => "Not enough on its own."
+  3 | _     => "Enough to hold her weight, with an edge of hunger."
+  else      => "More than she needs. A full owl won't hunt."
+}
+
+table approach_label(approach: Approach) -> Str {
+  :openly   => "In plain sight"
+  :screened => "Behind a screen"
+  :unseen   => "Stay away"
+}
+
+table approach_hint(approach: Approach, is_free: Bool) -> Str {
+  :openly   | false => "She'll eat from your hand, and she'll remember it."
+  :screened | false => "You run the practice, and she hardly sees you."
+  :unseen   | false => "She begins to forget you, if she dares to eat alone."
+  :openly   | true  => "You'll find every pellet, but she'll see you looking."
+  :screened | true  => "You'll find most pellets, but she won't forget you."
+  :unseen   | true  => "You'll find few pellets, and she'll go on forgetting you."
+}
+
+table drill_label(drill: Drill?) -> Str {
+  none              => "None"
+  some(:lure)       => "Lure"
+  some(:crickets)   => "Crickets"
+  some(:live_mouse) => "Live mice"
+}
+
+table drill_hint(drill: Drill?) -> Str {
+  none              => "A quiet night, in which she learns nothing."
+  some(:lure)       => "Feathers on a string. It's where every owl begins."
+  some(:crickets)   => "A rustle in the leaves, to find by ear. Hardly a meal."
+  some(:live_mouse) => "The real thing, and a real meal if she can catch it."
+}
+
+view WeatherIcon(weather: Weather) {
+  match weather {
+    :clear => <Icon name={icons.moon_star}/>
+    :cloudy => <Icon name={icons.cloud_moon}/>
+    :windy => <Icon name={icons.wind}/>
+    :rain => <Icon name={icons.cloud_rain}/>
+  }
+}
+
+pub view Planner() {
+  live night = game.now.tonight()
+
+  <hgroup class="tonight">
+    <h2>"Night {@night} " <small>"of {calendar.last_autumn_night}"</small></h2>
+    <p>
+      "{calendar.date_of(@night)} · " <WeatherIcon weather={game.now.forecast()}/>
+      " {game.now.forecast().label}"
+    </p>
+  </hgroup>
+  <RationPicker/>
+  <ApproachPicker/>
+  if not game.now.is_free { <DrillPicker/> }
+  <div class="moves">
+    <button class="primary" on.click={game.play(:spend_night(game.tonight))}>
+      "Let the night pass"
+    </button>
+  </div>
+}
+
+view RationPicker() {
+  <Picker legend="Mice on the shelf" hint={ration_hint(game.tonight.ration, game.now.is_free)}>
+    for ration in rations {
+      <button
+        aria-label={ration.with_noun("mouse", "mice")}
+        aria-pressed={game.tonight.ration == ration}
+        on.click={game.choose(Plan { ..game.tonight, ration })}
+      >
+        "{ration}"
+      </button>
+    }
+  </Picker>
+}
+
+view ApproachPicker() {
+  <Picker legend="Where you'll be" hint={approach_hint(game.tonight.approach, game.now.is_free)}>
+    for approach in Approach.all {
+      <button
+        aria-pressed={game.tonight.approach == approach}
+        on.click={game.choose(Plan { ..game.tonight, approach })}
+      >
+        {approach_label(approach)}
+      </button>
+    }
+  </Picker>
+}
+
+view DrillPicker() {
+  <Picker legend="Practice hunt" hint={drill_hint(game.tonight.drill)}>
+    for i, drill in drills key i {
+      <button
+        aria-pressed={game.tonight.drill == drill}
+        on.click={game.choose(Plan { ..game.tonight, drill })}
+      >
+        {drill_label(drill)}
+      </button>
+    }
+  </Picker>
+}
+
+view Picker(legend: Str, hint: Str, children: view()) {
+  <fieldset class="picker">
+    <legend>{legend}</legend>
+    <div class="segmented">children()</div>
+    <small>{hint}</small>
+  </fieldset>
+}

@@ -1,0 +1,53 @@
+// A night's entry, in the volunteer's words.
+import ../rules/notebook { Entry, Manner }
+import ../rules/owl { Trip }
+import ../rules/plan { Drill }
+
+pub fn account_of(entry: Entry) -> Text {
+  if entry.home == :care_room {
+    return "She spent the night indoors, and took 5 mice from your hand."
+  }
+
+  at_shelf = shelf_sentence(entry)
+  drill = entry.plan.drill else return at_shelf
+  if entry.home == :fields { return at_shelf }
+  "{at_shelf} {practice_sentence(drill, entry.trip_to(:practice))}"
+}
+
+fn shelf_sentence(entry: Entry) -> Text {
+  trip = entry.trip_to(:shelf) else {
+    if entry.plan.ration == 0 { return "She didn't come to the bare shelf." }
+    return "The shelf was untouched."
+  }
+
+  if trip.tries == 0 { return "She came to the shelf, and found it bare." }
+  if trip.catches == 0 {
+    return "She stared at the shelf, but didn't dare take anything."
+  }
+
+  if trip.catches < trip.tries { return "She took {trip.catches} of the {trip.tries} mice." }
+  match trip.tries {
+    1 => "She took the mouse."
+    2 => "She took both mice."
+    else => "She took all {trip.tries} mice."
+  }
+}
+
+table quarry(drill: Drill) -> Str {
+  :lure       => "the lure"
+  :crickets   => "the crickets"
+  :live_mouse => "the live mice"
+}
+
+fn practice_sentence(drill: Drill, practice: Trip?) -> Text {
+  trip = practice else return "She wasn't hungry enough to bother with {quarry(drill)}."
+  pounces = trip.tries.with_noun("pounce", "pounces")
+  "She made {pounces} at {quarry(drill)}, and {trip.catches} struck home."
+}
+
+pub table manner_in_words(manner: Manner) -> Str {
+  :wary      => "Keeps her distance"
+  :watchful  => "Watches you"
+  :expectant => "Waits for you"
+  :devoted   => "Calls out for you"
+}
