@@ -37,7 +37,7 @@ main > header {
   min-height: 2.25rem;
 }
 
-h1, h2, h3 { font-weight: 500; letter-spacing: 0 }
+h1, h2, h3 { font-family: var(--serif); font-weight: 500; letter-spacing: 0 }
 h1 { font-size: 1.65rem; font-style: italic }
 
 .view, .panel { background: var(--dusk); border-radius: 14px }
@@ -63,6 +63,21 @@ h1 { font-size: 1.65rem; font-style: italic }
 .moves button { min-height: 2.75rem; font-size: 1rem }
 .moves button:not(.primary) { background: none; border-color: var(--line) }
 .moves .primary { background: var(--gold); color: var(--night) }
+
+.low-weight {
+  display: grid;
+  gap: 0.5rem;
+  padding: 0.8rem;
+  border: 1px solid var(--ember);
+  border-radius: var(--radius);
+  background: #43242f;
+  font-size: 0.85rem;
+}
+
+.low-weight h3 { color: var(--ember); font-size: 1.2rem }
+.low-weight button { min-height: 2.5rem; border: 0; background: var(--ember); color: var(--night) }
+
+dialog { background: var(--dusk); border-color: var(--line) }
 
 /* The morning report */
 

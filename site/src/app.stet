@@ -1,3 +1,5 @@
+import widgets/dialog
+
 import ./game
 import ./planner { Planner }
 import ./report { Report }
@@ -7,6 +9,9 @@ view Page() {
   <main class="dark">
     <header>
       <h1>"The Owl Who Should Leave"</h1>
+      if game.has_begun {
+        <button class="ghost" on.click={await start_over()}>"Start over"</button>
+      }
     </header>
     <div class="view">
       <Stage/>
@@ -15,7 +20,20 @@ view Page() {
     <section class="panel" id="panel" aria-label="What to do" tabindex="-1">
       if game.has_begun { <Planner/> } else { <Welcome/> }
     </section>
+    <dialog.ConfirmDialog/>
   </main>
+}
+
+fn start_over() {
+  detail = "This owl's season will be forgotten."
+  if await dialog.confirm(
+    "Start over?",
+    detail: detail,
+    accept: "Take in another owl",
+    is_destructive: true,
+  ) {
+    game.begin()
+  }
 }
 
 view Welcome() {

@@ -1,9 +1,11 @@
 // The controls for an evening.
 import icons { Icon }
+import widgets/dialog
 
 import ./game
 import ./rules/calendar { Weather }
 import ./rules/plan { Approach, Drill, Plan, Ration }
+import ./warning { Warning }
 
 const rations: [Ration; 5] = [0, 1, 2, 3, 4]
 const drills: [Drill?; 4] = [none, :lure, :crickets, :live_mouse]
@@ -14,7 +16,7 @@ table ration_hint(ration: Ration, is_free: Bool) -> Str {
   1 | _     => "A safety net. She has to catch the rest."
   2 | _     => "Not enough on its own."
   3 | _     => "Enough to hold her weight, with an edge of hunger."
-  else      => "More than she needs. A full owl won't hunt."
+  else      => "She'll put on weight, but a full owl won't hunt."
 }
 
 table approach_label(approach: Approach) -> Str {
@@ -56,23 +58,81 @@ view WeatherIcon(weather: Weather) {
 }
 
 pub view Planner() {
+  <Heading/>
+  <Warning/>
+  if game.now.is_critical() { return }
+  if game.now.is_winter() { <WinterPlan/> } else { <AutumnPlan/> }
+}
+
+view Heading() {
   live night = game.now.tonight()
 
   <hgroup class="tonight">
-    <h2>"Night {@night} " <small>"of {calendar.last_autumn_night}"</small></h2>
+    if game.now.is_winter() {
+      <h2>"Winter"</h2>
+    } else {
+      <h2>"Night {@night} " <small>"of {calendar.last_autumn_night}"</small></h2>
+    }
     <p>
       "{calendar.date_of(@night)} · " <WeatherIcon weather={game.now.forecast()}/>
       " {game.now.forecast().label}"
     </p>
   </hgroup>
+}
+
+view AutumnPlan() {
   <RationPicker/>
   <ApproachPicker/>
   if not game.now.is_free { <DrillPicker/> }
   <div class="moves">
+    if game.now.allows(:open_door) {
+      <button on.click={await open_door()}>"Open the door"</button>
+    }
+    if game.now.allows(:step_away(game.tonight.ration)) {
+      <button on.click={await leave_early()}>"Leave her until spring"</button>
+    }
     <button class="primary" on.click={game.play(:spend_night(game.tonight))}>
       "Let the night pass"
     </button>
   </div>
+}
+
+view WinterPlan() {
+  if game.now.is_free {
+    <p>
+      "The frost has come, and your part is over. A neighbor will stock the shelf each night, and "
+      "call you if the scale ever shows her too light."
+    </p>
+    <RationPicker/>
+  } else {
+    <p>"It's too cold to let her out now. She'll winter in the aviary, and be well fed."</p>
+  }
+  <div class="moves">
+    <button class="primary" on.click={game.play(:step_away(game.tonight.ration))}>
+      "Wait for spring"
+    </button>
+  </div>
+}
+
+fn open_door() {
+  detail = "It stays open. From then on, you'll have only the shelf and her pellets to go by."
+  if await dialog.confirm("Open the door?", detail: detail, accept: "Open it", decline: "Not yet") {
+    game.play(:open_door)
+  }
+}
+
+fn leave_early() {
+  ration = game.tonight.ration
+  detail = "A neighbor will put {ration.with_noun("mouse", "mice")} on the shelf each night, and "
+    + "call you if the scale ever shows her too light."
+  if await dialog.confirm(
+    "Leave her until spring?",
+    detail: detail,
+    accept: "Leave her be",
+    decline: "Not yet",
+  ) {
+    game.play(:step_away(ration))
+  }
 }
 
 view RationPicker() {

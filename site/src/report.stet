@@ -35,5 +35,11 @@ view Readings() {
       <dt>"Toward you"</dt>
       <dd>{diary.manner_in_words(@latest?.1.manner else :wary)}</dd>
     </div>
+    if game.now.is_free {
+      <div>
+        <dt>"Shelf untouched"</dt>
+        <dd>"{game.now.untouched_streak().with_noun("night", "nights")} in a row"</dd>
+      </div>
+    }
   </dl>
 }

@@ -2,6 +2,7 @@
 import json
 import test_tabs { BrowserTab, css, open_tab }
 
+import ./rules/plan { Approach, Plan, Ration }
 import ./rules/season { Move }
 
 pub fn open_season(seed: Int, moves: List<Move>) -> BrowserTab {
@@ -15,3 +16,9 @@ pub fn open_season(seed: Int, moves: List<Move>) -> BrowserTab {
 pub fn readings(tab: BrowserTab) -> List<Text> { tab.texts(css(".readings dd")) }
 
 pub fn account(tab: BrowserTab) -> Text { tab.texts(css(".account")).join("") }
+
+pub fn nights(count: Size, ration: Ration, approach: Approach) -> List<Move> {
+  List.filled(count, Move.spend_night(Plan { ration, approach }))
+}
+
+pub fn pass_night(tab: BrowserTab) { tab.click("Let the night pass") }

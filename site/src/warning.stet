@@ -1,0 +1,23 @@
+// The warning that she's too light, which is drawn whenever she is.
+import icons { Icon }
+
+import ./game
+import ./rules/night { low_weight }
+
+pub view Warning() {
+  if game.now.is_underweight() {
+    <div class="low-weight" role="alert">
+      <h3><Icon name={icons.triangle_alert}/> " She's down to {game.now.owl.body.weight} g"</h3>
+      <p>
+        if game.now.is_critical() {
+          "She's too weak for another night like that. She has to come indoors now."
+        } else {
+          "Under {low_weight} g is too light. Feed her well tonight, or nurse her indoors, which "
+          "is safe but makes her fonder of you."
+        }
+        if game.now.is_free and game.now.is_winter() { " She would stay in until spring." }
+      </p>
+      <button on.click={game.play(:bring_back)}>"Bring her back"</button>
+    </div>
+  }
+}
