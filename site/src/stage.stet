@@ -1,28 +1,54 @@
 // The canvas, and the loop that keeps it drawn.
 import browser
 
-import ./art/aviary
-import ./art/bird { Pose }
-import ./art/paint { Point }
+import ./art/paint { Point, blend }
 import ./art/scene { Scene }
-import ./art/sky { Sky }
+import ./game
+import ./staging
 
 // Where the pointer last was, in the scene's units.
 var pointer = Point { x: 392.0, y: 200.0 }
 
 fn animate(canvas: HTMLCanvasElement) {
   pen = canvas.get_context("2d") else return
+
+  // These two trail behind what they follow, so that nothing jumps.
+  var watched = @pointer, door = door_wanted()
+  var last_frame = await Window.next_frame()
   loop {
-    seconds = (await Window.next_frame()) / 1000.0
-    gaze = Point {
-      x: ((@pointer.x - 392.0) / 240.0).clamp(-1.0, 1.0),
-      y: ((@pointer.y - 200.0) / 240.0).clamp(-1.0, 1.0),
+    frame = await Window.next_frame()
+    elapsed = (frame - last_frame) / 1000.0
+    last_frame = frame
+    watched = watched.toward(@pointer, min(1.0, 9.0 * elapsed))
+    door = blend(door, door_wanted(), min(1.0, 2.0 * elapsed))
+
+    seconds = if Window.matches_media("(prefers-reduced-motion: reduce)") {
+      0.0
+    } else {
+      frame / 1000.0
     }
 
-    owlet = Pose { at: aviary.perch, down: 1.0, gaze }
-    sky = Sky { time_of_year: :autumn, weather: :clear, night: 1 }
-    scene.draw(pen, Scene { sky, owls: [owlet] }, seconds)
+    scene.draw(pen, Scene { ..current_scene(watched, seconds), door }, seconds)
   }
+}
+
+fn door_wanted() -> F64 {
+  if game.now.is_free { 1.0 } else { 0.0 }
+}
+
+fn current_scene(watched: Point, seconds: F64) -> Scene {
+  staging.at_dusk(game.now, game.tonight, watched, seconds)
+}
+
+fn description() -> Text {
+  door = if game.now.is_free { "open" } else { "shut" }
+  owl = if staging.resting_place(game.now) is none {
+    "She's nowhere to be seen"
+  } else {
+    "She's there"
+  }
+
+  "The aviary, with its door {door}. {owl}."
 }
 
 pub view Stage() {
@@ -31,7 +57,7 @@ pub view Stage() {
     width="1600"
     height="900"
     role="img"
-    aria-label="An owlet in an aviary at dusk"
+    aria-label={description()}
     on.pointermove={
       scale = paint.width / event.width
       @pointer = Point { x: event.x * scale, y: event.y * scale }

@@ -86,8 +86,9 @@ fn draw_nest_box(pen: CanvasRenderingContext2D) {
 }
 
 fn draw_branch(pen: CanvasRenderingContext2D) {
+  stroke(pen, "#b8a279", 2.2, "M318 328L312 106M478 320L492 116")
   stroke(pen, "#43322b", 14.0, "M232 350Q310 316 392 325T486 316")
-  stroke(pen, "#43322b", 5.0, "M456 326Q474 338 492 340M296 328Q290 304 272 294")
+  stroke(pen, "#43322b", 5.0, "M456 326Q474 338 492 340")
   stroke(pen, "#75604c", 3.0, "M236 344Q310 311 392 320T484 311")
 }
 

@@ -25,7 +25,7 @@ pub fn draw(pen: CanvasRenderingContext2D, time_of_year: TimeOfYear) {
   fill(pen, colors.near, "M0 352Q300 322 560 342T960 330V540H0Z")
   fill(pen, "#b9c6e2", "M960 318Q800 318 748 334T780 366T700 404L790 404Q880 376 812 352T960 324Z")
   draw_hedge(pen, colors.hedge, 412.0, -16.0, 13.0)
-  fill(pen, colors.ground, "M0 418Q280 400 540 412T960 400V540H0Z")
+  fill(pen, colors.ground, "M0 414Q280 402 540 406T960 398V540H0Z")
   draw_oak(pen, time_of_year)
 }
 
@@ -54,14 +54,14 @@ fn draw_oak(pen: CanvasRenderingContext2D, time_of_year: TimeOfYear) {
   fill(
     pen,
     bark,
-    "M846 462Q872 430 868 340Q866 250 880 170L930 160Q944 260 942 350Q942 430 968 466Z",
+    "M836 466Q872 440 868 340Q866 250 880 170L930 160Q944 260 942 350Q942 430 968 466Q930 478 910 466Q880 480 868 464Z",
   )
-  stroke(pen, bark, 15.0, "M876 288Q830 272 776 276M890 180Q860 130 826 104M920 170Q934 110 958 70")
+  stroke(pen, bark, 15.0, "M876 256Q830 238 770 243M890 180Q860 130 826 104M920 170Q934 110 958 70")
   stroke(
     pen,
     bark,
     6.0,
-    "M778 276Q760 274 748 262M850 128Q812 140 786 128M902 170Q896 100 872 48M886 90Q910 60 912 24",
+    "M772 243Q754 241 742 229M850 128Q812 140 786 128M902 170Q896 100 872 48M886 90Q910 60 912 24",
   )
   stroke(
     pen,
@@ -69,8 +69,8 @@ fn draw_oak(pen: CanvasRenderingContext2D, time_of_year: TimeOfYear) {
     2.0,
     "M884 440Q890 390 886 320M912 450Q906 400 912 350M930 330Q932 290 924 270",
   )
-  oval(pen, "#66503f", 902.0, 246.0, 24.0, 37.0)
-  oval(pen, "#1a1414", 903.0, 247.0, 18.0, 31.0)
+  oval(pen, "#66503f", 904.0, 226.0, 24.0, 37.0)
+  oval(pen, "#1a1414", 905.0, 227.0, 18.0, 31.0)
   if time_of_year == :winter { return }
 
   leaves = if time_of_year == :spring {

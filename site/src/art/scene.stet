@@ -1,15 +1,21 @@
 // The whole picture, drawn from a plain description of it.
 import browser
 
+import ../rules/plan { Approach, Drill }
 import ./aviary
 import ./bird { Pose }
 import ./land
 import ./paint { height, width }
+import ./props
 import ./sky { Sky }
+import ./volunteer
 
 pub data Scene {
   sky: Sky,
   owls: List<Pose>,
+  mice: Int,
+  approach: Approach,
+  drill: Drill? = none,
   // From 0 while the door is shut to 1 when it's wide open.
   door: F64 = 0.0,
 }
@@ -22,11 +28,14 @@ pub fn draw(pen: CanvasRenderingContext2D, scene: Scene, seconds: F64) {
   land.draw(pen, scene.sky.time_of_year)
   aviary.draw(pen, scene.door, scene.sky.time_of_year == :winter)
   land.draw_grass(pen, scene.sky, seconds)
-  scene.sky.shade(pen, 0.8)
+  scene.sky.shade(pen, 0.9)
 
   // She's shaded less than her surroundings, since a barn owl seems to shine in the dark.
+  props.draw_ration(pen, scene.mice)
+  if scene.drill is some(drill) { props.draw_drill(pen, drill, seconds) }
   for pose in scene.owls { bird.draw(pen, pose, seconds) }
-  scene.sky.shade(pen, 0.3)
+  scene.sky.shade(pen, 0.2)
   scene.sky.draw_behind(pen, seconds)
+  volunteer.draw(pen, scene.approach, seconds)
   scene.sky.draw_falling(pen, seconds)
 }

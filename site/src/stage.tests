@@ -1,0 +1,38 @@
+import test_tabs { role, wait }
+
+import ./saves { color_in_scene, is_owl_on_perch, mice_drawn, nights, open_season }
+
+with test_tabs
+
+test "the shelf shows the mice that are picked" {
+  tab = open_season(1, [])
+  for (label, count) in [("0 mice", 0), ("1 mouse", 1), ("3 mice", 3), ("4 mice", 4)] {
+    tab.click(label)
+    wait(600ms)
+    expect mice_drawn(tab) == count
+  }
+}
+
+test "your red hat is in the picture unless you stay away" {
+  tab = open_season(1, [])
+  for (label, has_hat) in [
+    ("Behind a screen", true), ("Stay away", false), ("In plain sight", true),
+  ] {
+    tab.click(label)
+    wait(600ms)
+    color = color_in_scene(tab, Point { x: 96.0, y: 376.0 })
+    expect (color.r > 150 and color.g < 90) == has_hat
+  }
+}
+
+test "she's on her perch until her first free night, and then out of sight" {
+  released = nights(11, 4, :openly) + [:open_door]
+  tab = open_season(1, released)
+  wait(600ms)
+  expect is_owl_on_perch(tab)
+    and tab.is_visible(role(:img, "The aviary, with its door open. She's there."))
+
+  later = open_season(1, released + nights(1, 4, :unseen))
+  wait(600ms)
+  expect not is_owl_on_perch(later)
+}

@@ -1,0 +1,68 @@
+// What the picture shows at dusk, while the player makes a plan.
+import ./art/aviary
+import ./art/bird { Pose }
+import ./art/paint { Point }
+import ./art/scene { Scene }
+import ./art/sky { Sky }
+import ./rules/calendar
+import ./rules/notebook { Manner }
+import ./rules/plan { Plan }
+import ./rules/season { Season }
+
+pub fn at_dusk(season: Season, plan: Plan, pointer: Point, seconds: F64) -> Scene {
+  is_winter = season.is_winter()
+  var owls = List<Pose>()
+  if resting_place(season) is some(at) {
+    down = down_on(season.tonight())
+    attention = max(down, attention_of(notebook.manner_of(season.owl.memory.fondness)))
+    owls.push(Pose {
+      at,
+      down,
+      gaze: gaze_of(at, pointer, attention, seconds),
+      drowsiness: if season.is_underweight() { 0.6 } else { 0.0 },
+    })
+  }
+
+  Scene {
+    sky: sky_on(season.tonight(), season.forecast()),
+    owls,
+    mice: if is_winter and not season.is_free { 4 } else { plan.ration },
+    approach: if is_winter { :unseen } else { plan.approach },
+    drill: if is_winter { none } else { plan.drill },
+  }
+}
+
+// Once she has flown she's out of sight, unless she's too weak to leave the shelf.
+pub fn resting_place(season: Season) -> Point? {
+  has_flown = season.is_free and season.nights.last()?.home == some(:fields)
+  if not has_flown { return aviary.perch }
+  if season.is_underweight() { aviary.shelf } else { none }
+}
+
+pub fn sky_on(night: Int, weather: calendar.Weather) -> Sky {
+  Sky { time_of_year: if calendar.is_winter(night) { :winter } else { :autumn }, weather, night }
+}
+
+// She loses the last of her down on the night that she can fly.
+pub fn down_on(night: Int) -> F64 {
+  max(0.0, 1.0 - F64(night - 1) / F64(calendar.fledging_night - 1))
+}
+
+// The pointer stands for you, so the fonder she is, the more closely she follows it.
+pub table attention_of(manner: Manner) -> F64 {
+  :wary      => 0.0
+  :watchful  => 0.6
+  :expectant => 0.9
+  :devoted   => 1.0
+}
+
+// With no attention to spare for the pointer, she looks out at the fields.
+pub fn gaze_of(feet: Point, pointer: Point, attention: F64, seconds: F64) -> Point {
+  fields = Point { x: 0.55 + 0.45 * (seconds * 0.5).sin(), y: 0.3 * (seconds * 0.31).cos() }
+  you = Point {
+    x: ((pointer.x - feet.x) / 220.0).clamp(-1.0, 1.0),
+    y: ((pointer.y - feet.y + 120.0) / 180.0).clamp(-1.0, 1.0),
+  }
+
+  fields.toward(you, attention)
+}
