@@ -38,7 +38,7 @@ main > header {
 }
 
 h1, h2, h3 { font-family: var(--serif); font-weight: 500; letter-spacing: 0 }
-h1 { font-size: 1.65rem; font-style: italic }
+h1 { margin: 0; font-size: 1.65rem; font-style: italic }
 
 .view, .panel { background: var(--dusk); border-radius: 14px }
 .view { overflow: hidden }
@@ -61,7 +61,7 @@ h1 { font-size: 1.65rem; font-style: italic }
 
 .moves { display: grid; gap: 0.5rem; margin-top: auto }
 .moves button { min-height: 2.75rem; font-size: 1rem }
-.moves button:not(.primary) { background: none; border-color: var(--line) }
+.moves button:not(.primary) { background: none; border: 1px solid var(--gold); color: var(--gold) }
 .moves .primary { background: var(--gold); color: var(--night) }
 
 .low-weight {

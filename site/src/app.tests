@@ -1,6 +1,6 @@
 import test_tabs { css, open_tab, wait }
 
-import ./saves { account, open_season, readings }
+import ./saves { account, open_season, pass_night, readings }
 
 with test_tabs
 
@@ -16,14 +16,14 @@ test "the page opens on an owlet at dusk, who can be taken in" {
 
 test "a night goes as it was planned, and is still there after a reload" {
   tab = open_season(1, [])
-  tab.click("Let the night pass")
+  pass_night(tab)
 
   // She burns 23 g, and four mice give her 36.
   expect account(tab) == "She took all 4 mice." and readings(tab)[0] == "289 g"
 
   tab.click("3 mice")
   tab.click("Behind a screen")
-  tab.click("Let the night pass")
+  pass_night(tab)
 
   // She burns 24 g, and dares to take only one.
   expect account(tab) == "She took 1 of the 3 mice." and readings(tab)[0] == "274 g"

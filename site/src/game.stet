@@ -2,23 +2,34 @@
 import json { Json }
 import storage
 
+import ./film { Film }
 import ./rules/notebook
 import ./rules/plan { Plan }
-import ./rules/season { Move }
+import ./rules/season { Move, Season }
 
 // There's no seed until the player has taken her in.
 data Saved { seed: Int? = none, moves: List<Move> = [] }
 Saved is Json
 
+pub data Showing { film: Film, before: Season, began: Moment }
+
+// A press that was meant to skip a film, and came just too late, mustn't pass another night.
+const grace = 400ms
+
 const first_plan = Plan { ration: 4, approach: :openly }
 
-live saved = storage.slot("owl", Saved {}, on.outside_change: @chosen = none)
+live saved = storage.slot("owl", Saved {}, on.outside_change: forget_evening())
 
 // What the player has picked for tonight, if they've changed anything since last night.
 var chosen: Plan? = none
 
+pub var showing: Showing? = none
+
 pub live has_begun = @saved.value.seed is not none
-pub live now = season.replay(@saved.value.seed else 0, @saved.value.moves)
+live latest = season.replay(@saved.value.seed else 0, @saved.value.moves)
+
+// A move is saved at once, but the page shows the evening before it until its film is over.
+pub live now = @showing?.before else @latest
 pub live entries = notebook.entries_of(@now)
 
 // There's no practice once she's free.
@@ -31,10 +42,46 @@ pub fn choose(plan: Plan) { @chosen = plan }
 
 pub fn begin() {
   @saved.set(Saved { seed: Random.below(1_000_000) })
+  forget_evening()
+}
+
+fn forget_evening() {
   @chosen = none
+  skip_film()
 }
 
 pub fn play(move: Move) {
-  if not @now.allows(move) { return }
+  if @showing is not none or not @now.allows(move) { return }
+  before = copy @now
   @saved.change(it => it.moves.push(copy move))
+  entry = notebook.observe(@latest.nights.last() else return)
+  match move {
+    :spend_night(_) => show(film.of_night(before, entry), before)
+    :step_away(_) => show(:time_lapse(before, entry.night - before.nights.size), before)
+    :open_door | :bring_back => {}
+  }
 }
+
+// The main button makes a move, and while that's being shown, it skips to the end.
+pub fn play_or_skip(move: Move) {
+  if show.running { skip_film() } else { play(move) }
+}
+
+action show(film: Film, before: Season) {
+  restart if running
+
+  if not wants_stillness() {
+    @showing = Showing { film, before, began: Clock.now() }
+    await sleep(Duration.from_ms((1000.0 * film.seconds()).to_int_clamped()))
+    @showing = none
+  }
+
+  await sleep(grace)
+}
+
+fn skip_film() {
+  show.stop()
+  @showing = none
+}
+
+pub fn wants_stillness() -> Bool { Window.matches_media("(prefers-reduced-motion: reduce)") }

@@ -5,6 +5,7 @@ import widgets/dialog
 import ./game
 import ./rules/calendar { Weather }
 import ./rules/plan { Approach, Drill, Plan, Ration }
+import ./rules/season { Move }
 import ./warning { Warning }
 
 const rations: [Ration; 5] = [0, 1, 2, 3, 4]
@@ -70,13 +71,14 @@ view Heading() {
   <hgroup class="tonight">
     if game.now.is_winter() {
       <h2>"Winter"</h2>
+      <p>{calendar.date_of(@night)}</p>
     } else {
       <h2>"Night {@night} " <small>"of {calendar.last_autumn_night}"</small></h2>
+      <p>
+        "{calendar.date_of(@night)} · " <WeatherIcon weather={game.now.forecast()}/>
+        " {game.now.forecast().label}"
+      </p>
     }
-    <p>
-      "{calendar.date_of(@night)} · " <WeatherIcon weather={game.now.forecast()}/>
-      " {game.now.forecast().label}"
-    </p>
   </hgroup>
 }
 
@@ -86,14 +88,16 @@ view AutumnPlan() {
   if not game.now.is_free { <DrillPicker/> }
   <div class="moves">
     if game.now.allows(:open_door) {
-      <button on.click={await open_door()}>"Open the door"</button>
+      <button disabled={game.showing is not none} on.click={await open_door()}>
+        "Open the door"
+      </button>
     }
     if game.now.allows(:step_away(game.tonight.ration)) {
-      <button on.click={await leave_early()}>"Leave her until spring"</button>
+      <button disabled={game.showing is not none} on.click={await leave_early()}>
+        "Leave her until spring"
+      </button>
     }
-    <button class="primary" on.click={game.play(:spend_night(game.tonight))}>
-      "Let the night pass"
-    </button>
+    <MainButton label="Let the night pass" move={:spend_night(game.tonight)}/>
   </div>
 }
 
@@ -108,10 +112,14 @@ view WinterPlan() {
     <p>"It's too cold to let her out now. She'll winter in the aviary, and be well fed."</p>
   }
   <div class="moves">
-    <button class="primary" on.click={game.play(:step_away(game.tonight.ration))}>
-      "Wait for spring"
-    </button>
+    <MainButton label="Wait for spring" move={:step_away(game.tonight.ration)}/>
   </div>
+}
+
+view MainButton(label: Str, move: Move) {
+  <button class="primary" on.click={game.play_or_skip(move)}>
+    if game.showing is none { {label} } else { "Skip ahead" }
+  </button>
 }
 
 fn open_door() {
@@ -176,7 +184,7 @@ view DrillPicker() {
 }
 
 view Picker(legend: Str, hint: Str, children: view()) {
-  <fieldset class="picker">
+  <fieldset class="picker" disabled={game.showing is not none}>
     <legend>{legend}</legend>
     <div class="segmented">children()</div>
     <small>{hint}</small>

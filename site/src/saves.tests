@@ -22,7 +22,10 @@ pub fn nights(count: Size, ration: Ration, approach: Approach) -> List<Move> {
   List.filled(count, Move.spend_night(Plan { ration, approach }))
 }
 
-pub fn pass_night(tab: BrowserTab) { tab.click("Let the night pass") }
+pub fn pass_night(tab: BrowserTab) {
+  tab.click("Let the night pass")
+  tab.click("Skip ahead")
+}
 
 // The color of the picture at a point in the scene's own units.
 pub fn color_in_scene(tab: BrowserTab, at: Point) -> TestColor {

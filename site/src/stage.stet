@@ -22,11 +22,7 @@ fn animate(canvas: HTMLCanvasElement) {
     watched = watched.toward(@pointer, min(1.0, 9.0 * elapsed))
     door = blend(door, door_wanted(), min(1.0, 2.0 * elapsed))
 
-    seconds = if Window.matches_media("(prefers-reduced-motion: reduce)") {
-      0.0
-    } else {
-      frame / 1000.0
-    }
+    seconds = if game.wants_stillness() { 0.0 } else { frame / 1000.0 }
 
     scene.draw(pen, Scene { ..current_scene(watched, seconds), door }, seconds)
   }
@@ -37,6 +33,10 @@ fn door_wanted() -> F64 {
 }
 
 fn current_scene(watched: Point, seconds: F64) -> Scene {
+  if game.showing is some(showing) {
+    return showing.film.scene_at(F64((Clock.now() - showing.began).ms()) / 1000.0)
+  }
+
   staging.at_dusk(game.now, game.tonight, watched, seconds)
 }
 

@@ -1,6 +1,6 @@
 import test_tabs { role, wait }
 
-import ./saves { color_in_scene, is_owl_on_perch, mice_drawn, nights, open_season }
+import ./saves { color_in_scene, is_owl_on_perch, mice_drawn, nights, open_season, readings }
 
 with test_tabs
 
@@ -35,4 +35,43 @@ test "she's on her perch until her first free night, and then out of sight" {
   later = open_season(1, released + nights(1, 4, :unseen))
   wait(600ms)
   expect not is_owl_on_perch(later)
+}
+
+test "the report waits for the night's film, in which she leaves her perch and clears the shelf" {
+  tab = open_season(1, [])
+  tab.set_frame_rate(10)
+  tab.click("Let the night pass")
+  wait(2200ms)
+  expect readings(tab)[0] == "276 g" and tab.is_disabled("2 mice") and not is_owl_on_perch(tab)
+  expect mice_drawn(tab) == 0
+  wait(1s)
+  expect readings(tab)[0] == "289 g" and not tab.is_disabled("2 mice")
+}
+
+test "a skip that comes a moment late doesn't pass a second night" {
+  tab = open_season(1, [])
+  tab.click("Let the night pass")
+  wait(3200ms)
+  tab.click("Let the night pass")
+  wait(5s)
+  expect readings(tab)[0] == "289 g"
+}
+
+test "a reload during the film keeps the night, and starting over during it drops it" {
+  tab = open_season(1, [])
+  tab.click("Let the night pass")
+  tab.reload()
+  expect readings(tab)[0] == "289 g"
+
+  tab.click("Let the night pass")
+  tab.click("Start over")
+  tab.click("Take in another owl")
+  expect readings(tab)[0] == "276 g" and tab.is_visible("Let the night pass")
+}
+
+test "with reduced motion, there's no film" {
+  tab = open_season(1, [])
+  tab.set_reduced_motion(true)
+  tab.click("Let the night pass")
+  expect readings(tab)[0] == "289 g"
 }

@@ -17,7 +17,9 @@ pub view Warning() {
         }
         if game.now.is_free and game.now.is_winter() { " She would stay in until spring." }
       </p>
-      <button on.click={game.play(:bring_back)}>"Bring her back"</button>
+      <button disabled={game.showing is not none} on.click={game.play(:bring_back)}>
+        "Bring her back"
+      </button>
     </div>
   }
 }

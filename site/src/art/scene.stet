@@ -18,6 +18,7 @@ pub data Scene {
   drill: Drill? = none,
   // From 0 while the door is shut to 1 when it's wide open.
   door: F64 = 0.0,
+  caption: Text = "",
 }
 
 pub fn draw(pen: CanvasRenderingContext2D, scene: Scene, seconds: F64) {
@@ -38,4 +39,9 @@ pub fn draw(pen: CanvasRenderingContext2D, scene: Scene, seconds: F64) {
   scene.sky.draw_behind(pen, seconds)
   volunteer.draw(pen, scene.approach, seconds)
   scene.sky.draw_falling(pen, seconds)
+
+  pen.font = "italic 30px Georgia, serif"
+  pen.text_align = :center
+  pen.fill_style = "#f3ecdc"
+  pen.fill_text(scene.caption, width / 2.0, 52)
 }
