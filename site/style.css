@@ -87,6 +87,10 @@ dialog { background: var(--dusk); border-color: var(--line) }
 .readings dt { font-size: 0.75rem; color: var(--mist) }
 .readings dd { margin: 0; font-weight: 600 }
 
+.advice { padding-top: 0.6rem; border-top: 1px solid var(--line); font: italic 1.02rem/1.35 var(--serif); outline: none }
+.advice .link { color: var(--mist); font: inherit }
+.advice strong { margin-right: 0.6rem; color: var(--gold); font: 0.75rem var(--font-sans) }
+
 @media (max-width: 56rem) {
   main { grid-template-columns: minmax(0, 1fr); gap: 0.6rem; padding: 0.6rem 0.6rem 2rem }
   h1 { font-size: 1.25rem }

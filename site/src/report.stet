@@ -2,18 +2,22 @@
 import ./game
 import ./rules/body
 import ./rules/notebook
+import ./words/advice { Advice }
 import ./words/diary
 
 pub view Report() {
   <section class="report" aria-label="Morning report">
     <p class="account" role="status">
-      if game.entries.last() is some(entry) {
+      if game.showing is not none {
+        "The light goes…"
+      } else if game.entries.last() is some(entry) {
         {diary.account_of(entry)}
       } else {
         "She came in a shoebox, and hasn't stopped staring since."
       }
     </p>
     <Readings/>
+    if advice.advice_for(game.now) is some(tip) { <Warden tip={tip} key={game.now.tonight()}/> }
   </section>
 }
 
@@ -40,6 +44,24 @@ view Readings() {
         <dt>"Shelf untouched"</dt>
         <dd>"{game.now.untouched_streak().with_noun("night", "nights")} in a row"</dd>
       </div>
+    } else {
+      <div>
+        <dt>"Hunting"</dt>
+        <dd>{diary.progress_in_words(game.now.owl.craft.best_drill())}</dd>
+      </div>
     }
   </dl>
+}
+
+view Warden(tip: Advice) {
+  var was_asked = false
+
+  <p class="advice" aria-live="polite" tabindex="-1">
+    <strong>"Morag, the warden"</strong>
+    if @was_asked or tip.is_unasked() {
+      <span>{tip.words}</span>
+    } else {
+      <button class="link" on.click={@was_asked = true}>"Ask her advice"</button>
+    }
+  </p>
 }

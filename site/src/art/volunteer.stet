@@ -46,10 +46,10 @@ fn draw_lantern(pen: CanvasRenderingContext2D, seconds: F64) {
 }
 
 fn draw_screen(pen: CanvasRenderingContext2D) {
-  fill(pen, "#6f5e49", "M10 384Q104 402 204 380L208 540H6Z")
+  fill(pen, "#54473d", "M10 384Q104 402 204 380L208 540H6Z")
   stroke(
     pen,
-    "#5b4c3b",
+    "#443932",
     2.0,
     "M44 396Q50 470 40 540M150 396Q142 470 154 540M182 392Q186 470 180 540",
   )

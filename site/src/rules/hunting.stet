@@ -42,6 +42,11 @@ pub data Craft {
   local_knowledge: [LocalKnowledge; 3] = [0; 3],
 }
 
+// The drill that would teach her most, or none once she has all but outgrown the last.
+pub fn Craft.best_drill(self) -> Drill? {
+  Drill.all.first_where(drill => @skill < drill.ceiling - 4)
+}
+
 // Her chance with one pounce, out of 100.
 pub fn Craft.chance_at(self, drill: Drill) -> Int {
   (50 + 3 * (@skill - drill.difficulty)).clamp(0, 90)

@@ -51,3 +51,10 @@ pub table manner_in_words(manner: Manner) -> Str {
   :expectant => "Waits for you"
   :devoted   => "Calls out for you"
 }
+
+pub table progress_in_words(best_drill: Drill?) -> Str {
+  some(:lure)       => "A beginner"
+  some(:crickets)   => "Ready for crickets"
+  some(:live_mouse) => "Ready for live mice"
+  none              => "Ready for the fields"
+}

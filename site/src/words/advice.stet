@@ -1,0 +1,87 @@
+// The warden's advice. Once the owl is free, the warden knows no more than the notebook does.
+import ../rules/notebook { Entry }
+import ../rules/season { Season }
+
+// The warden would like her above the first weight, and thinks that she can spare a mouse above the
+// second.
+const thin_weight = 295
+const plump_weight = 325
+
+// A later release than this leaves too little of the autumn to learn the fields in.
+const last_good_release = 26
+
+pub table Advice | words: Str {
+  hand_feed      | "She's thin and frightened, and won't feed herself yet. Let her see you, and be generous."
+  feed_up        | "She's lighter than I'd like. Put some weight on her before you ask more of her."
+  step_back      | "She's settled enough to take food from a glove. Time that she saw less of your face."
+  try_lure       | "She'll never be too young to chase something. Try the lure."
+  try_crickets   | "A barn owl hunts by ear, and crickets are what she needs now."
+  try_live_mice  | "Give her live mice. What she catches is dinner, so the shelf can hold less."
+  too_full       | "She won't practice on a full stomach. One mouse fewer, perhaps?"
+  let_her_forget | "She's waiting for you. That's sweet, and out there it could kill her. Keep away."
+  carry_on       | "That's the way. Hungry enough to try, and fed well enough to fail."
+  open_door      | "There's nothing more that she can learn in here. Open the door."
+  running_late   | "The frost isn't far off, and she needs time to learn the fields. It's now or next year."
+  first_flight   | "The fields are harder than any tub. Keep two mice out for her, and keep out of sight."
+  cut_back       | "She's a good weight. Make the shelf a little less worth the flight."
+  keep_a_mouse   | "Leave one mouse out. A bare shelf tells you nothing, and catches nobody who falls."
+  be_patient     | "Every miss teaches her the ground. Expect her back on wet nights, and hold your nerve."
+  good_sign      | "Nothing taken. It feels like being jilted, I know. It's the best news there is."
+  let_go         | "All these nights, and not so much as a look. I think that she's done with us."
+}
+
+// The warden speaks up at the turning points, and leaves the pace to you unless you ask.
+pub fn Advice.is_unasked(self) -> Bool {
+  self is :hand_feed | :step_back | :try_lure | :running_late | :first_flight | :good_sign | :let_go
+}
+
+// There's none in winter, or beside a warning, which says enough.
+pub fn advice_for(season: Season) -> Advice? {
+  if season.is_winter() or season.is_underweight() { return none }
+  last = notebook.observe(season.nights.last() else return :hand_feed)
+  if season.is_free { when_free(last, season.untouched_streak()) } else { in_aviary(last, season) }
+}
+
+fn in_aviary(last: Entry, season: Season) -> Advice {
+  seen = last.sighting else panic("she's always seen in the aviary")
+  is_settled = last.night >= 4
+  if seen.weight < thin_weight {
+    return if is_settled { :feed_up } else { :hand_feed }
+  }
+
+  if is_settled and last.plan.approach == :openly { return :step_back }
+
+  can_leave = season.allows(:open_door)
+  if can_leave and last.night >= last_good_release { return :running_late }
+  drill = season.owl.craft.best_drill() else return if can_leave { :open_door } else { :carry_on }
+  if last.plan.drill != some(drill) {
+    return match drill {
+      :lure => :try_lure
+      :crickets => :try_crickets
+      :live_mouse => :try_live_mice
+    }
+  }
+
+  if last.plan.ration > 0 and last.trip_to(:practice) is none { return :too_full }
+  if seen.manner is :expectant | :devoted and last.plan.approach != :unseen {
+    return :let_her_forget
+  }
+
+  :carry_on
+}
+
+fn when_free(last: Entry, untouched_streak: Int) -> Advice {
+  if last.home != :fields { return :first_flight }
+  if untouched_streak >= season.nights_to_be_sure { return :let_go }
+  if untouched_streak > 0 { return :good_sign }
+  if last.plan.ration == 0 { return :keep_a_mouse }
+
+  seen = last.sighting else panic("a stocked shelf that wasn't untouched was visited")
+  if seen.weight < thin_weight { return :feed_up }
+  if seen.weight > plump_weight and last.plan.ration > 1 { return :cut_back }
+  if seen.manner is :expectant | :devoted and last.plan.approach != :unseen {
+    return :let_her_forget
+  }
+
+  :be_patient
+}
