@@ -81,8 +81,10 @@ dialog { background: var(--dusk); border-color: var(--line) }
 
 /* The morning report */
 
-.report { display: grid; gap: 0.7rem; padding: 0.9rem 1.25rem 1rem }
+/* The least height keeps the main button from moving as the report's text changes. */
+.report { display: grid; align-content: start; min-height: 11rem; gap: 0.7rem; padding: 0.9rem 1.25rem 1rem }
 .account { font: 1.2rem/1.35 var(--serif) }
+.findings { display: flex; flex-wrap: wrap; align-items: center; justify-content: space-between; gap: 0.6rem }
 .readings { display: flex; flex-wrap: wrap; gap: 0.5rem 2.5rem; margin: 0 }
 .readings dt { font-size: 0.75rem; color: var(--mist) }
 .readings dd { margin: 0; font-weight: 600 }
@@ -90,6 +92,19 @@ dialog { background: var(--dusk); border-color: var(--line) }
 .advice { padding-top: 0.6rem; border-top: 1px solid var(--line); font: italic 1.02rem/1.35 var(--serif); outline: none }
 .advice .link { color: var(--mist); font: inherit }
 .advice strong { margin-right: 0.6rem; color: var(--gold); font: 0.75rem var(--font-sans) }
+
+/* Pellets */
+
+.pellet { gap: 0.6rem; border: 1px solid var(--line); background: none }
+.pellet.unopened { border-color: var(--gold); color: var(--gold) }
+.pellet::before { content: ""; flex: none; width: 1.3rem; height: 0.75rem; border-radius: 50%; background: #8d8072; rotate: -20deg }
+
+.tray { width: min(44rem, 94vw, 118dvh); max-width: none }
+.tray h2 { font-size: 1.4rem }
+.tray canvas { display: block; width: 100%; height: auto; border-radius: var(--radius); cursor: crosshair; touch-action: none }
+.tray footer { display: flex; flex-wrap: nowrap; align-items: center; justify-content: space-between; gap: 1rem; min-height: 3.8rem }
+.tray footer p { font: 1.05rem/1.3 var(--serif) }
+.tray footer button { flex: none; background: var(--gold); color: var(--night) }
 
 @media (max-width: 56rem) {
   main { grid-template-columns: minmax(0, 1fr); gap: 0.6rem; padding: 0.6rem 0.6rem 2rem }

@@ -1,6 +1,7 @@
 import widgets/dialog
 
 import ./game
+import ./pellet_tray { PelletTray }
 import ./planner { Planner }
 import ./report { Report }
 import ./stage { Stage }
@@ -20,6 +21,7 @@ view Page() {
     <section class="panel" id="panel" aria-label="What to do" tabindex="-1">
       if game.has_begun { <Planner/> } else { <Welcome/> }
     </section>
+    <PelletTray/>
     <dialog.ConfirmDialog/>
   </main>
 }

@@ -3,12 +3,13 @@ import json { Json }
 import storage
 
 import ./film { Film }
+import ./rules/body { Pellet }
 import ./rules/notebook
 import ./rules/plan { Plan }
 import ./rules/season { Move, Season }
 
-// There's no seed until the player has taken her in.
-data Saved { seed: Int? = none, moves: List<Move> = [] }
+// There's no seed until the player has taken her in. A pellet is known by its night.
+data Saved { seed: Int? = none, moves: List<Move> = [], opened_pellets: List<Int> = [] }
 Saved is Json
 
 pub data Showing { film: Film, before: Season, began: Moment }
@@ -24,6 +25,7 @@ live saved = storage.slot("owl", Saved {}, on.outside_change: forget_evening())
 var chosen: Plan? = none
 
 pub var showing: Showing? = none
+pub var examined: Pellet? = none
 
 pub live has_begun = @saved.value.seed is not none
 live latest = season.replay(@saved.value.seed else 0, @saved.value.moves)
@@ -31,6 +33,7 @@ live latest = season.replay(@saved.value.seed else 0, @saved.value.moves)
 // A move is saved at once, but the page shows the evening before it until its film is over.
 pub live now = @showing?.before else @latest
 pub live entries = notebook.entries_of(@now)
+pub live pellets = @now.owl.body.found_pellets()
 
 // There's no practice once she's free.
 pub live tonight = {
@@ -40,6 +43,14 @@ pub live tonight = {
 
 pub fn choose(plan: Plan) { @chosen = plan }
 
+pub fn examine(pellet: Pellet?) { @examined = pellet }
+
+pub fn has_opened(pellet: Pellet) -> Bool { @saved.value.opened_pellets.has(pellet.night) }
+
+pub fn mark_opened(pellet: Pellet) {
+  if not has_opened(pellet) { @saved.change(it => it.opened_pellets.push(pellet.night)) }
+}
+
 pub fn begin() {
   @saved.set(Saved { seed: Random.below(1_000_000) })
   forget_evening()
@@ -47,6 +58,7 @@ pub fn begin() {
 
 fn forget_evening() {
   @chosen = none
+  @examined = none
   skip_film()
 }
 

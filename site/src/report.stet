@@ -16,7 +16,18 @@ pub view Report() {
         "She came in a shoebox, and hasn't stopped staring since."
       }
     </p>
-    <Readings/>
+    <div class="findings">
+      <Readings/>
+      if game.pellets.last() is some(pellet) and pellet.night == game.entries.size {
+        <button
+          class="pellet"
+          class.unopened={not game.has_opened(pellet)}
+          on.click={game.examine(pellet)}
+        >
+          "Look at her pellet"
+        </button>
+      }
+    </div>
     if advice.advice_for(game.now) is some(tip) { <Warden tip={tip} key={game.now.tonight()}/> }
   </section>
 }

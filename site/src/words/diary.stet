@@ -1,7 +1,9 @@
 // A night's entry, in the volunteer's words.
+import ../rules/body { Meal }
 import ../rules/notebook { Entry, Manner }
 import ../rules/owl { Trip }
 import ../rules/plan { Drill }
+import ../rules/prey { Prey }
 
 pub fn account_of(entry: Entry) -> Text {
   if entry.home == :care_room {
@@ -57,4 +59,22 @@ pub table progress_in_words(best_drill: Drill?) -> Str {
   some(:crickets)   => "Ready for crickets"
   some(:live_mouse) => "Ready for live mice"
   none              => "Ready for the fields"
+}
+
+// Such as "2 white mice, 1 shrew."
+pub fn contents_of(meals: [Meal]) -> Text {
+  var parts = List<Text>()
+  for prey in Prey.all {
+    count = meals.count(meal => meal.prey == prey)
+    if count > 0 { parts.push(count.with_noun(prey.label, prey.plural)) }
+  }
+
+  parts.join(", ") + "."
+}
+
+pub fn meaning_of(meals: [Meal]) -> Str {
+  if meals.all(meal => meal.prey.is_wild) { return "None of this came from you." }
+  if meals.any(meal => meal.prey.is_wild) { return "Some of this came from the fields." }
+  if meals.all(meal => meal.prey == :white_mouse) { return "She didn't catch any of this." }
+  "She's catching things in practice."
 }

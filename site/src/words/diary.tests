@@ -22,3 +22,11 @@ expect told(:aviary, 2, :crickets, [took(2, 2)])
 
 expect told(:aviary, 3, :lure, [took(3, 3), Trip { place: :practice, tries: 3, catches: 1 }])
   == "She took all 3 mice. She made 3 pounces at the lure, and 1 struck home."
+
+fn meals_of(eaten: [Prey]) -> List<Meal> { eaten.map(prey => Meal { number: 0, night: 1, prey }) }
+
+expect contents_of(meals_of([:shrew, :white_mouse, :white_mouse])) == "2 white mice, 1 shrew."
+expect meaning_of(meals_of([:shrew, :young_rat])) == "None of this came from you."
+expect meaning_of(meals_of([:shrew, :white_mouse])) == "Some of this came from the fields."
+expect meaning_of(meals_of([:white_mouse, :white_mouse])) == "She didn't catch any of this."
+expect meaning_of(meals_of([:white_mouse, :cricket])) == "She's catching things in practice."

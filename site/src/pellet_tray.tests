@@ -1,0 +1,62 @@
+import test_tabs { BrowserTab, css, wait }
+
+import ./rules/volunteers { play_out }
+import ./saves { nights, open_season, pass_night, readings }
+
+with test_tabs
+
+const tray = css(".tray canvas")
+
+// Moves the pointer across the tray, at a height that's a share of the tray's.
+fn sweep(tab: BrowserTab, share: F64, is_pressed: Bool) {
+  box = tab.bounding_box(tray)
+  tab.point_at(tray, 0.2 * box.width, share * box.height)
+  if is_pressed { tab.pointer_down() }
+  tab.point_at(tray, 0.8 * box.width, share * box.height)
+  if is_pressed { tab.pointer_up() }
+}
+
+fn contents(tab: BrowserTab) -> List<Text> { tab.texts(css(".tray .contents")) }
+
+test "a pellet gives up its bones when it's been dragged apart, and not by hovering" {
+  tab = open_season(1, nights(1, 3, :openly))
+  tab.click("Look at her pellet")
+  sweep(tab, 0.42, true)
+  sweep(tab, 0.59, false)
+  expect contents(tab).is_empty()
+  sweep(tab, 0.59, true)
+  expect contents(tab) == ["3 white mice."]
+}
+
+test "a pellet can be opened by a button, and stays open after a reload" {
+  tab = open_season(3, play_out(:careful, 3)[..22] + nights(1, 2, :openly))
+  tab.click("Look at her pellet")
+  tab.click("Tease it apart")
+
+  // She burned 28 g of her 347, and ate 18 + 9 + 5.
+  expect readings(tab)[0] == "351 g"
+  expect contents(tab) == ["2 white mice, 1 wood mouse, 1 shrew."]
+  tab.click("Put it away")
+  tab.reload()
+  tab.click("Look at her pellet")
+  expect contents(tab).size == 1
+}
+
+test "a pellet that's put down half done gives nothing away" {
+  tab = open_season(1, nights(1, 3, :openly))
+  tab.click("Look at her pellet")
+  sweep(tab, 0.42, true)
+  tab.press("escape")
+  tab.click("Look at her pellet")
+  expect contents(tab).is_empty()
+}
+
+test "a single mouse makes no pellet, and turns up in the next one" {
+  tab = open_season(1, nights(5, 4, :openly) + nights(1, 1, :openly))
+  expect not tab.is_visible("Look at her pellet")
+  tab.click("4 mice")
+  pass_night(tab)
+  tab.click("Look at her pellet")
+  tab.click("Tease it apart")
+  expect contents(tab) == ["5 white mice."]
+}
