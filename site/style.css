@@ -93,6 +93,15 @@ dialog { background: var(--dusk); border-color: var(--line) }
 .advice .link { color: var(--mist); font: inherit }
 .advice strong { margin-right: 0.6rem; color: var(--gold); font: 0.75rem var(--font-sans) }
 
+/* The spring visit */
+
+.panel > h3 { margin-top: 0.5rem; font: 600 0.85rem var(--font-sans) }
+.grounds { display: grid; grid-template-columns: auto 1fr; gap: 0.4rem 0.8rem; margin: 0; font-size: 0.85rem }
+.grounds dt { color: var(--mist) }
+.grounds dd { display: flex; align-items: center; gap: 0.5rem; margin: 0 }
+.grounds span { height: 0.8rem; border-radius: 3px; background: var(--moss) }
+.grounds .shelf span { background: var(--gold) }
+
 /* Pellets */
 
 .pellet { gap: 0.6rem; border: 1px solid var(--line); background: none }

@@ -4,6 +4,7 @@ import ./game
 import ./pellet_tray { PelletTray }
 import ./planner { Planner }
 import ./report { Report }
+import ./spring { SpringVisit }
 import ./stage { Stage }
 
 view Page() {
@@ -19,7 +20,13 @@ view Page() {
       if game.has_begun { <Report/> }
     </div>
     <section class="panel" id="panel" aria-label="What to do" tabindex="-1">
-      if game.has_begun { <Planner/> } else { <Welcome/> }
+      if not game.has_begun {
+        <Welcome/>
+      } else if game.now.is_spring() {
+        <SpringVisit on.start_over={await start_over()}/>
+      } else {
+        <Planner/>
+      }
     </section>
     <PelletTray/>
     <dialog.ConfirmDialog/>
@@ -31,7 +38,7 @@ fn start_over() {
   if await dialog.confirm(
     "Start over?",
     detail: detail,
-    accept: "Take in another owl",
+    accept: "Yes, start over",
     is_destructive: true,
   ) {
     game.begin()

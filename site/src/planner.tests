@@ -40,7 +40,7 @@ test "starting over asks first" {
   tab.press("escape")
   expect tab.texts(css(".tonight h2")) == ["Night 4 of 40"]
   tab.click("Start over")
-  tab.click("Take in another owl")
+  tab.click("Yes, start over")
   expect tab.texts(css(".tonight h2")) == ["Night 1 of 40"]
   expect tab.texts(css("[aria-pressed=true]")) == ["4", "In plain sight", "None"]
 }

@@ -2,6 +2,7 @@
 import ./game
 import ./rules/body
 import ./rules/notebook
+import ./spring
 import ./words/advice { Advice }
 import ./words/diary
 
@@ -10,6 +11,8 @@ pub view Report() {
     <p class="account" role="status">
       if game.showing is not none {
         "The light goes…"
+      } else if game.now.is_spring() {
+        {spring.closing_account(game.now)}
       } else if game.entries.last() is some(entry) {
         {diary.account_of(entry)}
       } else {
@@ -17,7 +20,7 @@ pub view Report() {
       }
     </p>
     <div class="findings">
-      <Readings/>
+      if not game.now.is_spring() { <Readings/> }
       if game.pellets.last() is some(pellet) and pellet.night == game.entries.size {
         <button
           class="pellet"

@@ -1,16 +1,16 @@
 // Opens the page part of the way through a season.
 import json
-import test_tabs { BrowserTab, TestColor, css, open_tab }
+import test_tabs { BrowserTab, TestColor, css, open_blank_tab }
 
 import ./art/paint { Point }
 import ./rules/plan { Approach, Plan, Ration }
 import ./rules/season { Move }
 
 pub fn open_season(seed: Int, moves: List<Move>) -> BrowserTab {
-  tab = open_tab("/")
+  tab = open_blank_tab()
   tab.set_frame_rate(4)
   tab.store(:local, "owl", "\{\"seed\":{seed},\"moves\":{json.encode(moves)}}")
-  tab.reload()
+  tab.visit("/")
   tab
 }
 

@@ -37,10 +37,12 @@ fn current_scene(watched: Point, seconds: F64) -> Scene {
     return showing.film.scene_at(F64((Clock.now() - showing.began).ms()) / 1000.0)
   }
 
+  if game.now.is_spring() { return staging.in_spring(game.now, watched, seconds) }
   staging.at_dusk(game.now, game.tonight, watched, seconds)
 }
 
 fn description() -> Text {
+  if game.now.is_spring() { return "The aviary on a spring morning." }
   door = if game.now.is_free { "open" } else { "shut" }
   owl = if staging.resting_place(game.now) is none {
     "She's nowhere to be seen"

@@ -65,7 +65,7 @@ test "a reload during the film keeps the night, and starting over during it drop
 
   tab.click("Let the night pass")
   tab.click("Start over")
-  tab.click("Take in another owl")
+  tab.click("Yes, start over")
   expect readings(tab)[0] == "276 g" and tab.is_visible("Let the night pass")
 }
 

@@ -1,10 +1,13 @@
-// What the picture shows at dusk, while the player makes a plan.
+// What the picture shows at dusk, while the player makes a plan, and on the spring morning.
 import ./art/aviary
 import ./art/bird { Pose }
+import ./art/land
 import ./art/paint { Point }
 import ./art/scene { Scene }
 import ./art/sky { Sky }
+import ./art/volunteer
 import ./rules/calendar
+import ./rules/ending
 import ./rules/notebook { Manner }
 import ./rules/plan { Plan }
 import ./rules/season { Season }
@@ -29,6 +32,29 @@ pub fn at_dusk(season: Season, plan: Plan, pointer: Point, seconds: F64) -> Scen
     mice: if is_winter and not season.is_free { 4 } else { plan.ration },
     approach: if is_winter { :unseen } else { plan.approach },
     drill: if is_winter { none } else { plan.drill },
+  }
+}
+
+pub fn in_spring(season: Season, pointer: Point, seconds: F64) -> Scene {
+  found = ending.ending_of(season)
+  (at, scale, attention) = match found {
+    :wild => (land.oak_branch, 0.62, 0.0)
+    :lodger => (aviary.shelf, 1.0, 0.3)
+    :tame => (volunteer.top_of_hat, 0.9, 1.0)
+    :second_chance => (aviary.perch, 1.0, 0.0)
+    :resident => (aviary.perch, 1.0, 1.0)
+  }
+
+  var owls: List<Pose> = [Pose { at, scale, gaze: gaze_of(at, pointer, attention, seconds) }]
+  if found == :wild {
+    owls.push(Pose { at: land.oak_hollow, scale: 0.42, gaze: Point { x: -0.8, y: 0.1 } })
+  }
+
+  Scene {
+    sky: Sky { time_of_year: :spring, weather: :clear, night: season.tonight() },
+    owls,
+    mice: season.nights.last().map(night => notebook.observe(night).mice_left()) else 0,
+    approach: :openly,
   }
 }
 

@@ -4,6 +4,10 @@ import browser
 import ./paint { Point, disc, fill, oval, scatter, stroke, width }
 import ./sky { Sky, TimeOfYear }
 
+// Where an owl's feet go.
+pub const oak_branch = Point { x: 812.0, y: 235.0 }
+pub const oak_hollow = Point { x: 905.0, y: 260.0 }
+
 table Colors | hills: Str | far: Str  | near: Str | ground: Str | hedge: Str | grass: Str {
   autumn     | "#7d7498"  | "#8f8a6a" | "#a39554" | "#5f6638"   | "#46533f"  | "#333f27"
   winter     | "#9aa3bd"  | "#d3dbea" | "#e3e9f4" | "#f0f4fb"   | "#69708a"  | "#8d8875"

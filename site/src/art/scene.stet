@@ -37,7 +37,7 @@ pub fn draw(pen: CanvasRenderingContext2D, scene: Scene, seconds: F64) {
   for pose in scene.owls { bird.draw(pen, pose, seconds) }
   scene.sky.shade(pen, 0.2)
   scene.sky.draw_behind(pen, seconds)
-  volunteer.draw(pen, scene.approach, seconds)
+  volunteer.draw(pen, scene.approach, scene.sky.time_of_year == :spring, seconds)
   scene.sky.draw_falling(pen, seconds)
 
   pen.font = "italic 30px Georgia, serif"

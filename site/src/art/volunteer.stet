@@ -4,12 +4,12 @@ import browser
 import ../rules/plan { Approach }
 import ./paint { Point, disc, fill, glow, oval, stroke }
 
-pub const top_of_hat = Point { x: 96.0, y: 352.0 }
+pub const top_of_hat = Point { x: 96.0, y: 344.0 }
 
-pub fn draw(pen: CanvasRenderingContext2D, approach: Approach, seconds: F64) {
+pub fn draw(pen: CanvasRenderingContext2D, approach: Approach, is_day: Bool, seconds: F64) {
   match approach {
     :openly => {
-      draw_lantern(pen, seconds)
+      if not is_day { draw_lantern(pen, seconds) }
       draw_person(pen)
     }
     :screened => {
@@ -21,8 +21,6 @@ pub fn draw(pen: CanvasRenderingContext2D, approach: Approach, seconds: F64) {
 }
 
 fn draw_person(pen: CanvasRenderingContext2D) {
-  stroke(pen, "#2f4f4a", 30.0, "M160 510Q216 500 232 436")
-  disc(pen, "#d9a57f", 236.0, 416.0, 13.0)
   fill(pen, "#2a4642", "M-6 540Q0 470 62 458H132Q192 470 200 540Z")
   oval(pen, "#d9a57f", 136.0, 424.0, 7.0, 11.0)
   oval(pen, "#46302a", 96.0, 420.0, 41.0, 40.0)
@@ -43,6 +41,8 @@ fn draw_lantern(pen: CanvasRenderingContext2D, seconds: F64) {
   fill(pen, "#ffdf9a", "M245 440H271L274 474H242Z")
   fill(pen, "#2b2429", "M250 430H266L274 441H242ZM240 473H276V480H240Z")
   oval(pen, "#fffbe8", flame.x, flame.y + 3.0, 5.0, 9.0)
+  stroke(pen, "#2f4f4a", 30.0, "M160 510Q216 500 232 436")
+  disc(pen, "#d9a57f", 236.0, 416.0, 13.0)
 }
 
 fn draw_screen(pen: CanvasRenderingContext2D) {

@@ -1,4 +1,5 @@
 // What the spring visit finds.
+import ./mind { Place }
 import ./notebook
 import ./season { Season }
 
@@ -28,4 +29,11 @@ pub fn ending_of(season: Season) -> Ending {
 
   trusts_people = notebook.manner_of(season.owl.memory.fondness) is :expectant | :devoted
   ending_for(season.is_free, trusts_people, recent_visits(season) > most_visits_if_wild)
+}
+
+// How many meals she got from a place, on the nights when she was free.
+pub fn free_meals_at(season: Season, place: Place) -> Int {
+  season.nights
+    .filter(night => night.home == :fields)
+    .sum(night => night.trips.sum(trip => if trip.place == place { Int(trip.catches) } else { 0 }))
 }

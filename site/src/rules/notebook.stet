@@ -69,6 +69,8 @@ pub fn Entry.trip_to(self, place: mind.Place) -> Trip? {
 
 pub fn Entry.mice_taken(self) -> Int { @trip_to(:shelf)?.catches else 0 }
 
+pub fn Entry.mice_left(self) -> Int { max(0, @plan.ration - @mice_taken()) }
+
 // The latest night on which she was seen, and what was seen.
 pub fn last_sighting(entries: [Entry]) -> (Int, Sighting)? {
   entry = try entries.last_where(entry => entry.sighting is not none)

@@ -1,0 +1,70 @@
+// The spring visit, when the player at last learns how she has been living.
+import ./game
+import ./rules/calendar
+import ./rules/ending { Ending, nights_judged }
+import ./rules/mind { Place }
+import ./rules/season { Season }
+
+table title_of(ending: Ending) -> Str {
+  :wild          => "She has no use for you"
+  :lodger        => "She still comes for dinner"
+  :tame          => "She's so pleased to see you"
+  :second_chance => "There's always next summer"
+  :resident      => "She's staying"
+}
+
+table story_of(ending: Ending) -> Str {
+  :wild          => "She's in the old oak, and she isn't alone. You stand there for an hour, and she never once looks your way. You did it."
+  :lodger        => "She lives free, and she's wary of people. But she hasn't learned to do without the shelf, so somebody has to keep filling it."
+  :tame          => "She's on your hat before you've shut the gate. It's lovely, and she would do the same to any stranger. She saw too much of you."
+  :second_chance => "She came through the winter in the aviary, and still doesn't care for people. When the grass is long, you can try the door again."
+  :resident      => "She wintered in the aviary, and is too fond of people to leave it now. She'll be very good with the school parties."
+}
+
+const places_named: [(Place, Str); 4] = [
+  (:meadow, "Meadow"),
+  (:hedgerow, "Hedgerow"),
+  (:riverbank, "Riverbank"),
+  (:shelf, "Your shelf"),
+]
+
+pub view SpringVisit(on.start_over) {
+  live found = ending.ending_of(game.now)
+
+  <hgroup class="tonight">
+    <p>"The spring visit · {calendar.date_of(game.now.tonight())}"</p>
+    <h2>{title_of(@found)}</h2>
+  </hgroup>
+  <p>{story_of(@found)}</p>
+  if game.now.nights.any(night => night.home == :fields) { <FeedingGrounds/> }
+  <div class="moves">
+    <button on.click={await on.start_over()}>"Take in another owlet"</button>
+  </div>
+}
+
+view FeedingGrounds() {
+  live most = places_named.map(((place, _)) => ending.free_meals_at(game.now, place)).max() else 0
+
+  <h3>"Where she found her meals, while she was free"</h3>
+  <dl class="grounds">
+    for (place, name) in places_named key name {
+      meals = ending.free_meals_at(game.now, place)
+      <dt>{name}</dt>
+      <dd class.shelf={place == :shelf}>
+        <span style.width="{80 * meals / max(@most, 1)}%"></span> "{meals}"
+      </dd>
+    }
+  </dl>
+}
+
+// The last line of the notebook.
+pub fn closing_account(season: Season) -> Text {
+  if not season.is_free { return "She's on her perch, and the door is shut." }
+  visits = ending.recent_visits(season)
+  if visits > 0 {
+    return "She came to the shelf on {visits} of the last {nights_judged} nights."
+  }
+
+  last = season.nights.last_where(night => night.trip_to_shelf() is not none)
+  "Nothing has touched the shelf since {calendar.date_of(last?.number else 1)}."
+}

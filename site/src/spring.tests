@@ -1,0 +1,50 @@
+import test_tabs { css, wait }
+
+import ./art/paint { Point }
+import ./rules/season
+import ./rules/volunteers { Volunteer, play_out }
+import ./saves { account, is_pale, mice_drawn, open_season }
+
+with test_tabs
+
+test "a careful season ends with her in the oak, and a mouse still on the shelf" {
+  moves = play_out(:careful, 3)
+  tab = open_season(3, moves[..moves.size - 1])
+  tab.click("Leave her until spring")
+  tab.click("Leave her be")
+  expect not tab.is_visible("She has no use for you")
+  wait(6s)
+  expect tab.is_visible("She has no use for you") and tab.is_visible("The spring visit · 21 March")
+  expect mice_drawn(tab) == 1 and is_pale(tab, Point { x: 812.0, y: 218.0 })
+
+  // The panel counts her trips, and this counts the meals that her weight is made of.
+  meals = season.replay(3, moves).owl.body.eaten.filter(meal => meal.night >= 21)
+  from_shelf = meals.filter(meal => meal.prey == :white_mouse)
+  shown = tab.texts(css(".grounds dd")).map(text => text.to_int() else -1)
+  expect shown[3] == from_shelf.size and shown.sum() == meals.size
+  expect account(tab)
+    == "Nothing has touched the shelf since {calendar.date_of(from_shelf.last()?.night else 0)}."
+
+  tab.click("Look at her pellet")
+  tab.click("Tease it apart")
+  expect tab.has_text(css(".tray"), "None of this came from you.")
+  tab.click("Put it away")
+  tab.click("Take in another owlet")
+  tab.click("Yes, start over")
+  expect tab.texts(css(".tonight h2")) == ["Night 1 of 40"]
+}
+
+test "each other way of playing has its own ending" {
+  set_time_limit(120s)
+  for (volunteer, title, last_words) in [
+    (Volunteer.doting, "She's so pleased to see you", "of the last 30 nights."),
+    (Volunteer.generous, "She still comes for dinner", "on 30 of the last 30 nights."),
+    (Volunteer.untaught, "There's always next summer", "the door is shut."),
+    (Volunteer.jailer, "She's staying", "the door is shut."),
+  ] {
+    tab = open_season(3, play_out(volunteer, 3))
+    expect tab.texts(css(".tonight h2")) == [title] and account(tab).ends_with(last_words)
+    expect tab.count(css(".grounds")) == (if volunteer == :jailer { 0 } else { 1 })
+    tab.close()
+  }
+}
