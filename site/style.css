@@ -93,7 +93,56 @@ dialog { background: var(--dusk); border-color: var(--line) }
 .advice .link { color: var(--mist); font: inherit }
 .advice strong { margin-right: 0.6rem; color: var(--gold); font: 0.75rem var(--font-sans) }
 
+/* The notebook */
+
+.journal {
+  --ink: #3a3029;
+  --faint: #75685a;
+  --ruling: #d9cdb4;
+  --amber: #c98a2b;
+  --leaf: #4d8f45;
+  --background: #f5eedc;
+  --card: #f5eedc;
+  --border: var(--ruling);
+  grid-column: 1 / -1;
+  display: grid;
+  grid-template-columns: minmax(0, 1fr);
+  gap: 0.75rem;
+  padding: 1rem 1.5rem 1.5rem;
+  border-radius: 14px;
+  background: var(--background);
+  color: var(--ink);
+}
+
+.journal h2 { font-size: 1.4rem; font-style: italic }
+.journal :is(table, thead, tr, th, td) { background: var(--background) }
+.journal .link { text-align: start }
+
+.chart { overflow-x: auto }
+.chart svg { display: block; width: 100%; min-width: 44rem }
+.chart text { fill: var(--faint); font-size: 11px }
+.chart path { fill: none; stroke-linejoin: round }
+.chart .rule { stroke: var(--ruling) }
+.chart .door { stroke: var(--faint); stroke-dasharray: 4 4 }
+.chart .weights { stroke: var(--ink); stroke-width: 1.5 }
+.chart .truth { stroke: #6f8fc4; stroke-width: 1.5 }
+.chart rect.too-light { fill: #f1d9c9 }
+.chart text.too-light { fill: #a0402c }
+
+.legend { display: flex; flex-wrap: wrap; gap: 0.2rem 1.2rem; margin: 0; padding: 0; list-style: none; font-size: 0.8rem }
+.legend li { margin: 0 }
+.legend li::before { content: ""; display: inline-block; width: 0.7rem; height: 0.7rem; margin-right: 0.4rem; border-radius: 2px; background: var(--mark) }
+.legend .weighed::before { border-radius: 50% }
+.legend .truth::before { height: 2px; vertical-align: middle; background: #6f8fc4 }
+
+.weighed { --mark: var(--ink); fill: var(--mark) }
+.taken { --mark: var(--amber); fill: var(--mark) }
+.left { --mark: var(--ruling); fill: var(--mark) }
+.untouched { --mark: var(--leaf); fill: var(--mark) }
+
 /* The spring visit */
+
+.report:not(:has(.readings)) { min-height: 0 }
 
 .panel > h3 { margin-top: 0.5rem; font: 600 0.85rem var(--font-sans) }
 .grounds { display: grid; grid-template-columns: auto 1fr; gap: 0.4rem 0.8rem; margin: 0; font-size: 0.85rem }
@@ -118,6 +167,7 @@ dialog { background: var(--dusk); border-color: var(--line) }
 @media (max-width: 56rem) {
   main { grid-template-columns: minmax(0, 1fr); gap: 0.6rem; padding: 0.6rem 0.6rem 2rem }
   h1 { font-size: 1.25rem }
+  .journal { padding: 1rem }
   .panel { padding: 1rem; gap: 0.75rem }
   .account { font-size: 1.05rem }
   .readings { column-gap: 1.25rem; font-size: 0.9rem }

@@ -1,6 +1,7 @@
 import widgets/dialog
 
 import ./game
+import ./journal { Journal }
 import ./pellet_tray { PelletTray }
 import ./planner { Planner }
 import ./report { Report }
@@ -28,6 +29,7 @@ view Page() {
         <Planner/>
       }
     </section>
+    if game.has_begun { <Journal/> }
     <PelletTray/>
     <dialog.ConfirmDialog/>
   </main>

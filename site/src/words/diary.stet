@@ -2,8 +2,19 @@
 import ../rules/body { Meal }
 import ../rules/notebook { Entry, Manner }
 import ../rules/owl { Trip }
-import ../rules/plan { Drill }
+import ../rules/plan { Approach, Drill }
 import ../rules/prey { Prey }
+
+table whereabouts(approach: Approach) -> Str {
+  :openly   => "in plain sight"
+  :screened => "from behind a screen"
+  :unseen   => "and stayed away"
+}
+
+pub fn plan_of(entry: Entry) -> Text {
+  if entry.home == :care_room { return "Nursed her." }
+  "Put out {entry.plan.ration.with_noun("mouse", "mice")} {whereabouts(entry.plan.approach)}."
+}
 
 pub fn account_of(entry: Entry) -> Text {
   if entry.home == :care_room {

@@ -1,0 +1,45 @@
+import test_tabs { css, in_row }
+
+import ./rules/volunteers { play_out }
+import ./saves { nights, open_season }
+
+with test_tabs
+
+test "the notebook starts blank" {
+  tab = open_season(1, [])
+  expect tab.is_visible("The first page is still blank.") and tab.count(css(".chart circle")) == 0
+}
+
+test "the chart and the rows agree with two nights worked out by hand" {
+  tab = open_season(1, nights(1, 4, :openly) + nights(1, 3, :screened))
+
+  // She weighed 289 g and then 274 g, which are 81 and 96 below the top.
+  expect tab.attribute(css(".weights"), "d") == "M61.8 81L85.3 96"
+  expect tab.count(css("rect.taken")) == 5 and tab.count(css("rect.left")) == 2
+  expect tab.texts(css("tbody td:nth-child(3)"))
+    == ["Put out 3 mice from behind a screen.", "Put out 4 mice in plain sight."]
+  expect tab.texts(css("tbody td:nth-child(5)")) == ["274", "289"]
+}
+
+test "an old pellet can be opened from its row, which tells nothing until then" {
+  tab = open_season(1, nights(1, 4, :openly) + nights(1, 3, :openly))
+  expect tab.texts(css("tbody button")) == ["Not opened yet", "Not opened yet"]
+  tab.click(in_row("289", "Not opened yet"))
+  tab.click("Tease it apart")
+  tab.click("Put it away")
+  expect tab.texts(css("tbody button")) == ["Not opened yet", "4 white mice."]
+}
+
+test "her weight is missing for the nights she stayed away, until the spring fills it in" {
+  set_time_limit(120s)
+  moves = play_out(:careful, 3)
+  tab = open_season(3, moves[..moves.size - 1])
+
+  // Of 36 nights, she stayed away on night 29 and on the last five.
+  expect tab.count(css("circle.weighed")) == 30 and tab.count(css("rect.untouched")) == 6
+  expect tab.texts(css("tbody td:nth-child(5)"))[..6] == ["", "", "", "", "", "348"]
+  expect tab.count(css("path.truth")) == 0
+
+  spring = open_season(3, moves)
+  expect (spring.attribute(css("path.truth"), "d") else "").split('L').list().size == 182
+}
