@@ -1,6 +1,6 @@
 @import "stet/look";
 
-@palette { color: #e8b866 }
+@palette { color: #e8b866; gray: cool }
 
 :root {
   --serif: "Iowan Old Style", "Palatino Linotype", Palatino, Georgia, "Liberation Serif", serif;
@@ -20,9 +20,10 @@ html, body { background: var(--night) }
 
 main {
   display: grid;
-  grid-template-columns: minmax(0, 1fr) 23.5rem;
+  grid-template-columns: minmax(0, 1fr);
   gap: 1rem;
-  max-width: 84rem;
+  /* In a short window the picture shrinks, so that the report and the main button still fit. */
+  max-width: clamp(58rem, (100dvh - 16rem) * 16 / 9 + 27.5rem, 100rem);
   margin: 0 auto;
   padding: 0.9rem 1.5rem 3rem;
   background: none;
@@ -30,7 +31,6 @@ main {
 }
 
 main > header {
-  grid-column: 1 / -1;
   display: flex;
   align-items: center;
   justify-content: space-between;
@@ -40,6 +40,7 @@ main > header {
 h1, h2, h3 { font-family: var(--serif); font-weight: 500; letter-spacing: 0 }
 h1 { margin: 0; font-size: 1.65rem; font-style: italic }
 
+.play { display: grid; grid-template-columns: minmax(0, 1fr) 23.5rem; gap: inherit }
 .view, .panel { background: var(--dusk); border-radius: 14px }
 .view { overflow: hidden }
 .stage { display: block; width: 100%; height: auto }
@@ -48,8 +49,9 @@ h1 { margin: 0; font-size: 1.65rem; font-style: italic }
 
 .panel { display: flex; flex-direction: column; gap: 1rem; padding: 1.25rem; outline: none }
 .panel h2 { font-size: 1.6rem; line-height: 1.15 }
-.panel > p { font: 1.1rem/1.45 var(--serif) }
+.panel > p { margin: 0; font: 1.1rem/1.45 var(--serif) }
 .tonight small { font-size: 1rem; color: var(--mist) }
+.panel > .weather-note { color: var(--mist); font-size: 1rem; font-style: italic }
 .tonight p { color: var(--mist) }
 
 .picker { display: grid; gap: 0.35rem; min-width: 0; margin: 0; padding: 0; border: 0 }
@@ -77,13 +79,15 @@ h1 { margin: 0; font-size: 1.65rem; font-style: italic }
 .low-weight h3 { color: var(--ember); font-size: 1.2rem }
 .low-weight button { min-height: 2.5rem; border: 0; background: var(--ember); color: var(--night) }
 
+dialog h2 { font-size: 1.4rem }
 dialog { background: var(--dusk); border-color: var(--line) }
 
 /* The morning report */
 
 /* The least height keeps the main button from moving as the report's text changes. */
 .report { display: grid; align-content: start; min-height: 11rem; gap: 0.7rem; padding: 0.9rem 1.25rem 1rem }
-.account { font: 1.2rem/1.35 var(--serif) }
+.report:not(:has(.readings)) { min-height: 0 }
+.account { margin: 0; font: 1.2rem/1.35 var(--serif) }
 .findings { display: flex; flex-wrap: wrap; align-items: center; justify-content: space-between; gap: 0.6rem }
 .readings { display: flex; flex-wrap: wrap; gap: 0.5rem 2.5rem; margin: 0 }
 .readings dt { font-size: 0.75rem; color: var(--mist) }
@@ -104,7 +108,6 @@ dialog { background: var(--dusk); border-color: var(--line) }
   --background: #f5eedc;
   --card: #f5eedc;
   --border: var(--ruling);
-  grid-column: 1 / -1;
   display: grid;
   grid-template-columns: minmax(0, 1fr);
   gap: 0.75rem;
@@ -116,7 +119,8 @@ dialog { background: var(--dusk); border-color: var(--line) }
 
 .journal h2 { font-size: 1.4rem; font-style: italic }
 .journal :is(table, thead, tr, th, td) { background: var(--background) }
-.journal .link { text-align: start }
+.journal td { white-space: normal }
+.journal .link { min-width: 10rem; justify-content: start; text-align: start }
 
 .chart { overflow-x: auto }
 .chart svg { display: block; width: 100%; min-width: 44rem }
@@ -142,7 +146,6 @@ dialog { background: var(--dusk); border-color: var(--line) }
 
 /* The spring visit */
 
-.report:not(:has(.readings)) { min-height: 0 }
 
 .panel > h3 { margin-top: 0.5rem; font: 600 0.85rem var(--font-sans) }
 .grounds { display: grid; grid-template-columns: auto 1fr; gap: 0.4rem 0.8rem; margin: 0; font-size: 0.85rem }
@@ -158,15 +161,16 @@ dialog { background: var(--dusk); border-color: var(--line) }
 .pellet::before { content: ""; flex: none; width: 1.3rem; height: 0.75rem; border-radius: 50%; background: #8d8072; rotate: -20deg }
 
 .tray { width: min(44rem, 94vw, 118dvh); max-width: none }
-.tray h2 { font-size: 1.4rem }
 .tray canvas { display: block; width: 100%; height: auto; border-radius: var(--radius); cursor: crosshair; touch-action: none }
 .tray footer { display: flex; flex-wrap: nowrap; align-items: center; justify-content: space-between; gap: 1rem; min-height: 3.8rem }
 .tray footer p { font: 1.05rem/1.3 var(--serif) }
 .tray footer button { flex: none; background: var(--gold); color: var(--night) }
 
 @media (max-width: 56rem) {
-  main { grid-template-columns: minmax(0, 1fr); gap: 0.6rem; padding: 0.6rem 0.6rem 2rem }
+  main { gap: 0.6rem; padding: 0.6rem 0.6rem 2rem }
   h1 { font-size: 1.25rem }
+  .play { grid-template-columns: minmax(0, 1fr) }
+  .report { padding-inline: 1rem }
   .journal { padding: 1rem }
   .panel { padding: 1rem; gap: 0.75rem }
   .account { font-size: 1.05rem }

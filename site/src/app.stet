@@ -13,29 +13,33 @@ view Page() {
     <header>
       <h1>"The Owl Who Should Leave"</h1>
       if game.has_begun {
-        <button class="ghost" on.click={await start_over()}>"Start over"</button>
+        <button class="ghost" on.click={start_over()}>"Start over"</button>
       }
     </header>
-    <div class="view">
-      <Stage/>
-      if game.has_begun { <Report/> }
+    <div class="play">
+      <div class="view">
+        <Stage/>
+        <Report/>
+      </div>
+      <section class="panel" id="panel" aria-label="What to do" tabindex="-1">
+        if not game.has_begun {
+          <Welcome/>
+        } else if game.now.is_spring() {
+          <SpringVisit on.start_over={start_over()}/>
+        } else {
+          <Planner/>
+        }
+      </section>
     </div>
-    <section class="panel" id="panel" aria-label="What to do" tabindex="-1">
-      if not game.has_begun {
-        <Welcome/>
-      } else if game.now.is_spring() {
-        <SpringVisit on.start_over={await start_over()}/>
-      } else {
-        <Planner/>
-      }
-    </section>
     if game.has_begun { <Journal/> }
     <PelletTray/>
     <dialog.ConfirmDialog/>
   </main>
 }
 
-fn start_over() {
+action start_over() {
+  skip if running
+
   detail = "This owl's season will be forgotten."
   if await dialog.confirm(
     "Start over?",

@@ -1,6 +1,6 @@
 import test_tabs { css, open_tab, wait }
 
-import ./saves { account, open_season, pass_night, readings }
+import ./saves { account, nights, open_season, pass_night, readings }
 
 with test_tabs
 
@@ -38,4 +38,30 @@ test "a save that can't be read gives a fresh start" {
   tab.store(:local, "owl", `{"seed":1,"moves":[{"step_away":99}]}`)
   tab.reload()
   expect tab.is_visible("Take her in")
+}
+
+test "the page fits a phone, where the film and then the warning are brought into view" {
+  tab = open_season(1, nights(1, 3, :openly))
+  tab.resize(360, 700)
+  expect not tab.overflows_horizontally(css("html"))
+  tab.click("0 mice")
+  tab.click("Let the night pass")
+  wait(1s)
+  expect tab.bounding_box(css(".stage")).y >= -1.0
+  wait(4s)
+  warning = tab.bounding_box(css(".low-weight"))
+  expect warning.y >= 0.0 and warning.y + warning.height <= 701.0
+}
+
+test "the game goes on when the browser has no room to save it" {
+  tab = open_season(1, [])
+  tab.set_storage_full(true)
+  pass_night(tab)
+  pass_night(tab)
+  expect readings(tab)[0] == "301 g"
+}
+
+test "random presses never break the page" {
+  set_time_limit(120s)
+  open_season(1, nights(12, 3, :openly)).run_random_steps(40)
 }

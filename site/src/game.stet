@@ -84,6 +84,9 @@ action show(film: Film, before: Season) {
 
   if not wants_stillness() {
     @showing = Showing { film, before, began: Clock.now() }
+
+    // On a narrow screen, the picture is well above the button.
+    if Window.matches_media("(max-width: 56rem)") { Window.scroll_into_view("stage") }
     await sleep(Duration.from_ms((1000.0 * film.seconds()).to_int_clamped()))
     @showing = none
   }
@@ -91,7 +94,7 @@ action show(film: Film, before: Season) {
   await sleep(grace)
 }
 
-fn skip_film() {
+pub fn skip_film() {
   show.stop()
   @showing = none
 }

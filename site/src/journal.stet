@@ -28,7 +28,7 @@ pub view Journal() {
     data_table.column("plan", "You", sortable: false),
     data_table.column("account", "She", sortable: false),
     data_table.column("weight", "Grams", numeric: true),
-    data_table.column("pellet", "Pellet", sortable: false, width: 220, has_data: false),
+    data_table.column("pellet", "Pellet", sortable: false, has_data: false),
   ]
   live rows = game.entries.map(row_of)
   live table = data_table.table(

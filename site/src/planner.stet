@@ -49,6 +49,12 @@ table drill_hint(drill: Drill?) -> Str {
   some(:live_mouse) => "The real thing, and a real meal if she can catch it."
 }
 
+table weather_note(weather: Weather) -> Str {
+  :clear or :cloudy => "A quiet night. She'll hear every rustle in the grass."
+  :windy            => "The wind will cover the sound of small feet. Hunting will be harder."
+  :rain             => "Her feathers aren't waterproof. She won't catch much tonight."
+}
+
 view WeatherIcon(weather: Weather) {
   match weather {
     :clear => <Icon name={icons.moon_star}/>
@@ -85,15 +91,17 @@ view Heading() {
 view AutumnPlan() {
   <RationPicker/>
   <ApproachPicker/>
-  if not game.now.is_free { <DrillPicker/> }
+  if game.now.is_free {
+    <p class="weather-note">{weather_note(game.now.forecast())}</p>
+  } else {
+    <DrillPicker/>
+  }
   <div class="moves">
     if game.now.allows(:open_door) {
-      <button disabled={game.showing is not none} on.click={await open_door()}>
-        "Open the door"
-      </button>
+      <button disabled={game.showing is not none} on.click={open_door()}>"Open the door"</button>
     }
     if game.now.allows(:step_away(game.tonight.ration)) {
-      <button disabled={game.showing is not none} on.click={await leave_early()}>
+      <button disabled={game.showing is not none} on.click={leave_early()}>
         "Leave her until spring"
       </button>
     }
@@ -122,14 +130,18 @@ view MainButton(label: Str, move: Move) {
   </button>
 }
 
-fn open_door() {
+action open_door() {
+  skip if running
+
   detail = "It stays open. From then on, you'll have only the shelf and her pellets to go by."
   if await dialog.confirm("Open the door?", detail: detail, accept: "Open it", decline: "Not yet") {
     game.play(:open_door)
   }
 }
 
-fn leave_early() {
+action leave_early() {
+  skip if running
+
   ration = game.tonight.ration
   detail = "A neighbor will put {ration.with_noun("mouse", "mice")} on the shelf each night, and "
     + "call you if the scale ever shows her too light."

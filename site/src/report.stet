@@ -20,7 +20,7 @@ pub view Report() {
       }
     </p>
     <div class="findings">
-      if not game.now.is_spring() { <Readings/> }
+      if game.has_begun and not game.now.is_spring() { <Readings/> }
       if game.pellets.last() is some(pellet) and pellet.night == game.entries.size {
         <button
           class="pellet"
@@ -31,7 +31,9 @@ pub view Report() {
         </button>
       }
     </div>
-    if advice.advice_for(game.now) is some(tip) { <Warden tip={tip} key={game.now.tonight()}/> }
+    if game.has_begun and advice.advice_for(game.now) is some(tip) {
+      <Warden tip={tip} key={game.now.tonight()}/>
+    }
   </section>
 }
 

@@ -38,7 +38,7 @@ pub view SpringVisit(on.start_over) {
   <p>{story_of(@found)}</p>
   if game.now.nights.any(night => night.home == :fields) { <FeedingGrounds/> }
   <div class="moves">
-    <button on.click={await on.start_over()}>"Take in another owlet"</button>
+    <button on.click={on.start_over()}>"Take in another owlet"</button>
   </div>
 }
 

@@ -9,8 +9,18 @@ import ./staging
 // Where the pointer last was, in the scene's units.
 var pointer = Point { x: 392.0, y: 200.0 }
 
+// She watches the pointer all over the page, and not just inside her picture.
+fn follow_pointer(canvas: HTMLCanvasElement) {
+  document.on_pointermove(move => {
+    box = canvas.get_bounding_client_rect()
+    scale = paint.width / max(box.width, 1.0)
+    @pointer = Point { x: (move.client_x - box.left) * scale, y: (move.client_y - box.top) * scale }
+  })
+}
+
 fn animate(canvas: HTMLCanvasElement) {
   pen = canvas.get_context("2d") else return
+  follow_pointer(canvas)
 
   // These two trail behind what they follow, so that nothing jumps.
   var watched = @pointer, door = door_wanted()
@@ -56,14 +66,12 @@ fn description() -> Text {
 pub view Stage() {
   <canvas
     class="stage"
+    id="stage"
     width="1600"
     height="900"
     role="img"
     aria-label={description()}
-    on.pointermove={
-      scale = paint.width / event.width
-      @pointer = Point { x: event.x * scale, y: event.y * scale }
-    }
+    on.click={game.skip_film()}
     on.mount={await animate(element)}
   ></canvas>
 }

@@ -1,4 +1,4 @@
-import test_tabs { role, wait }
+import test_tabs { css, role, wait }
 
 import ./saves { color_in_scene, is_owl_on_perch, mice_drawn, nights, open_season, readings }
 
@@ -74,4 +74,25 @@ test "with reduced motion, there's no film" {
   tab.set_reduced_motion(true)
   tab.click("Let the night pass")
   expect readings(tab)[0] == "289 g"
+}
+
+test "a tap on the picture skips the film" {
+  tab = open_season(1, [])
+  tab.click("Let the night pass")
+  tab.click(css(".stage"))
+  expect readings(tab)[0] == "289 g"
+}
+
+test "the owlet turns her face to follow the pointer, even outside the picture" {
+  tab = open_season(1, [])
+  tab.set_reduced_motion(true)
+
+  // Her right eye is here only while she looks toward the panel.
+  eye = Point { x: 417.0, y: 212.0 }
+  tab.point_at(css(".stage"), 10.0, 175.0)
+  wait(1s)
+  expect color_in_scene(tab, eye).r > 100
+  tab.hover("4 mice")
+  wait(1s)
+  expect color_in_scene(tab, eye).r < 60
 }

@@ -6,7 +6,7 @@ import ./rules/night { low_weight }
 
 pub view Warning() {
   if game.now.is_underweight() {
-    <div class="low-weight" role="alert">
+    <div class="low-weight" id="warning" role="alert" on.mount={Window.scroll_into_view("warning")}>
       <h3><Icon name={icons.triangle_alert}/> " She's down to {game.now.owl.body.weight} g"</h3>
       <p>
         if game.now.is_critical() {

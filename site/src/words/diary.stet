@@ -54,8 +54,23 @@ table quarry(drill: Drill) -> Str {
 
 fn practice_sentence(drill: Drill, practice: Trip?) -> Text {
   trip = practice else return "She wasn't hungry enough to bother with {quarry(drill)}."
-  pounces = trip.tries.with_noun("pounce", "pounces")
-  "She made {pounces} at {quarry(drill)}, and {trip.catches} struck home."
+  outcome = if trip.catches == 0 {
+    "and missed"
+  } else if trip.catches == trip.tries {
+    "without a miss"
+  } else {
+    "and scored {times(trip.catches)}"
+  }
+
+  "She pounced {times(trip.tries)} at {quarry(drill)}, {outcome}."
+}
+
+fn times(count: Int) -> Text {
+  match count {
+    1 => "once"
+    2 => "twice"
+    else => "{count} times"
+  }
 }
 
 pub table manner_in_words(manner: Manner) -> Str {

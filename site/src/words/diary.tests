@@ -21,7 +21,13 @@ expect told(:aviary, 2, :crickets, [took(2, 2)])
   == "She took both mice. She wasn't hungry enough to bother with the crickets."
 
 expect told(:aviary, 3, :lure, [took(3, 3), Trip { place: :practice, tries: 3, catches: 1 }])
-  == "She took all 3 mice. She made 3 pounces at the lure, and 1 struck home."
+  == "She took all 3 mice. She pounced 3 times at the lure, and scored once."
+
+expect practice_sentence(:lure, Trip { place: :practice, tries: 1, catches: 0 })
+  == "She pounced once at the lure, and missed."
+
+expect practice_sentence(:live_mouse, Trip { place: :practice, tries: 2, catches: 2 })
+  == "She pounced twice at the live mice, without a miss."
 
 fn meals_of(eaten: [Prey]) -> List<Meal> { eaten.map(prey => Meal { number: 0, night: 1, prey }) }
 
