@@ -54,9 +54,7 @@ pub view Chart() {
 
 view Axes() {
   <rect class="too-light" x={left} y={y_of(low_weight)} width={right - left} height="60"/>
-  <text class="too-light" x={right - 8.0} y={y_of(low_weight) + 18} text-anchor="end">
-    "Too light"
-  </text>
+  <text class="too-light" x={left + 8.0} y={y_of(low_weight) + 54}>"Too light"</text>
   for weight in [low_weight, 300, 350] {
     <path class="rule" d="M{left} {y_of(weight)}H{right}"/>
     <text x={left - 8.0} y={y_of(weight) + 4} text-anchor="end">"{weight} g"</text>
@@ -72,7 +70,7 @@ view Axes() {
   if game.entries.first_where(entry => entry.home == :fields) is some(first) {
     x = x_of(first.night) - @column / 2.0
     <path class="door" d="M{x} 0V{shelf_floor}"/>
-    <text x={x + 6.0} y="100">"Door opened"</text>
+    <text x={x - 6.0} y="100" text-anchor="end">"Door opened"</text>
   }
 }
 

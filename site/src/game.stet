@@ -21,7 +21,8 @@ const first_plan = Plan { ration: 4, approach: :openly }
 
 live saved = storage.slot("owl", Saved {}, on.outside_change: forget_evening())
 
-// What the player has picked for tonight, if they've changed anything since last night.
+// What the player last picked. Until they pick something, tonight's plan is the same as last
+// night's.
 var chosen: Plan? = none
 
 pub var showing: Showing? = none
@@ -70,7 +71,9 @@ pub fn play(move: Move) {
   match move {
     :spend_night(_) => show(film.of_night(before, entry), before)
     :step_away(_) => show(:time_lapse(before, entry.night - before.nights.size), before)
-    :open_door | :bring_back => {}
+    // The plan that made her ill isn't offered again.
+    :bring_back => @chosen = none
+    :open_door => {}
   }
 }
 

@@ -32,7 +32,7 @@ table approach_hint(approach: Approach, is_free: Bool) -> Str {
   :unseen   | false => "She begins to forget you, if she dares to eat alone."
   :openly   | true  => "You'll find every pellet, but she'll see you looking."
   :screened | true  => "You'll find most pellets, but she won't forget you."
-  :unseen   | true  => "You'll find few pellets, and she'll go on forgetting you."
+  :unseen   | true  => "You'll miss half of her pellets, but she'll forget you."
 }
 
 table drill_label(drill: Drill?) -> Str {

@@ -19,12 +19,14 @@ test "the warning comes on the first light morning, and goes once she's fed up" 
 
 test "once she's very weak, bringing her back is all that's left" {
   tab = open_season(1, nights(2, 0, :unseen))
+  tab.click("0 mice")
   pass_night(tab)
   expect tab.has_text(css(".low-weight"), "213 g") and not tab.is_visible("Let the night pass")
 
   tab.click("Bring her back")
   expect account(tab) == "She spent the night indoors, and took 5 mice from your hand."
   expect readings(tab)[0] == "310 g" and tab.texts(css(".tonight h2")) == ["Night 8 of 40"]
+  expect tab.texts(css("[aria-pressed=true]"))[0] == "4"
 }
 
 test "a free owl who is failing is brought back to the aviary" {

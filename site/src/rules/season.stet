@@ -133,8 +133,8 @@ fn chance_of_pellet(evening: Evening) -> Int {
   if not evening.is_free { return 100 }
   match evening.plan.approach {
     :openly => 100
-    :screened => 70
-    :unseen => 35
+    :screened => 80
+    :unseen => 50
   }
 }
 

@@ -1,4 +1,5 @@
 import ./calendar { last_autumn_night }
+import ./plan { Approach }
 
 const by_hand = Move.spend_night(Plan { ration: 4, approach: :openly })
 const starve = Move.spend_night(Plan { ration: 0, approach: :unseen })
@@ -42,4 +43,32 @@ test "there's always a move to make until spring" (seed: u16, moves: List<Move>)
   season = replay(seed, moves)
   expect season.is_spring()
     != [by_hand, :bring_back, :step_away(0)].any(move => season.allows(move))
+}
+
+test "the nearer you go, the more of a free owl's pellets you find" {
+  for (approach, fewest, most) in [
+    (Approach.openly, 100, 100),
+    (Approach.screened, 70, 90),
+    (Approach.unseen, 38, 62),
+  ] {
+    moves = List.filled(11, by_hand) + [:open_door, :spend_night(Plan { ration: 4, approach })]
+    pellets = List.filled_by(100, seed => replay(seed, moves).owl.body.found_pellets().size - 11)
+    expect fewest <= pellets.sum() <= most
+  }
+}
+
+test "a bare shelf doesn't count as an untouched one" {
+  plan = Plan { ration: 0, approach: :unseen }
+  away = Night {
+    number: 30,
+    weather: :clear,
+    home: :fields,
+    plan,
+    trips: [],
+    weight: 350,
+    fondness: 0,
+  }
+
+  expect not away.is_shelf_untouched()
+  expect Night { ..away, plan: Plan { ..plan, ration: 1 } }.is_shelf_untouched()
 }
