@@ -65,6 +65,7 @@ pub fn closing_account(season: Season) -> Text {
     return "She came to the shelf on {visits} of the last {nights_judged} nights."
   }
 
-  last = season.nights.last_where(night => night.trip_to_shelf() is not none)
-  "Nothing has touched the shelf since {calendar.date_of(last?.number else 1)}."
+  last_visit = season.nights.find_last_where(night => night.trip_to_shelf() is not none)
+    else return "She has never once touched the shelf."
+  "Nothing has touched the shelf since {calendar.date_of(last_visit + 1)}."
 }

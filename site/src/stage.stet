@@ -34,8 +34,18 @@ fn animate(canvas: HTMLCanvasElement) {
 
     seconds = if game.wants_stillness() { 0.0 } else { frame / 1000.0 }
 
+    fit_to_screen(canvas)
     scene.draw(pen, Scene { ..current_scene(watched, seconds), door }, seconds)
   }
+}
+
+// Gives the canvas as many pixels as it covers, so that it's sharp and no work is wasted.
+fn fit_to_screen(canvas: HTMLCanvasElement) {
+  pixels = F64(canvas.client_width) * min(window.device_pixel_ratio, 2.0)
+  sixteenths = (pixels / 16.0).ceil().to_int_clamped(20, 160)
+  if canvas.width == 16 * sixteenths { return }
+  canvas.width = 16 * sixteenths
+  canvas.height = 9 * sixteenths
 }
 
 fn door_wanted() -> F64 {
@@ -71,7 +81,7 @@ pub view Stage() {
     height="900"
     role="img"
     aria-label={description()}
-    on.click={game.skip_film()}
+    on.pointerup={game.skip_film()}
     on.mount={await animate(element)}
   ></canvas>
 }

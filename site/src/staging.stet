@@ -53,7 +53,7 @@ pub fn in_spring(season: Season, pointer: Point, seconds: F64) -> Scene {
   Scene {
     sky: Sky { time_of_year: :spring, weather: :clear, night: season.tonight() },
     owls,
-    mice: season.nights.last().map(night => notebook.observe(night).mice_left()) else 0,
+    mice: if season.nights.last() is some(last) { notebook.observe(last).mice_left() } else { 0 },
     approach: :openly,
   }
 }

@@ -83,8 +83,9 @@ fn Owl.visit(edit self, place: Place, evening: Evening, edit rng: Rng) -> Trip {
   trip
 }
 
-// Practice is play, so even a miss is worth something. The shelf is remembered for
-// all that it held, even if she was too full to finish.
+// What a trip is worth in her memory, in grams. The shelf counts for all that it held, even if she
+// was too full to finish. Practice is play, so even a miss is worth something, and a meal that she
+// caught in the wild counts double.
 fn worth_of(trip: Trip, grams_eaten: Int) -> Int {
   match trip.place {
     :shelf => trip.tries * Prey.white_mouse.grams

@@ -2,11 +2,11 @@
 import json { Json }
 import random
 
+import ./body
 import ./calendar { fledging_night, last_winter_night }
 import ./night { Night, low_weight }
 import ./owl { Evening, Owl }
 import ./plan { Plan, Ration }
-import ./body
 
 // Below this weight, nothing can be done but to bring her back.
 const critical_weight = 225
@@ -32,7 +32,7 @@ pub type Season {
   claim @owl.body.weight > 200
   // The weight that's written down each morning is her real one.
   claim @owl.body.weight == (@nights.last()?.weight else body.arrival_weight)
-  // A night on which she's too light is never one on which she stayed away from the scale.
+  // If she stayed away from the shelf, she was well above the warning weight.
   claim every night in @nights { night.weight > 290 or night.trip_to_shelf() is not none }
 
 pub fn Season.new(seed: Int) -> Season { Season { seed } }
