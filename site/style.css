@@ -163,7 +163,7 @@ dialog { background: var(--dusk); border-color: var(--line) }
 .tray { width: min(44rem, 94vw, 118dvh); max-width: none }
 .tray canvas { display: block; width: 100%; height: auto; border-radius: var(--radius); cursor: crosshair; touch-action: none }
 .tray footer { display: flex; flex-wrap: nowrap; align-items: center; justify-content: space-between; gap: 1rem; min-height: 3.8rem }
-.tray footer p { font: 1.05rem/1.3 var(--serif) }
+.tray footer p { margin: 0; font: 1.05rem/1.3 var(--serif) }
 .tray footer button { flex: none; background: var(--gold); color: var(--night) }
 
 @media (max-width: 56rem) {

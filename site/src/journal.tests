@@ -15,6 +15,7 @@ test "the chart and the rows agree with two nights worked out by hand" {
 
   // She weighed 289 g and then 274 g, which are 81 and 96 below the top.
   expect tab.attribute(css(".weights"), "d") == "M61.8 81L85.3 96"
+  expect tab.count(css(`circle[cy="81"]`)) == 1 and tab.count(css(`circle[cy="96"]`)) == 1
   expect tab.count(css("rect.taken")) == 5 and tab.count(css("rect.left")) == 2
   expect tab.texts(css("tbody td:nth-child(3)"))
     == ["Put out 3 mice from behind a screen.", "Put out 4 mice in plain sight."]

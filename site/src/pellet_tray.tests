@@ -60,3 +60,15 @@ test "a single mouse makes no pellet, and turns up in the next one" {
   tab.click("Tease it apart")
   expect contents(tab) == ["5 white mice."]
 }
+
+test "the tray shows one skull for each meal" {
+  tab = open_season(1, nights(1, 3, :openly))
+  tab.click("Look at her pellet")
+  tab.click("Tease it apart")
+  wait(2s)
+  scale = tab.bounding_box(tray).width / 640.0
+  is_bone = [78.0, 212.0, 346.0, 480.0, 580.0].map(
+    x => tab.color_at(tray, x * scale, 174.0 * scale).r > 220
+  )
+  expect is_bone == [false, true, true, true, false]
+}

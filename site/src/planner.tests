@@ -52,3 +52,11 @@ test "two tabs share one owl" {
   pass_night(second)
   expect readings(first)[0] == "301 g" and readings(second)[0] == "301 g"
 }
+
+test "the forecast is for the coming night, and says what it means for her hunting" {
+  tab = open_season(3, play_out(:careful, 3)[..21])
+  expect tab.has_text(css(".tonight"), "Rain") and tab.has_text(css(".weather-note"), "waterproof")
+  pass_night(tab)
+  expect tab.texts(css("tbody td:nth-child(2)"))[0] == "Rain"
+  expect tab.has_text(css(".tonight"), "Cloudy") and tab.has_text(css(".weather-note"), "quiet")
+}

@@ -96,3 +96,15 @@ test "the owlet turns her face to follow the pointer, even outside the picture" 
   wait(1s)
   expect color_in_scene(tab, eye).r < 60
 }
+
+test "the door swings out over the fields when it's opened" {
+  tab = open_season(1, nights(11, 4, :openly))
+  tab.set_reduced_motion(true)
+  outer_edge = Point { x: 726.0, y: 230.0 }
+  wait(1s)
+  sky = color_in_scene(tab, outer_edge)
+  tab.click("Open the door")
+  tab.click("Open it")
+  wait(4s)
+  expect color_in_scene(tab, outer_edge).b < sky.b - 30
+}

@@ -33,3 +33,14 @@ test "in a whole season, the pellets hold each meal once, in the order she ate t
     expect in_pellets == body.eaten[..in_pellets.size] and body.eaten.size - in_pellets.size <= 1
   }
 }
+
+test "three visits in the last month are a wild owl's, and four are a lodger's" {
+  seasons = List.filled_by(120, seed => season.replay(seed, play_out(:careful, seed)))
+  for (visits, expected) in [(3, Ending.wild), (4, Ending.lodger)] {
+    matching = seasons.filter(
+      played => played.nights[152..].count(night => night.trip_to_shelf() is not none) == visits
+    )
+
+    expect not matching.is_empty() and matching.all(played => ending_of(played) == expected)
+  }
+}
