@@ -66,7 +66,8 @@ view WeatherIcon(weather: Weather) {
 
 pub view Planner() {
   <Heading/>
-  <Warning/>
+  // Each morning's warning is a new one, so that it's announced and brought into view again.
+  <Warning key={game.now.tonight()}/>
   if game.now.is_critical() { return }
   if game.now.is_winter() { <WinterPlan/> } else { <AutumnPlan/> }
 }

@@ -1,4 +1,4 @@
-import test_tabs { css, open_tab, role }
+import test_tabs { css, wait }
 
 import ./saves { account, nights, open_season, pass_night, readings }
 
@@ -46,4 +46,16 @@ test "the winter is interrupted if she gets too light" {
   expect tab.is_visible(
     "It's too cold to let her out now. She'll winter in the aviary, and be well fed."
   )
+}
+
+test "on a phone, each light morning in a row brings the warning back into view" {
+  tab = open_season(1, nights(1, 0, :unseen))
+  tab.resize(360, 560)
+  for weight in [232, 213] {
+    tab.click("Let the night pass")
+    wait(5s)
+    expect tab.has_text(css(".low-weight"), "{weight} g")
+    warning = tab.bounding_box(css(".low-weight"))
+    expect warning.y >= 0.0 and warning.y + warning.height <= 561.0
+  }
 }
