@@ -120,6 +120,7 @@ dialog { background: var(--dusk); border-color: var(--line) }
 .journal h2 { font-size: 1.4rem; font-style: italic }
 .journal :is(table, thead, tr, th, td) { background: var(--background) }
 .journal td { white-space: normal }
+.journal td .too-light { color: #a0402c; white-space: nowrap }
 .journal .link { min-width: 10rem; justify-content: start; text-align: start }
 
 .chart { overflow-x: auto }

@@ -7,7 +7,7 @@ import ./game
 import ./rules/notebook { Entry }
 import ./words/diary
 
-data Row { night: Int, weather: Text, plan: Text, account: Text, weight: Int? }
+data Row { night: Int, weather: Text, plan: Text, account: Text, weight: Int?, is_warning: Bool }
 Row is fields.Fields
 
 fn row_of(entry: Entry) -> Row {
@@ -17,6 +17,7 @@ fn row_of(entry: Entry) -> Row {
     plan: diary.plan_of(entry),
     account: diary.account_of(entry),
     weight: entry.sighting?.weight,
+    is_warning: entry.is_warning(),
   }
 }
 
@@ -53,6 +54,7 @@ pub view Journal() {
           <PelletCell night={row.night}/>
         } else {
           "{@table.cell_text(row, field)}"
+          if field == "weight" and row.is_warning { " " <strong class="too-light">"Too light"</strong> }
         }
       }
     </data_table.Table>

@@ -6,10 +6,15 @@ import ./art/paint { Point }
 import ./rules/plan { Approach, Plan, Ration }
 import ./rules/season { Move }
 
+// The page takes this as another tab's save, which is much quicker than opening it again.
+pub fn load_season(tab: BrowserTab, seed: Int, moves: List<Move>) {
+  tab.store(:local, "owl", "\{\"seed\":{seed},\"moves\":{json.encode(moves)}}")
+}
+
 pub fn open_season(seed: Int, moves: List<Move>) -> BrowserTab {
   tab = open_blank_tab()
   tab.set_frame_rate(4)
-  tab.store(:local, "owl", "\{\"seed\":{seed},\"moves\":{json.encode(moves)}}")
+  load_season(tab, seed, moves)
   tab.visit("/")
   tab
 }

@@ -1,25 +1,26 @@
-// The warning that she's too light, which is drawn whenever she is.
+// The warning that she's too light. The rules say when there is one, and this only draws it.
 import icons { Icon }
 
 import ./game
 import ./rules/night { low_weight }
+import ./rules/notebook
 
 pub view Warning() {
-  if game.now.is_underweight() {
-    <div class="low-weight" id="warning" role="alert" on.mount={Window.scroll_into_view("warning")}>
-      <h3><Icon name={icons.triangle_alert}/> " She's down to {game.now.owl.body.weight} g"</h3>
-      <p>
-        if game.now.is_critical() {
-          "She's too weak for another night like that. She has to come indoors now."
-        } else {
-          "Under {low_weight} g is too light. Feed her well tonight, or nurse her indoors, which "
-          "is safe but makes her fonder of you."
-        }
-        if game.now.is_free and game.now.is_winter() { " She would stay in until spring." }
-      </p>
-      <button disabled={game.showing is not none} on.click={game.play(:bring_back)}>
-        "Bring her back"
-      </button>
-    </div>
-  }
+  weight = notebook.warning_for(game.now) else return
+
+  <div class="low-weight" id="warning" role="alert" on.mount={Window.scroll_into_view("warning")}>
+    <h3><Icon name={icons.triangle_alert}/> " She's down to {weight} g"</h3>
+    <p>
+      if game.now.is_critical() {
+        "She's too weak for another night like that. She has to come indoors now."
+      } else {
+        "Under {low_weight} g is too light. Feed her well tonight, or nurse her indoors, which "
+        "is safe but makes her fonder of you."
+      }
+      if game.now.is_free and game.now.is_winter() { " She would stay in until spring." }
+    </p>
+    <button disabled={game.showing is not none} on.click={game.play(:bring_back)}>
+      "Bring her back"
+    </button>
+  </div>
 }

@@ -1,6 +1,8 @@
 import test_tabs { css, wait }
 
-import ./saves { account, nights, open_season, pass_night, readings }
+import ./rules/plan { Ration }
+import ./rules/season { Move }
+import ./saves { account, load_season, nights, open_season, pass_night, readings }
 
 with test_tabs
 
@@ -57,5 +59,57 @@ test "on a phone, each light morning in a row brings the warning back into view"
     expect tab.has_text(css(".low-weight"), "{weight} g")
     warning = tab.bounding_box(css(".low-weight"))
     expect warning.y >= 0.0 and warning.y + warning.height <= 561.0
+  }
+}
+
+// For each weight under 280 g that hand-feeding can bring her to, some moves that do it. This is
+// worked out without the game: a day costs a twelfth of her weight, and a mouse gives 9 g.
+fn ways_to_each_weight() -> Map<Int, List<Move>> {
+  var ways = Map<Int, List<Move>>()
+  ways[276] = []
+  for _ in 0..8 {
+    for weight, moves in copy ways {
+      for ration in 0..=4 {
+        next = weight - weight / 12 + 9 * ration
+        if weight >= 225 and next < 280 and not ways.has(next) {
+          ways[next] = moves + nights(1, ration, :openly)
+        }
+      }
+    }
+  }
+
+  ways
+}
+
+test "at every weight under 260 g she can be brought back from a warning, and at no other" {
+  set_time_limit(120s)
+  ways = ways_to_each_weight()
+  expect [207, 224, 225, 259, 260].all(weight => ways.has(weight))
+
+  tab = open_season(1, [])
+  for weight, moves in ways {
+    load_season(tab, 1, moves)
+    expect readings(tab)[0] == "{weight} g"
+    expect tab.is_visible("Let the night pass") == (weight >= 225)
+    if weight >= 260 {
+      expect tab.count(css(".low-weight")) == 0 and not tab.is_visible("Bring her back")
+      continue
+    }
+
+    expect tab.texts(css("[role=alert] h3")) == ["She's down to {weight} g"]
+    expect tab.has_text(css(".low-weight"), "has to come indoors") == (weight < 225)
+    tab.click("Bring her back")
+    expect tab.count(css(".low-weight")) == 0
+  }
+}
+
+test "the notebook marks the rows of the light mornings, even those in care" {
+  tab = open_season(1, nights(3, 0, :unseen) + [:bring_back])
+  expect tab.texts(css("tbody td:nth-child(5)"))
+    == ["310", "289", "266", "241 Too light", "213 Too light", "232 Too light", "253 Too light"]
+
+  for (weight, cell) in [(259, "259 Too light"), (260, "260")] {
+    load_season(tab, 1, ways_to_each_weight()[weight])
+    expect tab.texts(css("tbody td:nth-child(5)"))[0] == cell
   }
 }

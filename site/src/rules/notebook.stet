@@ -61,6 +61,15 @@ pub fn entries_of(season: Season) -> List<Entry> {
   season.nights.map(observe)
 }
 
+// The weight to warn the player of this morning, or none if there's nothing to warn of.
+pub fn warning_for(season: Season) -> Int? {
+  claim (result is none) == (season.owl.body.weight >= 260)
+  claim if result is some(weight) { weight == season.owl.body.weight }
+
+  entry = observe(try season.nights.last())
+  if entry.is_warning() { entry.sighting?.weight } else { none }
+}
+
 pub fn Entry.is_warning(self) -> Bool { @sighting is some(seen) and seen.weight < low_weight }
 
 pub fn Entry.trip_to(self, place: mind.Place) -> Trip? {
