@@ -3,7 +3,7 @@ import browser
 
 import ./art/bones
 import ./art/paint { Point, blend, ease, placed, scatter }
-import ./rules/body { Pellet }
+import ./rules/notebook { FoundPellet }
 
 pub const width = 640.0
 pub const height = 400.0
@@ -20,13 +20,13 @@ const last_tufts = 14
 data Tuft { at: Point, is_loose: Bool = false, drift: F64 = 0.0 }
 
 pub type Dissection {
-  pellet: Pellet,
+  pellet: FoundPellet,
   tufts: List<Tuft>,
   // This runs from 0 to 1 as the bones are laid out in rows.
   laid_out: F64,
 }
 
-pub fn Dissection.new(pellet: Pellet, is_open: Bool) -> Dissection {
+pub fn Dissection.new(pellet: FoundPellet, is_open: Bool) -> Dissection {
   progress = if is_open { 1.0 } else { 0.0 }
   tufts = List.filled_by(tuft_count, i => Tuft {
     at: spiral(i, tuft_count, 150.0, 68.0),
@@ -77,13 +77,13 @@ pub fn Dissection.draw(self, pen: CanvasRenderingContext2D) {
   pen.fill_rect(0, 0, width, height)
   paint.glow(pen, "255 232 180", 0.3, middle, 380.0)
 
-  for i in 0..@pellet.meals.size { @draw_bone(pen, i) }
+  for i in 0..@pellet.prey.size { @draw_bone(pen, i) }
   for i in reverse 0..@tufts.size { @draw_tuft(pen, i) }
 }
 
 fn Dissection.draw_bone(self, pen: CanvasRenderingContext2D, index: Int) {
-  count = @pellet.meals.size
-  prey = @pellet.meals[index].prey
+  count = @pellet.prey.size
+  prey = @pellet.prey[index]
   share = ease(@laid_out)
   size = min(1.5, 3.6 / F64(count.ceil_div(bones_per_row)))
   slot = slot_of(index, count, 88.0 * size)
@@ -110,8 +110,8 @@ fn slot_of(index: Int, count: Int, row_height: F64) -> Point {
 // The fur is that of her meals, so a pale pellet is a hint of the shelf before it's even opened.
 fn Dissection.draw_tuft(self, pen: CanvasRenderingContext2D, index: Int) {
   tuft = @tufts[index]
-  meal = (1000.0 * scatter(index, 56)).to_int_clamped(0, 1000) % @pellet.meals.size
-  fur = bones.fur_of(@pellet.meals[meal].prey)
+  meal = (1000.0 * scatter(index, 56)).to_int_clamped(0, 1000) % @pellet.prey.size
+  fur = bones.fur_of(@pellet.prey[meal])
   edge = Point {
     x: if tuft.at.x < middle.x {
       26.0 * scatter(index, 52)

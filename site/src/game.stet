@@ -3,8 +3,7 @@ import json { Json }
 import storage
 
 import ./film { Film }
-import ./rules/body { Pellet }
-import ./rules/notebook
+import ./rules/notebook { FoundPellet }
 import ./rules/plan { Plan }
 import ./rules/season { Move, Season }
 
@@ -26,7 +25,7 @@ live saved = storage.slot("owl", Saved {}, on.outside_change: forget_evening())
 var chosen: Plan? = none
 
 pub var showing: Showing? = none
-pub var examined: Pellet? = none
+pub var examined: FoundPellet? = none
 
 pub live has_begun = @saved.value.seed is not none
 live latest = season.replay(@saved.value.seed else 0, @saved.value.moves)
@@ -34,7 +33,7 @@ live latest = season.replay(@saved.value.seed else 0, @saved.value.moves)
 // A move is saved at once, but the page shows the evening before it until its film is over.
 pub live now = @showing?.before else @latest
 pub live entries = notebook.entries_of(@now)
-pub live pellets = @now.owl.body.found_pellets()
+pub live pellets = notebook.pellets_of(@now)
 
 // There's no practice once she's free.
 pub live tonight = {
@@ -44,11 +43,11 @@ pub live tonight = {
 
 pub fn choose(plan: Plan) { @chosen = plan }
 
-pub fn examine(pellet: Pellet?) { @examined = pellet }
+pub fn examine(pellet: FoundPellet?) { @examined = pellet }
 
-pub fn has_opened(pellet: Pellet) -> Bool { @saved.value.opened_pellets.has(pellet.night) }
+pub fn has_opened(pellet: FoundPellet) -> Bool { @saved.value.opened_pellets.has(pellet.night) }
 
-pub fn mark_opened(pellet: Pellet) {
+pub fn mark_opened(pellet: FoundPellet) {
   if not has_opened(pellet) { @saved.change(it => it.opened_pellets.push(pellet.night)) }
 }
 

@@ -54,7 +54,9 @@ pub view Journal() {
           <PelletCell night={row.night}/>
         } else {
           "{@table.cell_text(row, field)}"
-          if field == "weight" and row.is_warning { " " <strong class="too-light">"Too light"</strong> }
+          if field == "weight" and row.is_warning {
+            " " <strong class="too-light">"Too light"</strong>
+          }
         }
       }
     </data_table.Table>
@@ -66,6 +68,6 @@ view PelletCell(night: Int) {
   pellet = game.pellets.first_where(found => found.night == night) else return
 
   <button class="link" on.click={game.examine(pellet)}>
-    if game.has_opened(pellet) { {diary.contents_of(pellet.meals)} } else { "Not opened yet" }
+    if game.has_opened(pellet) { {diary.contents_of(pellet.prey)} } else { "Not opened yet" }
   </button>
 }

@@ -5,14 +5,14 @@ import widgets/dialog
 import ./art/paint { Point }
 import ./dissection { Dissection }
 import ./game
-import ./rules/body { Pellet }
+import ./rules/notebook { FoundPellet }
 import ./words/diary
 
 pub view PelletTray() {
   if game.examined is some(pellet) { <Tray pellet={pellet} key={pellet.night}/> }
 }
 
-view Tray(pellet: Pellet) {
+view Tray(pellet: FoundPellet) {
   var work = Dissection(pellet, game.has_opened(pellet))
   var is_pressed = false
 
@@ -58,8 +58,8 @@ view Tray(pellet: Pellet) {
     <footer>
       <p role="status">
         if game.has_opened(pellet) {
-          <strong class="contents">{diary.contents_of(pellet.meals)}</strong>
-          " {diary.meaning_of(pellet.meals)}"
+          <strong class="contents">{diary.contents_of(pellet.prey)}</strong>
+          " {diary.meaning_of(pellet.prey)}"
         } else {
           "She coughs up the fur and bones of all that she eats. Drag across it to see what's inside."
         }

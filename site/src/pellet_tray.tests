@@ -1,7 +1,7 @@
-import test_tabs { BrowserTab, css, wait }
+import test_tabs { BrowserTab, css, in_row, wait }
 
 import ./rules/volunteers { play_out }
-import ./saves { nights, open_season, pass_night, readings }
+import ./saves { load_season, nights, open_season, pass_night, readings }
 
 with test_tabs
 
@@ -71,4 +71,28 @@ test "the tray shows one skull for each meal" {
     x => tab.color_at(tray, x * scale, 174.0 * scale).r > 220
   )
   expect is_bone == [false, true, true, true, false]
+}
+
+test "a pellet that wasn't found is offered nowhere, so staying away has its cost" {
+  moves = play_out(:careful, 3)
+
+  // She casts one on each of the nights from 27 to 36, but only those of 27, 30 and 35 are found.
+  tab = open_season(3, moves[..36])
+  expect tab.texts(css(".tonight h2")) == ["Night 36 of 40"]
+    and tab.is_visible("Look at her pellet")
+  load_season(tab, 3, moves[..37])
+  expect not tab.is_visible("Look at her pellet")
+  expect tab.texts(css("tbody tr:has(button) > :first-child")) == ["35", "30", "27"]
+
+  for night in ["35", "30", "27"] {
+    tab.click(in_row(night, "Not opened yet"))
+    tab.click("Tease it apart")
+    tab.click("Put it away")
+  }
+
+  expect tab.texts(css("tbody button")) == [
+    "2 field voles, 1 wood mouse, 1 shrew.",
+    "1 white mouse, 2 field voles.",
+    "1 white mouse, 2 field voles.",
+  ]
 }

@@ -66,6 +66,7 @@ view WeatherIcon(weather: Weather) {
 
 pub view Planner() {
   <Heading/>
+
   // Each morning's warning is a new one, so that it's announced and brought into view again.
   <Warning key={game.now.tonight()}/>
   if game.now.is_critical() { return }

@@ -1,6 +1,5 @@
 import test_tabs { css, wait }
 
-import ./rules/plan { Ration }
 import ./rules/season { Move }
 import ./saves { account, load_season, nights, open_season, pass_night, readings }
 

@@ -5,6 +5,7 @@ import ./mind { Score }
 import ./night { Home, Night, low_weight }
 import ./owl { Trip }
 import ./plan { Plan }
+import ./prey { Prey }
 import ./season { Season }
 
 // How she behaves toward people.
@@ -59,6 +60,23 @@ pub fn entries_of(season: Season) -> List<Entry> {
   claim every i, night in season.nights { result[i].is_warning() == (night.weight < 260) }
 
   season.nights.map(observe)
+}
+
+// A pellet as it lies on the tray. It leaves out the meals' numbers, whose gaps would tell how much
+// she ate in between.
+pub data FoundPellet { night: Int, prey: List<Prey> }
+
+pub fn pellets_of(season: Season) -> List<FoundPellet> {
+  spec found = season.owl.body.pellets.filter(pellet => pellet.is_found)
+
+  // Each pellet that was found is here once, with just what it held, and no other is.
+  claim result.size == found.size
+  claim every i, pellet in found {
+    result[i].night == pellet.night and result[i].prey == pellet.meals.map(meal => meal.prey)
+  }
+
+  season.owl.body.found_pellets()
+    .map(pellet => FoundPellet { night: pellet.night, prey: pellet.meals.map(meal => meal.prey) })
 }
 
 // The weight to warn the player of this morning, or none if there's nothing to warn of.

@@ -1,3 +1,5 @@
+import ./volunteers { play_out }
+
 fn free_night(trips: List<Trip>) -> Night {
   plan = Plan { ration: 2, approach: :unseen }
   Night { number: 20, weather: :clear, home: :fields, plan, trips, weight: 333, fondness: 40 }
@@ -22,4 +24,9 @@ test "the last sighting skips the nights on which she stayed away" {
   entries = [observe(free_night([snack])), observe(Night { ..free_night([]), number: 21 })]
   expect last_sighting(entries)?.0 == some(20)
   expect last_sighting([]) is none
+}
+
+test "nobody finds a pellet in winter, until the spring visit" {
+  nights = pellets_of(season.replay(3, play_out(:careful, 3))).map(pellet => pellet.night)
+  expect nights.filter(night => night > 40) == [182]
 }

@@ -1,5 +1,4 @@
 // A night's entry, in the volunteer's words.
-import ../rules/body { Meal }
 import ../rules/notebook { Entry, Manner }
 import ../rules/owl { Trip }
 import ../rules/plan { Approach, Drill }
@@ -88,19 +87,19 @@ pub table progress_in_words(best_drill: Drill?) -> Str {
 }
 
 // Such as "2 white mice, 1 shrew."
-pub fn contents_of(meals: [Meal]) -> Text {
+pub fn contents_of(meals: [Prey]) -> Text {
   var parts = List<Text>()
   for prey in Prey.all {
-    count = meals.count(meal => meal.prey == prey)
+    count = meals.count(meal => meal == prey)
     if count > 0 { parts.push(count.with_noun(prey.label, prey.plural)) }
   }
 
   parts.join(", ") + "."
 }
 
-pub fn meaning_of(meals: [Meal]) -> Str {
-  if meals.all(meal => meal.prey.is_wild) { return "None of this came from you." }
-  if meals.any(meal => meal.prey.is_wild) { return "Some of this came from the fields." }
-  if meals.all(meal => meal.prey == :white_mouse) { return "She didn't catch any of this." }
+pub fn meaning_of(meals: [Prey]) -> Str {
+  if meals.all(meal => meal.is_wild) { return "None of this came from you." }
+  if meals.any(meal => meal.is_wild) { return "Some of this came from the fields." }
+  if meals.all(meal => meal == :white_mouse) { return "She didn't catch any of this." }
   "She's catching things in practice."
 }

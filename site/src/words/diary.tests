@@ -29,10 +29,8 @@ expect practice_sentence(:lure, Trip { place: :practice, tries: 1, catches: 0 })
 expect practice_sentence(:live_mouse, Trip { place: :practice, tries: 2, catches: 2 })
   == "She pounced twice at the live mice, without a miss."
 
-fn meals_of(eaten: [Prey]) -> List<Meal> { eaten.map(prey => Meal { number: 0, night: 1, prey }) }
-
-expect contents_of(meals_of([:shrew, :white_mouse, :white_mouse])) == "2 white mice, 1 shrew."
-expect meaning_of(meals_of([:shrew, :young_rat])) == "None of this came from you."
-expect meaning_of(meals_of([:shrew, :white_mouse])) == "Some of this came from the fields."
-expect meaning_of(meals_of([:white_mouse, :white_mouse])) == "She didn't catch any of this."
-expect meaning_of(meals_of([:white_mouse, :cricket])) == "She's catching things in practice."
+expect contents_of([:shrew, :white_mouse, :white_mouse]) == "2 white mice, 1 shrew."
+expect meaning_of([:shrew, :young_rat]) == "None of this came from you."
+expect meaning_of([:shrew, :white_mouse]) == "Some of this came from the fields."
+expect meaning_of([:white_mouse, :white_mouse]) == "She didn't catch any of this."
+expect meaning_of([:white_mouse, :cricket]) == "She's catching things in practice."
