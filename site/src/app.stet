@@ -24,8 +24,8 @@ view Page() {
       <section class="panel" id="panel" aria-label="What to do" tabindex="-1">
         if not game.has_begun {
           <Welcome/>
-        } else if game.now.is_spring() {
-          <SpringVisit on.start_over={start_over()}/>
+        } else if game.now.spring_visit is some(visit) {
+          <SpringVisit visit={visit} on.start_over={start_over()}/>
         } else {
           <Planner/>
         }

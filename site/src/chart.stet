@@ -10,7 +10,7 @@ const shelf_floor = 232.0
 const mouse_height = 12.0
 
 // The chart covers the autumn, and stretches once she's past it.
-live span = max(game.entries.size, calendar.last_autumn_night)
+live span = max(game.now.entries.size, calendar.last_autumn_night)
 live column = (right - left) / F64(@span)
 
 fn x_of(night: Int) -> F64 { left + @column * (F64(night) - 0.5) }
@@ -36,11 +36,14 @@ pub view Chart() {
   <div class="chart" tabindex="0" role="group" aria-label="Chart">
     <svg viewBox="0 -6 1000 260" role="img" aria-label="Her weight and the shelf, night by night">
       <Axes/>
-      if game.now.is_spring() {
-        <path class="truth" d={line_through(game.now.nights.map(night => some(night.weight)))}/>
+      if game.now.spring_visit is some(visit) {
+        <path class="truth" d={line_through(visit.nights.map(night => some(night.weight)))}/>
       }
-      <path class="weights" d={line_through(game.entries.map(entry => entry.sighting?.weight))}/>
-      for entry in game.entries key entry.night { <Column entry={entry}/> }
+      <path
+        class="weights"
+        d={line_through(game.now.entries.map(entry => entry.sighting?.weight))}
+      />
+      for entry in game.now.entries key entry.night { <Column entry={entry}/> }
     </svg>
   </div>
   <ul class="legend">
@@ -67,7 +70,7 @@ view Axes() {
     }
   }
   <text x={left - 8.0} y={shelf_floor + 17.0} text-anchor="end">"Night"</text>
-  if game.entries.first_where(entry => entry.home == :fields) is some(first) {
+  if game.now.entries.first_where(entry => entry.home == :fields) is some(first) {
     x = x_of(first.night) - @column / 2.0
     <path class="door" d="M{x} 0V{shelf_floor}"/>
     <text x={x - 6.0} y="100" text-anchor="end">"Door opened"</text>

@@ -7,8 +7,7 @@ import ./art/paint { Point, blend, ease }
 import ./art/scene { Scene }
 import ./art/sky { Sky }
 import ./rules/calendar
-import ./rules/notebook { Entry }
-import ./rules/season { Season }
+import ./rules/notebook { Entry, Notebook }
 import ./staging
 
 // Night takes this many seconds to fall, and as many to lift.
@@ -28,10 +27,10 @@ pub type Deed = fly(from: Spot) | gulp | pounce | sit
 // One thing that she does, at `spot` or on her way there.
 pub data Shot { deed: Deed, spot: Spot, seconds: F64 }
 
-pub type Film = night(Entry, List<Shot>) | time_lapse(from: Season, nights: Int)
+pub type Film = night(Entry, List<Shot>) | time_lapse(from: Notebook, nights: Int)
 
-// `before` is the season as it stood at dusk.
-pub fn of_night(before: Season, entry: Entry) -> Film {
+// `before` is the notebook as it stood at dusk.
+pub fn of_night(before: Notebook, entry: Entry) -> Film {
   start = match staging.resting_place(before) {
     none => Spot.far_away
     some(at) => if at == aviary.perch { Spot.perch } else { Spot.shelf }
@@ -144,7 +143,7 @@ fn pose_in(shot: Shot, share: F64) -> Pose {
   }
 }
 
-fn time_lapse_scene(from: Season, night: Int, darkness: F64) -> Scene {
+fn time_lapse_scene(from: Notebook, night: Int, darkness: F64) -> Scene {
   Scene {
     sky: Sky { ..staging.sky_on(night, :clear), darkness },
     owls: if from.is_free { [] } else { [Pose { at: aviary.perch, drowsiness: 1.0 }] },

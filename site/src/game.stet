@@ -3,15 +3,15 @@ import json { Json }
 import storage
 
 import ./film { Film }
-import ./rules/notebook { FoundPellet }
+import ./rules/notebook { FoundPellet, Notebook }
 import ./rules/plan { Plan }
-import ./rules/season { Move, Season }
+import ./rules/season { Move }
 
 // There's no seed until the player has taken her in. A pellet is known by its night.
 data Saved { seed: Int? = none, moves: List<Move> = [], opened_pellets: List<Int> = [] }
 Saved is Json
 
-pub data Showing { film: Film, before: Season, began: Moment }
+pub data Showing { film: Film, before: Notebook, began: Moment }
 
 // A press that was meant to skip a film, and came just too late, mustn't pass another night.
 const grace = 400ms
@@ -28,16 +28,15 @@ pub var showing: Showing? = none
 pub var examined: FoundPellet? = none
 
 pub live has_begun = @saved.value.seed is not none
-live latest = season.replay(@saved.value.seed else 0, @saved.value.moves)
+live hidden = season.replay(@saved.value.seed else 0, @saved.value.moves)
+live latest = Notebook(@hidden)
 
 // A move is saved at once, but the page shows the evening before it until its film is over.
 pub live now = @showing?.before else @latest
-pub live entries = notebook.entries_of(@now)
-pub live pellets = notebook.pellets_of(@now)
 
 // There's no practice once she's free.
 pub live tonight = {
-  wanted = @chosen else @entries.last()?.plan else first_plan
+  wanted = @chosen else @now.entries.last()?.plan else first_plan
   if @now.is_free { Plan { ..wanted, drill: none } } else { wanted }
 }
 
@@ -63,13 +62,13 @@ fn forget_evening() {
 }
 
 pub fn play(move: Move) {
-  if @showing is not none or not @now.allows(move) { return }
+  if @showing is not none or not @hidden.allows(move) { return }
   before = copy @now
   @saved.change(it => it.moves.push(copy move))
-  entry = notebook.observe(@latest.nights.last() else return)
+  entry = @latest.entries.last() else return
   match move {
     :spend_night(_) => show(film.of_night(before, entry), before)
-    :step_away(_) => show(:time_lapse(before, entry.night - before.nights.size), before)
+    :step_away(_) => show(:time_lapse(before, entry.night - before.entries.size), before)
     // The plan that made her ill isn't offered again.
     :bring_back => @chosen = none
     :open_door => {}
@@ -81,7 +80,7 @@ pub fn play_or_skip(move: Move) {
   if show.running { skip_film() } else { play(move) }
 }
 
-action show(film: Film, before: Season) {
+action show(film: Film, before: Notebook) {
   restart if running
 
   if not wants_stillness() {

@@ -31,7 +31,7 @@ pub view Journal() {
     data_table.column("weight", "Grams", numeric: true),
     data_table.column("pellet", "Pellet", sortable: false, has_data: false),
   ]
-  live rows = game.entries.map(row_of)
+  live rows = game.now.entries.map(row_of)
   live table = data_table.table(
     @rows,
     row => "{row.night}",
@@ -65,7 +65,7 @@ pub view Journal() {
 }
 
 view PelletCell(night: Int) {
-  pellet = game.pellets.first_where(found => found.night == night) else return
+  pellet = game.now.pellets.first_where(found => found.night == night) else return
 
   <button class="link" on.click={game.examine(pellet)}>
     if game.has_opened(pellet) { {diary.contents_of(pellet.prey)} } else { "Not opened yet" }

@@ -69,7 +69,7 @@ pub view Planner() {
 
   // Each morning's warning is a new one, so that it's announced and brought into view again.
   <Warning key={game.now.tonight()}/>
-  if game.now.is_critical() { return }
+  if game.now.is_critical { return }
   if game.now.is_winter() { <WinterPlan/> } else { <AutumnPlan/> }
 }
 
@@ -83,8 +83,8 @@ view Heading() {
     } else {
       <h2>"Night {@night} " <small>"of {calendar.last_autumn_night}"</small></h2>
       <p>
-        "{calendar.date_of(@night)} · " <WeatherIcon weather={game.now.forecast()}/>
-        " {game.now.forecast().label}"
+        "{calendar.date_of(@night)} · " <WeatherIcon weather={game.now.forecast}/>
+        " {game.now.forecast.label}"
       </p>
     }
   </hgroup>
@@ -94,15 +94,15 @@ view AutumnPlan() {
   <RationPicker/>
   <ApproachPicker/>
   if game.now.is_free {
-    <p class="weather-note">{weather_note(game.now.forecast())}</p>
+    <p class="weather-note">{weather_note(game.now.forecast)}</p>
   } else {
     <DrillPicker/>
   }
   <div class="moves">
-    if game.now.allows(:open_door) {
+    if game.now.can_open_door {
       <button disabled={game.showing is not none} on.click={open_door()}>"Open the door"</button>
     }
-    if game.now.allows(:step_away(game.tonight.ration)) {
+    if game.now.can_step_away {
       <button disabled={game.showing is not none} on.click={leave_early()}>
         "Leave her until spring"
       </button>

@@ -11,9 +11,9 @@ pub view Report() {
     <p class="account" role="status">
       if game.showing is not none {
         "The light goes…"
-      } else if game.now.is_spring() {
-        {spring.closing_account(game.now)}
-      } else if game.entries.last() is some(entry) {
+      } else if game.now.spring_visit is some(visit) {
+        {spring.closing_account(visit, game.now.is_free)}
+      } else if game.now.entries.last() is some(entry) {
         {diary.account_of(entry)}
       } else {
         "She came in a shoebox, and hasn't stopped staring since."
@@ -21,7 +21,7 @@ pub view Report() {
     </p>
     <div class="findings">
       if game.has_begun and not game.now.is_spring() { <Readings/> }
-      if game.pellets.last() is some(pellet) and pellet.night == game.entries.size {
+      if game.now.pellets.last() is some(pellet) and pellet.night == game.now.entries.size {
         <button
           class="pellet"
           class.unopened={not game.has_opened(pellet)}
@@ -38,12 +38,12 @@ pub view Report() {
 }
 
 view Readings() {
-  live latest = notebook.last_sighting(game.entries)
+  live latest = notebook.last_sighting(game.now.entries)
 
   <dl class="readings">
     <div>
       <dt>
-        if @latest is some((night, _)) and night < game.entries.size {
+        if @latest is some((night, _)) and night < game.now.entries.size {
           "Weight on night {night}"
         } else {
           "Weight"
@@ -53,17 +53,17 @@ view Readings() {
     </div>
     <div>
       <dt>"Toward you"</dt>
-      <dd>{diary.manner_in_words(@latest?.1.manner else :wary)}</dd>
+      <dd>{diary.manner_in_words(game.now.manner())}</dd>
     </div>
     if game.now.is_free {
       <div>
         <dt>"Shelf untouched"</dt>
-        <dd>"{game.now.untouched_streak().with_noun("night", "nights")} in a row"</dd>
+        <dd>"{game.now.untouched_streak.with_noun("night", "nights")} in a row"</dd>
       </div>
     } else {
       <div>
         <dt>"Hunting"</dt>
-        <dd>{diary.progress_in_words(game.now.owl.craft.best_drill())}</dd>
+        <dd>{diary.progress_in_words(game.now.best_drill)}</dd>
       </div>
     }
   </dl>

@@ -1,9 +1,9 @@
 // The spring visit, when the player at last learns how she has been living.
 import ./game
 import ./rules/calendar
-import ./rules/ending { Ending, nights_judged }
+import ./rules/ending { Ending, Visit, nights_judged }
 import ./rules/mind { Place }
-import ./rules/season { Season }
+import ./rules/night { Night }
 
 table title_of(ending: Ending) -> Str {
   :wild          => "She has no use for you"
@@ -28,27 +28,25 @@ const places_named: [(Place, Str); 4] = [
   (:shelf, "Your shelf"),
 ]
 
-pub view SpringVisit(on.start_over) {
-  live found = ending.ending_of(game.now)
-
+pub view SpringVisit(visit: Visit, on.start_over) {
   <hgroup class="tonight">
     <p>"The spring visit · {calendar.date_of(game.now.tonight())}"</p>
-    <h2>{title_of(@found)}</h2>
+    <h2>{title_of(visit.ending)}</h2>
   </hgroup>
-  <p>{story_of(@found)}</p>
-  if game.now.nights.any(night => night.home == :fields) { <FeedingGrounds/> }
+  <p>{story_of(visit.ending)}</p>
+  if visit.nights.any(night => night.home == :fields) { <FeedingGrounds nights={visit.nights}/> }
   <div class="moves">
     <button on.click={on.start_over()}>"Take in another owlet"</button>
   </div>
 }
 
-view FeedingGrounds() {
-  live most = places_named.map(((place, _)) => ending.free_meals_at(game.now, place)).max() else 0
+view FeedingGrounds(nights: List<Night>) {
+  live most = places_named.map(((place, _)) => ending.free_meals_at(nights, place)).max() else 0
 
   <h3>"Where she found her meals, while she was free"</h3>
   <dl class="grounds">
     for (place, name) in places_named key name {
-      meals = ending.free_meals_at(game.now, place)
+      meals = ending.free_meals_at(nights, place)
       <dt>{name}</dt>
       <dd class.shelf={place == :shelf}>
         <span style.width="{80 * meals / max(@most, 1)}%"></span> "{meals}"
@@ -58,14 +56,14 @@ view FeedingGrounds() {
 }
 
 // The last line of the notebook.
-pub fn closing_account(season: Season) -> Text {
-  if not season.is_free { return "She's on her perch, and the door is shut." }
-  visits = ending.recent_visits(season)
+pub fn closing_account(visit: Visit, is_free: Bool) -> Text {
+  if not is_free { return "She's on her perch, and the door is shut." }
+  visits = ending.recent_visits(visit.nights)
   if visits > 0 {
     return "She came to the shelf on {visits} of the last {nights_judged} nights."
   }
 
-  last_visit = season.nights.find_last_where(night => night.trip_to_shelf() is not none)
+  last_visit = visit.nights.find_last_where(night => night.trip_to_shelf() is not none)
     else return "She has never once touched the shelf."
   "Nothing has touched the shelf since {calendar.date_of(last_visit + 1)}."
 }

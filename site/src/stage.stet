@@ -57,7 +57,10 @@ fn current_scene(watched: Point, seconds: F64) -> Scene {
     return showing.film.scene_at(F64((Clock.now() - showing.began).ms()) / 1000.0)
   }
 
-  if game.now.is_spring() { return staging.in_spring(game.now, watched, seconds) }
+  if game.now.spring_visit is some(visit) {
+    return staging.in_spring(game.now, visit.ending, watched, seconds)
+  }
+
   staging.at_dusk(game.now, game.tonight, watched, seconds)
 }
 

@@ -7,36 +7,34 @@ import ./art/scene { Scene }
 import ./art/sky { Sky }
 import ./art/volunteer
 import ./rules/calendar
-import ./rules/ending
-import ./rules/notebook { Manner }
+import ./rules/ending { Ending }
+import ./rules/notebook { Manner, Notebook }
 import ./rules/plan { Plan }
-import ./rules/season { Season }
 
-pub fn at_dusk(season: Season, plan: Plan, pointer: Point, seconds: F64) -> Scene {
-  is_winter = season.is_winter()
+pub fn at_dusk(known: Notebook, plan: Plan, pointer: Point, seconds: F64) -> Scene {
+  is_winter = known.is_winter()
   var owls = List<Pose>()
-  if resting_place(season) is some(at) {
-    down = down_on(season.tonight())
-    attention = max(down, attention_of(notebook.manner_of(season.owl.memory.fondness)))
+  if resting_place(known) is some(at) {
+    down = down_on(known.tonight())
+    attention = max(down, attention_of(known.manner()))
     owls.push(Pose {
       at,
       down,
       gaze: gaze_of(at, pointer, attention, seconds),
-      drowsiness: if season.is_underweight() { 0.6 } else { 0.0 },
+      drowsiness: if known.warning is not none { 0.6 } else { 0.0 },
     })
   }
 
   Scene {
-    sky: sky_on(season.tonight(), season.forecast()),
+    sky: sky_on(known.tonight(), known.forecast),
     owls,
-    mice: if is_winter and not season.is_free { 4 } else { plan.ration },
+    mice: if is_winter and not known.is_free { 4 } else { plan.ration },
     approach: if is_winter { :unseen } else { plan.approach },
     drill: if is_winter { none } else { plan.drill },
   }
 }
 
-pub fn in_spring(season: Season, pointer: Point, seconds: F64) -> Scene {
-  found = ending.ending_of(season)
+pub fn in_spring(known: Notebook, found: Ending, pointer: Point, seconds: F64) -> Scene {
   (at, scale, attention) = match found {
     :wild => (land.oak_branch, 0.62, 0.0)
     :lodger => (aviary.shelf, 1.0, 0.3)
@@ -51,18 +49,18 @@ pub fn in_spring(season: Season, pointer: Point, seconds: F64) -> Scene {
   }
 
   Scene {
-    sky: Sky { time_of_year: :spring, weather: :clear, night: season.tonight() },
+    sky: Sky { time_of_year: :spring, weather: :clear, night: known.tonight() },
     owls,
-    mice: if season.nights.last() is some(last) { notebook.observe(last).mice_left() } else { 0 },
+    mice: known.entries.last()?.mice_left() else 0,
     approach: :openly,
   }
 }
 
 // Once she has flown she's out of sight, unless she's too weak to leave the shelf.
-pub fn resting_place(season: Season) -> Point? {
-  has_flown = season.is_free and season.nights.last()?.home == some(:fields)
+pub fn resting_place(known: Notebook) -> Point? {
+  has_flown = known.is_free and known.entries.last()?.home == some(:fields)
   if not has_flown { return aviary.perch }
-  if season.is_underweight() { aviary.shelf } else { none }
+  if known.warning is not none { aviary.shelf } else { none }
 }
 
 pub fn sky_on(night: Int, weather: calendar.Weather) -> Sky {

@@ -3,15 +3,14 @@ import icons { Icon }
 
 import ./game
 import ./rules/night { low_weight }
-import ./rules/notebook
 
 pub view Warning() {
-  weight = notebook.warning_for(game.now) else return
+  weight = game.now.warning else return
 
   <div class="low-weight" id="warning" role="alert" on.mount={Window.scroll_into_view("warning")}>
     <h3><Icon name={icons.triangle_alert}/> " She's down to {weight} g"</h3>
     <p>
-      if game.now.is_critical() {
+      if game.now.is_critical {
         "She's too weak for another night like that. She has to come indoors now."
       } else {
         "Under {low_weight} g is too light. Feed her well tonight, or nurse her indoors, which "

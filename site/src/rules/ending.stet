@@ -1,5 +1,6 @@
 // What the spring visit finds.
 import ./mind { Place }
+import ./night { Night }
 import ./notebook
 import ./season { Season }
 
@@ -8,6 +9,9 @@ pub const nights_judged = 30
 const most_visits_if_wild = 3
 
 pub type Ending = wild | lodger | tame | second_chance | resident
+
+// The whole truth comes out at last.
+pub data Visit { ending: Ending, nights: List<Night> }
 
 table ending_for(is_free: Bool, trusts_people: Bool, needs_shelf: Bool) -> Ending {
   true  | false | false => :wild
@@ -18,22 +22,22 @@ table ending_for(is_free: Bool, trusts_people: Bool, needs_shelf: Bool) -> Endin
 }
 
 // On how many of the last `nights_judged` nights she came to the shelf.
-pub fn recent_visits(season: Season) -> Size {
-  recent = season.nights[max(0, season.nights.size - nights_judged)..]
+pub fn recent_visits(nights: [Night]) -> Size {
+  recent = nights[max(0, nights.size - nights_judged)..]
   recent.count(night => night.trip_to_shelf() is not none)
 }
 
-pub fn ending_of(season: Season) -> Ending {
+internal fn ending_of(season: Season) -> Ending {
   // An owl who is caged, or who looks to people for food, is never called wild.
   claim if result == :wild { season.is_free and season.owl.memory.fondness < 40 }
 
   trusts_people = notebook.manner_of(season.owl.memory.fondness) is :expectant | :devoted
-  ending_for(season.is_free, trusts_people, recent_visits(season) > most_visits_if_wild)
+  ending_for(season.is_free, trusts_people, recent_visits(season.nights) > most_visits_if_wild)
 }
 
 // How many meals she got from a place, on the nights when she was free.
-pub fn free_meals_at(season: Season, place: Place) -> Int {
-  season.nights
+pub fn free_meals_at(nights: [Night], place: Place) -> Int {
+  nights
     .filter(night => night.home == :fields)
     .sum(night => night.trips.sum(trip => if trip.place == place { Int(trip.catches) } else { 0 }))
 }

@@ -1,12 +1,81 @@
-// What the volunteer gets to know. Until the spring visit, the page tells of each night from an
-// Entry, and never from the Night itself.
+// What the volunteer gets to know. A Notebook is all that the page is given of a season.
+import ./body { Pellet }
 import ./calendar { Weather }
+import ./ending { Visit }
 import ./mind { Score }
 import ./night { Home, Night, low_weight }
 import ./owl { Trip }
-import ./plan { Plan }
+import ./plan { Drill, Plan }
 import ./prey { Prey }
 import ./season { Season }
+
+pub type Notebook {
+  pub readonly entries: List<Entry>,
+  pub readonly pellets: List<FoundPellet>,
+  // The weight to warn the player of this morning.
+  pub readonly warning: Int?,
+  pub readonly is_critical: Bool,
+  pub readonly is_free: Bool,
+  pub readonly forecast: Weather,
+  pub readonly untouched_streak: Int,
+  pub readonly can_open_door: Bool,
+  pub readonly can_step_away: Bool,
+  // You can only judge her hunting in the aviary, so this is none while she's free.
+  pub readonly best_drill: Drill?,
+  pub readonly spring_visit: Visit?,
+}
+
+pub fn Notebook.new(season: Season) -> Notebook {
+  spec weight = season.owl.body.weight
+  spec found = season.owl.body.pellets.filter(pellet => pellet.is_found)
+
+  // There's a warning just when she's too light, and it gives her real weight.
+  claim result.warning == if weight < 260 { some(weight) } else { none }
+  claim result.is_critical == (weight < 225)
+
+  // Every morning on which she was too light is marked, and no other is.
+  claim result.entries.size == season.nights.size
+  claim every i, night in season.nights { result.entries[i].is_warning() == (night.weight < 260) }
+
+  // Each pellet that was found is here once, with just what it held, and no other is.
+  claim result.pellets.size == found.size
+  claim every i, pellet in found {
+    result.pellets[i].night == pellet.night
+      and result.pellets[i].prey == pellet.meals.map(meal => meal.prey)
+  }
+
+  // The spring visit never comes early, and never takes the place of a warning.
+  claim (result.spring_visit is not none) == (season.nights.size >= 182 and weight >= 260)
+
+  entries = season.nights.map(observe)
+  Notebook {
+    warning: warning_in(entries),
+    entries,
+    pellets: season.owl.body.found_pellets().map(tease_apart),
+    is_critical: season.is_critical(),
+    is_free: season.is_free,
+    forecast: season.forecast(),
+    untouched_streak: season.untouched_streak(),
+    can_open_door: season.allows(:open_door),
+    can_step_away: season.allows(:step_away(0)),
+    best_drill: if season.is_free { none } else { season.owl.craft.best_drill() },
+    spring_visit: if season.is_spring() {
+      Visit { ending: ending.ending_of(season), nights: season.nights }
+    } else {
+      none
+    },
+  }
+}
+
+// The number of the night that's coming.
+pub fn Notebook.tonight(self) -> Int { @entries.size + 1 }
+
+pub fn Notebook.is_winter(self) -> Bool { calendar.is_winter(@tonight()) }
+
+pub fn Notebook.is_spring(self) -> Bool { @spring_visit is not none }
+
+// How she was toward people when she was last seen.
+pub fn Notebook.manner(self) -> Manner { last_sighting(@entries)?.1.manner else :wary }
 
 // How she behaves toward people.
 pub type Manner = wary | watchful | expectant | devoted
@@ -31,7 +100,7 @@ pub data Entry {
   sighting: Sighting?,
 }
 
-pub fn observe(night: Night) -> Entry {
+fn observe(night: Night) -> Entry {
   claim every trip in result.trips { trip.place is :shelf | :practice }
 
   // Once she's free, she's seen on just those nights when she comes to the shelf.
@@ -53,38 +122,16 @@ pub fn observe(night: Night) -> Entry {
   }
 }
 
-pub fn entries_of(season: Season) -> List<Entry> {
-  claim result.size == season.nights.size
-
-  // Every morning on which she was too light has a warning in the notebook, and no other has.
-  claim every i, night in season.nights { result[i].is_warning() == (night.weight < 260) }
-
-  season.nights.map(observe)
-}
-
 // A pellet as it lies on the tray. It leaves out the meals' numbers, whose gaps would tell how much
 // she ate in between.
 pub data FoundPellet { night: Int, prey: List<Prey> }
 
-pub fn pellets_of(season: Season) -> List<FoundPellet> {
-  spec found = season.owl.body.pellets.filter(pellet => pellet.is_found)
-
-  // Each pellet that was found is here once, with just what it held, and no other is.
-  claim result.size == found.size
-  claim every i, pellet in found {
-    result[i].night == pellet.night and result[i].prey == pellet.meals.map(meal => meal.prey)
-  }
-
-  season.owl.body.found_pellets()
-    .map(pellet => FoundPellet { night: pellet.night, prey: pellet.meals.map(meal => meal.prey) })
+fn tease_apart(pellet: Pellet) -> FoundPellet {
+  FoundPellet { night: pellet.night, prey: pellet.meals.map(meal => meal.prey) }
 }
 
-// The weight to warn the player of this morning, or none if there's nothing to warn of.
-pub fn warning_for(season: Season) -> Int? {
-  claim (result is none) == (season.owl.body.weight >= 260)
-  claim if result is some(weight) { weight == season.owl.body.weight }
-
-  entry = observe(try season.nights.last())
+fn warning_in(entries: [Entry]) -> Int? {
+  entry = try entries.last()
   if entry.is_warning() { entry.sighting?.weight } else { none }
 }
 

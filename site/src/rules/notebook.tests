@@ -27,6 +27,6 @@ test "the last sighting skips the nights on which she stayed away" {
 }
 
 test "nobody finds a pellet in winter, until the spring visit" {
-  nights = pellets_of(season.replay(3, play_out(:careful, 3))).map(pellet => pellet.night)
+  nights = Notebook(season.replay(3, play_out(:careful, 3))).pellets.map(pellet => pellet.night)
   expect nights.filter(night => night > 40) == [182]
 }

@@ -22,11 +22,12 @@ pub const nights_to_be_sure = 5
 pub type Move = spend_night(Plan) | open_door | bring_back | step_away(Ration)
 pub Move is Json
 
+// Nothing outside this folder can look at a Season, except through notebook.stet.
 pub type Season {
   seed: Int,
-  pub readonly owl: Owl = Owl {},
-  pub readonly nights: List<Night> = [],
-  pub readonly is_free: Bool = false,
+  internal readonly owl: Owl = Owl {},
+  internal readonly nights: List<Night> = [],
+  internal readonly is_free: Bool = false,
 }
   // She never starves, whatever the player does.
   claim @owl.body.weight > 200
@@ -38,25 +39,25 @@ pub type Season {
 pub fn Season.new(seed: Int) -> Season { Season { seed } }
 
 // The number of the night that's coming.
-pub fn Season.tonight(self) -> Int { @nights.size + 1 }
+internal fn Season.tonight(self) -> Int { @nights.size + 1 }
 
-pub fn Season.forecast(self) -> calendar.Weather { calendar.weather_on(@seed, @tonight()) }
+internal fn Season.forecast(self) -> calendar.Weather { calendar.weather_on(@seed, @tonight()) }
 
-pub fn Season.is_underweight(self) -> Bool { @owl.body.weight < low_weight }
+internal fn Season.is_underweight(self) -> Bool { @owl.body.weight < low_weight }
 
-pub fn Season.is_critical(self) -> Bool { @owl.body.weight < critical_weight }
+internal fn Season.is_critical(self) -> Bool { @owl.body.weight < critical_weight }
 
-pub fn Season.is_winter(self) -> Bool { calendar.is_winter(@tonight()) }
+internal fn Season.is_winter(self) -> Bool { calendar.is_winter(@tonight()) }
 
 // The spring visit waits for as long as she's underweight, so that she can still be brought back.
-pub fn Season.is_spring(self) -> Bool {
+internal fn Season.is_spring(self) -> Bool {
   claim if @owl.body.weight < 260 { not result }
 
   @nights.size >= last_winter_night and not @is_underweight()
 }
 
 // How many nights in a row the shelf has been left untouched.
-pub fn Season.untouched_streak(self) -> Int {
+internal fn Season.untouched_streak(self) -> Int {
   last_touched = @nights.find_last_where(night => not night.is_shelf_untouched()) else -1
   @nights.size - 1 - last_touched
 }

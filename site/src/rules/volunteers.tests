@@ -1,5 +1,6 @@
 // Volunteers who play a whole season, each in one way, from nothing but what the page would show.
-import ./notebook
+import ./body { Meal }
+import ./notebook { Notebook }
 import ./plan { Approach, Drill, Plan }
 import ./season { Move, Season }
 
@@ -16,6 +17,9 @@ pub fn play_out(volunteer: Volunteer, seed: Int) -> List<Move> {
 
   moves
 }
+
+// All that she really ate, for a test outside this folder to compare the page with.
+pub fn meals_in(season: Season) -> List<Meal> { season.owl.body.eaten }
 
 fn next_move(volunteer: Volunteer, season: Season) -> Move {
   if season.is_underweight() { return :bring_back }
@@ -44,7 +48,7 @@ table release_night(volunteer: Volunteer) -> Int {
 
 fn careful_plan(season: Season) -> Plan {
   night = season.tonight()
-  weight = notebook.last_sighting(notebook.entries_of(season))?.1.weight else 0
+  weight = notebook.last_sighting(Notebook(season).entries)?.1.weight else 0
   is_thin = weight < 295
   if season.is_free {
     return Plan { ration: if is_thin { 3 } else if night < 25 { 2 } else { 1 }, approach: :unseen }

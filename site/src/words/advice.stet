@@ -1,6 +1,6 @@
-// The warden's advice. Once the owl is free, the warden knows no more than the notebook does.
-import ../rules/notebook { Entry }
-import ../rules/season { Season }
+// The warden's advice. She knows no more than the notebook does.
+import ../rules/notebook { Entry, Notebook }
+import ../rules/season
 
 // The warden would like her above the first weight, and thinks that she can spare a mouse above the
 // second.
@@ -36,13 +36,13 @@ pub fn Advice.is_unasked(self) -> Bool {
 }
 
 // There's none in winter, or beside a warning, which says enough.
-pub fn advice_for(season: Season) -> Advice? {
-  if season.is_winter() or season.is_underweight() { return none }
-  last = notebook.observe(season.nights.last() else return :hand_feed)
-  if season.is_free { when_free(last, season.untouched_streak()) } else { in_aviary(last, season) }
+pub fn advice_for(known: Notebook) -> Advice? {
+  if known.is_winter() or known.warning is not none { return none }
+  last = known.entries.last() else return :hand_feed
+  if known.is_free { when_free(last, known.untouched_streak) } else { in_aviary(last, known) }
 }
 
-fn in_aviary(last: Entry, season: Season) -> Advice {
+fn in_aviary(last: Entry, known: Notebook) -> Advice {
   seen = last.sighting else panic("she's always seen in the aviary")
   is_settled = last.night >= 4
   if seen.weight < thin_weight {
@@ -51,9 +51,9 @@ fn in_aviary(last: Entry, season: Season) -> Advice {
 
   if is_settled and last.plan.approach == :openly { return :step_back }
 
-  can_leave = season.allows(:open_door)
+  can_leave = known.can_open_door
   if can_leave and last.night >= last_good_release { return :running_late }
-  drill = season.owl.craft.best_drill() else return if can_leave { :open_door } else { :carry_on }
+  drill = known.best_drill else return if can_leave { :open_door } else { :carry_on }
   if last.plan.drill != some(drill) {
     return match drill {
       :lure => :try_lure

@@ -1,6 +1,5 @@
-import ../rules/ending
 import ../rules/plan { Plan, Ration }
-import ../rules/season { Move }
+import ../rules/season { Move, Season }
 
 // The smallest change to last night's plan that follows the advice.
 fn heeding(advice: Advice, plan: Plan) -> Plan {
@@ -20,11 +19,13 @@ fn heeding(advice: Advice, plan: Plan) -> Plan {
   }
 }
 
-fn obedient_season(seed: Int) -> Season {
+fn obedient_season(seed: Int) -> Notebook {
   var season = Season(seed), plan = Plan { ration: 0, approach: :unseen }
-  while not season.is_spring() {
-    move: Move = match advice_for(season) {
-      none => if season.is_underweight() { :bring_back } else { :step_away(1) }
+  loop {
+    known = Notebook(season)
+    if known.is_spring() { return known }
+    move: Move = match advice_for(known) {
+      none => if known.warning is not none { :bring_back } else { :step_away(1) }
       some(:open_door | :running_late) => :open_door
       some(:let_go) => :step_away(1)
       some(advice) => {
@@ -36,14 +37,14 @@ fn obedient_season(seed: Int) -> Season {
     expect season.allows(move)
     season.play(move)
   }
-
-  season
 }
 
 test "a player who does just as the warden says is never warned, and nearly always succeeds" {
   seasons = List.filled_by(40, seed => obedient_season(seed))
-  expect seasons.count(season => ending.ending_of(season) == :wild) >= 36
-  expect seasons.all(season => season.nights.all(night => night.weight >= 260))
+  expect seasons.count(known => known.spring_visit?.ending == some(:wild)) >= 36
+  expect seasons.all(
+    known => known.spring_visit is some(visit) and visit.nights.all(night => night.weight >= 260)
+  )
 }
 
 test "the warden has something to say on any autumn evening" (seed: u16, moves: List<Move>) {
@@ -54,6 +55,7 @@ test "the warden has something to say on any autumn evening" (seed: u16, moves: 
 
   for move in moves {
     season.play(move)
-    expect (advice_for(season) is none) == (season.is_winter() or season.is_underweight())
+    known = Notebook(season)
+    expect (advice_for(known) is none) == (known.is_winter() or known.warning is not none)
   }
 }
