@@ -1,6 +1,12 @@
-import test_tabs { css, open_tab, wait }
+import test_tabs { BrowserTab, css, open_tab, wait }
 
-import ./saves { account, nights, open_season, pass_night, readings }
+import ./art/aviary
+import ./art/land
+import ./art/paint { Point }
+import ./rules/calendar { Weather }
+import ./rules/season { Move }
+import ./rules/twins { quick_release, twin_seeds }
+import ./saves { account, color_in_scene, nights, open_season, pass_night, readings }
 
 with test_tabs
 
@@ -64,4 +70,41 @@ test "the game goes on when the browser has no room to save it" {
 test "random presses never break the page" {
   set_time_limit(120s)
   open_season(1, nights(12, 3, :openly)).run_random_steps(40)
+}
+
+// The page's words, its chart, and the picture at each place where she could be drawn.
+fn all_that_shows(tab: BrowserTab) -> List<Text> {
+  var words = tab.screen()
+  for weather in Weather.all { words = words.replace(weather.label, "") }
+
+  var shown = words.lines().map(line => Text(line))
+  shown.push(tab.attribute(css(".weights"), "d") else "")
+  for box in tab.bounding_boxes(css(".chart svg *")) {
+    shown.push("{box.x} {box.y} {box.width} {box.height}")
+  }
+
+  for at in [aviary.perch, aviary.shelf, aviary.tub, land.oak_branch] {
+    color = color_in_scene(tab, Point { x: at.x, y: at.y - 30.0 })
+    shown.push("{color.r} {color.g} {color.b}")
+  }
+
+  shown
+}
+
+fn page_after(seed: Int, moves: List<Move>) -> List<Text> {
+  tab = open_season(seed, moves)
+  tab.set_reduced_motion(true)
+  wait(1s)
+  shown = all_that_shows(tab)
+  tab.close()
+  shown
+}
+
+test "two free owls with the same shelf visits and found pellets give the same page" {
+  set_time_limit(120s)
+  for (seed, twin) in twin_seeds(3) {
+    shown = page_after(seed, quick_release())
+    expect shown.has("The shelf was untouched.")
+    expect shown == page_after(twin, quick_release())
+  }
 }

@@ -2,6 +2,7 @@ import test_tabs { css }
 
 import ./rules/plan { Plan }
 import ./rules/season { Move }
+import ./rules/volunteers { play_out, real_owl }
 import ./saves { nights, open_season, pass_night, readings }
 
 with test_tabs
@@ -19,4 +20,14 @@ test "later she has to be asked, afresh each evening" {
   expect tab.has_text(css(".advice"), "crickets")
   pass_night(tab)
   expect tab.is_visible("Ask her advice")
+}
+
+test "while she stays away, her manner and her weight are those of her last visit" {
+  // She last came on night 31. Seeing you about has since made her watchful, but you can't know it.
+  moves = play_out(:careful, 3)[..32] + nights(2, 1, :openly)
+  owl = real_owl(season.replay(3, moves))
+  expect owl.memory.fondness == 22 and owl.body.weight != 348
+
+  tab = open_season(3, moves)
+  expect readings(tab) == ["348 g", "Keeps her distance", "2 nights in a row"]
 }

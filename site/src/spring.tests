@@ -2,7 +2,7 @@ import test_tabs { css, wait }
 
 import ./art/paint { Point }
 import ./rules/season
-import ./rules/volunteers { Volunteer, meals_in, play_out }
+import ./rules/volunteers { Volunteer, play_out, real_owl }
 import ./saves { account, is_pale, mice_drawn, open_season }
 
 with test_tabs
@@ -18,7 +18,7 @@ test "a careful season ends with her in the oak, and a mouse still on the shelf"
   expect mice_drawn(tab) == 1 and is_pale(tab, Point { x: 812.0, y: 218.0 })
 
   // The panel counts her trips, and this counts the meals that her weight is made of.
-  meals = meals_in(season.replay(3, moves)).filter(meal => meal.night >= 21)
+  meals = real_owl(season.replay(3, moves)).body.eaten.filter(meal => meal.night >= 21)
   from_shelf = meals.filter(meal => meal.prey == :white_mouse)
   shown = tab.texts(css(".grounds dd")).map(text => text.to_int() else -1)
   expect shown[3] == from_shelf.size and shown.sum() == meals.size

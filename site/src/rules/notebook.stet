@@ -9,6 +9,8 @@ import ./plan { Drill, Plan }
 import ./prey { Prey }
 import ./season { Season }
 
+part secrecy
+
 pub type Notebook {
   pub readonly entries: List<Entry>,
   pub readonly pellets: List<FoundPellet>,
@@ -102,10 +104,15 @@ pub data Entry {
 
 fn observe(night: Night) -> Entry {
   claim every trip in result.trips { trip.place is :shelf | :practice }
+  claim every trip in night.trips {
+    if trip.place is :shelf | :practice { result.trips.has(trip) }
+  }
 
   // Once she's free, she's seen on just those nights when she comes to the shelf.
   claim (result.sighting is none) == (night.home == :fields and night.trip_to_shelf() is none)
-  claim if result.sighting is some(seen) { seen.weight == night.weight }
+  claim if result.sighting is some(seen) {
+    seen.weight == night.weight and seen.manner == manner_of(night.fondness)
+  }
 
   is_seen = night.home != :fields or night.trip_to_shelf() is not none
   Entry {

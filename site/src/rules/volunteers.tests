@@ -1,6 +1,6 @@
 // Volunteers who play a whole season, each in one way, from nothing but what the page would show.
-import ./body { Meal }
 import ./notebook { Notebook }
+import ./owl { Owl }
 import ./plan { Approach, Drill, Plan }
 import ./season { Move, Season }
 
@@ -18,8 +18,8 @@ pub fn play_out(volunteer: Volunteer, seed: Int) -> List<Move> {
   moves
 }
 
-// All that she really ate, for a test outside this folder to compare the page with.
-pub fn meals_in(season: Season) -> List<Meal> { season.owl.body.eaten }
+// The hidden owl, for a test outside this folder to compare the page with.
+pub fn real_owl(season: Season) -> Owl { season.owl }
 
 fn next_move(volunteer: Volunteer, season: Season) -> Move {
   if season.is_underweight() { return :bring_back }
