@@ -47,6 +47,11 @@ pub type Body {
 
 pub fn Body.new() -> Body { Body {} }
 
+// What she has eaten so far, and on which night.
+pub spec fn Body.diet(self) -> [(Int, Prey)] { @eaten.map(meal => (meal.night, meal.prey)) }
+
+pub spec fn dated(night: Int, eaten: [Prey]) -> [(Int, Prey)] { eaten.map(prey => (night, prey)) }
+
 pub fn Body.hunger(self) -> Hunger { (full_weight - @weight).clamp(0, 100) }
 
 // A day costs her a twelfth of her weight, which is about three mice.

@@ -1,8 +1,8 @@
 // The whole truth about one night. The player sees only part of it, which notebook.stet picks out.
 import ./calendar { Weather }
 import ./mind { Score }
-import ./owl { Trip }
 import ./plan { Plan }
+import ./trip { Trip }
 
 // Below this weight, the player is warned.
 pub const low_weight = 260
@@ -25,4 +25,12 @@ pub fn Night.trip_to_shelf(self) -> Trip? { @trips.first_where(trip => trip.plac
 // She was free and there was food on the shelf, and she didn't even come to look.
 pub fn Night.is_shelf_untouched(self) -> Bool {
   @home == :fields and @plan.ration > 0 and @trip_to_shelf() is none
+}
+
+// Each meal was a catch, and unless she was being nursed, the shelf held just what was put there.
+pub spec fn Night.ate_its_catches(self) -> Bool {
+  every trip in @trips {
+    trip.ate_its_catches(@plan)
+      and if trip.place == :shelf and @home != :care_room { trip.tries == @plan.ration }
+  }
 }

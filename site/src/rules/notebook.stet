@@ -4,10 +4,10 @@ import ./calendar { Weather }
 import ./ending { Visit }
 import ./mind { Score }
 import ./night { Home, Night, low_weight }
-import ./owl { Trip }
 import ./plan { Drill, Plan }
 import ./prey { Prey }
 import ./season { Season }
+import ./trip { Trip }
 
 part secrecy
 

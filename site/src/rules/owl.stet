@@ -1,20 +1,18 @@
 // The owl as a whole, and how she spends a night.
 import random { Rng }
 
-import ./body { Body }
+import ./body { Body, dated }
 import ./calendar { Weather }
 import ./hunting { Craft, Field }
 import ./mind { Memory, Place }
 import ./plan { Approach, Drill, Plan }
 import ./prey { Prey }
+import ./trip { Trip, prey_from }
 
 const strikes_per_trip = 4
 
 // Indoors she's fed by hand, and gets more than the shelf would ever hold.
 const mice_in_care = 5
-
-// One flight to one place. At the shelf, `tries` is how many mice were there.
-pub data Trip { place: Place, tries: Size, catches: Size }
 
 // All that she meets in one night.
 pub data Evening { night: Int, weather: Weather, plan: Plan, is_free: Bool }
@@ -39,10 +37,22 @@ pub fn Owl.spend_night(edit self, evening: Evening, edit rng: Rng) -> List<Trip>
   // She never goes badly hungry without trying the shelf, so its scale always catches a low weight.
   claim if @body.weight <= 290 { result.any(trip => trip.place == :shelf) }
 
+  // Her new meals are just what her trips caught or took, and the shelf held what was put there.
+  claim @body.diet() == (old @body).diet() + dated(evening.night, prey_from(result))
+  claim every trip in result {
+    trip.ate_its_catches(evening.plan)
+      and if trip.place == :shelf { trip.tries == evening.plan.ration }
+  }
+
   @body.pass_day()
   var trips = List<Trip>(), places = places_open(evening)
   while mind.choose(@body.hunger(), @memory, places) is some(place) {
     invariant places.has(:shelf) or trips.any(trip => trip.place == :shelf)
+    invariant @body.diet() == (old @body).diet() + dated(evening.night, prey_from(trips))
+    invariant every trip in trips {
+      trip.ate_its_catches(evening.plan)
+        and if trip.place == :shelf { trip.tries == evening.plan.ration }
+    }
 
     trips.push(@visit(place, evening, edit rng))
     places.retain(other => other != place)
@@ -55,11 +65,14 @@ pub fn Owl.spend_night(edit self, evening: Evening, edit rng: Rng) -> List<Trip>
 
 pub fn Owl.spend_night_in_care(edit self, night: Int) -> Trip {
   claim @body.weight == old @body.weight - old @body.weight / 12 + 45
+  claim @body.diet() == (old @body).diet() + dated(night, result.prey)
+  claim result.place == :shelf and every plan: Plan { result.ate_its_catches(plan) }
 
   @body.pass_day()
-  for _ in 0..mice_in_care { @body.eat(:white_mouse, night) }
+  var trip = Trip { place: :shelf, tries: mice_in_care, catches: mice_in_care }
+  for _ in 0..mice_in_care { @eat(:white_mouse, night, edit trip) }
   @get_used_to(:openly, true)
-  Trip { place: :shelf, tries: mice_in_care, catches: mice_in_care }
+  trip
 }
 
 fn places_open(evening: Evening) -> List<Place> {
@@ -69,14 +82,17 @@ fn places_open(evening: Evening) -> List<Place> {
 
 fn Owl.visit(edit self, place: Place, evening: Evening, edit rng: Rng) -> Trip {
   claim @body.weight >= old @body.weight and result.place == place
+  claim if place == :shelf { result.tries == evening.plan.ration }
+  claim @body.diet() == (old @body).diet() + dated(evening.night, result.prey)
+  claim result.ate_its_catches(evening.plan)
 
   weight_before = @body.weight
   trip = match place {
     :shelf => @visit_shelf(evening)
     :practice => @practice(evening.plan.drill else panic("no drill was set up"), evening, edit rng)
-    :meadow => @hunt(place, :meadow, evening, edit rng)
-    :hedgerow => @hunt(place, :hedgerow, evening, edit rng)
-    :riverbank => @hunt(place, :riverbank, evening, edit rng)
+    :meadow => @hunt(:meadow, evening, edit rng)
+    :hedgerow => @hunt(:hedgerow, evening, edit rng)
+    :riverbank => @hunt(:riverbank, evening, edit rng)
   }
 
   @memory.remember(place, worth_of(trip, @body.weight - weight_before))
@@ -96,15 +112,25 @@ fn worth_of(trip: Trip, grams_eaten: Int) -> Int {
 
 fn Owl.visit_shelf(edit self, evening: Evening) -> Trip {
   claim @body.weight >= old @body.weight
+  claim @body.diet() == (old @body).diet() + dated(evening.night, result.prey)
+  claim result.ate_its_catches(evening.plan)
 
   most = min(evening.plan.ration, @mice_dared(evening.plan.approach))
-  var taken = 0
-  while taken < most and @body.hunger() > 0 {
-    @body.eat(:white_mouse, evening.night)
-    taken += 1
+  var trip = Trip { place: :shelf, tries: evening.plan.ration, catches: 0 }
+  while trip.catches < most and @body.hunger() > 0 {
+    invariant @body.diet() == (old @body).diet() + dated(evening.night, trip.prey)
+    invariant trip.ate_its_catches(evening.plan)
+
+    trip.catches += 1
+    @eat(:white_mouse, evening.night, edit trip)
   }
 
-  Trip { place: :shelf, tries: evening.plan.ration, catches: taken }
+  trip
+}
+
+fn Owl.eat(edit self, prey: Prey, night: Int, edit trip: Trip) {
+  @body.eat(prey, night)
+  trip.prey.push(prey)
 }
 
 // At first she'll only eat a full meal from your hand.
@@ -117,32 +143,49 @@ fn Owl.mice_dared(self, approach: Approach) -> Int {
 }
 
 fn Owl.practice(edit self, drill: Drill, evening: Evening, edit rng: Rng) -> Trip {
+  proved require evening.plan.drill == some(drill)
   claim @body.weight >= old @body.weight
+  claim @body.diet() == (old @body).diet() + dated(evening.night, result.prey)
+  claim result.ate_its_catches(evening.plan)
 
   var trip = Trip { place: :practice, tries: 0, catches: 0 }
   while trip.tries < evening.plan.approach.practice_tries and @body.hunger() > 0 {
+    invariant @body.diet() == (old @body).diet() + dated(evening.night, trip.prey)
+    invariant trip.ate_its_catches(evening.plan)
+
     is_catch = rng.below(100) < @craft.chance_at(drill)
     @craft.practice(drill, is_catch)
     trip.tries += 1
     if not is_catch { continue }
     trip.catches += 1
-    if hunting.prey_of(drill) is some(prey) { @body.eat(prey, evening.night) }
+    if hunting.prey_of(drill) is some(prey) { @eat(prey, evening.night, edit trip) }
   }
 
   trip
 }
 
-fn Owl.hunt(edit self, place: Place, field: Field, evening: Evening, edit rng: Rng) -> Trip {
+table place_of(field: Field) -> Place {
+  :meadow    => :meadow
+  :hedgerow  => :hedgerow
+  :riverbank => :riverbank
+}
+
+fn Owl.hunt(edit self, field: Field, evening: Evening, edit rng: Rng) -> Trip {
   claim @body.weight >= old @body.weight
+  claim @body.diet() == (old @body).diet() + dated(evening.night, result.prey)
+  claim result.ate_its_catches(evening.plan)
 
   is_winter = calendar.is_winter(evening.night)
   chance = @craft.chance_in(field, evening.weather, is_winter)
-  var trip = Trip { place, tries: 0, catches: 0 }
+  var trip = Trip { place: place_of(field), tries: 0, catches: 0 }
   while trip.tries < strikes_per_trip and @body.hunger() > 0 {
+    invariant @body.diet() == (old @body).diet() + dated(evening.night, trip.prey)
+    invariant trip.ate_its_catches(evening.plan)
+
     trip.tries += 1
     if rng.below(100) >= chance { continue }
     trip.catches += 1
-    @body.eat(hunting.prey_in(field, rng.below(10)), evening.night)
+    @eat(hunting.prey_in(field, rng.below(10)), evening.night, edit trip)
   }
 
   @craft.hunt(field, trip.catches, is_winter)

@@ -13,7 +13,9 @@ test "a new owlet eats four mice from your hand, one from a glove, and none alon
   ] {
     var owl = Owl {}
     trips = night_of(edit owl, in_aviary(Plan { ration: 4, approach }))
-    expect trips == [Trip { place: :shelf, tries: 4, catches: mice }]
+    expect trips == [
+      Trip { place: :shelf, tries: 4, catches: mice, prey: List.filled(mice, Prey.white_mouse) },
+    ]
     expect owl.body.weight == 253 + 9 * mice and owl.memory.fondness == fondness
   }
 }

@@ -2,11 +2,12 @@
 import json { Json }
 import random
 
-import ./body
+import ./body { dated }
 import ./calendar { fledging_night, last_winter_night }
 import ./night { Night, low_weight }
 import ./owl { Evening, Owl }
 import ./plan { Plan, Ration }
+import ./trip { prey_from }
 
 // Below this weight, nothing can be done but to bring her back.
 const critical_weight = 225
@@ -35,6 +36,10 @@ pub type Season {
   claim @owl.body.weight == (@nights.last()?.weight else body.arrival_weight)
   // If she stayed away from the shelf, she was well above the warning weight.
   claim every night in @nights { night.weight > 290 or night.trip_to_shelf() is not none }
+  // Her meals, and so her pellets, are just what she caught or took, night by night.
+  claim @owl.body.diet() == @nights.flat_map(night => dated(night.number, prey_from(night.trips)))
+  claim every i, night in @nights { night.number == i + 1 }
+  claim every night in @nights { night.ate_its_catches() }
 
 pub fn Season.new(seed: Int) -> Season { Season { seed } }
 

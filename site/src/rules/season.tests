@@ -1,5 +1,6 @@
 import ./calendar { last_autumn_night }
 import ./plan { Approach }
+import ./volunteers { Volunteer, play_out }
 
 const by_hand = Move.spend_night(Plan { ration: 4, approach: :openly })
 const starve = Move.spend_night(Plan { ration: 0, approach: :unseen })
@@ -71,4 +72,64 @@ test "a bare shelf doesn't count as an untouched one" {
 
   expect not away.is_shelf_untouched()
   expect Night { ..away, plan: Plan { ..plan, ration: 1 } }.is_shelf_untouched()
+}
+
+// Checks the meals and the pellets against the catches and the morning weights, and leaves each
+// trip's own list of prey out of it.
+fn expect_meals_add_up(season: Season) {
+  var weight = 276
+  for night in season.nights {
+    eaten = season.owl.body.eaten.filter(meal => meal.night == night.number).map(meal => meal.prey)
+    caught_at = night.trips.flat_map(trip => List.filled(trip.catches, trip.place))
+    taken = caught_at.count(place => place == :shelf)
+    expect eaten.count(prey => prey == :white_mouse) == taken
+    expect taken <= (if night.home == :care_room { 5 } else { night.plan.ration })
+    expect eaten.count(prey => prey.is_wild)
+      == caught_at.count(place => place is not :shelf | :practice)
+    expect eaten.count(prey => prey is :cricket | :brown_mouse)
+      == (if night.plan.drill == :lure { 0 } else { caught_at.count(place => place == :practice) })
+    expect night.home == :fields or not eaten.any(prey => prey.is_wild)
+
+    weight += eaten.sum(prey => prey.grams) - weight / 12
+    expect night.weight == weight
+  }
+
+  // A pellet is known by its night, and has all that she ate since the one before.
+  var last_cast = 0
+  for pellet in season.owl.body.pellets {
+    expect pellet.meals
+      == season.owl.body.eaten.filter(meal => last_cast < meal.night <= pellet.night)
+    last_cast = pellet.night
+  }
+
+  expect season.owl.body.eaten.count(meal => meal.night > last_cast) <= 1
+}
+
+test "her meals add up through a season with nursing in the autumn and in the winter" {
+  var season = after(2, starve)
+  for move in [Move.bring_back] + List.filled(34, by_hand) + [:open_door, by_hand] {
+    season.play(move)
+  }
+
+  for move in [Move.step_away(0), :bring_back, :step_away(0)] { season.play(move) }
+
+  in_care = season.nights.filter(night => night.home == :care_room).map(night => night.number)
+  expect season.is_spring() and in_care.has(3) and in_care.any(night => night > 40)
+  expect_meals_add_up(season)
+}
+
+test "her meals add up through any season" (seed: u16, start: u8, moves: List<Move>) {
+  // The generated moves take over from a volunteer at any point, and the season is then played out.
+  for volunteer in [Volunteer.careful, Volunteer.hasty] {
+    opening = play_out(volunteer, seed)
+    var season = replay(seed, opening[..Int(start) % opening.size] + moves)
+    while not season.is_spring() {
+      season.play(
+        [Move.step_away(1), by_hand, :bring_back].first_where(move => season.allows(move))
+          else panic("no move is left")
+      )
+    }
+
+    expect_meals_add_up(season)
+  }
 }

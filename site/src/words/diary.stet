@@ -1,8 +1,8 @@
 // A night's entry, in the volunteer's words.
 import ../rules/notebook { Entry, Manner }
-import ../rules/owl { Trip }
 import ../rules/plan { Approach, Drill }
 import ../rules/prey { Prey }
+import ../rules/trip { Trip }
 
 table whereabouts(approach: Approach) -> Str {
   :openly   => "in plain sight"
