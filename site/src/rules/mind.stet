@@ -55,6 +55,14 @@ pub fn choose(hunger: Hunger, memory: Memory, places: [Place]) -> Place? {
       and every other in places { memory.pull(other, hunger) <= memory.pull(chosen, hunger) }
   }
 
+  // A tie goes to the place that's listed first.
+  claim if result is some(chosen) {
+    any at in 0..places.size {
+      places[at] == chosen
+        and every other in places[..at] { memory.pull(other, hunger) < memory.pull(chosen, hunger) }
+    }
+  }
+
   claim (result is none)
     == (hunger == 0 or every place in places { memory.pull(place, hunger) + hunger < 55 })
 

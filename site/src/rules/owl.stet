@@ -3,6 +3,7 @@ import random { Rng }
 
 import ./body { Body, dated }
 import ./calendar { Weather }
+import ./choice { Dusk }
 import ./hunting { Craft, Field }
 import ./mind { Memory, Place }
 import ./plan { Approach, Drill, Plan }
@@ -27,6 +28,16 @@ pub data Owl {
 
 // She visits each place at most once, for as long as one seems worth the flight.
 pub fn Owl.spend_night(edit self, evening: Evening, edit rng: Rng) -> List<Trip> {
+  spec dusk = Dusk {
+    weight: old @body.weight - old @body.weight / 12,
+    memory: old @memory,
+    is_free: evening.is_free,
+    has_drill: evening.plan.drill is not none,
+  }
+
+  // Her own hunger and her own memory choose each trip, among all of the places open to her.
+  claim dusk.leads_to(result, @memory)
+
   // She goes nowhere but where her hunger and her memory have just sent her.
   claim before Owl.visit(_, place, _, _) {
     last mind.choose returned some(chosen) and chosen == place
@@ -48,6 +59,14 @@ pub fn Owl.spend_night(edit self, evening: Evening, edit rng: Rng) -> List<Trip>
   var trips = List<Trip>(), places = places_open(evening)
   while mind.choose(@body.hunger(), @memory, places) is some(place) {
     invariant places.has(:shelf) or trips.any(trip => trip.place == :shelf)
+    invariant @body.weight == dusk.weight_after(trips) and @memory.fondness == old @memory.fondness
+    invariant every each: Place { @memory.successes[Int(each)] == dusk.success(trips, each) }
+    invariant every each: Place { places.has(each) == dusk.is_open(trips, each) }
+    invariant every j in 0..places.size {
+      every i in 0..j { Int(places[i]) < Int(places[j]) }
+    }
+
+    invariant every i, trip in trips { dusk.goes_next(trips[..i], trip.place) }
     invariant @body.diet() == (old @body).diet() + dated(evening.night, prey_from(trips))
     invariant every trip in trips {
       trip.ate_its_catches(evening.plan)
@@ -82,6 +101,17 @@ fn places_open(evening: Evening) -> List<Place> {
 
 fn Owl.visit(edit self, place: Place, evening: Evening, edit rng: Rng) -> Trip {
   claim @body.weight >= old @body.weight and result.place == place
+  claim @body.weight == old @body.weight + choice.grams_from(result)
+  claim @memory.fondness == old @memory.fondness
+  claim every other: Place {
+    @memory.successes[Int(other)]
+      == if other == place {
+        some((2 * (old @memory).hope(place) + choice.outcome_of(result)) / 3)
+      } else {
+        old @memory.successes[Int(other)]
+      }
+  }
+
   claim if place == :shelf { result.tries == evening.plan.ration }
   claim @body.diet() == (old @body).diet() + dated(evening.night, result.prey)
   claim result.ate_its_catches(evening.plan)
@@ -112,6 +142,7 @@ fn worth_of(trip: Trip, grams_eaten: Int) -> Int {
 
 fn Owl.visit_shelf(edit self, evening: Evening) -> Trip {
   claim @body.weight >= old @body.weight
+  claim @body.weight == old @body.weight + choice.grams_from(result)
   claim @body.diet() == (old @body).diet() + dated(evening.night, result.prey)
   claim result.ate_its_catches(evening.plan)
 
@@ -145,6 +176,7 @@ fn Owl.mice_dared(self, approach: Approach) -> Int {
 fn Owl.practice(edit self, drill: Drill, evening: Evening, edit rng: Rng) -> Trip {
   proved require evening.plan.drill == some(drill)
   claim @body.weight >= old @body.weight
+  claim @body.weight == old @body.weight + choice.grams_from(result)
   claim @body.diet() == (old @body).diet() + dated(evening.night, result.prey)
   claim result.ate_its_catches(evening.plan)
 
@@ -172,6 +204,7 @@ table place_of(field: Field) -> Place {
 
 fn Owl.hunt(edit self, field: Field, evening: Evening, edit rng: Rng) -> Trip {
   claim @body.weight >= old @body.weight
+  claim @body.weight == old @body.weight + choice.grams_from(result)
   claim @body.diet() == (old @body).diet() + dated(evening.night, result.prey)
   claim result.ate_its_catches(evening.plan)
 
