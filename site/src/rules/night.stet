@@ -1,6 +1,7 @@
 // The whole truth about one night. The player sees only part of it, which notebook.stet picks out.
 import ./calendar { Weather }
-import ./mind { Score }
+import ./choice { Dusk }
+import ./mind { Memory }
 import ./plan { Plan }
 import ./trip { Trip }
 
@@ -17,7 +18,7 @@ pub data Night {
   trips: List<Trip>,
   // These two are as they stood in the morning.
   weight: Int,
-  fondness: Score,
+  memory: Memory,
 }
 
 pub fn Night.trip_to_shelf(self) -> Trip? { @trips.first_where(trip => trip.place == :shelf) }
@@ -33,4 +34,18 @@ pub spec fn Night.ate_its_catches(self) -> Bool {
     trip.ate_its_catches(@plan)
       and if trip.place == :shelf and @home != :care_room { trip.tries == @plan.ration }
   }
+}
+
+// This night is what an owl who woke with that weight and that memory would choose to do. Indoors
+// she has no choice to make, and learns nothing of any place.
+pub spec fn Night.follows_from(self, weight: Int, memory: Memory) -> Bool {
+  if @home == :care_room { return @memory.successes == memory.successes }
+  dusk = Dusk {
+    weight: weight - weight / 12,
+    memory,
+    is_free: @home == :fields,
+    has_drill: @plan.drill is not none,
+  }
+
+  dusk.leads_to(@trips, @memory)
 }

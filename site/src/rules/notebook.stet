@@ -111,7 +111,7 @@ fn observe(night: Night) -> Entry {
   // Once she's free, she's seen on just those nights when she comes to the shelf.
   claim (result.sighting is none) == (night.home == :fields and night.trip_to_shelf() is none)
   claim if result.sighting is some(seen) {
-    seen.weight == night.weight and seen.manner == manner_of(night.fondness)
+    seen.weight == night.weight and seen.manner == manner_of(night.memory.fondness)
   }
 
   is_seen = night.home != :fields or night.trip_to_shelf() is not none
@@ -122,7 +122,7 @@ fn observe(night: Night) -> Entry {
     plan: night.plan,
     trips: night.trips.filter(trip => trip.place is :shelf | :practice),
     sighting: if is_seen {
-      Sighting { weight: night.weight, manner: manner_of(night.fondness) }
+      Sighting { weight: night.weight, manner: manner_of(night.memory.fondness) }
     } else {
       none
     },

@@ -1,8 +1,17 @@
+import ./mind { Memory }
 import ./volunteers { play_out }
 
 fn free_night(trips: List<Trip>) -> Night {
   plan = Plan { ration: 2, approach: :unseen }
-  Night { number: 20, weather: :clear, home: :fields, plan, trips, weight: 333, fondness: 40 }
+  Night {
+    number: 20,
+    weather: :clear,
+    home: :fields,
+    plan,
+    trips,
+    weight: 333,
+    memory: Memory { fondness: 40 },
+  }
 }
 
 const good_hunt = Trip { place: :meadow, tries: 3, catches: 2 }
@@ -11,7 +20,7 @@ const snack = Trip { place: :shelf, tries: 2, catches: 1 }
 test "a night in the fields leaves nothing in the notebook" {
   entry = observe(free_night([good_hunt]))
   expect entry.trips.is_empty() and entry.sighting is none and entry.mice_taken() == 0
-  expect entry == observe(Night { ..free_night([]), weight: 300, fondness: 90 })
+  expect entry == observe(Night { ..free_night([]), weight: 300, memory: Memory { fondness: 90 } })
 }
 
 test "a visit to the shelf gives her weight and her manner, but not where else she went" {

@@ -15,12 +15,15 @@ const strikes_per_trip = 4
 // Indoors she's fed by hand, and gets more than the shelf would ever hold.
 const mice_in_care = 5
 
+// She arrives with middling hopes of the shelf, and has tried nowhere else.
+pub const first_memory = Memory { successes: [50, none, none, none, none] }
+
 // All that she meets in one night.
 pub data Evening { night: Int, weather: Weather, plan: Plan, is_free: Bool }
 
 pub data Owl {
   body: Body = Body(),
-  memory: Memory = Memory { successes: [50, none, none, none, none] },
+  memory: Memory = first_memory,
   craft: Craft = Craft {},
   // An owlet has to find the nerve to feed herself.
   nerve: Int = 0,

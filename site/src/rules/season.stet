@@ -5,7 +5,7 @@ import random
 import ./body { dated }
 import ./calendar { fledging_night, last_winter_night }
 import ./night { Night, low_weight }
-import ./owl { Evening, Owl }
+import ./owl { Evening, Owl, first_memory }
 import ./plan { Plan, Ration }
 import ./trip { prey_from }
 
@@ -40,6 +40,19 @@ pub type Season {
   claim @owl.body.diet() == @nights.flat_map(night => dated(night.number, prey_from(night.trips)))
   claim every i, night in @nights { night.number == i + 1 }
   claim every night in @nights { night.ate_its_catches() }
+  // Each night is her own choice, made from the weight and the memory that the one before left her.
+  claim @owl.memory == (@nights.last()?.memory else first_memory)
+  claim every i, night in @nights {
+    if i == 0 {
+      night.follows_from(body.arrival_weight, first_memory)
+    } else {
+      night.follows_from(@nights[i - 1].weight, @nights[i - 1].memory)
+    }
+  }
+  // No move rewrites the past.
+  claim every method {
+    @nights.size >= old @nights.size and @nights[..old @nights.size] == old @nights
+  }
 
 pub fn Season.new(seed: Int) -> Season { Season { seed } }
 
@@ -87,6 +100,30 @@ pub fn Season.allows(self, move: Move) -> Bool {
 pub fn Season.play(edit self, move: Move) {
   claim if not (old self).allows(move) { identical(self, old self) }
 
+  // The door opens and shuts only when you say so, and the fields are open to her just while it's
+  // open.
+  claim @is_free == match move {
+    :open_door => old @is_free or (old self).allows(move)
+    :bring_back => old @is_free and not (old self).allows(move)
+    else => old @is_free
+  }
+
+  claim every night in @nights[old @nights.size..] {
+    night.home
+      == if move == :bring_back { :care_room } else if @is_free { :fields } else { :aviary }
+  }
+
+  // A night goes by the plan that you made.
+  claim if move is :spend_night(plan) and (old self).allows(move) {
+    @nights.size == old @nights.size + 1 and @nights[old @nights.size].plan == plan
+  }
+
+  claim if move is :step_away(ration) {
+    every night in @nights[old @nights.size..] {
+      night.plan.ration == if @is_free { ration } else { 4 }
+    }
+  }
+
   // Bringing her back always works.
   claim if move == :bring_back and old @owl.body.weight < 260 {
     not @is_free and @owl.body.weight >= 295
@@ -111,7 +148,9 @@ pub fn Season.play(edit self, move: Move) {
 
 fn Season.spend_night(edit self, plan: Plan) {
   proved require not @is_critical()
-  claim @nights.size == old @nights.size + 1 and @nights[..old @nights.size] == old @nights
+  claim @nights.size == old @nights.size + 1 and @is_free == old @is_free
+  claim @nights[old @nights.size].plan == plan
+  claim @nights[old @nights.size].home == if @is_free { :fields } else { :aviary }
   claim if old @owl.body.weight >= low_weight { not @is_critical() }
 
   number = @tonight()
@@ -127,7 +166,7 @@ fn Season.spend_night(edit self, plan: Plan) {
     plan,
     trips,
     weight: @owl.body.weight,
-    fondness: @owl.memory.fondness,
+    memory: @owl.memory,
   })
 }
 
@@ -150,6 +189,11 @@ fn Season.wait_for_spring(edit self, ration: Ration) {
   proved require not @is_critical()
   claim every i in old @nights.size..@nights.size - 1 { @nights[i].weight >= low_weight }
   claim if old @owl.body.weight >= low_weight { not @is_critical() }
+  claim @is_free == old @is_free
+  claim every i in old @nights.size..@nights.size {
+    @nights[i].home == (if @is_free { :fields } else { :aviary })
+      and @nights[i].plan.ration == if @is_free { ration } else { 4 }
+  }
 
   plan = Plan { ration: if @is_free { ration } else { 4 }, approach: :unseen }
   @spend_night(plan)
@@ -158,6 +202,7 @@ fn Season.wait_for_spring(edit self, ration: Ration) {
 
 fn Season.nurse(edit self) {
   claim not @is_free and @owl.body.weight >= recovered_weight
+  claim every i in old @nights.size..@nights.size { @nights[i].home == :care_room }
 
   @is_free = false
   while @owl.body.weight < recovered_weight {
@@ -174,7 +219,7 @@ fn Season.nurse(edit self) {
       plan: Plan { ration: 4, approach: :openly },
       trips: [trip],
       weight: @owl.body.weight,
-      fondness: @owl.memory.fondness,
+      memory: @owl.memory,
     })
   }
 }

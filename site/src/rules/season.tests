@@ -1,4 +1,5 @@
 import ./calendar { last_autumn_night }
+import ./mind { Memory }
 import ./plan { Approach }
 import ./volunteers { Volunteer, play_out }
 
@@ -67,7 +68,7 @@ test "a bare shelf doesn't count as an untouched one" {
     plan,
     trips: [],
     weight: 350,
-    fondness: 0,
+    memory: Memory { fondness: 0 },
   }
 
   expect not away.is_shelf_untouched()

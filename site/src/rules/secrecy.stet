@@ -1,14 +1,16 @@
 // The proof that a free owl gives nothing away, except by her visits and her pellets.
 part of notebook
 
-// The two nights may differ in all that happened in the fields, and if she stayed away from the
-// shelf, in her weight and her feeling for you as well.
+// The two nights may differ in all that she did and learned in the fields, and if she stayed away
+// from the shelf, in her weight and her feeling for you as well.
 spec fn look_alike(a: Night, b: Night) -> Bool {
   was_seen = a.home != :fields or any trip in a.trips { trip.place == :shelf }
   (a.number, a.weather, a.home, a.plan) == (b.number, b.weather, b.home, b.plan)
     and a.trips.filter(trip => trip.place is :shelf | :practice)
       == b.trips.filter(trip => trip.place is :shelf | :practice)
-    and if was_seen { a.weight == b.weight and a.fondness == b.fondness }
+    and if was_seen {
+      a.weight == b.weight and a.memory.fondness == b.memory.fondness
+    }
 }
 
 // This compares whole notebooks, so it covers any field that's added later.
