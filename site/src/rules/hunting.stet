@@ -60,6 +60,17 @@ pub fn Craft.chance_in(self, field: Field, weather: Weather, is_winter: Bool) ->
   max(3, ability - hindrance(field, weather) - (if is_winter { winter_hindrance } else { 0 }))
 }
 
+// Her chances are no worse than they were, in any field, weather or season.
+pub spec fn Craft.is_no_worse_than(self, before: Craft) -> Bool {
+  every field: Field {
+    every weather: Weather {
+      every is_cold: Bool {
+        @chance_in(field, weather, is_cold) >= before.chance_in(field, weather, is_cold)
+      }
+    }
+  }
+}
+
 // A near miss teaches half as much as a catch, and a hopeless pounce teaches nothing.
 pub fn Craft.practice(edit self, drill: Drill, is_catch: Bool) {
   claim @skill >= old @skill and @local_knowledge == old @local_knowledge
@@ -72,14 +83,7 @@ pub fn Craft.practice(edit self, drill: Drill, is_catch: Bool) {
 // Every trip teaches her the field, even if she catches nothing. Catches sharpen her skill too, but
 // only until the frost.
 pub fn Craft.hunt(edit self, field: Field, catches: Size, is_winter: Bool) {
-  claim every other: Field {
-    every weather: Weather {
-      every is_cold: Bool {
-        @chance_in(other, weather, is_cold) >= (old self).chance_in(other, weather, is_cold)
-      }
-    }
-  }
-
+  claim @is_no_worse_than(old self)
   claim @local_knowledge[Int(field)] == min(old @local_knowledge[Int(field)] + 1, 15)
   claim @skill == if is_winter { old @skill } else { min(old @skill + catches, 100) }
 

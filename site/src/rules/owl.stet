@@ -51,6 +51,19 @@ pub fn Owl.spend_night(edit self, evening: Evening, edit rng: Rng) -> List<Trip>
   // She never goes badly hungry without trying the shelf, so its scale always catches a low weight.
   claim if @body.weight <= 290 { result.any(trip => trip.place == :shelf) }
 
+  // She learns each field that she tries, catch or no catch, and forgets nothing.
+  claim has_learned(@craft, result, old @craft)
+
+  // Only being seen makes her fonder of you, and the winter changes neither that nor her skill.
+  claim if evening.plan.approach == :unseen {
+    @memory.fondness <= old @memory.fondness
+  } else {
+    @memory.fondness >= old @memory.fondness
+  }
+
+  claim if evening.night > 40 and evening.is_free { @craft.skill == old @craft.skill }
+  claim if evening.night > 40 { @memory.fondness == old @memory.fondness }
+
   // Her new meals are just what her trips caught or took, and the shelf held what was put there.
   claim @body.diet() == (old @body).diet() + dated(evening.night, prey_from(result))
   claim every trip in result {
@@ -69,6 +82,7 @@ pub fn Owl.spend_night(edit self, evening: Evening, edit rng: Rng) -> List<Trip>
       every i in 0..j { Int(places[i]) < Int(places[j]) }
     }
 
+    invariant has_learned(@craft, trips, old @craft)
     invariant every i, trip in trips { dusk.goes_next(trips[..i], trip.place) }
     invariant @body.diet() == (old @body).diet() + dated(evening.night, prey_from(trips))
     invariant every trip in trips {
@@ -115,6 +129,8 @@ fn Owl.visit(edit self, place: Place, evening: Evening, edit rng: Rng) -> Trip {
       }
   }
 
+  claim has_learned(@craft, [result], old @craft)
+  claim if evening.night > 40 and place != :practice { @craft.skill == old @craft.skill }
   claim if place == :shelf { result.tries == evening.plan.ration }
   claim @body.diet() == (old @body).diet() + dated(evening.night, result.prey)
   claim result.ate_its_catches(evening.plan)
@@ -205,7 +221,21 @@ table place_of(field: Field) -> Place {
   :riverbank => :riverbank
 }
 
+spec fn has_learned(now: Craft, trips: [Trip], before: Craft) -> Bool {
+  now.skill >= before.skill and every field: Field {
+    known = before.local_knowledge[Int(field)]
+    now.local_knowledge[Int(field)] >= known and every trip in trips {
+      if trip.place == place_of(field) { now.local_knowledge[Int(field)] >= min(known + 1, 15) }
+    }
+  }
+}
+
 fn Owl.hunt(edit self, field: Field, evening: Evening, edit rng: Rng) -> Trip {
+  spec odds = (old @craft).chance_in(field, evening.weather, evening.night > 40)
+
+  // Every strike is rolled at her chance in that field, in tonight's weather.
+  claim before strike_lands(rolled_at, _) { rolled_at == odds }
+  claim result.tries == strike_lands.calls.size
   claim @body.weight >= old @body.weight
   claim @body.weight == old @body.weight + choice.grams_from(result)
   claim @body.diet() == (old @body).diet() + dated(evening.night, result.prey)
@@ -219,7 +249,7 @@ fn Owl.hunt(edit self, field: Field, evening: Evening, edit rng: Rng) -> Trip {
     invariant trip.ate_its_catches(evening.plan)
 
     trip.tries += 1
-    if rng.below(100) >= chance { continue }
+    if not strike_lands(chance, edit rng) { continue }
     trip.catches += 1
     @eat(hunting.prey_in(field, rng.below(10)), evening.night, edit trip)
   }
@@ -227,6 +257,8 @@ fn Owl.hunt(edit self, field: Field, evening: Evening, edit rng: Rng) -> Trip {
   @craft.hunt(field, trip.catches, is_winter)
   trip
 }
+
+fn strike_lands(chance: Int, edit rng: Rng) -> Bool { rng.below(100) < chance }
 
 table fondness_gained(approach: Approach, was_fed: Bool) -> Int {
   :openly   | true  => 6

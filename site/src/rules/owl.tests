@@ -43,3 +43,25 @@ test "a night's meals are just what her trips caught" (plan: Plan, is_free: Bool
   expect is_free or not eaten.any(prey => prey.is_wild)
   expect Set.of(trips.map(trip => trip.place)).size == trips.size
 }
+
+test "her strikes land as often as her chance in that field says" {
+  // With a skill of 60, she has 30 before the field, the weather and the winter take their share.
+  for (field, weather, night, percent) in [
+    (Field.meadow, Weather.clear, 40, 30),
+    (Field.meadow, Weather.clear, 41, 20),
+    (Field.meadow, Weather.rain, 40, 5),
+    (Field.hedgerow, Weather.rain, 40, 16),
+    (Field.riverbank, Weather.windy, 40, 16),
+  ] {
+    var rng = random.new(1), tries = 0, catches = 0
+    for _ in 0..5000 {
+      var owl = Owl { craft: Craft { skill: 60 } }
+      plan = Plan { ration: 0, approach: :unseen }
+      trip = owl.hunt(field, Evening { night, weather, plan, is_free: true }, edit rng)
+      tries += trip.tries
+      catches += trip.catches
+    }
+
+    expect tries == 20_000 and (catches - 200 * percent).abs() < 200
+  }
+}

@@ -49,6 +49,8 @@ pub type Season {
       night.follows_from(@nights[i - 1].weight, @nights[i - 1].memory)
     }
   }
+  // No move makes her a worse hunter.
+  claim every method { @owl.craft.is_no_worse_than(old @owl.craft) }
   // No move rewrites the past.
   claim every method {
     @nights.size >= old @nights.size and @nights[..old @nights.size] == old @nights
@@ -150,6 +152,7 @@ fn Season.spend_night(edit self, plan: Plan) {
   proved require not @is_critical()
   claim @nights.size == old @nights.size + 1 and @is_free == old @is_free
   claim @nights[old @nights.size].plan == plan
+  claim before Owl.spend_night(_, met, _) { met.weather == (old self).forecast() }
   claim @nights[old @nights.size].home == if @is_free { :fields } else { :aviary }
   claim if old @owl.body.weight >= low_weight { not @is_critical() }
 
