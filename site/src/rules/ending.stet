@@ -31,6 +31,13 @@ internal fn ending_of(season: Season) -> Ending {
   // An owl who is caged, or who looks to people for food, is never called wild.
   claim if result == :wild { season.is_free and season.owl.memory.fondness < 40 }
 
+  // Any other is wild if she came to the shelf on at most three of the last thirty nights.
+  claim if season.is_free and season.owl.memory.fondness < 40 {
+    last_month = season.nights[max(0, season.nights.size - 30)..]
+    (result == :wild)
+      == (last_month.count(night => night.trips.any(trip => trip.place == :shelf)) <= 3)
+  }
+
   trusts_people = notebook.manner_of(season.owl.memory.fondness) is :expectant | :devoted
   ending_for(season.is_free, trusts_people, recent_visits(season.nights) > most_visits_if_wild)
 }

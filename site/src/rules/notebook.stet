@@ -4,7 +4,7 @@ import ./calendar { Weather }
 import ./ending { Visit }
 import ./mind { Score }
 import ./night { Home, Night, low_weight }
-import ./plan { Drill, Plan }
+import ./plan { Drill, Plan, Ration }
 import ./prey { Prey }
 import ./season { Season }
 import ./trip { Trip }
@@ -45,6 +45,10 @@ pub fn Notebook.new(season: Season) -> Notebook {
     result.pellets[i].night == pellet.night
       and result.pellets[i].prey == pellet.meals.map(meal => meal.prey)
   }
+
+  // The page offers the moves that the rules allow.
+  claim result.is_free == season.is_free and result.can_open_door == season.allows(:open_door)
+  claim every ration: Ration { result.can_step_away == season.allows(:step_away(ration)) }
 
   // The spring visit never comes early, and never takes the place of a warning.
   claim (result.spring_visit is not none) == (season.nights.size >= 182 and weight >= 260)

@@ -78,14 +78,31 @@ internal fn Season.is_spring(self) -> Bool {
 
 // How many nights in a row the shelf has been left untouched.
 internal fn Season.untouched_streak(self) -> Int {
+  claim 0 <= result <= @nights.size
+  claim every i in @nights.size - result..@nights.size { was_left_alone(@nights[i]) }
+  claim result == @nights.size or not was_left_alone(@nights[@nights.size - result - 1])
+
   last_touched = @nights.find_last_where(night => not night.is_shelf_untouched()) else -1
   @nights.size - 1 - last_touched
+}
+
+spec fn was_left_alone(night: Night) -> Bool {
+  night.home == :fields
+    and night.plan.ration > 0
+    and every trip in night.trips { trip.place != :shelf }
 }
 
 pub fn Season.allows(self, move: Move) -> Bool {
   // An underweight owl can always be brought back, and is never let out.
   claim if @owl.body.weight < 260 and move == :bring_back { result }
   claim if @owl.body.weight < 260 and move == :open_door { not result }
+
+  // Once she's very weak that's the only move, and until then there's always another.
+  claim if @owl.body.weight < 225 { result == (move == :bring_back) }
+  claim if @owl.body.weight >= 225 and move is :spend_night(_) { result == (@nights.size < 40) }
+  claim if @owl.body.weight >= 225 and move is :step_away(_) and @nights.size >= 40 {
+    result == not @is_spring()
+  }
 
   if @is_spring() { return false }
   match move {
@@ -100,6 +117,7 @@ pub fn Season.allows(self, move: Move) -> Bool {
 
 // A move that isn't allowed changes nothing.
 pub fn Season.play(edit self, move: Move) {
+  claim terminates
   claim if not (old self).allows(move) { identical(self, old self) }
 
   // The door opens and shuts only when you say so, and the fields are open to her just while it's
@@ -200,7 +218,11 @@ fn Season.wait_for_spring(edit self, ration: Ration) {
 
   plan = Plan { ration: if @is_free { ration } else { 4 }, approach: :unseen }
   @spend_night(plan)
-  while not @is_underweight() and not @is_spring() { @spend_night(plan) }
+  while not @is_underweight() and not @is_spring() {
+    decreases last_winter_night - @nights.size
+
+    @spend_night(plan)
+  }
 }
 
 fn Season.nurse(edit self) {
