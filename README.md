@@ -19,40 +19,68 @@ game's owl, and no guide to caring for a real one.
 
 ## Its rules
 
-The proofs are about site/src/rules/, and about calls that return. Nothing about the page itself is
-proved.
+The proofs are about site/src/rules/, and hold for any seed and any moves. Every move is proved to
+end, but not to be free of panics, and a proof says nothing about a call that panics. Overflow is
+checked as the game runs.
 
-**She chooses where to feed from her hunger and her own remembered successes.** The choice is given
-nothing but her hunger, her memory and the places still open to her that night.
-- Proved: it picks the place with the strongest pull, and she flies nowhere else. She rests only when
-  she's full or nowhere seems worth it, and never when she's starving with somewhere left to try.
-- Only tested: how a pull is worked out from her memory, and what each trip adds to that.
+The page is given one value, a `Notebook`, and the proofs stop there. What the page draws from it, and
+the saving and replaying of moves, are only tested.
+
+**She chooses where to feed from her hunger and her own remembered successes.**
+- Proved, for every night that she isn't being nursed: each trip goes to the place with the strongest
+  pull, among all that are open to her and that she hasn't yet tried that night. The shelf is always
+  open, practice is if you set it up in the aviary, and all three fields are while the door is, in any
+  weather. She stops only when she's full or nowhere is worth the flight, and never when she's starving
+  with somewhere left to try.
+- Proved: a pull comes from nothing but her weight at that moment, her fondness for you, and her memory
+  of how each place has gone. Her own trips make that memory, and nothing else changes it. It carries
+  over from night to night, through nursing and the winter. rules/choice.stet gives the formulas.
+- Only tested: how much fonder each way of approaching makes her.
 
 **Every pellet contains only prey that she really ate, and no meal appears twice.**
 - Proved: each meal in a pellet is one of those that her weight is made of, and no meal is in one
   pellet twice, or in two pellets.
-- Only tested: that her meals are just what she caught or took, and that the tray and the notebook
-  show a pellet's contents rightly.
+- Proved, through nursing and the winter too: her meals are just what her trips caught or took, each
+  on its own night. There's one for each catch, but for the lure, and it's prey that the place has.
+  Unless she's being nursed, she takes no more mice than you put out.
+- Proved: the notebook has each pellet that was found, with just its prey, and no other pellet.
+- Only tested: how often a pellet is found, that no meal is left out of the pellets, and that the tray
+  and the rows show a pellet's contents rightly.
 
 **If her weight falls too low, you're always warned, and can bring her back.** Too low is under 260 g.
-- Proved: the notebook marks just those mornings as warnings, even when she's free, since she always
-  tries the shelf, and its scale, before she gets that light. Skipping through the winter stops at the
-  first one, and spring doesn't come while she's underweight. Bringing her back is then always
-  allowed, and leaves her in the aviary at 295 g or more. The first warning comes before she's so weak
-  that it's the only move left, and she never falls to 200 g.
-- Only tested: that the page draws the warning and its button, and brings them into view.
+- Proved: on just those mornings, the notebook has a warning with her real weight, and that night's
+  entry is marked. That's so even when she's free, since she always tries the shelf, and its scale,
+  before she gets that light. Skipping through the winter stops at the first one, and spring doesn't
+  come while she's underweight. Bringing her back is then always allowed, and leaves her in the aviary
+  at 295 g or more. The first warning comes before she's so weak that it's the only move left, and she
+  never falls to 200 g.
+- Only tested: that the page draws the warning and a button that works, at each weight that
+  hand-feeding can bring her to. That it brings the warning into view on each such morning, and writes
+  "Too light" in the marked rows.
 
 **The fields are harder than the shelf, but improve with effort.**
-- Proved: no strike in a field has more than a 65% chance. A trip never lowers her chances, and
-  teaches her that field, up to a limit, even if she catches nothing.
-- Only tested: that this adds up to a fair game. Simulated volunteers who wean her at the right pace,
-  or do just as Morag says, get a wild owl in at least nine seasons of ten. Those who dote, overfeed,
-  hurry or never open the door get the other endings.
+- Proved: each strike in a field is rolled at her chance for that field, weather and season, which is
+  never over 65%. No move lowers her chances, and a trip teaches her that field, up to a limit, even if
+  she catches nothing.
+- Only tested: that strikes land as often as that chance says, and that this adds up to a fair game.
+  Simulated volunteers who wean her at the right pace, or do just as Morag says, get a wild owl in at
+  least nine seasons of ten. Those who dote, overfeed, hurry or never open the door get the other
+  endings.
 
 **Once she's free, only shelf visits and pellets tell how she's doing,** until the spring.
-- Proved: a notebook entry holds no trip to a field, and has her weight and manner on just those
-  nights when she came to the shelf.
-- Only tested: that the film, the report and the chart show no more than that.
+- Proved: before the spring, two free owls give the very same notebook, and allow the same moves, if
+  they had the same weather, plans, nights in the aviary, shelf visits and found pellets. A visit counts
+  as showing her weight and her fondness the next morning, so it includes what she caught later that
+  night. An entry has her weight and manner on just those nights when she was in or came to the shelf.
+- Checked by the compiler: no code outside rules/ can read a season's owl or its nights, until the
+  spring visit hands them over, and only game.stet can play a season.
+- Only tested: that two such owls give the same words, chart and picture, and that the report keeps her
+  manner and weight as they were last seen.
+
+**The best sign is an untouched shelf.**
+- Proved: the count of untouched nights is just the latest run of those on which she was free, there
+  were mice out, and she didn't come. She's called wild just when she meets the test below.
+- Only tested: which of the other four endings she gets, and the figures of the spring visit.
 
 ## What the brief left open
 
@@ -60,6 +88,8 @@ nothing but her hunger, her memory and the places still open to her that night.
 - Under 225 g, bringing her back is the only move. She can't die. Nursing her costs a few nights and
   makes her fonder of you, and after the frost it means that she stays in until spring.
 - A bare shelf doesn't count as untouched. Five untouched nights in a row let you leave early.
+- She remembers the shelf by what it held, even if she didn't dare or need to take it all. A tie between
+  places goes to the first of shelf, practice, meadow, hedgerow and riverbank.
 - The winter is played night by night by the same rules, except that hunting is harder, and neither
   her skill nor her feeling for people changes unless she's nursed. She goes on learning the fields.
 - She counts as wild if she's free, doesn't wait for people, and came to the shelf on at most three of
@@ -71,6 +101,10 @@ nothing but her hunger, her memory and the places still open to her that night.
 In site/src/, rules/ has the game, with no vars or views. words/ turns it into sentences and advice,
 and art/ draws on the canvas. staging.stet and film.stet say what the picture shows, game.stet holds
 the state, and the other files are the page's parts.
+
+To show something new about her, add it to `Notebook`, and rules/secrecy.stet has to prove that it
+gives nothing away. rules/choice.stet and rules/trip.stet state some rules a second time, for the
+claims. Retuning one means changing both, so don't merge them with the code.
 
 It uses Stet's look, icons, dialogs and data table. It leaves toasts, because a warning mustn't fade,
 and tooltips, because each hint has to show on a touch screen too. It leaves tabs, since the chart and
