@@ -74,8 +74,8 @@ the saving and replaying of moves, are only tested.
   night. An entry has her weight and manner on just those nights when she was in or came to the shelf.
 - Checked by the compiler: no code outside rules/ can read a season's owl or its nights, until the
   spring visit hands them over, and only game.stet can play a season.
-- Only tested: that two such owls give the same words, chart and picture, and that the report keeps her
-  manner and weight as they were last seen.
+- Only tested: that two such owls give the same words and chart, and the same picture wherever she
+  could perch, and that the report keeps her manner and weight as they were last seen.
 
 **The best sign is an untouched shelf.**
 - Proved: the count of untouched nights is just the latest run of those on which she was free, there

@@ -26,7 +26,7 @@ pub data Owl {
   memory: Memory = first_memory,
   craft: Craft = Craft {},
   // An owlet has to find the nerve to feed herself.
-  nerve: Int = 0,
+  nerve: Size = 0,
 }
 
 // She visits each place at most once, for as long as one seems worth the flight.
@@ -160,6 +160,9 @@ fn worth_of(trip: Trip, grams_eaten: Int) -> Int {
 }
 
 fn Owl.visit_shelf(edit self, evening: Evening) -> Trip {
+  // A mouse on the shelf is certain. She leaves one only if she's full, or doesn't dare.
+  claim @body.weight >= 350
+    or result.catches == min(evening.plan.ration, (old self).mice_dared(evening.plan.approach))
   claim @body.weight >= old @body.weight
   claim @body.weight == old @body.weight + choice.grams_from(result)
   claim @body.diet() == (old @body).diet() + dated(evening.night, result.prey)
@@ -180,6 +183,9 @@ fn Owl.visit_shelf(edit self, evening: Evening) -> Trip {
 }
 
 fn Owl.eat(edit self, prey: Prey, night: Int, edit trip: Trip) {
+  claim @body.diet() == (old @body).diet() + [(night, prey)]
+  claim dated(night, trip.prey) == dated(night, old trip.prey) + [(night, prey)]
+
   @body.eat(prey, night)
   trip.prey.push(prey)
 }
@@ -238,6 +244,7 @@ fn Owl.hunt(edit self, field: Field, evening: Evening, edit rng: Rng) -> Trip {
   // Every strike is rolled at her chance in that field, in tonight's weather.
   claim before strike_lands(rolled_at, _) { rolled_at == odds }
   claim result.tries == strike_lands.calls.size
+  claim result.tries == 4 or @body.weight >= 350
   claim @body.weight >= old @body.weight
   claim @body.weight == old @body.weight + choice.grams_from(result)
   claim @body.diet() == (old @body).diet() + dated(evening.night, result.prey)

@@ -154,6 +154,11 @@ pub fn Season.play(edit self, move: Move) {
     every i in old @nights.size..@nights.size - 1 { @nights[i].weight >= 260 }
   }
 
+  // But the wait for spring stops for nothing else.
+  claim if move is :step_away(_) and (old self).allows(move) {
+    @nights.size > old @nights.size and (@nights.size >= 182 or @owl.body.weight < 260)
+  }
+
   // The first warning comes while the player still has a choice.
   claim if old @owl.body.weight >= 260 { not @is_critical() }
 
@@ -210,6 +215,7 @@ fn Season.wait_for_spring(edit self, ration: Ration) {
   proved require not @is_critical()
   claim every i in old @nights.size..@nights.size - 1 { @nights[i].weight >= low_weight }
   claim if old @owl.body.weight >= low_weight { not @is_critical() }
+  claim @nights.size > old @nights.size and (@is_spring() or @is_underweight())
   claim @is_free == old @is_free
   claim every i in old @nights.size..@nights.size {
     @nights[i].home == (if @is_free { :fields } else { :aviary })
