@@ -171,9 +171,11 @@ fn Owl.visit_shelf(edit self, evening: Evening) -> Trip {
   most = min(evening.plan.ration, @mice_dared(evening.plan.approach))
   var trip = Trip { place: :shelf, tries: evening.plan.ration, catches: 0 }
   while trip.catches < most and @body.hunger() > 0 {
-    // Her meals keep step with the trip's list, and that with its catches.
+    // Her meals keep step with the trip's list.
     invariant @body.diet() == (old @body).diet() + dated(evening.night, trip.prey)
-      and trip.ate_its_catches(evening.plan)
+
+    // The same goes for its catches.
+    invariant trip.ate_its_catches(evening.plan)
 
     trip.catches += 1
     @eat(:white_mouse, evening.night, edit trip)
@@ -184,7 +186,7 @@ fn Owl.visit_shelf(edit self, evening: Evening) -> Trip {
 
 fn Owl.eat(edit self, prey: Prey, night: Int, edit trip: Trip) {
   claim @body.diet() == (old @body).diet() + [(night, prey)]
-  claim dated(night, trip.prey) == dated(night, old trip.prey) + [(night, prey)]
+  claim @body.weight == old @body.weight + prey.grams and trip.prey == old trip.prey + [prey]
 
   @body.eat(prey, night)
   trip.prey.push(prey)
@@ -208,9 +210,11 @@ fn Owl.practice(edit self, drill: Drill, evening: Evening, edit rng: Rng) -> Tri
 
   var trip = Trip { place: :practice, tries: 0, catches: 0 }
   while trip.tries < evening.plan.approach.practice_tries and @body.hunger() > 0 {
-    // Her meals keep step with the trip's list, and that with its catches.
+    // Her meals keep step with the trip's list.
     invariant @body.diet() == (old @body).diet() + dated(evening.night, trip.prey)
-      and trip.ate_its_catches(evening.plan)
+
+    // The same goes for its catches.
+    invariant trip.ate_its_catches(evening.plan)
 
     is_catch = rng.below(100) < @craft.chance_at(drill)
     @craft.practice(drill, is_catch)
@@ -254,9 +258,11 @@ fn Owl.hunt(edit self, field: Field, evening: Evening, edit rng: Rng) -> Trip {
   chance = @craft.chance_in(field, evening.weather, is_winter)
   var trip = Trip { place: place_of(field), tries: 0, catches: 0 }
   while trip.tries < strikes_per_trip and @body.hunger() > 0 {
-    // Her meals keep step with the trip's list, and that with its catches.
+    // Her meals keep step with the trip's list.
     invariant @body.diet() == (old @body).diet() + dated(evening.night, trip.prey)
-      and trip.ate_its_catches(evening.plan)
+
+    // The same goes for its catches.
+    invariant trip.ate_its_catches(evening.plan)
 
     trip.tries += 1
     if not strike_lands(chance, edit rng) { continue }
