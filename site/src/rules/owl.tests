@@ -65,3 +65,12 @@ test "her strikes land as often as her chance in that field says" {
     expect tries == 20_000 and (catches - 200 * percent).abs() < 200
   }
 }
+
+test "mice that she didn't dare to take aren't remembered as a meal" {
+  // She hoped for 50, and moves a third of the way to 0 for no mouse, or to 25 for one.
+  for (approach, hope) in [(Approach.unseen, 33), (Approach.screened, 41)] {
+    var owl = Owl {}
+    _ = night_of(edit owl, in_aviary(Plan { ration: 4, approach }))
+    expect owl.memory.hope(:shelf) == hope
+  }
+}
