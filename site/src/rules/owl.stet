@@ -117,13 +117,26 @@ fn places_open(evening: Evening) -> List<Place> {
 }
 
 fn Owl.visit(edit self, place: Place, evening: Evening, edit rng: Rng) -> Trip {
+  proved require @body.weight < 350
+  spec hope_before = (old @memory).hope(place)
+
+  // She never remembers a success that she didn't have. Only practice is worth anything without a
+  // meal, and a shelf that left her hungry is worth no more than she got from it.
+  claim if place != :practice and @body.weight == old @body.weight {
+    @memory.hope(place) <= hope_before
+  }
+
+  claim if place == :shelf and @body.weight < 350 {
+    @memory.hope(place) <= max(hope_before, 100 * result.prey.size / 4)
+  }
+
   claim @body.weight >= old @body.weight and result.place == place
   claim @body.weight == old @body.weight + choice.grams_from(result)
   claim @memory.fondness == old @memory.fondness
   claim every other: Place {
     @memory.successes[Int(other)]
       == if other == place {
-        some((2 * (old @memory).hope(place) + choice.outcome_of(result)) / 3)
+        some((2 * hope_before + choice.outcome_of(result)) / 3)
       } else {
         old @memory.successes[Int(other)]
       }
