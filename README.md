@@ -35,6 +35,7 @@ the saving and replaying of moves, are only tested.
 - Proved: a pull comes from nothing but her weight at that moment, her fondness for you, and her memory
   of how each place has gone. Her own trips make that memory, and nothing else changes it. It carries
   over from night to night, through nursing and the winter. rules/choice.stet gives the formulas.
+- Proved: a trip to the shelf or a field on which she ate nothing never raises her hopes of it.
 - Only tested: how much fonder each way of approaching makes her.
 
 **Every pellet contains only prey that she really ate, and no meal appears twice.**
@@ -88,8 +89,9 @@ the saving and replaying of moves, are only tested.
 - Under 225 g, bringing her back is the only move. She can't die. Nursing her costs a few nights and
   makes her fonder of you, and after the frost it means that she stays in until spring.
 - A bare shelf doesn't count as untouched. Five untouched nights in a row let you leave early.
-- She remembers the shelf by what it held, even if she didn't dare or need to take it all. A tie between
-  places goes to the first of shelf, practice, meadow, hedgerow and riverbank.
+- She remembers the shelf by what she ate there, or by all that it held if it filled her up. Practice is
+  play, so even a miss there is worth something. A tie between places goes to the first of shelf,
+  practice, meadow, hedgerow and riverbank.
 - The winter is played night by night by the same rules, except that hunting is harder, and neither
   her skill nor her feeling for people changes unless she's nursed. She goes on learning the fields.
 - She counts as wild if she's free, doesn't wait for people, and came to the shelf on at most three of

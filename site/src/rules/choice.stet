@@ -22,10 +22,10 @@ pub spec fn Dusk.weight_after(self, trips: [Trip]) -> Int { @weight + trips.sum(
 
 pub spec fn grams_from(trip: Trip) -> Int { trip.prey.sum(prey => prey.grams) }
 
-// How well a trip went, out of 100.
-pub spec fn outcome_of(trip: Trip) -> Int {
+// How well a trip went, out of 100, if it left her at that weight.
+pub spec fn outcome_of(trip: Trip, weight: Int) -> Int {
   worth = match trip.place {
-    :shelf => 9 * trip.tries
+    :shelf => if weight >= 350 { 9 * trip.tries } else { grams_from(trip) }
     :practice => 15 + 7 * trip.catches
     else => 2 * grams_from(trip)
   }
@@ -39,7 +39,7 @@ pub spec fn Dusk.success(self, trips: [Trip], place: Place) -> Int? {
   earlier = trips[..trips.size - 1]
   if last.place != place { return @success(earlier, place) }
   hope = @success(earlier, place) else @success(earlier, :practice) else 40
-  (2 * hope + outcome_of(last)) / 3
+  (2 * hope + outcome_of(last, @weight_after(trips))) / 3
 }
 
 spec fn Dusk.hunger(self, trips: [Trip]) -> Int { max(0, min(350 - @weight_after(trips), 100)) }

@@ -136,7 +136,7 @@ fn Owl.visit(edit self, place: Place, evening: Evening, edit rng: Rng) -> Trip {
   claim every other: Place {
     @memory.successes[Int(other)]
       == if other == place {
-        some((2 * hope_before + choice.outcome_of(result)) / 3)
+        some((2 * hope_before + choice.outcome_of(result, @body.weight)) / 3)
       } else {
         old @memory.successes[Int(other)]
       }
@@ -157,16 +157,16 @@ fn Owl.visit(edit self, place: Place, evening: Evening, edit rng: Rng) -> Trip {
     :riverbank => @hunt(:riverbank, evening, edit rng)
   }
 
-  @memory.remember(place, worth_of(trip, @body.weight - weight_before))
+  @memory.remember(place, worth_of(trip, @body.weight - weight_before, @body.hunger() == 0))
   trip
 }
 
-// What a trip is worth in her memory, in grams. The shelf counts for all that it held, even if she
-// was too full to finish. Practice is play, so even a miss is worth something, and a meal that she
-// caught in the wild counts double.
-fn worth_of(trip: Trip, grams_eaten: Int) -> Int {
+// What a trip is worth in her memory, in grams. A shelf that filled her up counts for all that it
+// held. Practice is play, so even a miss is worth something, and a meal that she caught in the wild
+// counts double.
+fn worth_of(trip: Trip, grams_eaten: Int, is_full: Bool) -> Int {
   match trip.place {
-    :shelf => trip.tries * Prey.white_mouse.grams
+    :shelf => if is_full { trip.tries * Prey.white_mouse.grams } else { grams_eaten }
     :practice => 15 + 7 * trip.catches
     else => grams_eaten * 2
   }
