@@ -112,3 +112,9 @@ test "the notebook marks the rows of the light mornings, even those in care" {
     expect tab.texts(css("tbody td:nth-child(5)"))[0] == cell
   }
 }
+
+test "two nights before the frost, the warning says that a rescue would keep her in until spring" {
+  tab = open_season(1, nights(33, 3, :openly) + [:open_door] + nights(5, 0, :unseen))
+  expect tab.texts(css(".tonight h2")) == ["Night 39 of 40"]
+  expect tab.has_text(css(".low-weight"), "She would stay in until spring.")
+}
