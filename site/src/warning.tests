@@ -118,3 +118,25 @@ test "two nights before the frost, the warning says that a rescue would keep her
   expect tab.texts(css(".tonight h2")) == ["Night 39 of 40"]
   expect tab.has_text(css(".low-weight"), "She would stay in until spring.")
 }
+
+test "a warning says that she'd stay in until spring just when a rescue does shut the door for good" {
+  set_time_limit(120s)
+  tab = open_season(1, [])
+  var cases = 0
+  for door in [List<Move>(), [Move.open_door]] {
+    for last_night in 35..=40 {
+      // The longer she has gone without, the longer she takes to nurse.
+      for hungry_nights in 3..=5 {
+        fed = nights(last_night - hungry_nights, 3, :openly)
+        load_season(tab, 1, fed + door + nights(hungry_nights, 0, :unseen))
+        if not tab.is_visible("Bring her back") { continue }
+        was_told = tab.has_text(css(".low-weight"), "She would stay in until spring.")
+        tab.click("Bring her back")
+        expect was_told == not tab.is_visible("Open the door")
+        cases += 1
+      }
+    }
+  }
+
+  expect cases >= 30
+}
