@@ -54,7 +54,7 @@ the saving and replaying of moves, are only tested.
   before she gets that light. Skipping through the winter stops at the first one, and spring doesn't
   come while she's underweight. Bringing her back is then always allowed, and leaves her in the aviary
   at 295 g or more. The first warning comes before she's so weak that it's the only move left, and she
-  never falls to 200 g.
+  never falls to 200 g. The notebook says rightly whether nursing her would run into the frost.
 - Only tested: that the page draws the warning and a button that works, at each weight that
   hand-feeding can bring her to. That it brings the warning into view on each such morning, and writes
   "Too light" in the marked rows.
@@ -87,7 +87,7 @@ the saving and replaying of moves, are only tested.
 
 - Her weight can be read after release because the shelf stands on a scale.
 - Under 225 g, bringing her back is the only move. She can't die. Nursing her costs a few nights and
-  makes her fonder of you, and after the frost it means that she stays in until spring.
+  makes her fonder of you. If it runs into the frost, she stays in until spring, and the warning says so.
 - A bare shelf doesn't count as untouched. Five untouched nights in a row let you leave early.
 - She remembers the shelf by what she ate there, or by all that it held if it filled her up. Practice is
   play, so even a miss there is worth something. A tie between places goes to the first of shelf,

@@ -16,7 +16,7 @@ pub view Warning() {
         "Under {low_weight} g is too light. Feed her well tonight, or nurse her indoors, which "
         "is safe but makes her fonder of you."
       }
-      if game.now.is_free and game.now.is_winter() { " She would stay in until spring." }
+      if game.now.would_winter_indoors() { " She would stay in until spring." }
     </p>
     <button disabled={game.showing is not none} on.click={game.play(:bring_back)}>
       "Bring her back"

@@ -6,7 +6,7 @@ import ./mind { Score }
 import ./night { Home, Night, low_weight }
 import ./plan { Drill, Plan, Ration }
 import ./prey { Prey }
-import ./season { Season }
+import ./season { Season, nights_of_care }
 import ./trip { Trip }
 
 part secrecy
@@ -34,6 +34,10 @@ pub fn Notebook.new(season: Season) -> Notebook {
   // There's a warning just when she's too light, and it gives her real weight.
   claim result.warning == if weight < 260 { some(weight) } else { none }
   claim result.is_critical == (weight < 225)
+
+  // It says whether she'd still be indoors at the frost, after which the door can't be opened.
+  claim result.would_winter_indoors()
+    == (weight < 260 and season.nights.size + nights_of_care(weight) >= 40)
 
   // Every morning on which she was too light is marked, and no other is.
   claim result.entries.size == season.nights.size
@@ -79,6 +83,11 @@ pub fn Notebook.tonight(self) -> Int { @entries.size + 1 }
 pub fn Notebook.is_winter(self) -> Bool { calendar.is_winter(@tonight()) }
 
 pub fn Notebook.is_spring(self) -> Bool { @spring_visit is not none }
+
+// Whether bringing her back this morning would keep her in until spring.
+pub fn Notebook.would_winter_indoors(self) -> Bool {
+  @warning is some(weight) and calendar.is_winter(@tonight() + nights_of_care(weight))
+}
 
 // How she was toward people when she was last seen.
 pub fn Notebook.manner(self) -> Manner { last_sighting(@entries)?.1.manner else :wary }

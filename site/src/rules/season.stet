@@ -15,6 +15,12 @@ const critical_weight = 225
 // She stays in the care room until she weighs this much.
 const recovered_weight = 295
 
+// How long that takes. A night of care lifts her from each of these weights to the next, and
+// `Season.play` proves the count for any weight that she can have.
+internal fn nights_of_care(weight: Int) -> Int {
+  [220, 247, 272, recovered_weight].count(step => weight < step)
+}
+
 // After this many nights with an untouched shelf, the player may leave her before the frost.
 pub const nights_to_be_sure = 5
 
@@ -146,7 +152,9 @@ pub fn Season.play(edit self, move: Move) {
 
   // Bringing her back always works.
   claim if move == :bring_back and old @owl.body.weight < 260 {
-    not @is_free and @owl.body.weight >= 295
+    not @is_free
+      and @owl.body.weight >= 295
+      and @nights.size == old @nights.size + nights_of_care(old @owl.body.weight)
   }
 
   // Time never runs on past a warning, unless she's being nursed.
@@ -234,9 +242,12 @@ fn Season.wait_for_spring(edit self, ration: Ration) {
 fn Season.nurse(edit self) {
   claim not @is_free and @owl.body.weight >= recovered_weight
   claim every i in old @nights.size..@nights.size { @nights[i].home == :care_room }
+  claim @nights.size == old @nights.size + nights_of_care(old @owl.body.weight)
 
   @is_free = false
   while @owl.body.weight < recovered_weight {
+    invariant @nights.size + nights_of_care(@owl.body.weight)
+      == old @nights.size + nights_of_care(old @owl.body.weight)
     decreases recovered_weight - @owl.body.weight
 
     number = @tonight()
