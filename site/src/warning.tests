@@ -140,3 +140,15 @@ test "a warning says that she'd stay in until spring just when a rescue does shu
 
   expect cases >= 30
 }
+
+test "on a phone held sideways, a reload during the film doesn't hide the morning's warning" {
+  tab = open_season(1, [])
+  tab.resize(800, 360)
+  tab.click("0 mice")
+  tab.click("Let the night pass")
+  wait(1s)
+  tab.reload()
+  wait(1s)
+  warning = tab.bounding_box(css(".low-weight"))
+  expect warning.y >= 0.0 and warning.y + warning.height <= 361.0
+}
