@@ -1,4 +1,4 @@
-import test_tabs { css, wait }
+import test_tabs { BrowserTab, css, wait }
 
 import ./rules/season { Move }
 import ./saves { account, load_season, nights, open_season, pass_night, readings }
@@ -151,4 +151,33 @@ test "on a phone held sideways, a reload during the film doesn't hide the mornin
   wait(1s)
   warning = tab.bounding_box(css(".low-weight"))
   expect warning.y >= 0.0 and warning.y + warning.height <= 361.0
+}
+
+type Arrival = watching | skipping | reloading | from_another_tab
+
+fn arrive_at_light_morning(tab: BrowserTab, arrival: Arrival) {
+  if arrival == :from_another_tab { return load_season(tab, 1, nights(1, 0, :unseen)) }
+  tab.click("0 mice")
+  tab.click("Let the night pass")
+  if arrival == :skipping { tab.click("Skip ahead") }
+
+  // The player has looked down at the notebook meanwhile.
+  if arrival != :skipping { tab.scroll_by(css("html"), 0.0, 2000.0) }
+  wait(500ms)
+  if arrival == :reloading { tab.reload() }
+}
+
+test "however a light morning arrives, and on any screen, its whole warning is in view" {
+  set_time_limit(120s)
+  for (width, height) in [(360, 560), (800, 360), (1280, 500)] {
+    for arrival in Arrival.all {
+      tab = open_season(1, [])
+      tab.resize(width, height)
+      arrive_at_light_morning(tab, arrival)
+      wait(3s)
+      warning = tab.bounding_box(css(".low-weight"))
+      expect warning.y >= -1.0 and warning.y + warning.height <= F64(height) + 1.0
+      tab.close()
+    }
+  }
 }
