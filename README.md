@@ -56,8 +56,8 @@ the saving and replaying of moves, are only tested.
   at 295 g or more. The first warning comes before she's so weak that it's the only move left, and she
   never falls to 200 g. The notebook says rightly whether nursing her would run into the frost.
 - Only tested: that the page draws the warning and a button that works, at each weight that
-  hand-feeding can bring her to. That it brings the warning into view on each such morning, and writes
-  "Too light" in the marked rows.
+  hand-feeding can bring her to. That it brings the warning into view on each such morning, even after
+  a reload, and writes "Too light" in the marked rows.
 
 **The fields are harder than the shelf, but improve with effort.**
 - Proved: each strike in a field is rolled at her chance for that field, weather and season, which is

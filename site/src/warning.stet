@@ -1,8 +1,12 @@
 // The warning that she's too light. The rules say when there is one, and this only draws it.
+import browser
 import icons { Icon }
 
 import ./game
 import ./rules/night { low_weight }
+
+// After a reload, the browser would put back the old scroll position, and so scroll a warning away.
+task take_over_scrolling { window.history.scroll_restoration = :manual }
 
 pub view Warning() {
   weight = game.now.warning else return
