@@ -108,3 +108,13 @@ test "the door swings out over the fields when it's opened" {
   wait(4s)
   expect color_in_scene(tab, outer_edge).b < sky.b - 30
 }
+
+test "a double click on Skip ahead, on the last night of autumn, doesn't pass the winter" {
+  tab = open_season(1, nights(39, 3, :openly) + [:open_door])
+  tab.click("Let the night pass")
+  tab.click("Skip ahead")
+  wait(150ms)
+  tab.click(css(".moves .primary"))
+  wait(8s)
+  expect tab.texts(css(".tonight h2")) == ["Winter"]
+}
