@@ -1,4 +1,4 @@
-import test_tabs { css, role, wait }
+import test_tabs { becomes_true, css, role, wait }
 
 import ./saves { color_in_scene, is_owl_on_perch, mice_drawn, nights, open_season, readings }
 
@@ -117,4 +117,39 @@ test "a double click on Skip ahead, on the last night of autumn, doesn't pass th
   tab.click(css(".moves .primary"))
   wait(8s)
   expect tab.texts(css(".tonight h2")) == ["Winter"]
+}
+
+type FilmEnd = runs_out | skipped_by_button | skipped_by_picture | never_shown
+
+test "however a film ends, presses just after it make no move, and a later one does" {
+  set_time_limit(120s)
+  for end in FilmEnd.all {
+    // The warning's button can come up under a finger that was aimed at the picture.
+    for (button, next_night) in [("Let the night pass", 3), ("Bring her back", 4)] {
+      tab = open_season(1, [])
+      tab.set_reduced_motion(end == :never_shown)
+      tab.click("0 mice")
+      tab.click("Let the night pass")
+      match end {
+        :runs_out => {
+          expect becomes_true(5s, () => tab.is_visible("Bring her back"))
+        }
+        :skipped_by_button => tab.click("Skip ahead")
+        :skipped_by_picture => tab.click(css(".stage"))
+        :never_shown => {}
+      }
+
+      for _ in 0..3 {
+        tab.click(button)
+        expect readings(tab)[0] == "253 g" and not tab.is_visible("Skip ahead")
+        wait(50ms)
+      }
+
+      wait(400ms)
+      tab.click(button)
+      wait(3s)
+      expect tab.texts(css(".tonight h2")) == ["Night {next_night} of 40"]
+      tab.close()
+    }
+  }
 }
