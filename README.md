@@ -7,7 +7,8 @@ the shelf and her pellets to go by. Drag across a pellet to find the bones. Then
 and a spring visit finds one of five endings.
 
 Morag, the warden, will advise you if you ask. A press on the picture or the main button skips a
-night's film. The game is saved in the browser after every move.
+night's film, and for a moment after a film no press makes a move. The game is saved in the browser
+after every move.
 
     stet run --watch    # serves it at http://127.0.0.1:8080
     stet test           # needs Node 22.15 or later, and Chromium

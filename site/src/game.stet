@@ -13,7 +13,8 @@ Saved is Json
 
 pub data Showing { film: Film, before: Notebook, began: Moment }
 
-// A press that was meant to skip a film, and came just too late, mustn't pass another night.
+// No move is taken for this long after a film, since a press that was meant to skip it may come
+// twice, or just too late.
 const grace = 400ms
 
 const first_plan = Plan { ration: 4, approach: :openly }
@@ -58,11 +59,13 @@ pub fn begin() {
 fn forget_evening() {
   @chosen = none
   @examined = none
-  skip_film()
+  @showing = none
+  show.stop()
+  wait_out_grace.stop()
 }
 
 pub fn play(move: Move) {
-  if @showing is not none or not @hidden.allows(move) { return }
+  if @showing is not none or wait_out_grace.running or not @hidden.allows(move) { return }
   before = copy @now
   @saved.change(it => it.moves.push(copy move))
   entry = @latest.entries.last() else return
@@ -77,7 +80,7 @@ pub fn play(move: Move) {
 
 // The main button makes a move, and while that's being shown, it skips to the end.
 pub fn play_or_skip(move: Move) {
-  if show.running { skip_film() } else { play(move) }
+  if @showing is not none { skip_film() } else { play(move) }
 }
 
 action show(film: Film, before: Notebook) {
@@ -92,12 +95,20 @@ action show(film: Film, before: Notebook) {
     @showing = none
   }
 
-  await sleep(grace)
+  wait_out_grace()
 }
 
 pub fn skip_film() {
+  if @showing is none { return }
   show.stop()
   @showing = none
+  wait_out_grace()
+}
+
+action wait_out_grace() {
+  restart if running
+
+  await sleep(grace)
 }
 
 pub fn wants_stillness() -> Bool { Window.matches_media("(prefers-reduced-motion: reduce)") }

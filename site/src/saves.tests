@@ -1,6 +1,6 @@
 // Opens the page part of the way through a season.
 import json
-import test_tabs { BrowserTab, TestColor, css, open_blank_tab }
+import test_tabs { BrowserTab, TestColor, css, open_blank_tab, wait }
 
 import ./art/paint { Point }
 import ./rules/plan { Approach, Plan, Ration }
@@ -30,6 +30,9 @@ pub fn nights(count: Size, ration: Ration, approach: Approach) -> List<Move> {
 pub fn pass_night(tab: BrowserTab) {
   tab.click("Let the night pass")
   tab.click("Skip ahead")
+
+  // The page takes no move for a moment after a film.
+  wait(400ms)
 }
 
 // The color of the picture at a point in the scene's own units.
