@@ -48,3 +48,10 @@ test "each other way of playing has its own ending" {
     tab.close()
   }
 }
+
+test "an owl who was rescued in March isn't said to have wintered in the aviary" {
+  // She lived free until night 164.
+  tab = open_season(90, play_out(:hasty, 90))
+  expect tab.is_visible("There's always next summer")
+  expect not tab.has_text(css(".panel"), "through the winter in the aviary")
+}
