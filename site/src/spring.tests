@@ -1,9 +1,11 @@
 import test_tabs { css, wait }
 
 import ./art/paint { Point }
-import ./rules/season
+import ./rules/notebook { Notebook }
+import ./rules/plan { Approach }
+import ./rules/season { Move }
 import ./rules/volunteers { Volunteer, play_out, real_owl }
-import ./saves { account, is_pale, mice_drawn, open_season }
+import ./saves { account, is_pale, load_season, mice_drawn, nights, open_season }
 
 with test_tabs
 
@@ -54,4 +56,38 @@ test "an owl who was rescued in March isn't said to have wintered in the aviary"
   tab = open_season(90, play_out(:hasty, 90))
   expect tab.is_visible("There's always next summer")
   expect not tab.has_text(css(".panel"), "through the winter in the aviary")
+}
+
+// An owl who is let out with no practice, and brought back once a bare shelf has made her too
+// light.
+fn rescued(approach: Approach, release_night: Size) -> List<Move> {
+  nights(4, 4, :openly)
+    + nights(release_night - 5, 4, approach)
+    + [:open_door]
+    + nights(40, 0, approach)
+    + [:step_away(0), :bring_back]
+    + nights(40, 4, approach)
+    + [:step_away(4)]
+}
+
+test "the visit to a caged owl says that she wintered indoors if she did, or else when she came in" {
+  set_time_limit(120s)
+  tab = open_season(1, [])
+  var kinds = Set<(Ending, Bool)>()
+  for approach in [Approach.openly, Approach.unseen] {
+    for release_night in [12, 33, 36, 37, 40] {
+      moves = rescued(approach, release_night)
+      visit = Notebook(season.replay(1, moves)).spring_visit else panic("it isn't spring")
+      last_free = visit.nights.last_where(night => night.home == :fields)?.number else 0
+      has_wintered_indoors = last_free <= 40
+      kinds.add((visit.ending, has_wintered_indoors))
+
+      load_season(tab, 1, moves)
+      story = tab.texts(css(".panel > p")).join("")
+      expect story.contains("winter") == has_wintered_indoors
+      expect story.contains("on {calendar.date_of(last_free + 1)}") == not has_wintered_indoors
+    }
+  }
+
+  expect kinds.size == 4
 }
