@@ -17,8 +17,18 @@ table story_of(ending: Ending) -> Str {
   :wild          => "She's in the old oak, and she isn't alone. You stand there for an hour, and she never once looks your way. You did it."
   :lodger        => "She lives free, and she's wary of people. But she hasn't learned to do without the shelf, so somebody has to keep filling it."
   :tame          => "She's on your hat before you've shut the gate. It's lovely, and she would do the same to any stranger. She saw too much of you."
-  :second_chance => "She came through the winter in the aviary, and still doesn't care for people. When the grass is long, you can try the door again."
-  :resident      => "She wintered in the aviary, and is too fond of people to leave it now. She'll be very good with the school parties."
+  :second_chance => "She still doesn't care for people. When the grass is long, you can try the door."
+  :resident      => "She's too fond of people to leave now. She'll be very good with the school parties."
+}
+
+// How she comes to be in the aviary.
+fn story_of_stay(nights: [Night]) -> Text {
+  if nights.last_where(night => night.home == :fields) is some(last)
+      and calendar.is_winter(last.number) {
+    return "She has been back in the aviary since {calendar.date_of(last.number + 1)}."
+  }
+
+  "She came through the winter in the aviary."
 }
 
 const places_named: [(Place, Str); 4] = [
@@ -33,7 +43,10 @@ pub view SpringVisit(visit: Visit, on.start_over) {
     <p>"The spring visit · {calendar.date_of(game.now.tonight())}"</p>
     <h2>{title_of(visit.ending)}</h2>
   </hgroup>
-  <p>{story_of(visit.ending)}</p>
+  <p>
+    if not game.now.is_free { "{story_of_stay(visit.nights)} " }
+    {story_of(visit.ending)}
+  </p>
   if visit.nights.any(night => night.home == :fields) { <FeedingGrounds nights={visit.nights}/> }
   <div class="moves">
     <button on.click={on.start_over()}>"Take in another owlet"</button>

@@ -85,7 +85,7 @@ test "the visit to a caged owl says that she wintered indoors if she did, or els
       load_season(tab, 1, moves)
       story = tab.texts(css(".panel > p")).join("")
       expect story.contains("winter") == has_wintered_indoors
-      expect story.contains("on {calendar.date_of(last_free + 1)}") == not has_wintered_indoors
+      expect story.contains("since {calendar.date_of(last_free + 1)}") == not has_wintered_indoors
     }
   }
 
