@@ -81,8 +81,12 @@ the saving and replaying of moves, are only tested.
 
 **The best sign is an untouched shelf.**
 - Proved: the count of untouched nights is just the latest run of those on which she was free, there
-  were mice out, and she didn't come. She's called wild just when she meets the test below.
-- Only tested: which of the other four endings she gets, and the figures of the spring visit.
+  were mice out, and she didn't come. Before the frost, you can leave her just when that's five
+  or more, and she isn't very weak. A healthy owl can be let out on any night from the twelfth to the
+  frost.
+- Proved: she's called wild just when she meets the test below. Each of the other four endings says
+  truly whether she's free, and whether she waits for people.
+- Only tested: the words and figures of the spring visit.
 
 ## What the brief left open
 

@@ -38,6 +38,10 @@ internal fn ending_of(season: Season) -> Ending {
       == (last_month.count(night => night.trips.any(trip => trip.place == :shelf)) <= 3)
   }
 
+  // The other endings say truly whether she's free, and whether she waits for people.
+  claim (result is :second_chance | :resident) == not season.is_free
+  claim (result is :tame | :resident) == (season.owl.memory.fondness >= 40)
+
   trusts_people = notebook.manner_of(season.owl.memory.fondness) is :expectant | :devoted
   ending_for(season.is_free, trusts_people, recent_visits(season.nights) > most_visits_if_wild)
 }

@@ -57,6 +57,14 @@ pub fn Notebook.new(season: Season) -> Notebook {
   // The spring visit never comes early, and never takes the place of a warning.
   claim (result.spring_visit is not none) == (season.nights.size >= 182 and weight >= 260)
 
+  // What's proved of these elsewhere holds for the page's copies too.
+  claim result.entries == season.nights.map(observe)
+  claim result.untouched_streak == season.untouched_streak()
+  claim result.forecast == season.forecast()
+  claim if result.spring_visit is some(visit) {
+    visit.ending == ending.ending_of(season) and visit.nights == season.nights
+  }
+
   entries = season.nights.map(observe)
   Notebook {
     warning: warning_in(entries),
@@ -116,6 +124,8 @@ pub data Entry {
 }
 
 fn observe(night: Night) -> Entry {
+  claim (result.night, result.weather, result.home, result.plan)
+    == (night.number, night.weather, night.home, night.plan)
   claim every trip in result.trips { trip.place is :shelf | :practice }
   claim every trip in night.trips {
     if trip.place is :shelf | :practice { result.trips.has(trip) }

@@ -110,6 +110,16 @@ pub fn Season.allows(self, move: Move) -> Bool {
     result == not @is_spring()
   }
 
+  // A healthy owl can be let out on any night from the twelfth to the frost, and on no other.
+  claim if @owl.body.weight >= 260 and move == :open_door {
+    result == (not @is_free and 11 <= @nights.size < 40)
+  }
+
+  // Before the frost, she can be left just when five nights have shown that she doesn't need you.
+  claim if @owl.body.weight >= 225 and move is :step_away(_) and @nights.size < 40 {
+    result == (@untouched_streak() >= 5)
+  }
+
   if @is_spring() { return false }
   match move {
     :spend_night(_) => not @is_critical() and not @is_winter()
