@@ -41,7 +41,8 @@ the saving and replaying of moves, are only tested.
 
 **Every pellet contains only prey that she really ate, and no meal appears twice.**
 - Proved: each meal in a pellet is one of those that her weight is made of, and no meal is in one
-  pellet twice, or in two pellets.
+  pellet twice, or in two pellets. Each morning's weight is the last one's, less a twelfth, plus that
+  night's meals. No two pellets are dated the same night.
 - Proved, through nursing and the winter too: her meals are just what her trips caught or took, each
   on its own night. There's one for each catch, but for the lure, and it's prey that the place has.
   Unless she's being nursed, she takes no more mice than you put out.
@@ -62,8 +63,8 @@ the saving and replaying of moves, are only tested.
 
 **The fields are harder than the shelf, but improve with effort.**
 - Proved: each strike in a field is rolled at her chance for that field, weather and season, which is
-  never over 65%. No move lowers her chances, and a trip teaches her that field, up to a limit, even if
-  she catches nothing.
+  never over 65%. No move lowers her chances. Each of her first fifteen trips to a field raises her
+  chance there, even if she catches nothing, unless it was at its floor of 3%.
 - Only tested: that strikes land as often as that chance says, and that this adds up to a fair game.
   Simulated volunteers who wean her at the right pace, or do just as Morag says, get a wild owl in at
   least nine seasons of ten. Those who dote, overfeed, hurry or never open the door get the other

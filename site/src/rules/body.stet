@@ -74,7 +74,9 @@ pub fn Body.cast_pellet(edit self, night: Int, is_found: Bool = true) -> Pellet?
   claim @weight == old @weight and @eaten == old @eaten
   claim (result is none) == (old @eaten.size - old @digested < 2)
   claim if result is some(pellet) {
-    @pellets == old @pellets + [pellet] and pellet.meals == @eaten[old @digested..]
+    @pellets == old @pellets + [pellet]
+      and pellet.meals == @eaten[old @digested..]
+      and pellet.night == night
   } else {
     @pellets == old @pellets
   }

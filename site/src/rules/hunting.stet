@@ -56,6 +56,11 @@ pub fn Craft.chance_at(self, drill: Drill) -> Int {
 pub fn Craft.chance_in(self, field: Field, weather: Weather, is_winter: Bool) -> Int {
   claim 0 < result <= 65
 
+  // On a still autumn night, all that she knows of a field counts, however little skill she has.
+  claim if weather is :clear | :cloudy and not is_winter {
+    result >= @local_knowledge[Int(field)] + @skill / 2 - 4
+  }
+
   ability = @skill / 2 + @local_knowledge[Int(field)]
   max(3, ability - hindrance(field, weather) - (if is_winter { winter_hindrance } else { 0 }))
 }
@@ -84,6 +89,15 @@ pub fn Craft.practice(edit self, drill: Drill, is_catch: Bool) {
 // only until the frost.
 pub fn Craft.hunt(edit self, field: Field, catches: Size, is_winter: Bool) {
   claim @is_no_worse_than(old self)
+
+  // Until she knows the field well, each trip raises her chance there, unless it was at its floor.
+  claim every weather: Weather {
+    before = (old self).chance_in(field, weather, is_winter)
+    if old @local_knowledge[Int(field)] < 15 and before > 3 {
+      @chance_in(field, weather, is_winter) > before
+    }
+  }
+
   claim @local_knowledge[Int(field)] == min(old @local_knowledge[Int(field)] + 1, 15)
   claim @skill == if is_winter { old @skill } else { min(old @skill + catches, 100) }
 

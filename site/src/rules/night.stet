@@ -36,9 +36,11 @@ pub spec fn Night.ate_its_catches(self) -> Bool {
   }
 }
 
-// This night is what an owl who woke with that weight and that memory would choose to do. Indoors
-// she has no choice to make, and learns nothing of any place.
+// This night is what an owl who woke with that weight and that memory would choose to do, and
+// her new weight comes of its meals. Indoors she has no choice to make, and learns nothing of any
+// place.
 pub spec fn Night.follows_from(self, weight: Int, memory: Memory) -> Bool {
+  if @weight != weight - weight / 12 + @trips.sum(choice.grams_from) { return false }
   if @home == :care_room { return @memory.successes == memory.successes }
   dusk = Dusk {
     weight: weight - weight / 12,

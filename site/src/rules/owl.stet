@@ -47,6 +47,7 @@ pub fn Owl.spend_night(edit self, evening: Evening, edit rng: Rng) -> List<Trip>
   }
 
   claim @body.weight >= old @body.weight - old @body.weight / 12
+  claim @body.weight == dusk.weight_after(result)
 
   // She never goes badly hungry without trying the shelf, so its scale always catches a low weight.
   claim if @body.weight <= 290 { result.any(trip => trip.place == :shelf) }
@@ -101,6 +102,7 @@ pub fn Owl.spend_night(edit self, evening: Evening, edit rng: Rng) -> List<Trip>
 
 pub fn Owl.spend_night_in_care(edit self, night: Int) -> Trip {
   claim @body.weight == old @body.weight - old @body.weight / 12 + 45
+  claim choice.grams_from(result) == 45 and @body.pellets == old @body.pellets
   claim @body.diet() == (old @body).diet() + dated(night, result.prey)
   claim result.place == :shelf and every plan: Plan { result.ate_its_catches(plan) }
 

@@ -2,7 +2,7 @@
 import json { Json }
 import random
 
-import ./body { dated }
+import ./body { Pellet, dated }
 import ./calendar { fledging_night, last_winter_night }
 import ./night { Night, low_weight }
 import ./owl { Evening, Owl, first_memory }
@@ -45,6 +45,9 @@ pub type Season {
   // Her meals, and so her pellets, are just what she caught or took, night by night.
   claim @owl.body.diet() == @nights.flat_map(night => dated(night.number, prey_from(night.trips)))
   claim every i, night in @nights { night.number == i + 1 }
+  claim every night in @nights { night.weather == calendar.weather_on(@seed, night.number) }
+  // The page knows a pellet by its night, so no two may share one.
+  claim are_dated_in_order(@owl.body.pellets, @nights.size)
   claim every night in @nights { night.ate_its_catches() }
   // Each night is her own choice, made from the weight and the memory that the one before left her.
   claim @owl.memory == (@nights.last()?.memory else first_memory)
@@ -61,6 +64,12 @@ pub type Season {
   claim every method {
     @nights.size >= old @nights.size and @nights[..old @nights.size] == old @nights
   }
+
+spec fn are_dated_in_order(pellets: [Pellet], last_night: Int) -> Bool {
+  (every pellet in pellets { pellet.night <= last_night }) and every j in 0..pellets.size {
+    every i in 0..j { pellets[i].night < pellets[j].night }
+  }
+}
 
 pub fn Season.new(seed: Int) -> Season { Season { seed } }
 
@@ -258,12 +267,14 @@ fn Season.nurse(edit self) {
   while @owl.body.weight < recovered_weight {
     invariant @nights.size + nights_of_care(@owl.body.weight)
       == old @nights.size + nights_of_care(old @owl.body.weight)
+    invariant are_dated_in_order(@owl.body.pellets, @nights.size)
     decreases recovered_weight - @owl.body.weight
 
     number = @tonight()
     weather = @forecast()
     trip = @owl.spend_night_in_care(number)
     _ = @owl.body.cast_pellet(number)
+    prove are_dated_in_order(@owl.body.pellets, number)
     @nights.push(Night {
       number,
       weather,
