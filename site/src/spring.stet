@@ -77,6 +77,6 @@ pub fn closing_account(visit: Visit, is_free: Bool) -> Text {
   }
 
   last_visit = visit.nights.find_last_where(night => night.trip_to_shelf() is not none)
-    else return "She has never once touched the shelf."
+    else panic("she always comes to the shelf on her first night")
   "Nothing has touched the shelf since {calendar.date_of(last_visit + 1)}."
 }
