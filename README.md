@@ -18,6 +18,20 @@ after every move.
 It's written in Stet, whose pages are experimental. It has been tried only in Chromium. The owl is a
 game's owl, and no guide to caring for a real one.
 
+## Questions for the owner
+
+- **Should a bare shelf in winter be the surest way to win?** A bare shelf doesn't count as untouched in
+  the autumn, but the spring visit counts only her visits. A well-weaned owl ends wild in 100 seasons of
+  100 with no mice out, 98 with one, and 39 with two. One who is let out on night 12, with only her
+  first drills behind her, also ends wild every time, given two mice until the frost and none after. The
+  alternative is to have the neighbor always leave at least one mouse, or to judge her by her catches.
+- **Should the scale show her weight as she stood on it?** It shows her weight the next morning, so it
+  gives away what she caught after leaving, which it does on about three autumn visits in five. The
+  alternative tells less, but would warn of an owl who went on to feed well.
+- **Should a save outlast a change of the rules?** It's a seed and a list of moves, so a changed rule can
+  rewrite a season in progress. One that can't be read gives a fresh start without a word, though its
+  text is kept under "owl.unread". The alternative is to save the season itself, and say when it's lost.
+
 ## Its rules
 
 The proofs are about site/src/rules/, and hold for any seed and any moves. Every move is proved to
@@ -64,11 +78,11 @@ the saving and replaying of moves, are only tested.
 **The fields are harder than the shelf, but improve with effort.**
 - Proved: each strike in a field is rolled at her chance for that field, weather and season, which is
   never over 65%. No move lowers her chances. Each of her first fifteen trips to a field raises her
-  chance there, even if she catches nothing, unless it was at its floor of 3%.
+  chance there, weather and season aside, even if she catches nothing, unless it was at its floor of 3%.
 - Only tested: that strikes land as often as that chance says, and that this adds up to a fair game.
   Simulated volunteers who wean her at the right pace, or do just as Morag says, get a wild owl in at
-  least nine seasons of ten. Those who dote, overfeed, hurry or never open the door get the other
-  endings.
+  least nine seasons of ten. Those who dote, overfeed, skip her practice or never open the door get the
+  other endings.
 
 **Once she's free, only shelf visits and pellets tell how she's doing,** until the spring.
 - Proved: before the spring, two free owls give the very same notebook, and allow the same moves, if
@@ -102,7 +116,6 @@ the saving and replaying of moves, are only tested.
   her skill nor her feeling for people changes unless she's nursed. She goes on learning the fields.
 - She counts as wild if she's free, doesn't wait for people, and came to the shelf on at most three of
   the last thirty nights. So a wet March can make a lodger of a good hunter.
-- A save is a seed and a list of moves. Changing a number in the rules changes how old saves play out.
 
 ## The code
 
