@@ -23,7 +23,7 @@ game's owl, and no guide to caring for a real one.
 - **Should a bare shelf in winter be the surest way to win?** A bare shelf doesn't count as untouched in
   the autumn, but the spring visit counts only her visits. A well-weaned owl ends wild in 100 seasons of
   100 with no mice out, 98 with one, and 39 with two. One who is let out on night 12, with only her
-  first drills behind her, also ends wild every time, given two mice until the frost and none after. The
+  first drills behind her, ends wild in 100 too, given two mice until the frost and none after. The
   alternative is to have the neighbor always leave at least one mouse, or to judge her by her catches.
 - **Should the scale show her weight as she stood on it?** It shows her weight the next morning, so it
   gives away what she caught after leaving, which it does on about three autumn visits in five. The
