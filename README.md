@@ -29,8 +29,7 @@ game's owl, and no guide to caring for a real one.
   gives away what she caught after leaving, which it does on about three autumn visits in five. The
   alternative tells less, but would warn of an owl who went on to feed well.
 - **Should a save outlast a change of the rules?** It's a seed and a list of moves, so a changed rule can
-  rewrite a season in progress. One that can't be read gives a fresh start without a word, though its
-  text is kept under "owl.unread". The alternative is to save the season itself, and say when it's lost.
+  rewrite a season in progress.
 
 ## Its rules
 
@@ -102,6 +101,12 @@ the saving and replaying of moves, are only tested.
 - Proved: she's called wild just when she meets the test below. Each of the other four endings says
   truly whether she's free, and whether she waits for people.
 - Only tested: the words and figures of the spring visit.
+
+**No season is dropped without a word.**
+- Only tested: if a save doesn't open, the welcome page says that the last season couldn't be carried
+  on, even after a reload, until a new owlet is taken in. The lost save's text is then kept under
+  "owl.unread", or "owl.unread.2" and so on. A first visit has no note. A tab that already has a season
+  open carries on with it.
 
 ## What the brief left open
 

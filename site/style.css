@@ -50,6 +50,8 @@ h1 { margin: 0; font-size: 1.65rem; font-style: italic }
 .panel { display: flex; flex-direction: column; gap: 1rem; padding: 1.25rem; outline: none }
 .panel h2 { font-size: 1.6rem; line-height: 1.15 }
 .panel > p { margin: 0; font: 1.1rem/1.45 var(--serif) }
+.panel > .lost-season { padding: 0.8rem; border: 1px solid var(--gold); border-radius: var(--radius); font: 0.85rem/1.45 var(--font-sans) }
+.lost-season strong { display: block; color: var(--gold) }
 .tonight small { font-size: 1rem; color: var(--mist) }
 .panel > .weather-note { color: var(--mist); font-size: 1rem; font-style: italic }
 .tonight p { color: var(--mist) }

@@ -52,6 +52,12 @@ action start_over() {
 }
 
 view Welcome() {
+  if game.has_lost_season {
+    <p class="lost-season" role="status">
+      <strong>"Your last season couldn't be carried on."</strong>
+      " Its save was damaged, or the game's rules have changed since you played."
+    </p>
+  }
   <h2>"Someone found her under the barn"</h2>
   <p>
     "She's an orphaned barn owl. She stares at everything, and she remembers who brings dinner."

@@ -11,6 +11,12 @@ import ./rules/season { Move }
 data Saved { seed: Int? = none, moves: List<Move> = [], opened_pellets: List<Int> = [] }
 Saved is Json
 
+// Only a season that has begun is ever saved, so a text with no seed is a damaged one.
+fn read_save(text: Str) -> Saved? {
+  found = try json.try_decode<Saved>(text)
+  if found.seed is none { none } else { found }
+}
+
 pub data Showing { film: Film, before: Notebook, began: Moment }
 
 // No move is taken for this long after a film, since a press that was meant to skip it may come
@@ -19,7 +25,8 @@ const grace = 400ms
 
 const first_plan = Plan { ration: 4, approach: :openly }
 
-live saved = storage.slot("owl", Saved {}, on.outside_change: forget_evening())
+live saved =
+  storage.slot("owl", Saved {}, from_text: read_save, on.outside_change: forget_evening())
 
 // What the player last picked. Until they pick something, tonight's plan is the same as last
 // night's.
@@ -29,6 +36,10 @@ pub var showing: Showing? = none
 pub var examined: FoundPellet? = none
 
 pub live has_begun = @saved.value.seed is not none
+
+// Something is saved, but it isn't a season that can be carried on.
+pub live has_lost_season = not @has_begun and (@saved.is_unreadable or @saved.found is not none)
+
 live hidden = season.replay(@saved.value.seed else 0, @saved.value.moves)
 live latest = Notebook(@hidden)
 
@@ -67,7 +78,7 @@ fn forget_evening() {
 pub fn play(move: Move) {
   if @showing is not none or wait_out_grace.running or not @hidden.allows(move) { return }
   before = copy @now
-  @saved.change(it => it.moves.push(copy move))
+  @saved.change(it => if it.seed is not none { it.moves.push(copy move) })
   entry = @latest.entries.last() else return
   match move {
     :spend_night(_) => show(film.of_night(before, entry), before)

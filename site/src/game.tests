@@ -1,6 +1,6 @@
 import test_tabs { BrowserTab, css, open_tab }
 
-import ./saves { load_season, nights, open_season }
+import ./saves { nights, open_season, pass_night, readings }
 
 with test_tabs
 
@@ -36,26 +36,28 @@ test "whatever text is saved, the page has either a season or the note, and a lo
   set_time_limit(120s)
   tab = open_season(8, [])
   for text in damaged(`{"seed":8,"moves":["bring_back"]}`) + ["\{}", "null", `{"seed":null}`] {
+    // A tab that has a season open would carry on with it.
+    tab.store(:local, "owl", none)
     tab.store(:local, "owl", text)
     expect has_note(tab) != tab.is_visible("Start over")
     if has_note(tab) {
       tab.click("Take her in")
       expect tab.stored(:local, "owl.unread") == text
+      tab.store(:local, "owl.unread", none)
     }
   }
 }
 
-test "a tab that hasn't heard that its save is lost gives the note at its next save" {
-  set_time_limit(120s)
-  tab = open_season(8, [])
-  for presses in [List<Text>() + ["Let the night pass"], ["Look at her pellet", "Tease it apart"]] {
-    load_season(tab, 8, nights(1, 4, :openly))
-    tab.store(:local, "owl", "nonsense", is_heard: false)
-    for label in presses { tab.click(label) }
-    expect has_note(tab) and tab.count(css("dialog")) == 0
-    tab.reload()
-    expect has_note(tab)
-    tab.click("Take her in")
-    expect tab.stored(:local, "owl.unread") == "nonsense"
-  }
+test "a tab whose save goes bad carries on, and one whose save is erased unheard gives the note" {
+  tab = open_season(1, nights(1, 4, :openly))
+  tab.store(:local, "owl", "nonsense", is_heard: false)
+  pass_night(tab)
+  tab.reload()
+  expect readings(tab)[0] == "301 g" and tab.stored(:local, "owl.unread") == "nonsense"
+
+  tab.store(:local, "owl", none, is_heard: false)
+  tab.click("Let the night pass")
+  expect has_note(tab)
+  tab.reload()
+  expect has_note(tab)
 }
