@@ -1,4 +1,4 @@
-import test_tabs { BrowserTab, css, open_tab }
+import test_tabs { BrowserTab, css, open_tab, wait }
 
 import ./saves { nights, open_season, pass_night, readings }
 
@@ -60,4 +60,40 @@ test "a tab whose save goes bad carries on, and one whose save is erased unheard
   expect has_note(tab)
   tab.reload()
   expect has_note(tab)
+}
+
+// The weights in the notebook's rows, from the first night to the twentieth.
+fn twenty_weights(tab: BrowserTab) -> List<Text> {
+  later = tab.texts(css("tbody td:nth-child(5)"))
+  tab.click("Next page")
+  (later + tab.texts(css("tbody td:nth-child(5)"))).reversed()
+}
+
+test "twenty nights outlast a reload, and a change of the rules doesn't rewrite them" {
+  set_time_limit(120s)
+  tab = open_season(8, [])
+  tab.set_reduced_motion(true)
+  for (count, choices) in [
+    (4, ["4 mice", "In plain sight", "Lure"]),
+    (6, ["3 mice", "Behind a screen", "Crickets"]),
+    (10, ["3 mice", "Behind a screen", "Live mice"]),
+  ] {
+    for label in choices { tab.click(label) }
+    for _ in 0..count {
+      tab.click("Let the night pass")
+      wait(400ms)
+    }
+  }
+
+  tab.reload()
+  expect tab.texts(css(".tonight h2")) == ["Night 21 of 40"] and not has_note(tab)
+  expect twenty_weights(tab)[4] == "323"
+
+  // Another seed stands for other rules, by which she'd have weighed 324 g on night 5.
+  changed = (tab.stored(:local, "owl") else "").replace(`"seed":8,`, `"seed":9,`)
+  tab.store(:local, "owl", changed)
+  tab.reload()
+  expect has_note(tab) and tab.count(css("tbody td")) == 0
+  tab.click("Take her in")
+  expect tab.stored(:local, "owl.unread") == changed
 }
