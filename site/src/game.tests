@@ -1,6 +1,7 @@
 import test_tabs { BrowserTab, css, open_tab, wait }
 
-import ./saves { nights, open_season, pass_night, readings }
+import ./rules/volunteers { play_out }
+import ./saves { load_season, nights, open_season, pass_night, readings }
 
 with test_tabs
 
@@ -96,4 +97,47 @@ test "twenty nights outlast a reload, and a change of the rules doesn't rewrite 
   expect has_note(tab) and tab.count(css("tbody td")) == 0
   tab.click("Take her in")
   expect tab.stored(:local, "owl.unread") == changed
+}
+
+// The page's words, and the lines of its chart.
+fn all_that_shows(tab: BrowserTab) -> List<Text> {
+  [tab.screen(), tab.attribute(css(".weights"), "d") else ""]
+}
+
+// Each stands for some change of the rules: to her luck, her meals, her lessons or the winter.
+const rewrites: [(Str, Str); 6] = [
+  (`"seed":3,`, `"seed":4,`),
+  (`"ration":4`, `"ration":3`),
+  (`"lure"`, `"crickets"`),
+  (`"unseen"`, `"screened"`),
+  (`"open_door",`, ""),
+  (`"step_away":1`, `"step_away":2`),
+]
+
+test "from its next move on, a season opens as it was last seen or not at all" {
+  set_time_limit(120s)
+  moves = play_out(:careful, 3)
+  tab = open_season(3, [])
+  tab.set_reduced_motion(true)
+  stages: List<(Int, List<Text>)> = [
+    (0, ["Let the night pass"]),
+    (20, ["Open the door", "Open it"]),
+    (30, ["Let the night pass", "Look at her pellet", "Tease it apart", "Put it away"]),
+    (moves.size - 1, ["Leave her until spring", "Leave her be"]),
+  ]
+
+  for (count, presses) in stages {
+    load_season(tab, 3, moves[..count])
+    for label in presses { tab.click(label) }
+    (seen, text) = (all_that_shows(tab), tab.stored(:local, "owl") else "")
+    for (from, to) in rewrites {
+      tab.store(:local, "owl", none)
+      tab.store(:local, "owl", text.replace(from, to))
+      expect has_note(tab) or all_that_shows(tab) == seen
+    }
+
+    tab.store(:local, "owl", text)
+    tab.reload()
+    expect all_that_shows(tab) == seen
+  }
 }
