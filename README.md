@@ -28,8 +28,6 @@ game's owl, and no guide to caring for a real one.
 - **Should the scale show her weight as she stood on it?** It shows her weight the next morning, so it
   gives away what she caught after leaving, which it does on about three autumn visits in five. The
   alternative tells less, but would warn of an owl who went on to feed well.
-- **Should a save outlast a change of the rules?** It's a seed and a list of moves, so a changed rule can
-  rewrite a season in progress.
 
 ## Its rules
 
@@ -38,7 +36,7 @@ end, but not to be free of panics, and a proof says nothing about a call that pa
 checked as the game runs.
 
 The page is given one value, a `Notebook`, and the proofs stop there. What the page draws from it, and
-the saving and replaying of moves, are only tested.
+its use of the browser's storage, are only tested.
 
 **She chooses where to feed from her hunger and her own remembered successes.**
 - Proved, for every night that she isn't being nursed: each trip goes to the place with the strongest
@@ -102,11 +100,19 @@ the saving and replaying of moves, are only tested.
   truly whether she's free, and whether she waits for people.
 - Only tested: the words and figures of the spring visit.
 
-**No season is dropped without a word.**
+**A saved season never opens as a different one, and none is dropped without a word.** A save is a
+seed, the moves, and a 64-bit fingerprint of the whole notebook. It needn't outlast a change of the rules.
+- Proved: a new season and each move are saved with the fingerprint of the notebook that they lead to. A
+  save with a seed and a fingerprint opens just when playing it again gives that fingerprint.
+- Only tested: that different notebooks have different fingerprints, so that a season opens with the
+  nights, weights, pellets and ending that were last seen, or not at all.
+- Only tested: a save from before there were fingerprints opens unchecked, and is checked from its next
+  move on.
 - Only tested: if a save doesn't open, the welcome page says that the last season couldn't be carried
   on, even after a reload, until a new owlet is taken in. The lost save's text is then kept under
   "owl.unread", or "owl.unread.2" and so on. A first visit has no note. A tab that already has a season
-  open carries on with it.
+  open carries on with it. If the browser has no room to save, the page says so and the game goes on, but
+  a reload then goes back to the last move that was saved.
 
 ## What the brief left open
 
@@ -129,8 +135,9 @@ and art/ draws on the canvas. staging.stet and film.stet say what the picture sh
 the state, and the other files are the page's parts.
 
 To show something new about her, add it to `Notebook`, and rules/secrecy.stet has to prove that it
-gives nothing away. rules/choice.stet and rules/trip.stet state some rules a second time, for the
-claims. Retuning one means changing both, so don't merge them with the code.
+gives nothing away. Any change to `Notebook`'s fields changes the fingerprints, and so ends the seasons
+in progress, with the note. rules/choice.stet and rules/trip.stet state some rules a second time, for
+the claims. Retuning one means changing both, so don't merge them with the code.
 
 It uses Stet's look, icons, dialogs and data table. It leaves toasts, because a warning mustn't fade,
 and tooltips, because each hint has to show on a touch screen too. It leaves tabs, since the chart and

@@ -5,5 +5,6 @@ limits site
   may connect to self
   // The views get a Notebook from game.stet, and can't play a season of their own to peek ahead.
   only site/src/game, site/src/rules/ may use site/src/rules/season.stet
+  only site/src/game, site/src/rules/ may use site/src/rules/save.stet
 
 ui site/

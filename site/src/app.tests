@@ -65,6 +65,7 @@ test "the game goes on when the browser has no room to save it" {
   pass_night(tab)
   pass_night(tab)
   expect readings(tab)[0] == "301 g"
+  expect tab.has_text(css("body"), "Your changes couldn't be saved on this device.")
 }
 
 test "random presses never break the page" {

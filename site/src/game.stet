@@ -1,21 +1,11 @@
 // The game in progress, which is kept in the browser.
-import json { Json }
 import storage
 
 import ./film { Film }
 import ./rules/notebook { FoundPellet, Notebook }
 import ./rules/plan { Plan }
+import ./rules/save { Saved }
 import ./rules/season { Move }
-
-// There's no seed until the player has taken her in. A pellet is known by its night.
-data Saved { seed: Int? = none, moves: List<Move> = [], opened_pellets: List<Int> = [] }
-Saved is Json
-
-// Only a season that has begun is ever saved, so a text with no seed is a damaged one.
-fn read_save(text: Str) -> Saved? {
-  found = try json.try_decode<Saved>(text)
-  if found.seed is none { none } else { found }
-}
 
 pub data Showing { film: Film, before: Notebook, began: Moment }
 
@@ -26,7 +16,7 @@ const grace = 400ms
 const first_plan = Plan { ration: 4, approach: :openly }
 
 live saved =
-  storage.slot("owl", Saved {}, from_text: read_save, on.outside_change: forget_evening())
+  storage.slot("owl", Saved.empty(), from_text: save.read, on.outside_change: forget_evening())
 
 // What the player last picked. Until they pick something, tonight's plan is the same as last
 // night's.
@@ -40,7 +30,7 @@ pub live has_begun = @saved.value.seed is not none
 // Something is saved, but it isn't a season that can be carried on.
 pub live has_lost_season = not @has_begun and (@saved.is_unreadable or @saved.found is not none)
 
-live hidden = season.replay(@saved.value.seed else 0, @saved.value.moves)
+live hidden = @saved.value.season()
 live latest = Notebook(@hidden)
 
 // A move is saved at once, but the page shows the evening before it until its film is over.
@@ -63,7 +53,7 @@ pub fn mark_opened(pellet: FoundPellet) {
 }
 
 pub fn begin() {
-  @saved.set(Saved { seed: Random.below(1_000_000) })
+  @saved.set(Saved(Random.below(1_000_000)))
   forget_evening()
 }
 
@@ -78,7 +68,7 @@ fn forget_evening() {
 pub fn play(move: Move) {
   if @showing is not none or wait_out_grace.running or not @hidden.allows(move) { return }
   before = copy @now
-  @saved.change(it => if it.seed is not none { it.moves.push(copy move) })
+  @saved.change(it => it.add_move(move))
   entry = @latest.entries.last() else return
   match move {
     :spend_night(_) => show(film.of_night(before, entry), before)

@@ -141,3 +141,19 @@ test "from its next move on, a season opens as it was last seen or not at all" {
     expect all_that_shows(tab) == seen
   }
 }
+
+test "two tabs that move at the same moment leave a save that opens, with both nights" {
+  first = open_season(1, [])
+  second = open_tab("/")
+  start = first.stored(:local, "owl")
+  pass_night(second)
+  after_one = second.stored(:local, "owl")
+
+  // The first tab moves before it has heard of the second's move.
+  first.store(:local, "owl", start)
+  first.store(:local, "owl", after_one, is_heard: false)
+  expect readings(first)[0] == "276 g"
+  pass_night(first)
+  second.reload()
+  expect readings(first)[0] == "301 g" and readings(second)[0] == "301 g"
+}

@@ -1,4 +1,7 @@
 // What the volunteer gets to know. A Notebook is all that the page is given of a season.
+import json { Json }
+import xxh
+
 import ./body { Pellet }
 import ./calendar { Weather }
 import ./ending { Visit }
@@ -26,6 +29,9 @@ pub type Notebook {
   pub readonly best_drill: Drill?,
   pub readonly spring_visit: Visit?,
 }
+
+// This is only for its fingerprint.
+Notebook is Json
 
 pub fn Notebook.new(season: Season) -> Notebook {
   spec weight = season.owl.body.weight
@@ -84,6 +90,9 @@ pub fn Notebook.new(season: Season) -> Notebook {
     },
   }
 }
+
+// Stands for all that the player can see of the season, including any field that's added later.
+internal fn Notebook.fingerprint(self) -> Text { xxh.xxh64(json.encode(self)).hex(16) }
 
 // The number of the night that's coming.
 pub fn Notebook.tonight(self) -> Int { @entries.size + 1 }

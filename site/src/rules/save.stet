@@ -1,0 +1,66 @@
+// A season as it's kept in the browser. Its seed and moves are played again when it's opened, and
+// its fingerprint shows whether they still lead to what the player saw.
+import json { Json }
+
+import ./notebook { Notebook }
+import ./season { Move, Season }
+
+// There's no seed until the player has taken her in. A pellet is known by its night. A save from
+// before there were fingerprints has none until its next move.
+pub type Saved {
+  pub readonly seed: Int? = none,
+  moves: List<Move> = [],
+  pub opened_pellets: List<Int> = [],
+  fingerprint: Text? = none,
+}
+
+pub Saved is Json
+
+pub fn Saved.empty() -> Saved { Saved {} }
+
+pub fn Saved.new(seed: Int) -> Saved {
+  claim result.seed == seed and result.moves.is_empty() and result.is_vouched_for()
+
+  var saved = Saved { seed }
+  saved.take_fingerprint()
+  saved
+}
+
+pub fn Saved.season(self) -> Season { season.replay(@seed else 0, @moves) }
+
+pub fn Saved.add_move(edit self, move: Move) {
+  claim @seed == old @seed and @opened_pellets == old @opened_pellets
+  claim if @seed is not none { @moves == old @moves + [move] and @is_vouched_for() }
+
+  // The save may have been erased since the page read it.
+  if @seed is none { return }
+  @moves.push(move)
+  @take_fingerprint()
+}
+
+fn Saved.take_fingerprint(edit self) { @fingerprint = Notebook(@season()).fingerprint() }
+
+fn Saved.is_vouched_for(self) -> Bool { @fingerprint == Notebook(@season()).fingerprint() }
+
+// Gives none if the season can't be carried on.
+pub fn read(text: Str) -> Saved? {
+  spec written = json.try_decode<Saved>(text)
+
+  // What opens is what was written, and leads to the notebook that it was saved with.
+  claim if result is some(saved) {
+    written == saved
+      and saved.seed is not none
+      and (saved.fingerprint is none or saved.is_vouched_for())
+  }
+
+  // No season that still leads there is lost.
+  claim if written is some(saved) and saved.seed is not none and saved.is_vouched_for() {
+    result == saved
+  }
+
+  saved = try json.try_decode<Saved>(text)
+
+  // Only a season that has begun is worth saving, so a text with no seed is a damaged one.
+  if saved.seed is none { return none }
+  if saved.fingerprint is none or saved.is_vouched_for() { saved } else { none }
+}

@@ -1,0 +1,50 @@
+import ./volunteers { Volunteer, play_out }
+
+fn played(seed: Int, moves: [Move]) -> Saved {
+  var saved = Saved(seed)
+  for move in moves { saved.add_move(move) }
+  saved
+}
+
+fn opened(saved: Saved) -> Notebook? {
+  read(json.encode(saved)).map(found => Notebook(found.season()))
+}
+
+test "a save opens just when its seed and moves still give the same notebook" (
+  volunteer: Volunteer,
+  seed: u16,
+  other_seed: Int,
+  length: u8,
+  at: u8,
+  other_move: Move,
+) {
+  whole = play_out(volunteer, seed)
+  moves = whole[..1 + Int(length) % whole.size]
+  saved = played(seed, moves)
+  seen = Notebook(season.replay(seed, moves))
+  expect opened(saved) == seen
+
+  i = Int(at) % moves.size
+  for changed in [
+    Saved { ..saved, seed: other_seed },
+    Saved { ..saved, moves: moves[..i] + moves[i + 1..] },
+    Saved { ..saved, moves: moves[..i] + [other_move] + moves[i + 1..] },
+  ] {
+    expect opened(changed) == if Notebook(changed.season()) == seen { some(seen) } else { none }
+  }
+}
+
+test "a save with no fingerprint opens unchecked, and is checked from its next move on" {
+  var saved = read(`{"seed":8,"moves":[{"spend_night":{"ration":4,"approach":"openly"}}]}`)
+    else panic("it didn't open")
+  expect saved.season().nights.size == 1 and opened(Saved { ..saved, moves: [] }) is not none
+
+  saved.add_move(saved.moves[0])
+  expect opened(saved) is not none and opened(Saved { ..saved, moves: [] }) is none
+}
+
+// If this fails, players will lose the seasons that they have in progress. That's allowed for a
+// change of the rules, but it shouldn't happen by accident, as it would if a field were renamed.
+test "a whole season has the fingerprint that it had in the last release" {
+  expect played(3, play_out(:careful, 3)).fingerprint == "15a37166a5282a72"
+}
