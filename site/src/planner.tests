@@ -1,7 +1,7 @@
-import test_tabs { css, open_tab }
+import test_tabs { BrowserTab, css, open_tab, wait }
 
 import ./rules/volunteers { play_out }
-import ./saves { account, nights, open_season, pass_night, readings }
+import ./saves { account, nights, open_season, pass_night, raised, readings }
 
 with test_tabs
 
@@ -59,4 +59,25 @@ test "the forecast is for the coming night, and says what it means for her hunti
   pass_night(tab)
   expect tab.texts(css("tbody td:nth-child(2)"))[0] == "Rain"
   expect tab.has_text(css(".tonight"), "Cloudy") and tab.has_text(css(".weather-note"), "quiet")
+}
+
+fn rations_offered(tab: BrowserTab) -> List<Text> { tab.texts(css(".picker:first-of-type button")) }
+
+fn ration_picked(tab: BrowserTab) -> Text {
+  tab.texts(css(".picker:first-of-type [aria-pressed=true]")).join("")
+}
+
+fn press_and_skip(tab: BrowserTab, label: Str) {
+  tab.click(label)
+  tab.click("Skip ahead")
+  wait(400ms)
+}
+
+test "the winter offers no bare shelf, so a lodger's shelf has really been filled" {
+  tab = open_season(24, raised() + nights(20, 3, :unseen))
+  expect rations_offered(tab) == ["1", "2", "3", "4"] and ration_picked(tab) == "3"
+  tab.click("1 mouse")
+  press_and_skip(tab, "Wait for spring")
+  expect tab.texts(css(".tonight h2")) == ["She still comes for dinner"]
+  expect account(tab) == "She came to the shelf on 18 of the last 30 nights."
 }

@@ -3,7 +3,7 @@ import json
 import test_tabs { BrowserTab, TestColor, css, open_blank_tab, wait }
 
 import ./art/paint { Point }
-import ./rules/plan { Approach, Plan, Ration }
+import ./rules/plan { Approach, Drill, Plan, Ration }
 import ./rules/season { Move }
 
 // The page takes this as another tab's save, which is much quicker than opening it again.
@@ -25,6 +25,18 @@ pub fn account(tab: BrowserTab) -> Text { tab.texts(css(".account")).join("") }
 
 pub fn nights(count: Size, ration: Ration, approach: Approach) -> List<Move> {
   List.filled(count, Move.spend_night(Plan { ration, approach }))
+}
+
+fn lessons(count: Size, ration: Ration, approach: Approach, drill: Drill) -> List<Move> {
+  List.filled(count, Move.spend_night(Plan { ration, approach, drill }))
+}
+
+// Twenty nights of meals and practice, after which the door is opened.
+pub fn raised() -> List<Move> {
+  lessons(4, 4, :openly, :lure)
+    + lessons(6, 3, :screened, :crickets)
+    + lessons(10, 3, :screened, :live_mouse)
+    + [:open_door]
 }
 
 pub fn pass_night(tab: BrowserTab) {
