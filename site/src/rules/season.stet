@@ -42,6 +42,10 @@ pub type Season {
   claim @owl.body.weight == (@nights.last()?.weight else body.arrival_weight)
   // If she stayed away from the shelf, she was well above the warning weight.
   claim every night in @nights { night.weight > 290 or night.trip_to_shelf() is not none }
+  // A free owl never has a bare shelf in winter, so she's judged on food that was really there.
+  claim every night in @nights {
+    if night.number > 40 and night.home == :fields { night.plan.ration >= 1 }
+  }
   // Her meals, and so her pellets, are just what she caught or took, night by night.
   claim @owl.body.diet() == @nights.flat_map(night => dated(night.number, prey_from(night.trips)))
   claim every i, night in @nights { night.number == i + 1 }
@@ -167,6 +171,11 @@ pub fn Season.play(edit self, move: Move) {
     every night in @nights[old @nights.size..] {
       night.plan.ration == if @is_free { ration } else { 4 }
     }
+  }
+
+  // There's a mouse on the shelf on every night that she's left, even before the frost.
+  claim if move is :step_away(_) {
+    every night in @nights[old @nights.size..] { night.plan.ration >= 1 }
   }
 
   // Bringing her back always works.
