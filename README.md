@@ -20,11 +20,6 @@ game's owl, and no guide to caring for a real one.
 
 ## Questions for the owner
 
-- **Should a bare shelf in winter be the surest way to win?** A bare shelf doesn't count as untouched in
-  the autumn, but the spring visit counts only her visits. A well-weaned owl ends wild in 100 seasons of
-  100 with no mice out, 98 with one, and 39 with two. One who is let out on night 12, with only her
-  first drills behind her, ends wild in 100 too, given two mice until the frost and none after. The
-  alternative is to have the neighbor always leave at least one mouse, or to judge her by her catches.
 - **Should the scale show her weight as she stood on it?** It shows her weight the next morning, so it
   gives away what she caught after leaving, which it does on about three autumn visits in five. The
   alternative tells less, but would warn of an owl who went on to feed well.
@@ -93,12 +88,21 @@ its use of the browser's storage, are only tested.
 
 **The best sign is an untouched shelf.**
 - Proved: the count of untouched nights is just the latest run of those on which she was free, there
-  were mice out, and she didn't come. Before the frost, you can leave her just when that's five
-  or more, and she isn't very weak. A healthy owl can be let out on any night from the twelfth to the
-  frost.
+  were mice out, and she didn't come. Before the frost, you can leave her, with mice, just when that's
+  five or more, and she isn't very weak. A healthy owl can be let out on any night from the twelfth to
+  the frost.
 - Proved: she's called wild just when she meets the test below. Each of the other four endings says
   truly whether she's free, and whether she waits for people.
 - Only tested: the words and figures of the spring visit.
+
+**On every night that you've left her to the neighbor, there's a mouse on the shelf.** The game is about
+her turning down food that is there. The neighbor leaves 1 to 4 mice, and only an autumn night that you
+spend yourself may have none.
+- Proved: each night of a wait has the number that you asked for, which is at least one, whether you left
+  at the frost, after a warning or early. An owl who winters in the aviary gets four. No free owl has a
+  bare shelf on any winter night.
+- Only tested: the winter's choice has no 0, and starts at the number last picked, or at 1 if that was 0.
+  If 0 is picked when you leave early, the question says 1 mouse, and "Not yet" leaves 0 picked.
 
 **A saved season never opens as a different one, and none is dropped without a word.** A save is a
 seed, the moves, and a 64-bit fingerprint of the whole notebook. It needn't outlast a change of the rules.
@@ -107,7 +111,8 @@ seed, the moves, and a 64-bit fingerprint of the whole notebook. It needn't outl
 - Only tested: that different notebooks have different fingerprints, so that a season opens with the
   nights, weights, pellets and ending that were last seen, or not at all.
 - Only tested: a save from before there were fingerprints opens unchecked, and is checked from its next
-  move on.
+  move on. But it doesn't open if the neighbor was asked for no mice. Nobody was asked if she was in the
+  aviary, so that one still opens.
 - Only tested: if a save doesn't open, the welcome page says that the last season couldn't be carried
   on, even after a reload, until a new owlet is taken in. The lost save's text is then kept under
   "owl.unread", or "owl.unread.2" and so on. A first visit has no note. A tab that already has a season

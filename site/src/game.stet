@@ -3,7 +3,7 @@ import storage
 
 import ./film { Film }
 import ./rules/notebook { FoundPellet, Notebook }
-import ./rules/plan { Plan }
+import ./rules/plan { Plan, for_neighbor }
 import ./rules/save { Saved }
 import ./rules/season { Move }
 
@@ -36,10 +36,14 @@ live latest = Notebook(@hidden)
 // A move is saved at once, but the page shows the evening before it until its film is over.
 pub live now = @showing?.before else @latest
 
-// There's no practice once she's free.
+// There's no practice once she's free, and no bare shelf once the neighbor has taken over.
 pub live tonight = {
   wanted = @chosen else @now.entries.last()?.plan else first_plan
-  if @now.is_free { Plan { ..wanted, drill: none } } else { wanted }
+  Plan {
+    ..wanted,
+    ration: if @now.is_winter() { for_neighbor(wanted.ration) } else { wanted.ration },
+    drill: if @now.is_free { none } else { wanted.drill },
+  }
 }
 
 pub fn choose(plan: Plan) { @chosen = plan }

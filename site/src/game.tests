@@ -1,7 +1,7 @@
 import test_tabs { BrowserTab, css, open_tab, wait }
 
 import ./rules/volunteers { play_out }
-import ./saves { load_season, nights, open_season, pass_night, readings }
+import ./saves { account, load_season, nights, open_season, pass_night, raised, readings }
 
 with test_tabs
 
@@ -156,4 +156,15 @@ test "two tabs that move at the same moment leave a save that opens, with both n
   pass_night(first)
   second.reload()
   expect readings(first)[0] == "301 g" and readings(second)[0] == "301 g"
+}
+
+test "a save with no fingerprint opens as it did, unless the neighbor was asked for no mice" {
+  autumn = raised() + nights(19, 1, :unseen) + nights(1, 0, :unseen)
+  tab = open_season(4, autumn + [:step_away(1)])
+  expect tab.texts(css(".tonight h2")) == ["She has no use for you"] and not has_note(tab)
+  expect account(tab) == "Nothing has touched the shelf since 18 November."
+
+  load_season(tab, 4, autumn + [:step_away(0)])
+  tab.reload()
+  expect has_note(tab) and tab.is_visible("Take her in")
 }

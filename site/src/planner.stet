@@ -4,7 +4,7 @@ import widgets/dialog
 
 import ./game
 import ./rules/calendar { Weather }
-import ./rules/plan { Approach, Drill, Plan, Ration }
+import ./rules/plan { Approach, Drill, Plan, Ration, for_neighbor }
 import ./rules/season { Move }
 import ./warning { Warning }
 
@@ -144,7 +144,7 @@ action open_door() {
 action leave_early() {
   skip if running
 
-  ration = game.tonight.ration
+  ration = for_neighbor(game.tonight.ration)
   detail = "A neighbor will put {ration.with_noun("mouse", "mice")} on the shelf each night, and "
     + "call you if the scale ever shows her too light."
   if await dialog.confirm(
@@ -160,6 +160,7 @@ action leave_early() {
 view RationPicker() {
   <Picker legend="Mice on the shelf" hint={ration_hint(game.tonight.ration, game.now.is_free)}>
     for ration in rations {
+      if ration == 0 and game.now.is_winter() { continue }
       <button
         aria-label={ration.with_noun("mouse", "mice")}
         aria-pressed={game.tonight.ration == ration}

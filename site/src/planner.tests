@@ -1,7 +1,10 @@
 import test_tabs { BrowserTab, css, open_tab, wait }
 
+import ./rules/notebook { Notebook }
+import ./rules/plan { Ration }
+import ./rules/save
 import ./rules/volunteers { play_out }
-import ./saves { account, nights, open_season, pass_night, raised, readings }
+import ./saves { account, mice_drawn, nights, open_season, pass_night, raised, readings }
 
 with test_tabs
 
@@ -80,4 +83,61 @@ test "the winter offers no bare shelf, so a lodger's shelf has really been fille
   press_and_skip(tab, "Wait for spring")
   expect tab.texts(css(".tonight h2")) == ["She still comes for dinner"]
   expect account(tab) == "She came to the shelf on 18 of the last 30 nights."
+}
+
+// The mice that were put out on each night from this one to the spring, as the saved season has it.
+fn rations_since(tab: BrowserTab, night: Int) -> List<Ration> {
+  saved = save.read(tab.stored(:local, "owl") else "") else panic("the save doesn't open")
+  Notebook(saved.season()).entries[night - 1..].map(entry => entry.plan.ration)
+}
+
+test "after a bare shelf on the last night of autumn, the winter starts at one mouse" {
+  tab = open_season(4, raised() + nights(19, 1, :unseen))
+  expect rations_offered(tab) == ["0", "1", "2", "3", "4"]
+  tab.click("0 mice")
+  pass_night(tab)
+  wait(600ms)
+  expect ration_picked(tab) == "1" and mice_drawn(tab) == 1
+  tab.reload()
+  expect ration_picked(tab) == "1"
+
+  press_and_skip(tab, "Wait for spring")
+  expect rations_since(tab, 40) == [0] + List.filled(142, 1)
+  expect tab.texts(css(".tonight h2")) == ["She has no use for you"]
+  expect account(tab) == "Nothing has touched the shelf since 18 November."
+}
+
+test "leaving early with no mice picked asks for one, and Not yet leaves none picked" {
+  tab = open_season(8, raised() + nights(17, 1, :unseen))
+  tab.click("0 mice")
+  tab.click("Leave her until spring")
+  expect tab.has_text(css("dialog"), "put 1 mouse on the shelf")
+  tab.click("Not yet")
+  expect ration_picked(tab) == "0"
+
+  tab.click("Leave her until spring")
+  press_and_skip(tab, "Leave her be")
+  expect rations_since(tab, 38) == List.filled(145, 1)
+  expect account(tab) == "Nothing has touched the shelf since 21 October."
+}
+
+test "after a warning in winter, she can be brought back or left with one to four mice" {
+  tab = open_season(16, raised() + nights(20, 3, :unseen))
+  tab.click("1 mouse")
+  press_and_skip(tab, "Wait for spring")
+  expect rations_since(tab, 41) == List.filled(9, 1)
+  expect tab.has_text(css(".low-weight"), "She's down to 256 g")
+    and tab.is_enabled("Bring her back")
+  expect rations_offered(tab) == ["1", "2", "3", "4"]
+
+  tab.click("2 mice")
+  press_and_skip(tab, "Wait for spring")
+  expect rations_since(tab, 50) == List.filled(133, 2)
+  expect account(tab) == "She came to the shelf on 29 of the last 30 nights."
+}
+
+test "an owl who winters in the aviary is fed in full, even if none was the last number picked" {
+  tab = open_season(1, nights(39, 4, :openly) + nights(1, 0, :openly))
+  press_and_skip(tab, "Wait for spring")
+  expect rations_since(tab, 41) == List.filled(142, 4)
 }

@@ -58,14 +58,14 @@ test "an owl who was rescued in March isn't said to have wintered in the aviary"
   expect not tab.has_text(css(".panel"), "through the winter in the aviary")
 }
 
-// An owl who is let out with no practice, and brought back once a bare shelf has made her too
-// light.
+// An owl who is let out with no practice, and brought back once too little on the shelf has made
+// her too light.
 fn rescued(approach: Approach, release_night: Size) -> List<Move> {
   nights(4, 4, :openly)
     + nights(release_night - 5, 4, approach)
     + [:open_door]
     + nights(40, 0, approach)
-    + [:step_away(0), :bring_back]
+    + [:step_away(1), :bring_back]
     + nights(40, 4, approach)
     + [:step_away(4)]
 }

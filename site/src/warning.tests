@@ -40,7 +40,7 @@ test "a free owl who is failing is brought back to the aviary" {
 test "the winter is interrupted if she gets too light" {
   tab = open_season(
     1,
-    nights(39, 4, :openly) + [:open_door] + nights(1, 0, :unseen) + [:step_away(0)],
+    nights(39, 4, :openly) + [:open_door] + nights(1, 0, :unseen) + [:step_away(1)],
   )
   expect tab.has_text(css(".low-weight"), "She would stay in until spring.")
   tab.click("Bring her back")

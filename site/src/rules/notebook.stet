@@ -58,7 +58,9 @@ pub fn Notebook.new(season: Season) -> Notebook {
 
   // The page offers the moves that the rules allow.
   claim result.is_free == season.is_free and result.can_open_door == season.allows(:open_door)
-  claim every ration: Ration { result.can_step_away == season.allows(:step_away(ration)) }
+  claim every ration: Ration {
+    if ration >= 1 { result.can_step_away == season.allows(:step_away(ration)) }
+  }
 
   // The spring visit never comes early, and never takes the place of a warning.
   claim (result.spring_visit is not none) == (season.nights.size >= 182 and weight >= 260)
@@ -81,7 +83,7 @@ pub fn Notebook.new(season: Season) -> Notebook {
     forecast: season.forecast(),
     untouched_streak: season.untouched_streak(),
     can_open_door: season.allows(:open_door),
-    can_step_away: season.allows(:step_away(0)),
+    can_step_away: season.allows(:step_away(1)),
     best_drill: if season.is_free { none } else { season.owl.craft.best_drill() },
     spring_visit: if season.is_spring() {
       Visit { ending: ending.ending_of(season), nights: season.nights }

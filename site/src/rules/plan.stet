@@ -3,6 +3,9 @@ import json { Json }
 
 pub type Ration = Int where 0 <= it <= 4
 
+// What the neighbor is asked for when you've picked this many.
+pub fn for_neighbor(picked: Ration) -> Ration { max(picked, 1) }
+
 // `practice_tries` is how many pounces she gets in a night. She does little but stare while she can
 // see you, and with nobody there, nobody sets the practice up again.
 pub table Approach | practice_tries: Int {

@@ -62,5 +62,23 @@ pub fn read(text: Str) -> Saved? {
 
   // Only a season that has begun is worth saving, so a text with no seed is a damaged one.
   if saved.seed is none { return none }
-  if saved.fingerprint is none or saved.is_vouched_for() { saved } else { none }
+  can_go_on = if saved.fingerprint is none {
+    not saved.left_shelf_bare()
+  } else {
+    saved.is_vouched_for()
+  }
+
+  if can_go_on { saved } else { none }
+}
+
+// The neighbor could once be asked for no mice. Such a move would now be passed over, which would
+// make another season of it.
+fn Saved.left_shelf_bare(self) -> Bool {
+  var so_far = Season(@seed else 0)
+  for move in @moves {
+    if so_far.would_leave_shelf_bare(move) { return true }
+    so_far.play(move)
+  }
+
+  false
 }

@@ -1,3 +1,4 @@
+import ../saves { nights, raised }
 import ./volunteers { Volunteer, play_out }
 
 fn played(seed: Int, moves: [Move]) -> Saved {
@@ -41,6 +42,19 @@ test "a save with no fingerprint opens unchecked, and is checked from its next m
 
   saved.add_move(saved.moves[0])
   expect opened(saved) is not none and opened(Saved { ..saved, moves: [] }) is none
+}
+
+test "a save with no fingerprint is lost for a wait with no mice, unless she was in the aviary" {
+  for (seed, moves, does_open) in [
+    // She was left before the frost, after a warning in winter, and in the aviary.
+    (8, raised() + nights(17, 1, :unseen), false),
+    (16, raised() + nights(20, 3, :unseen) + [:step_away(1)], false),
+    (1, nights(39, 4, :openly) + nights(1, 0, :openly), true),
+  ] {
+    expect opened(Saved { seed, moves: moves + [:step_away(1)] }) is not none
+    bare = opened(Saved { seed, moves: moves + [:step_away(0)] })
+    expect bare?.is_spring() == if does_open { some(true) } else { none }
+  }
 }
 
 // If this fails, players will lose the seasons that they have in progress. That's allowed for a

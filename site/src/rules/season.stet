@@ -25,7 +25,7 @@ internal fn nights_of_care(weight: Int) -> Int {
 pub const nights_to_be_sure = 5
 
 // `step_away` leaves her until spring, while a neighbor puts that many mice on the shelf each
-// night.
+// night. The neighbor won't leave it bare, and the number doesn't matter if she's in the aviary.
 pub type Move = spend_night(Plan) | open_door | bring_back | step_away(Ration)
 pub Move is Json
 
@@ -119,8 +119,8 @@ pub fn Season.allows(self, move: Move) -> Bool {
   // Once she's very weak that's the only move, and until then there's always another.
   claim if @owl.body.weight < 225 { result == (move == :bring_back) }
   claim if @owl.body.weight >= 225 and move is :spend_night(_) { result == (@nights.size < 40) }
-  claim if @owl.body.weight >= 225 and move is :step_away(_) and @nights.size >= 40 {
-    result == not @is_spring()
+  claim if @owl.body.weight >= 225 and move is :step_away(ration) and @nights.size >= 40 {
+    result == (not @is_spring() and (ration >= 1 or not @is_free))
   }
 
   // A healthy owl can be let out on any night from the twelfth to the frost, and on no other.
@@ -129,8 +129,8 @@ pub fn Season.allows(self, move: Move) -> Bool {
   }
 
   // Before the frost, she can be left just when five nights have shown that she doesn't need you.
-  claim if @owl.body.weight >= 225 and move is :step_away(_) and @nights.size < 40 {
-    result == (@untouched_streak() >= 5)
+  claim if @owl.body.weight >= 225 and move is :step_away(ration) and @nights.size < 40 {
+    result == (@untouched_streak() >= 5 and (ration >= 1 or not @is_free))
   }
 
   if @is_spring() { return false }
@@ -139,9 +139,15 @@ pub fn Season.allows(self, move: Move) -> Bool {
     :open_door =>
       not @is_free and not @is_underweight() and @tonight() >= fledging_night and not @is_winter()
     :bring_back => @is_underweight()
-    :step_away(_) =>
-      not @is_critical() and (@is_winter() or @untouched_streak() >= nights_to_be_sure)
+    :step_away(_) => not @is_critical()
+      and not @would_leave_shelf_bare(move)
+      and (@is_winter() or @untouched_streak() >= nights_to_be_sure)
   }
+}
+
+// Whether the move asks the neighbor for no mice.
+internal fn Season.would_leave_shelf_bare(self, move: Move) -> Bool {
+  @is_free and move == :step_away(0)
 }
 
 // A move that isn't allowed changes nothing.
@@ -209,6 +215,7 @@ pub fn Season.play(edit self, move: Move) {
 
 fn Season.spend_night(edit self, plan: Plan) {
   proved require not @is_critical()
+  proved require plan.ration >= 1 or not @is_winter()
   claim @nights.size == old @nights.size + 1 and @is_free == old @is_free
   claim @nights[old @nights.size].plan == plan
   claim before Owl.spend_night(_, met, _) { met.weather == (old self).forecast() }
@@ -249,6 +256,7 @@ fn chance_of_pellet(evening: Evening) -> Int {
 // always fed in full.
 fn Season.wait_for_spring(edit self, ration: Ration) {
   proved require not @is_critical()
+  proved require ration >= 1 or not @is_free
   claim every i in old @nights.size..@nights.size - 1 { @nights[i].weight >= low_weight }
   claim if old @owl.body.weight >= low_weight { not @is_critical() }
   claim @nights.size > old @nights.size and (@is_spring() or @is_underweight())

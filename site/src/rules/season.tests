@@ -33,7 +33,8 @@ test "an owl left to the winter too soon stops the calendar, and can be brought 
   season.play(by_hand)
   expect not season.allows(by_hand)
 
-  season.play(:step_away(0))
+  expect not season.allows(:step_away(0))
+  season.play(:step_away(1))
   expect season.is_underweight() and not season.is_spring() and season.nights.size < 50
   season.play(:bring_back)
   expect not season.is_free and not season.allows(:open_door)
@@ -44,7 +45,7 @@ test "an owl left to the winter too soon stops the calendar, and can be brought 
 test "there's always a move to make until spring" (seed: u16, moves: List<Move>) {
   season = replay(seed, moves)
   expect season.is_spring()
-    != [by_hand, :bring_back, :step_away(0)].any(move => season.allows(move))
+    != [by_hand, :bring_back, :step_away(1)].any(move => season.allows(move))
 }
 
 test "the nearer you go, the more of a free owl's pellets you find" {
@@ -112,7 +113,7 @@ test "her meals add up through a season with nursing in the autumn and in the wi
     season.play(move)
   }
 
-  for move in [Move.step_away(0), :bring_back, :step_away(0)] { season.play(move) }
+  for move in [Move.step_away(1), :bring_back, :step_away(0)] { season.play(move) }
 
   in_care = season.nights.filter(night => night.home == :care_room).map(night => night.number)
   expect season.is_spring() and in_care.has(3) and in_care.any(night => night > 40)
