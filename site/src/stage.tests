@@ -1,6 +1,8 @@
 import test_tabs { becomes_true, css, role, wait }
 
-import ./saves { color_in_scene, is_owl_on_perch, mice_drawn, nights, open_season, readings }
+import ./saves {
+  color_in_scene, is_owl_on_perch, load_season, mice_drawn, nights, open_season, raised, readings,
+}
 
 with test_tabs
 
@@ -151,5 +153,23 @@ test "however a film ends, presses just after it make no move, and a later one d
       expect tab.texts(css(".tonight h2")) == ["Night {next_night} of 40"]
       tab.close()
     }
+  }
+}
+
+test "the film of the winter shows the mice that are put out for her, free or in the aviary" {
+  set_time_limit(120s)
+  tab = open_season(1, [])
+  for (autumn, label, mice) in [
+    (raised() + nights(20, 1, :unseen), "1 mouse", 1),
+    (raised() + nights(20, 1, :unseen), "2 mice", 2),
+    (raised() + nights(20, 1, :unseen), "3 mice", 3),
+    (raised() + nights(20, 1, :unseen), "4 mice", 4),
+    (nights(39, 4, :openly) + nights(1, 0, :openly), "", 4),
+  ] {
+    load_season(tab, 4, autumn)
+    if label != "" { tab.click(label) }
+    tab.click("Wait for spring")
+    wait(1s)
+    expect tab.is_visible("Skip ahead") and mice_drawn(tab) == mice
   }
 }
