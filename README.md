@@ -102,7 +102,8 @@ spend yourself may have none.
   at the frost, after a warning or early. An owl who winters in the aviary gets four. No free owl has a
   bare shelf on any winter night.
 - Only tested: the winter's choice has no 0, and starts at the number last picked, or at 1 if that was 0.
-  If 0 is picked when you leave early, the question says 1 mouse, and "Not yet" leaves 0 picked.
+  If 0 is picked when you leave early, the question says 1 mouse, and "Not yet" leaves 0 picked. The
+  winter's film shows the mice that are put out.
 
 **A saved season never opens as a different one, and none is dropped without a word.** A save is a
 seed, the moves, and a 64-bit fingerprint of the whole notebook. It needn't outlast a change of the rules.

@@ -27,7 +27,7 @@ pub type Deed = fly(from: Spot) | gulp | pounce | sit
 // One thing that she does, at `spot` or on her way there.
 pub data Shot { deed: Deed, spot: Spot, seconds: F64 }
 
-pub type Film = night(Entry, List<Shot>) | time_lapse(from: Notebook, nights: Int)
+pub type Film = night(Entry, List<Shot>) | time_lapse(from: Notebook, nights: Int, mice: Int)
 
 // `before` is the notebook as it stood at dusk.
 pub fn of_night(before: Notebook, entry: Entry) -> Film {
@@ -77,7 +77,7 @@ fn fly_to(edit shots: List<Shot>, spot: Spot) {
 pub fn Film.seconds(self) -> F64 {
   match self {
     :night(_, shots) => shots.sum(shot => shot.seconds)
-    :time_lapse(_, nights) => 1.0 + F64(nights) / 40.0
+    :time_lapse(_, nights, _) => 1.0 + F64(nights) / 40.0
   }
 }
 
@@ -86,9 +86,9 @@ pub fn Film.scene_at(self, elapsed: F64) -> Scene {
   darkness = ease(min(elapsed, @seconds() - elapsed) / twilight)
   match self {
     :night(entry, shots) => night_scene(entry, shots, elapsed, darkness)
-    :time_lapse(from, nights) => {
+    :time_lapse(from, nights, mice) => {
       passed = (F64(nights) * elapsed / @seconds()).to_int_clamped(0, max(nights, 0))
-      time_lapse_scene(from, from.tonight() + passed, darkness)
+      time_lapse_scene(from, from.tonight() + passed, mice, darkness)
     }
   }
 }
@@ -143,11 +143,11 @@ fn pose_in(shot: Shot, share: F64) -> Pose {
   }
 }
 
-fn time_lapse_scene(from: Notebook, night: Int, darkness: F64) -> Scene {
+fn time_lapse_scene(from: Notebook, night: Int, mice: Int, darkness: F64) -> Scene {
   Scene {
     sky: Sky { ..staging.sky_on(night, :clear), darkness },
     owls: if from.is_free { [] } else { [Pose { at: aviary.perch, drowsiness: 1.0 }] },
-    mice: 0,
+    mice,
     approach: :unseen,
     caption: calendar.date_of(night),
   }
