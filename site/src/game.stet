@@ -76,7 +76,8 @@ pub fn play(move: Move) {
   entry = @latest.entries.last() else return
   match move {
     :spend_night(_) => show(film.of_night(before, entry), before)
-    :step_away(_) => show(:time_lapse(before, entry.night - before.entries.size, entry.plan.ration), before)
+    :step_away(_) =>
+      show(:time_lapse(before, entry.night - before.entries.size, entry.plan.ration), before)
     // The plan that made her ill isn't offered again.
     :bring_back => @chosen = none
     :open_door => {}
