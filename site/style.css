@@ -51,6 +51,7 @@ h1 { margin: 0; font-size: 1.65rem; font-style: italic }
 .panel h2 { font-size: 1.6rem; line-height: 1.15 }
 .panel > p { margin: 0; font: 1.1rem/1.45 var(--serif) }
 .panel > .lost-season { padding: 0.8rem; border: 1px solid var(--gold); border-radius: var(--radius); font: 0.85rem/1.45 var(--font-sans) }
+.lost-season + h2 { margin-top: 0 }
 .lost-season strong { display: block; color: var(--gold) }
 .tonight small { font-size: 1rem; color: var(--mist) }
 .panel > .weather-note { color: var(--mist); font-size: 1rem; font-style: italic }
