@@ -18,20 +18,14 @@ after every move.
 It's written in Stet, whose pages are experimental. It has been tried only in Chromium. The owl is a
 game's owl, and no guide to caring for a real one.
 
-## Questions for the owner
-
-- **Should the scale show her weight as she stood on it?** It shows her weight the next morning, so it
-  gives away what she caught after leaving, which it does on about three autumn visits in five. The
-  alternative tells less, but would warn of an owl who went on to feed well.
-
 ## Its rules
 
 The proofs are about site/src/rules/, and hold for any seed and any moves. Every move is proved to
 end, but not to be free of panics, and a proof says nothing about a call that panics. Overflow is
 checked as the game runs.
 
-The page is given one value, a `Notebook`, and the proofs stop there. What the page draws from it, and
-its use of the browser's storage, are only tested.
+The page is given one value, a `Notebook`, and the proofs stop there. What the page draws from it, the
+replaying of moves and the use of the browser's storage are only tested.
 
 **She chooses where to feed from her hunger and her own remembered successes.**
 - Proved, for every night that she isn't being nursed: each trip goes to the place with the strongest
@@ -122,7 +116,8 @@ seed, the moves, and a 64-bit fingerprint of the whole notebook. It needn't outl
 
 ## What the brief left open
 
-- Her weight can be read after release because the shelf stands on a scale.
+- Her weight can be read after release because the shelf stands on a scale. A visit shows her weight
+  the next morning, since the warning should go by how she really is.
 - Under 225 g, bringing her back is the only move. She can't die. Nursing her costs a few nights and
   makes her fonder of you. If it runs into the frost, she stays in until spring, and the warning says so.
 - A bare shelf doesn't count as untouched. Five untouched nights in a row let you leave early.
