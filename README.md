@@ -114,6 +114,28 @@ seed, the moves, and a 64-bit fingerprint of the whole notebook. It needn't outl
   open carries on with it. If the browser has no room to save, the page says so and the game goes on, but
   a reload then goes back to the last move that was saved.
 
+**Each owlet has one of four natures, for her whole season.** A seed's weather and luck are the same for all.
+- A steady owlet goes by the plain rules.
+- For a clingy one, whatever makes her fonder counts double, nursing too, and staying away takes off 2
+  points, not 3. A night on which she comes to a bare shelf makes her 6 points fonder, in place of its
+  usual change, wherever you are.
+- For a slow one, a catch in practice gives 1 point of skill, not 2, and catches in the fields sharpen her
+  skill only once she's "Ready for the fields".
+- For a quick one, practice gives twice the skill, but catches in the fields stop sharpening it after
+  night 25.
+- She's steady until the book has a wild steady owl. After that she's drawn evenly from the natures with no
+  wild owl in the book, or from all four once each has one. A season saved before there were natures is steady.
+
+**Nothing names her nature before spring.** Given the same book, two owlets who have been seen to do the
+same things give the same page. The spring visit names it, and says what such an owl needs. Morag knows
+only the notebook, and doing just as she says gets a wild owl in nine seasons of ten, for each nature.
+
+**Every season that reaches its spring visit is in the ringing book exactly once,** with its true nature
+and ending, and no other season is.
+- A season is entered when its visit is first shown. The book can be opened at any time.
+- It outlasts reloads, starting over, a lost season and a change of the rules. If it can't be read, the page
+  says so, keeps its text, and begins a new book.
+
 ## What the brief left open
 
 - Her weight can be read after release because the shelf stands on a scale. A visit shows her weight
@@ -128,6 +150,9 @@ seed, the moves, and a 64-bit fingerprint of the whole notebook. It needn't outl
   her skill nor her feeling for people changes unless she's nursed. She goes on learning the fields.
 - She counts as wild if she's free, doesn't wait for people, and came to the shelf on at most three of
   the last thirty nights. So a wet March can make a lodger of a good hunter.
+- Every night of a wait for spring is the neighbor's, and its row says so, even before the frost or in
+  the aviary.
+- The chart always has the latest night in view, and "Door opened" stands clear of its lines.
 
 ## The code
 
