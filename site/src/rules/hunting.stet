@@ -1,11 +1,15 @@
 // How likely she is to catch something, and what she learns by trying.
 import ./calendar { Weather }
 import ./mind { Score }
+import ./nature { Nature }
 import ./plan { Drill }
 import ./prey { Prey }
 
 const winter_hindrance = 10
 const most_local_knowledge = 15
+
+// A quick owl is set in her ways after this night.
+const last_night_to_sharpen_if_quick = 25
 
 pub type Field = meadow | hedgerow | riverbank
 
@@ -76,18 +80,35 @@ pub spec fn Craft.is_no_worse_than(self, before: Craft) -> Bool {
   }
 }
 
-// A near miss teaches half as much as a catch, and a hopeless pounce teaches nothing.
-pub fn Craft.practice(edit self, drill: Drill, is_catch: Bool) {
+table skill_from_pounce(nature: Nature, is_catch: Bool) -> Int {
+  :steady or :clingy | true  => 2
+  :steady or :clingy | false => 1
+  :slow              | _     => 1
+  :quick             | true  => 4
+  :quick             | false => 2
+}
+
+// A near miss teaches her something, but a hopeless pounce doesn't.
+pub fn Craft.practice(edit self, drill: Drill, is_catch: Bool, nature: Nature) {
   claim @skill >= old @skill and @local_knowledge == old @local_knowledge
 
   if @skill < drill.ceiling and @chance_at(drill) > 0 {
-    @skill += if is_catch { 2 } else { 1 }
+    @skill += skill_from_pounce(nature, is_catch)
   }
 }
 
-// Every trip teaches her the field, even if she catches nothing. Catches sharpen her skill too, but
-// only until the frost.
-pub fn Craft.hunt(edit self, field: Field, catches: Size, is_winter: Bool) {
+// Whether that night's catches in the fields add to her skill. None do after the frost.
+fn Craft.can_sharpen(self, night: Int, nature: Nature) -> Bool {
+  not calendar.is_winter(night) and match nature {
+    :steady | :clingy => true
+    :slow => @best_drill() is none
+    :quick => night <= last_night_to_sharpen_if_quick
+  }
+}
+
+// Every trip teaches her the field, whatever her nature, and even if she catches nothing.
+pub fn Craft.hunt(edit self, field: Field, catches: Size, night: Int, nature: Nature) {
+  spec is_winter = night > 40
   claim @is_no_worse_than(old self)
 
   // Until she knows the field well, each trip raises her chance there, unless it was at its floor.
@@ -99,8 +120,12 @@ pub fn Craft.hunt(edit self, field: Field, catches: Size, is_winter: Bool) {
   }
 
   claim @local_knowledge[Int(field)] == min(old @local_knowledge[Int(field)] + 1, 15)
-  claim @skill == if is_winter { old @skill } else { min(old @skill + catches, 100) }
+
+  // A skill of 60 is "Ready for the fields".
+  spec is_stuck =
+    is_winter or (nature == :slow and old @skill < 60) or (nature == :quick and night > 25)
+  claim @skill == if is_stuck { old @skill } else { min(old @skill + catches, 100) }
 
   @local_knowledge[Int(field)] = min(@local_knowledge[Int(field)] + 1, most_local_knowledge)
-  if not is_winter { @skill = min(@skill + catches, 100) }
+  if @can_sharpen(night, nature) { @skill = min(@skill + catches, 100) }
 }

@@ -6,11 +6,15 @@ import ./calendar { Weather }
 import ./choice { Dusk }
 import ./hunting { Craft, Field }
 import ./mind { Memory, Place }
+import ./nature { Nature }
 import ./plan { Approach, Drill, Plan }
 import ./prey { Prey }
 import ./trip { Trip, prey_from }
 
 const strikes_per_trip = 4
+
+// How much fonder a clingy owl gets by going to look for you.
+const fondness_from_searching = 6
 
 // Indoors she's fed by hand, and gets more than the shelf would ever hold.
 const mice_in_care = 5
@@ -22,6 +26,7 @@ pub const first_memory = Memory { successes: [50, none, none, none, none] }
 pub data Evening { night: Int, weather: Weather, plan: Plan, is_free: Bool }
 
 pub data Owl {
+  nature: Nature = :steady,
   body: Body = Body(),
   memory: Memory = first_memory,
   craft: Craft = Craft {},
@@ -55,8 +60,10 @@ pub fn Owl.spend_night(edit self, evening: Evening, edit rng: Rng) -> List<Trip>
   // She learns each field that she tries, catch or no catch, and forgets nothing.
   claim has_learned(@craft, result, old @craft)
 
-  // Only being seen makes her fonder of you, and the winter changes neither that nor her skill.
-  claim if evening.plan.approach == :unseen {
+  // Only being seen makes her fonder of you, unless she's clingy and finds the shelf bare. The
+  // winter changes neither that nor her skill.
+  spec found_it_bare = evening.plan.ration == 0 and result.any(trip => trip.place == :shelf)
+  claim if evening.plan.approach == :unseen and not (@nature == :clingy and found_it_bare) {
     @memory.fondness <= old @memory.fondness
   } else {
     @memory.fondness >= old @memory.fondness
@@ -95,8 +102,7 @@ pub fn Owl.spend_night(edit self, evening: Evening, edit rng: Rng) -> List<Trip>
     places.retain(other => other != place)
   }
 
-  was_fed = trips.any(trip => trip.place == :shelf and trip.catches > 0)
-  if not calendar.is_winter(evening.night) { @get_used_to(evening.plan.approach, was_fed) }
+  if not calendar.is_winter(evening.night) { @get_used_to(evening.plan.approach, trips) }
   trips
 }
 
@@ -109,7 +115,7 @@ pub fn Owl.spend_night_in_care(edit self, night: Int) -> Trip {
   @body.pass_day()
   var trip = Trip { place: :shelf, tries: mice_in_care, catches: mice_in_care }
   for _ in 0..mice_in_care { @eat(:white_mouse, night, edit trip) }
-  @get_used_to(:openly, true)
+  @get_used_to(:openly, [trip])
   trip
 }
 
@@ -232,7 +238,7 @@ fn Owl.practice(edit self, drill: Drill, evening: Evening, edit rng: Rng) -> Tri
     invariant trip.ate_its_catches(evening.plan)
 
     is_catch = rng.below(100) < @craft.chance_at(drill)
-    @craft.practice(drill, is_catch)
+    @craft.practice(drill, is_catch, @nature)
     trip.tries += 1
     if not is_catch { continue }
     trip.catches += 1
@@ -269,8 +275,7 @@ fn Owl.hunt(edit self, field: Field, evening: Evening, edit rng: Rng) -> Trip {
   claim @body.diet() == (old @body).diet() + dated(evening.night, result.prey)
   claim result.ate_its_catches(evening.plan)
 
-  is_winter = calendar.is_winter(evening.night)
-  chance = @craft.chance_in(field, evening.weather, is_winter)
+  chance = @craft.chance_in(field, evening.weather, calendar.is_winter(evening.night))
   var trip = Trip { place: place_of(field), tries: 0, catches: 0 }
   while trip.tries < strikes_per_trip and @body.hunger() > 0 {
     // Her meals keep step with the trip's list.
@@ -285,7 +290,7 @@ fn Owl.hunt(edit self, field: Field, evening: Evening, edit rng: Rng) -> Trip {
     @eat(hunting.prey_in(field, rng.below(10)), evening.night, edit trip)
   }
 
-  @craft.hunt(field, trip.catches, is_winter)
+  @craft.hunt(field, trip.catches, evening.night, @nature)
   trip
 }
 
@@ -299,7 +304,15 @@ table fondness_gained(approach: Approach, was_fed: Bool) -> Int {
   :unseen   | _     => -3
 }
 
-fn Owl.get_used_to(edit self, approach: Approach, was_fed: Bool) {
-  @memory.fondness = (@memory.fondness + fondness_gained(approach, was_fed)).clamp(0, 100)
+fn Owl.fondness_from(self, approach: Approach, trips: [Trip]) -> Int {
+  was_fed = trips.any(trip => trip.place == :shelf and trip.catches > 0)
+  usual = fondness_gained(approach, was_fed)
+  if @nature != :clingy { return usual }
+  if trips.any(trip => trip.place == :shelf and trip.tries == 0) { return fondness_from_searching }
+  if approach == :unseen { -2 } else { 2 * usual }
+}
+
+fn Owl.get_used_to(edit self, approach: Approach, trips: [Trip]) {
+  @memory.fondness = (@memory.fondness + @fondness_from(approach, trips)).clamp(0, 100)
   @nerve += 1
 }

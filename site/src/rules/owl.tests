@@ -74,3 +74,28 @@ test "mice that she didn't dare to take aren't remembered as a meal" {
     expect owl.memory.hope(:shelf) == hope
   }
 }
+
+test "a clingy owlet grows fond twice as fast, forgets slowly, and looks for you at a bare shelf" {
+  for (approach, ration, nerve, if_clingy, otherwise) in [
+    (Approach.openly, 4, 0, 12, 6),
+    (Approach.screened, 4, 0, 2, 1),
+    (Approach.unseen, 4, 12, -2, -3),
+    // The shelf isn't bare just because she daren't take from it.
+    (Approach.unseen, 4, 0, -2, -3),
+    (Approach.openly, 0, 0, 6, 3),
+    (Approach.screened, 0, 0, 6, 0),
+    (Approach.unseen, 0, 0, 6, -3),
+  ] {
+    for nature in Nature.all {
+      var owl = Owl { nature, nerve }
+      _ = night_of(edit owl, in_aviary(Plan { ration, approach }))
+      expect owl.memory.fondness - 10 == if nature == :clingy { if_clingy } else { otherwise }
+    }
+  }
+}
+
+test "nursing makes a clingy owlet twice as fond" (nature: Nature) {
+  var owl = Owl { nature }
+  _ = owl.spend_night_in_care(1)
+  expect owl.memory.fondness == if nature == :clingy { 22 } else { 16 }
+}

@@ -4,6 +4,7 @@ import random
 
 import ./body { Pellet, dated }
 import ./calendar { fledging_night, last_winter_night }
+import ./nature { Nature }
 import ./night { Night, low_weight }
 import ./owl { Evening, Owl, first_memory }
 import ./plan { Plan, Ration }
@@ -32,7 +33,7 @@ pub Move is Json
 // Nothing outside this folder can look at a Season, except through notebook.stet.
 pub type Season {
   seed: Int,
-  internal readonly owl: Owl = Owl {},
+  internal readonly owl: Owl,
   internal readonly nights: List<Night> = [],
   internal readonly is_free: Bool = false,
 }
@@ -75,7 +76,9 @@ spec fn are_dated_in_order(pellets: [Pellet], last_night: Int) -> Bool {
   }
 }
 
-pub fn Season.new(seed: Int) -> Season { Season { seed } }
+pub fn Season.new(seed: Int, nature: Nature = :steady) -> Season {
+  Season { seed, owl: Owl { nature } }
+}
 
 // The number of the night that's coming.
 internal fn Season.tonight(self) -> Int { @nights.size + 1 }
@@ -305,8 +308,8 @@ fn Season.nurse(edit self) {
 }
 
 // A game is saved as its seed and its moves, so a damaged save can't hold an impossible owl.
-pub fn replay(seed: Int, moves: [Move]) -> Season {
-  var season = Season(seed)
+pub fn replay(seed: Int, moves: [Move], nature: Nature = :steady) -> Season {
+  var season = Season(seed, nature: nature)
   for move in moves { season.play(move) }
   season
 }

@@ -42,8 +42,8 @@ test "an owl left to the winter too soon stops the calendar, and can be brought 
   expect season.is_spring() and season.nights.size == 182
 }
 
-test "there's always a move to make until spring" (seed: u16, moves: List<Move>) {
-  season = replay(seed, moves)
+test "there's always a move to make until spring" (seed: u16, nature: Nature, moves: List<Move>) {
+  season = replay(seed, moves, nature: nature)
   expect season.is_spring()
     != [by_hand, :bring_back, :step_away(1)].any(move => season.allows(move))
 }
@@ -120,11 +120,16 @@ test "her meals add up through a season with nursing in the autumn and in the wi
   expect_meals_add_up(season)
 }
 
-test "her meals add up through any season" (seed: u16, start: u8, moves: List<Move>) {
+test "her meals add up through any season" (
+  seed: u16,
+  nature: Nature,
+  start: u8,
+  moves: List<Move>,
+) {
   // The generated moves take over from a volunteer at any point, and the season is then played out.
   for volunteer in [Volunteer.careful, Volunteer.hasty] {
     opening = play_out(volunteer, seed)
-    var season = replay(seed, opening[..Int(start) % opening.size] + moves)
+    var season = replay(seed, opening[..Int(start) % opening.size] + moves, nature: nature)
     while not season.is_spring() {
       season.play(
         [Move.step_away(1), by_hand, :bring_back].first_where(move => season.allows(move))
