@@ -1,7 +1,7 @@
-import test_tabs { css, in_row }
+import test_tabs { BrowserTab, css, in_row }
 
 import ./rules/volunteers { play_out }
-import ./saves { nights, open_season }
+import ./saves { load_season, nights, open_season, raised }
 
 with test_tabs
 
@@ -43,4 +43,28 @@ test "her weight is missing for the nights she stayed away, until the spring fil
 
   spring = open_season(3, moves)
   expect (spring.attribute(css("path.truth"), "d") else "").split('L').list().size == 182
+}
+
+// The latest ten rows' words for what was done, newest first.
+fn doings(tab: BrowserTab) -> List<Text> { tab.texts(css("tbody td:nth-child(3)")) }
+
+test "the rows say which nights were the neighbor's, in winter, before the frost and in the aviary" {
+  set_time_limit(120s)
+
+  // A warning stops this wait after nine nights.
+  tab = open_season(16, raised() + nights(20, 3, :unseen) + [:step_away(1)])
+  expect doings(tab)
+    == List.filled(9, Text("The neighbor put out 1 mouse.")) + ["Put out 3 mice and stayed away."]
+
+  // She's left after night 37, with the very plan that you had kept to yourself.
+  load_season(tab, 8, raised() + nights(17, 1, :unseen) + [:step_away(1)])
+  tab.click("Night")
+  for _ in 0..3 { tab.click("Next page") }
+  expect doings(tab)
+    == List.filled(7, Text("Put out 1 mouse and stayed away."))
+      + List.filled(3, Text("The neighbor put out 1 mouse."))
+
+  load_season(tab, 1, nights(40, 4, :openly) + [:step_away(1)])
+  tab.click("Next page")
+  expect doings(tab) == List.filled(10, Text("The neighbor put out 4 mice."))
 }

@@ -1,4 +1,6 @@
 // The whole truth about one night. The player sees only part of it, which notebook.stet picks out.
+import json { Json }
+
 import ./calendar { Weather }
 import ./choice { Dusk }
 import ./mind { Memory }
@@ -19,7 +21,12 @@ pub data Night {
   // These two are as they stood in the morning.
   weight: Int,
   memory: Memory,
+  // Whether the neighbor put the mice out.
+  is_neighbors: Bool = false,
 }
+
+// This is only for the notebook's fingerprint, which is older than that field.
+pub Night is Json { skip is_neighbors }
 
 pub fn Night.trip_to_shelf(self) -> Trip? { @trips.first_where(trip => trip.place == :shelf) }
 

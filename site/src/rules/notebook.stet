@@ -132,11 +132,16 @@ pub data Entry {
   // Her trips to the shelf and to practice, in order. Those to the fields are left out.
   trips: List<Trip>,
   sighting: Sighting?,
+  // Whether the neighbor put the mice out.
+  is_neighbors: Bool = false,
 }
 
+// This is only for the notebook's fingerprint, which is older than that field.
+Entry is Json { skip is_neighbors }
+
 fn observe(night: Night) -> Entry {
-  claim (result.night, result.weather, result.home, result.plan)
-    == (night.number, night.weather, night.home, night.plan)
+  claim (result.night, result.weather, result.home, result.plan, result.is_neighbors)
+    == (night.number, night.weather, night.home, night.plan, night.is_neighbors)
   claim every trip in result.trips { trip.place is :shelf | :practice }
   claim every trip in night.trips {
     if trip.place is :shelf | :practice { result.trips.has(trip) }
@@ -154,6 +159,7 @@ fn observe(night: Night) -> Entry {
     weather: night.weather,
     home: night.home,
     plan: night.plan,
+    is_neighbors: night.is_neighbors,
     trips: night.trips.filter(trip => trip.place is :shelf | :practice),
     sighting: if is_seen {
       Sighting { weight: night.weight, manner: manner_of(night.memory.fondness) }

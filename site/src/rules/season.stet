@@ -182,6 +182,9 @@ pub fn Season.play(edit self, move: Move) {
     }
   }
 
+  // The neighbor's nights are just those of a wait.
+  claim every night in @nights[old @nights.size..] { night.is_neighbors == (move is :step_away(_)) }
+
   // There's a mouse on the shelf on every night that she's left, even before the frost.
   claim if move is :step_away(_) {
     every night in @nights[old @nights.size..] { night.plan.ration >= 1 }
@@ -209,14 +212,14 @@ pub fn Season.play(edit self, move: Move) {
 
   if not @allows(move) { return }
   match move {
-    :spend_night(plan) => @spend_night(plan)
+    :spend_night(plan) => @spend_night(plan, is_neighbors: false)
     :open_door => @is_free = true
     :bring_back => @nurse()
     :step_away(ration) => @wait_for_spring(ration)
   }
 }
 
-fn Season.spend_night(edit self, plan: Plan) {
+fn Season.spend_night(edit self, plan: Plan, is_neighbors: Bool) {
   proved require not @is_critical()
   proved require plan.ration >= 1 or not @is_winter()
   claim @nights.size == old @nights.size + 1 and @is_free == old @is_free
@@ -239,6 +242,7 @@ fn Season.spend_night(edit self, plan: Plan) {
     trips,
     weight: @owl.body.weight,
     memory: @owl.memory,
+    is_neighbors,
   })
 }
 
@@ -270,11 +274,11 @@ fn Season.wait_for_spring(edit self, ration: Ration) {
   }
 
   plan = Plan { ration: if @is_free { ration } else { 4 }, approach: :unseen }
-  @spend_night(plan)
+  @spend_night(plan, is_neighbors: true)
   while not @is_underweight() and not @is_spring() {
     decreases last_winter_night - @nights.size
 
-    @spend_night(plan)
+    @spend_night(plan, is_neighbors: true)
   }
 }
 

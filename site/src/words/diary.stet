@@ -12,7 +12,9 @@ table whereabouts(approach: Approach) -> Str {
 
 pub fn plan_of(entry: Entry) -> Text {
   if entry.home == :care_room { return "Nursed her." }
-  "Put out {entry.plan.ration.with_noun("mouse", "mice")} {whereabouts(entry.plan.approach)}."
+  mice = entry.plan.ration.with_noun("mouse", "mice")
+  if entry.is_neighbors { return "The neighbor put out {mice}." }
+  "Put out {mice} {whereabouts(entry.plan.approach)}."
 }
 
 pub fn account_of(entry: Entry) -> Text {
