@@ -1,10 +1,11 @@
 // The game in progress, which is kept in the browser.
+import page
 import storage
 
 import ./film { Film }
 import ./rules/notebook { FoundPellet, Notebook }
 import ./rules/plan { Plan, for_neighbor }
-import ./rules/save { Saved }
+import ./rules/save { Owlet, Saved }
 import ./rules/season { Move }
 
 pub data Showing { film: Film, before: Notebook, began: Moment }
@@ -57,7 +58,7 @@ pub fn mark_opened(pellet: FoundPellet) {
 }
 
 pub fn begin() {
-  @saved.set(Saved(Random.below(1_000_000)))
+  @saved.set(Saved(Random.below(1_000_000), Owlet { id: page.uuid(), nature: :steady }))
   forget_evening()
 }
 

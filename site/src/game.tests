@@ -1,7 +1,9 @@
 import test_tabs { BrowserTab, css, open_tab, wait }
 
 import ./rules/volunteers { play_out }
-import ./saves { account, load_season, nights, open_season, pass_night, raised, readings }
+import ./saves {
+  account, let_her_go, load_season, nights, open_season, pass_night, raised, readings,
+}
 
 with test_tabs
 
@@ -167,4 +169,18 @@ test "a save with no fingerprint opens as it did, unless the neighbor was asked 
   load_season(tab, 4, autumn + [:step_away(0)])
   tab.reload()
   expect has_note(tab) and tab.is_visible("Take her in")
+}
+
+test "a season from before there were natures carries on to its ending, with no note" {
+  set_time_limit(120s)
+  tab = open_season(1, [])
+  tab.set_reduced_motion(true)
+  tab.store(:local, "owl", saves.old_save_on_night_21())
+  tab.reload()
+  expect tab.texts(css(".tonight h2")) == ["Night 21 of 40"] and not has_note(tab)
+  let_her_go(tab)
+  tab.reload()
+  expect tab.texts(css(".tonight h2")) == ["She has no use for you"]
+  expect account(tab) == "Nothing has touched the shelf since 18 November."
+  expect tab.stored(:local, "owl") == saves.old_save_in_spring()
 }

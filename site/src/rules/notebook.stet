@@ -93,7 +93,8 @@ pub fn Notebook.new(season: Season) -> Notebook {
   }
 }
 
-// Stands for all that the player can see of the season, including any field that's added later.
+// Stands for all that the player can see of the season, including any field that's added later,
+// unless its type skips it. save.stet covers those.
 internal fn Notebook.fingerprint(self) -> Text { xxh.xxh64(json.encode(self)).hex(16) }
 
 // The number of the night that's coming.

@@ -1,35 +1,46 @@
 // A season as it's kept in the browser. Its seed and moves are played again when it's opened, and
 // its fingerprint shows whether they still lead to what the player saw.
 import json { Json }
+import xxh
 
+import ./nature { Nature }
 import ./notebook { Notebook }
 import ./season { Move, Season }
 
+// `id` tells her from any other owlet, even one with the same seed.
+pub data Owlet { id: Text, nature: Nature }
+pub Owlet is Json
+
 // There's no seed until the player has taken her in. A pellet is known by its night. A save from
-// before there were fingerprints has none until its next move.
+// before there were fingerprints has none until its next move, and one from before there were
+// natures has no owlet.
 pub type Saved {
   pub readonly seed: Int? = none,
   moves: List<Move> = [],
   pub opened_pellets: List<Int> = [],
   fingerprint: Text? = none,
+  owlet: Owlet? = none,
 }
 
 pub Saved is Json
 
 pub fn Saved.empty() -> Saved { Saved {} }
 
-pub fn Saved.new(seed: Int) -> Saved {
+pub fn Saved.new(seed: Int, owlet: Owlet) -> Saved {
   claim result.seed == seed and result.moves.is_empty() and result.is_vouched_for()
+  claim result.owlet == owlet
 
-  var saved = Saved { seed }
+  var saved = Saved { seed, owlet }
   saved.take_fingerprint()
   saved
 }
 
-pub fn Saved.season(self) -> Season { season.replay(@seed else 0, @moves) }
+fn Saved.nature(self) -> Nature { @owlet?.nature else :steady }
+
+pub fn Saved.season(self) -> Season { season.replay(@seed else 0, @moves, nature: @nature()) }
 
 pub fn Saved.add_move(edit self, move: Move) {
-  claim @seed == old @seed and @opened_pellets == old @opened_pellets
+  claim @seed == old @seed and @opened_pellets == old @opened_pellets and @owlet == old @owlet
   claim if @seed is not none { @moves == old @moves + [move] and @is_vouched_for() }
 
   // The save may have been erased since the page read it.
@@ -38,9 +49,19 @@ pub fn Saved.add_move(edit self, move: Move) {
   @take_fingerprint()
 }
 
-fn Saved.take_fingerprint(edit self) { @fingerprint = Notebook(@season()).fingerprint() }
+fn Saved.take_fingerprint(edit self) { @fingerprint = @fingerprint_due() }
 
-fn Saved.is_vouched_for(self) -> Bool { @fingerprint == Notebook(@season()).fingerprint() }
+fn Saved.is_vouched_for(self) -> Bool { @fingerprint == @fingerprint_due() }
+
+// A season with no owlet keeps the fingerprint that it always had. Any other's also covers the
+// owlet and whose each night was, which the notebook's own leaves out for the sake of those older
+// saves.
+fn Saved.fingerprint_due(self) -> Text {
+  known = Notebook(@season())
+  owlet = @owlet else return known.fingerprint()
+  whose = known.entries.map(entry => entry.is_neighbors)
+  xxh.xxh64(known.fingerprint() + json.encode(owlet) + json.encode(whose)).hex(16)
+}
 
 // Gives none if the season can't be carried on.
 pub fn read(text: Str) -> Saved? {
@@ -74,7 +95,7 @@ pub fn read(text: Str) -> Saved? {
 // The neighbor could once be asked for no mice. Such a move would now be passed over, which would
 // make another season of it.
 fn Saved.left_shelf_bare(self) -> Bool {
-  var so_far = Season(@seed else 0)
+  var so_far = Season(@seed else 0, nature: @nature())
   for move in @moves {
     if so_far.would_leave_shelf_bare(move) { return true }
     so_far.play(move)

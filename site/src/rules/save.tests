@@ -1,8 +1,8 @@
-import ../saves { nights, raised }
+import ../saves { nights, owlet_of, raised }
 import ./volunteers { Volunteer, play_out }
 
-fn played(seed: Int, moves: [Move]) -> Saved {
-  var saved = Saved(seed)
+fn played(seed: Int, moves: [Move], owlet: Owlet? = none) -> Saved {
+  var saved = Saved { seed, owlet }
   for move in moves { saved.add_move(move) }
   saved
 }
@@ -14,6 +14,7 @@ fn opened(saved: Saved) -> Notebook? {
 test "a save opens just when its seed and moves still give the same notebook" (
   volunteer: Volunteer,
   seed: u16,
+  nature: Nature?,
   other_seed: Int,
   length: u8,
   at: u8,
@@ -21,8 +22,8 @@ test "a save opens just when its seed and moves still give the same notebook" (
 ) {
   whole = play_out(volunteer, seed)
   moves = whole[..1 + Int(length) % whole.size]
-  saved = played(seed, moves)
-  seen = Notebook(season.replay(seed, moves))
+  saved = played(seed, moves, owlet: nature.map(owlet_of))
+  seen = Notebook(season.replay(seed, moves, nature: nature else :steady))
   expect opened(saved) == seen
 
   i = Int(at) % moves.size
@@ -61,4 +62,25 @@ test "a save with no fingerprint is lost for a wait with no mice, unless she was
 // change of the rules, but it shouldn't happen by accident, as it would if a field were renamed.
 test "a whole season has the fingerprint that it had in the last release" {
   expect played(3, play_out(:careful, 3)).fingerprint == "15a37166a5282a72"
+  expect played(3, play_out(:careful, 3), owlet: owlet_of(:clingy)).fingerprint
+    == "6582786bd2439d8a"
+}
+
+test "a save never opens with another owlet, even before she has given herself away" (
+  nature: Nature,
+  other: Nature,
+) {
+  saved = Saved(4, owlet_of(nature))
+  expect opened(saved) is not none and opened(Saved { ..saved, owlet: none }) is none
+  changed = Saved { ..saved, owlet: Owlet { ..owlet_of(nature), nature: other } }
+  expect (opened(changed) is none) == (other != nature)
+}
+
+test "a save never opens with the neighbor's nights as yours" {
+  // The last three nights of autumn are the same, whoever puts the mouse out.
+  autumn = raised() + nights(17, 1, :unseen)
+  saved = played(8, autumn + [:step_away(1)], owlet: owlet_of(:steady))
+  changed = Saved { ..saved, moves: autumn + nights(3, 1, :unseen) + [:step_away(1)] }
+  expect Notebook(changed.season()).fingerprint() == Notebook(saved.season()).fingerprint()
+  expect opened(saved) is not none and opened(changed) is none
 }
