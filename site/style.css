@@ -150,7 +150,8 @@ dialog { background: var(--dusk); border-color: var(--line) }
 
 /* The spring visit */
 
-
+.nature { padding-left: 0.8rem; border-left: 2px solid var(--gold); font: 1rem/1.4 var(--serif) }
+.nature strong { color: var(--gold) }
 .panel > h3 { margin-top: 0.5rem; font: 600 0.85rem var(--font-sans) }
 .grounds { display: grid; grid-template-columns: auto 1fr; gap: 0.4rem 0.8rem; margin: 0; font-size: 0.85rem }
 .grounds dt { color: var(--mist) }

@@ -4,9 +4,13 @@ import ./art/aviary
 import ./art/land
 import ./art/paint { Point }
 import ./rules/calendar { Weather }
+import ./rules/nature { Nature }
+import ./rules/save { Owlet }
 import ./rules/season { Move }
 import ./rules/twins { quick_release, twin_seeds }
-import ./saves { account, color_in_scene, nights, open_season, pass_night, readings }
+import ./saves {
+  account, color_in_scene, nights, open_season, owlet_of, pass_night, raised, readings,
+}
 
 with test_tabs
 
@@ -92,8 +96,8 @@ fn all_that_shows(tab: BrowserTab) -> List<Text> {
   shown
 }
 
-fn page_after(seed: Int, moves: List<Move>) -> List<Text> {
-  tab = open_season(seed, moves)
+fn page_after(seed: Int, moves: List<Move>, owlet: Owlet? = none) -> List<Text> {
+  tab = open_season(seed, moves, owlet: owlet)
   tab.set_reduced_motion(true)
   wait(1s)
   shown = all_that_shows(tab)
@@ -107,5 +111,13 @@ test "two free owls with the same shelf visits and found pellets give the same p
     shown = page_after(seed, quick_release())
     expect shown.has("The shelf was untouched.")
     expect shown == page_after(twin, quick_release())
+  }
+}
+
+test "owlets of different natures who have done the same things give the same page" {
+  set_time_limit(120s)
+  shown = page_after(4, raised()[..1], owlet: owlet_of(:steady))
+  for nature in [Nature.clingy, Nature.slow, Nature.quick] {
+    expect (page_after(4, raised()[..1], owlet: owlet_of(nature)) == shown) == (nature != :clingy)
   }
 }

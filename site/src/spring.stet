@@ -4,6 +4,7 @@ import ./rules/calendar
 import ./rules/ending { Ending, Visit, nights_judged }
 import ./rules/mind { Place }
 import ./rules/night { Night }
+import ./words/natures
 
 table title_of(ending: Ending) -> Str {
   :wild          => "She has no use for you"
@@ -47,6 +48,10 @@ pub view SpringVisit(visit: Visit, on.start_over) {
     if not game.now.is_free { "{story_of_stay(visit.nights)} " }
     {story_of(visit.ending)}
   </p>
+  <div class="nature">
+    <strong>"She was a {visit.nature.name} owlet."</strong>
+    " {natures.needs_of(visit.nature)}"
+  </div>
   if visit.nights.any(night => night.home == :fields) { <FeedingGrounds nights={visit.nights}/> }
   <div class="moves">
     <button on.click={on.start_over()}>"Take in another owlet"</button>

@@ -1,5 +1,8 @@
 // What the spring visit finds.
+import json { Json }
+
 import ./mind { Place }
+import ./nature { Nature }
 import ./night { Night }
 import ./notebook
 import ./season { Season }
@@ -11,7 +14,10 @@ const most_visits_if_wild = 3
 pub type Ending = wild | lodger | tame | second_chance | resident
 
 // The whole truth comes out at last.
-pub data Visit { ending: Ending, nights: List<Night> }
+pub data Visit { ending: Ending, nights: List<Night>, nature: Nature = :steady }
+
+// This is only for the notebook's fingerprint, which is older than that field.
+pub Visit is Json { skip nature }
 
 table ending_for(is_free: Bool, trusts_people: Bool, needs_shelf: Bool) -> Ending {
   true  | false | false => :wild

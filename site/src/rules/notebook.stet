@@ -70,7 +70,7 @@ pub fn Notebook.new(season: Season) -> Notebook {
   claim result.untouched_streak == season.untouched_streak()
   claim result.forecast == season.forecast()
   claim if result.spring_visit is some(visit) {
-    visit.ending == ending.ending_of(season) and visit.nights == season.nights
+    visit.ending == ending.ending_of(season) and visit.nights == season.nights and visit.nature == season.owl.nature
   }
 
   entries = season.nights.map(observe)
@@ -86,7 +86,7 @@ pub fn Notebook.new(season: Season) -> Notebook {
     can_step_away: season.allows(:step_away(1)),
     best_drill: if season.is_free { none } else { season.owl.craft.best_drill() },
     spring_visit: if season.is_spring() {
-      Visit { ending: ending.ending_of(season), nights: season.nights }
+      Visit { ending: ending.ending_of(season), nights: season.nights, nature: season.owl.nature }
     } else {
       none
     },
