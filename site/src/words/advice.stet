@@ -1,5 +1,5 @@
 // The warden's advice. She knows no more than the notebook does.
-import ../rules/notebook { Entry, Notebook }
+import ../rules/notebook { Entry, Notebook, Sighting }
 import ../rules/season
 
 // The warden would like her above the first weight, and thinks that she can spare a mouse above the
@@ -8,15 +8,21 @@ const thin_weight = 295
 const plump_weight = 325
 
 // A later release than this leaves too little of the autumn to learn the fields in.
-const last_good_release = 26
+const last_good_release = 30
+
+// Most owlets need this many nights of hand-feeding, and don't yet wait for you by the end of them.
+const nights_to_settle = 4
+
+// Until this night is over, she daren't eat enough with nobody there.
+const nights_to_find_nerve = 6
 
 pub table Advice | words: Str {
-  hand_feed      | "She's thin and frightened, and won't feed herself yet. Let her see you, and be generous."
-  feed_up        | "She's lighter than I'd like. Put some weight on her before you ask more of her."
+  hand_feed      | "She's thin and frightened, and won't feed herself yet. Let her see you, put out four mice, and bring the lure."
+  feed_up        | "She's lighter than I'd like. Put out one more mouse if there's room, before you ask more of her."
   step_back      | "She's settled enough to take food from a glove. Time that she saw less of your face."
   try_lure       | "She'll never be too young to chase something. Try the lure."
   try_crickets   | "A barn owl hunts by ear, and crickets are what she needs now."
-  try_live_mice  | "Give her live mice. What she catches is dinner, so the shelf can hold less."
+  try_live_mice  | "Give her live mice. What she catches is dinner, so the shelf can hold one fewer."
   too_full       | "She won't practice on a full stomach. One mouse fewer, perhaps?"
   let_her_forget | "She's waiting for you. That's sweet, and out there it could kill her. Keep away."
   carry_on       | "That's the way. Hungry enough to try, and fed well enough to fail."
@@ -27,12 +33,14 @@ pub table Advice | words: Str {
   keep_a_mouse   | "Leave one mouse out. A bare shelf tells you nothing, and catches nobody who falls."
   be_patient     | "Every miss teaches her the ground. Expect her back on wet nights, and hold your nerve."
   good_sign      | "Nothing taken. It feels like being jilted, I know. It's the best news there is."
+  one_will_do    | "Nothing taken! One mouse will do from now on. Any more would only tempt her back."
   let_go         | "All these nights, and not so much as a look. I think that she's done with us."
 }
 
 // The warden speaks up at the turning points, and leaves the pace to you unless you ask.
 pub fn Advice.is_unasked(self) -> Bool {
-  self is :hand_feed | :step_back | :try_lure | :running_late | :first_flight | :good_sign | :let_go
+  self is :hand_feed | :step_back | :try_lure | :running_late | :first_flight | :good_sign
+    | :one_will_do | :let_go
 }
 
 // There's none in winter, or beside a warning, which says enough.
@@ -44,7 +52,7 @@ pub fn advice_for(known: Notebook) -> Advice? {
 
 fn in_aviary(last: Entry, known: Notebook) -> Advice {
   seen = last.sighting else panic("she's always seen in the aviary")
-  is_settled = last.night >= 4
+  is_settled = last.night >= nights_to_settle or waits_for_you(seen)
   if seen.weight < thin_weight {
     return if is_settled { :feed_up } else { :hand_feed }
   }
@@ -62,16 +70,36 @@ fn in_aviary(last: Entry, known: Notebook) -> Advice {
     }
   }
 
-  if last.plan.ration > 0 and last.trip_to(:practice) is none { return :too_full }
-  if seen.manner is :expectant | :devoted and last.plan.approach != :unseen {
+  // She stops practicing as soon as she's full. But the last mouse stays, since some owls go
+  // looking for you at a bare shelf.
+  if last.plan.ration > 1 and last.trip_to(:practice) is none { return :too_full }
+  enough = if drill == :live_mouse { 1 } else { 2 }
+  if last.plan.ration > enough and seen.weight > plump_weight { return :too_full }
+
+  // Staying away costs her a pounce a night, which a slow learner can't spare. So it's for an owl
+  // who is very fond of you, or who won't easily forget.
+  is_too_fond =
+    seen.manner == :devoted or (waits_for_you(seen) and took_to_you_at_once(known.entries))
+  if is_too_fond and last.night >= nights_to_find_nerve and last.plan.approach != :unseen {
     return :let_her_forget
   }
 
   :carry_on
 }
 
+fn waits_for_you(seen: Sighting) -> Bool { seen.manner is :expectant | :devoted }
+
+fn took_to_you_at_once(entries: [Entry]) -> Bool {
+  entries.any(
+    entry => entry.night <= nights_to_settle
+      and entry.sighting is some(seen)
+      and waits_for_you(seen)
+  )
+}
+
 fn when_free(last: Entry, untouched_streak: Int) -> Advice {
   if last.home != :fields { return :first_flight }
+  if untouched_streak > 0 and last.plan.ration > 1 { return :one_will_do }
   if untouched_streak >= season.nights_to_be_sure { return :let_go }
   if untouched_streak > 0 { return :good_sign }
   if last.plan.ration == 0 { return :keep_a_mouse }
@@ -79,9 +107,7 @@ fn when_free(last: Entry, untouched_streak: Int) -> Advice {
   seen = last.sighting else panic("a stocked shelf that wasn't untouched was visited")
   if seen.weight < thin_weight { return :feed_up }
   if seen.weight > plump_weight and last.plan.ration > 1 { return :cut_back }
-  if seen.manner is :expectant | :devoted and last.plan.approach != :unseen {
-    return :let_her_forget
-  }
+  if waits_for_you(seen) and last.plan.approach != :unseen { return :let_her_forget }
 
   :be_patient
 }

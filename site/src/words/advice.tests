@@ -1,3 +1,4 @@
+import ../rules/nature { Nature }
 import ../rules/plan { Plan, Ration }
 import ../rules/season { Move, Season }
 
@@ -5,7 +6,7 @@ import ../rules/season { Move, Season }
 fn heeding(advice: Advice, plan: Plan) -> Plan {
   fewer = Plan { ..plan, ration: max(plan.ration - 1, 0) }
   match advice {
-    :hand_feed => Plan { ..plan, ration: 4, approach: :openly }
+    :hand_feed => Plan { ration: 4, approach: :openly, drill: :lure }
     :feed_up => Plan { ..plan, ration: min(plan.ration + 1, 4) }
     :step_back => Plan { ..plan, approach: :screened }
     :try_lure => Plan { ..plan, drill: :lure }
@@ -14,20 +15,21 @@ fn heeding(advice: Advice, plan: Plan) -> Plan {
     :too_full | :cut_back => fewer
     :let_her_forget => Plan { ..plan, approach: :unseen }
     :first_flight => Plan { ration: 2, approach: :unseen }
-    :keep_a_mouse => Plan { ..plan, ration: 1 }
+    :keep_a_mouse | :one_will_do => Plan { ..plan, ration: 1 }
     else => plan
   }
 }
 
-fn obedient_season(seed: Int) -> Notebook {
-  var season = Season(seed), plan = Plan { ration: 0, approach: :unseen }
+// The neighbor is asked for whatever was last put out, since she says nothing about that.
+fn obedient_season(seed: Int, nature: Nature) -> Notebook {
+  var season = Season(seed, nature: nature), plan = Plan { ration: 0, approach: :unseen }
   loop {
     known = Notebook(season)
     if known.is_spring() { return known }
     move: Move = match advice_for(known) {
-      none => if known.warning is not none { :bring_back } else { :step_away(1) }
+      none => if known.warning is not none { :bring_back } else { :step_away(plan.ration) }
       some(:open_door | :running_late) => :open_door
-      some(:let_go) => :step_away(1)
+      some(:let_go) => :step_away(plan.ration)
       some(advice) => {
         plan = heeding(advice, plan)
         :spend_night(plan)
@@ -40,15 +42,27 @@ fn obedient_season(seed: Int) -> Notebook {
 }
 
 test "a player who does just as the warden says is never warned, and nearly always succeeds" {
-  seasons = List.filled_by(40, seed => obedient_season(seed))
-  expect seasons.count(known => known.spring_visit?.ending == some(:wild)) >= 36
-  expect seasons.all(
-    known => known.spring_visit is some(visit) and visit.nights.all(night => night.weight >= 260)
-  )
+  set_time_limit(120s)
+  for nature in Nature.all {
+    seasons = List.filled_by(300, seed => obedient_season(seed, nature))
+    expect seasons.count(known => known.spring_visit?.ending == some(:wild)) >= 270
+    expect seasons.all(
+      known => known.spring_visit is some(visit)
+        and visit.nights.all(night => night.weight >= 260 and night.plan.ration >= 1)
+    )
+  }
 }
 
-test "the warden has something to say on any autumn evening" (seed: u16, moves: List<Move>) {
-  var season = Season(seed)
+test "the warden never names a nature" (advice: Advice, nature: Nature) {
+  expect not advice.words.lower_ascii().contains(nature.name)
+}
+
+test "the warden has something to say on any autumn evening" (
+  seed: u16,
+  nature: Nature,
+  moves: List<Move>,
+) {
+  var season = Season(seed, nature: nature)
   for _ in 0..11 {
     season.play(:spend_night(Plan { ration: 4, approach: :openly }))
   }
