@@ -32,10 +32,13 @@ main {
 
 main > header {
   display: flex;
+  flex-wrap: wrap;
   align-items: center;
   justify-content: space-between;
   min-height: 2.25rem;
 }
+
+main > header .row { --gap: 0; margin-left: auto }
 
 h1, h2, h3 { font-family: var(--serif); font-weight: 500; letter-spacing: 0 }
 h1 { margin: 0; font-size: 1.65rem; font-style: italic }
@@ -159,6 +162,18 @@ dialog { background: var(--dusk); border-color: var(--line) }
 .grounds span { height: 0.8rem; border-radius: 3px; background: var(--moss) }
 .grounds .shelf span { background: var(--gold) }
 
+/* The ringing book */
+
+.book { width: min(40rem, 94vw); max-width: none }
+.book header { display: flex; align-items: center; justify-content: space-between; gap: 0.5rem }
+.book h3 { font-size: 1.15rem }
+.book :is(table, thead, tr, th, td) { background: var(--dusk); border-color: var(--line) }
+.book td:last-child { white-space: normal }
+.natures { display: grid; gap: 0.7rem }
+.natures dt { display: flex; align-items: center; gap: 0.7rem; color: var(--gold); font: 1.1rem var(--serif) }
+.natures dd { margin: 0; color: var(--mist); font-size: 0.9rem }
+.gone-wild { display: inline-flex; align-items: center; gap: 0.25rem; color: var(--moss); font: 0.8rem var(--font-sans) }
+
 /* Pellets */
 
 .pellet { gap: 0.6rem; border: 1px solid var(--line); background: none }
@@ -176,7 +191,8 @@ dialog { background: var(--dusk); border-color: var(--line) }
   h1 { font-size: 1.25rem }
   .play { grid-template-columns: minmax(0, 1fr) }
   .report { padding-inline: 1rem }
-  .journal { padding: 1rem }
+  .journal, .book { padding: 1rem }
+  .book :is(th, td) { padding-inline: 0.35rem }
   .panel { padding: 1rem; gap: 0.75rem }
   .account { font-size: 1.05rem }
   .readings { column-gap: 1.25rem; font-size: 0.9rem }

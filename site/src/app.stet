@@ -5,16 +5,22 @@ import ./journal { Journal }
 import ./pellet_tray { PelletTray }
 import ./planner { Planner }
 import ./report { Report }
+import ./ringing_book { RingingBook }
 import ./spring { SpringVisit }
 import ./stage { Stage }
 
 view Page() {
+  var is_book_open = false
+
   <main class="dark">
     <header>
       <h1>"The Owl Who Should Leave"</h1>
-      if game.has_begun {
-        <button class="ghost" on.click={start_over()}>"Start over"</button>
-      }
+      <div class="row">
+        <button class="ghost" on.click={@is_book_open = true}>"Ringing book"</button>
+        if game.has_begun {
+          <button class="ghost" on.click={start_over()}>"Start over"</button>
+        }
+      </div>
     </header>
     <div class="play">
       <div class="view">
@@ -33,6 +39,7 @@ view Page() {
     </div>
     if game.has_begun { <Journal/> }
     <PelletTray/>
+    if @is_book_open { <RingingBook on.close={@is_book_open = false}/> }
     <dialog.ConfirmDialog/>
   </main>
 }
@@ -40,7 +47,12 @@ view Page() {
 action start_over() {
   skip if running
 
-  detail = "This owl's season will be forgotten."
+  detail = if game.now.is_spring() {
+    "Her notebook will be put away, but she stays in the ringing book."
+  } else {
+    "This owl's season will be forgotten."
+  }
+
   if await dialog.confirm(
     "Start over?",
     detail: detail,

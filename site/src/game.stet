@@ -3,6 +3,7 @@ import page
 import storage
 
 import ./film { Film }
+import ./rules/book { Book }
 import ./rules/notebook { FoundPellet, Notebook }
 import ./rules/plan { Plan, for_neighbor }
 import ./rules/save { Owlet, Saved }
@@ -18,6 +19,10 @@ const first_plan = Plan { ration: 4, approach: :openly }
 
 live saved =
   storage.slot("owl", Saved.empty(), from_text: save.read, on.outside_change: forget_evening())
+
+live saved_book = storage.slot("ringing-book", Book())
+
+pub live book = @saved_book.value
 
 // What the player last picked. Until they pick something, tonight's plan is the same as last
 // night's.
@@ -47,6 +52,19 @@ pub live tonight = {
   }
 }
 
+// However the spring visit comes to be shown, by a move, a reload or another tab, it's entered.
+task keep_book {
+  restart on @now.is_spring(), @saved.value.owlet_id(), @book
+
+  enter_season()
+}
+
+fn enter_season() {
+  visit = @now.spring_visit else return
+  owlet_id = @saved.value.owlet_id()
+  if not @book.has(owlet_id) { @saved_book.change(it => it.enter(owlet_id, visit)) }
+}
+
 pub fn choose(plan: Plan) { @chosen = plan }
 
 pub fn examine(pellet: FoundPellet?) { @examined = pellet }
@@ -60,6 +78,9 @@ pub fn mark_opened(pellet: FoundPellet) {
 pub fn begin() {
   @saved.set(Saved(Random.below(1_000_000), Owlet { id: page.uuid(), nature: :steady }))
   forget_evening()
+
+  // The last season's record may not have fitted in the browser until its moves were dropped.
+  if @saved_book.has_failed { @saved_book.change(_ => {}) }
 }
 
 fn forget_evening() {

@@ -6,7 +6,7 @@ import ./rules/mind { Place }
 import ./rules/night { Night }
 import ./words/natures
 
-table title_of(ending: Ending) -> Str {
+pub table title_of(ending: Ending) -> Str {
   :wild          => "She has no use for you"
   :lodger        => "She still comes for dinner"
   :tame          => "She's so pleased to see you"

@@ -70,7 +70,9 @@ pub fn Notebook.new(season: Season) -> Notebook {
   claim result.untouched_streak == season.untouched_streak()
   claim result.forecast == season.forecast()
   claim if result.spring_visit is some(visit) {
-    visit.ending == ending.ending_of(season) and visit.nights == season.nights and visit.nature == season.owl.nature
+    visit.ending == ending.ending_of(season)
+      and visit.nights == season.nights
+      and visit.nature == season.owl.nature
   }
 
   entries = season.nights.map(observe)

@@ -6,7 +6,7 @@ part of notebook
 spec fn look_alike(a: Night, b: Night) -> Bool {
   was_seen = a.home != :fields or any trip in a.trips { trip.place == :shelf }
   (a.number, a.weather, a.home, a.plan, a.is_neighbors)
-    == (b.number, b.weather, b.home, b.plan, b.is_neighbors)
+      == (b.number, b.weather, b.home, b.plan, b.is_neighbors)
     and a.trips.filter(trip => trip.place is :shelf | :practice)
       == b.trips.filter(trip => trip.place is :shelf | :practice)
     and if was_seen {

@@ -1,6 +1,20 @@
 // The four natures, in the words of the ringing book and the spring visit.
 import ../rules/nature { Nature }
 
+pub table label_of(nature: Nature) -> Str {
+  :steady => "Steady"
+  :clingy => "Clingy"
+  :slow   => "Slow"
+  :quick  => "Quick"
+}
+
+pub table signs_of(nature: Nature) -> Str {
+  :steady => "Takes things in their turn. She warms to you by degrees, and masters the lure in about a week."
+  :clingy => "Can't get enough of you. She watches you after one meal from your hand, and waits for you after three."
+  :slow   => "Needs every lesson twice over. She's still a beginner after nine nights of the lure."
+  :quick  => "Learns fast, but is soon set in her ways. She masters the lure in five or six nights."
+}
+
 pub table needs_of(nature: Nature) -> Str {
   :steady => "Such an owl needs each lesson in its turn, and then a little less of you and the shelf."
   :clingy => "Such an owl needs you to keep away early, and never to find the shelf bare."

@@ -1,0 +1,153 @@
+import test_tabs { BrowserTab, css, open_tab, wait }
+
+import ./rules/save { Owlet }
+import ./saves { left_alone, let_her_go, load_season, nights, open_season, owlet_of, raised }
+
+with test_tabs
+
+// Opens the book, reads what the selector finds there, and shuts it again.
+fn in_book(tab: BrowserTab, selector: Str) -> List<Text> {
+  tab.click("Ringing book")
+  found = tab.texts(css(".book {selector}"))
+  tab.click("Close")
+  found
+}
+
+fn rows(tab: BrowserTab) -> List<Text> {
+  in_book(tab, "tbody td").chunks(4).map(cells => cells.join(" | "))
+}
+
+fn marked(tab: BrowserTab) -> List<Text> { in_book(tab, "dt:has(.gone-wild)") }
+
+fn start_over(tab: BrowserTab) {
+  tab.click("Start over")
+  tab.click("Yes, start over")
+}
+
+const first_wild = "1 | Steady | Night 21 | She has no use for you"
+
+test "the book opens from the welcome page, with four natures and no owls" {
+  tab = open_tab("/")
+  tab.click("Ringing book")
+  expect tab.texts(css(".book dt")) == ["Steady", "Clingy", "Slow", "Quick"]
+  expect tab.texts(css(".book dd"))[2].contains("still a beginner")
+  expect tab.is_visible("No owl is entered until her spring visit.")
+  tab.press("escape")
+  expect tab.count(css(".book")) == 0 and rows(tab).is_empty()
+}
+
+test "a season that's finished with two tabs open is entered once, and the next goes on top" {
+  set_time_limit(120s)
+  first = open_season(4, raised()[..20], owlet: owlet_of(:steady))
+  first.set_reduced_motion(true)
+  second = open_tab("/")
+  second.set_frame_rate(4)
+  let_her_go(first)
+  for tab in [first, second] { tab.reload() }
+  for tab in [first, second] {
+    expect rows(tab) == [first_wild] and marked(tab) == ["Steady Raised wild"]
+  }
+
+  second.close()
+  load_season(first, 4, raised() + left_alone(), owlet: owlet_of(:clingy))
+  both: List<Text> = ["2 | Clingy | Night 21 | She's so pleased to see you", first_wild]
+  expect rows(first) == both and marked(first) == ["Steady Raised wild"]
+
+  first.click("Take in another owlet")
+  expect first.has_text(css("dialog"), "she stays in the ringing book")
+  first.click("Yes, start over")
+  for _ in 0..4 {
+    first.click("Let the night pass")
+    wait(400ms)
+  }
+
+  expect first.texts(css(".tonight h2")) == ["Night 5 of 40"]
+  start_over(first)
+  first.reload()
+  expect rows(first) == both
+}
+
+test "two tabs that each show the visit before hearing of the other's entry make one between them" {
+  first = open_season(4, raised() + left_alone(), owlet: owlet_of(:steady))
+  entered = first.stored(:local, "ringing-book")
+  load_season(first, 4, [], owlet: owlet_of(:steady))
+  first.store(:local, "ringing-book", none)
+  expect rows(first).is_empty()
+
+  first.store(:local, "ringing-book", entered, is_heard: false)
+  load_season(first, 4, raised() + left_alone(), owlet: owlet_of(:steady))
+  expect rows(first) == [first_wild] and first.stored(:local, "ringing-book") == entered
+}
+
+test "a season isn't entered while the winter's film runs, and starting over then enters nothing" {
+  set_time_limit(120s)
+  autumn = raised() + nights(20, 1, :unseen)
+  tab = open_season(4, autumn, owlet: owlet_of(:steady))
+  tab.click("Wait for spring")
+  expect rows(tab).is_empty() and tab.is_visible("Skip ahead")
+  start_over(tab)
+  wait(6s)
+  expect rows(tab).is_empty()
+
+  load_season(tab, 4, autumn, owlet: owlet_of(:steady))
+  tab.click("Wait for spring")
+  wait(6s)
+  expect rows(tab) == [first_wild]
+}
+
+test "a season from before there was a book is entered once, if it's already at the spring visit" {
+  set_time_limit(120s)
+  tab = test_tabs.open_blank_tab()
+  tab.set_frame_rate(4)
+  tab.store(:local, "owl", saves.old_save_in_spring())
+  tab.visit("/")
+  expect tab.texts(css(".tonight h2")) == ["She has no use for you"]
+  expect tab.count(css(".lost-season")) == 0 and rows(tab) == [first_wild]
+  tab.reload()
+  expect rows(tab) == [first_wild]
+}
+
+test "the book outlasts a season that's lost to a change of the rules" {
+  tab = open_season(1, [])
+  tab.store(:local, "owl", saves.old_save_in_spring())
+  tab.store(:local, "owl", saves.old_save_in_spring().replace(`"seed":4,`, `"seed":5,`))
+  tab.reload()
+  expect tab.count(css(".lost-season")) == 1 and rows(tab) == [first_wild]
+}
+
+test "owlets with the very same season each get a row, and a long book fits a phone" {
+  set_time_limit(120s)
+  caged = nights(40, 4, :openly) + [:step_away(1)]
+  tab = open_season(4, raised() + left_alone(), owlet: owlet_of(:clingy))
+  for id in 0..10 {
+    load_season(tab, 4, caged, owlet: Owlet { id: "{id}", nature: :slow })
+  }
+
+  expect rows(tab) == List.filled_by(10, i => "{11 - i} | Slow | Never | She's staying")
+
+  tab.resize(320, 600)
+  expect not tab.overflows_horizontally(css("html"))
+  tab.click("Ringing book")
+  tab.click(css(`.book [aria-label="Next page"]`))
+  expect tab.texts(css(".book td")) == ["1", "Clingy", "Night 21", "She's so pleased to see you"]
+  (book, table) = (tab.bounding_box(css(".book")), tab.bounding_box(css(".book table")))
+  expect book.x >= 0.0 and book.x + book.width <= 320.0
+  expect book.y >= 0.0 and book.y + book.height <= 600.0
+  expect table.x + table.width <= book.x + book.width
+    and not tab.overflows_horizontally(css(".book"))
+}
+
+test "a season that the browser had no room to enter is entered once there's room" {
+  set_time_limit(120s)
+  tab = open_season(4, raised() + nights(20, 1, :unseen), owlet: owlet_of(:steady))
+  tab.click("Wait for spring")
+  tab.set_storage_full(true)
+  tab.click("Skip ahead")
+  expect rows(tab) == [first_wild] and tab.stored(:local, "ringing-book") is none
+  expect tab.has_text(css("body"), "Your changes couldn't be saved on this device.")
+
+  tab.set_storage_full(false)
+  start_over(tab)
+  tab.reload()
+  expect rows(tab) == [first_wild]
+}
