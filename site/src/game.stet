@@ -76,7 +76,10 @@ pub fn mark_opened(pellet: FoundPellet) {
 }
 
 pub fn begin() {
-  @saved.set(Saved(Random.below(1_000_000), Owlet { id: page.uuid(), nature: :steady }))
+  @saved_book.read_again()
+  natures = @book.natures_to_draw()
+  owlet = Owlet { id: page.uuid(), nature: natures[Random.below(natures.size)] }
+  @saved.set(Saved(Random.below(1_000_000), owlet))
   forget_evening()
 
   // The last season's record may not have fitted in the browser until its moves were dropped.

@@ -1,5 +1,9 @@
+import json
 import test_tabs { BrowserTab, css, open_tab, wait }
 
+import ./rules/book { Book }
+import ./rules/ending { Visit }
+import ./rules/nature { Nature }
 import ./rules/save { Owlet }
 import ./saves { left_alone, let_her_go, load_season, nights, open_season, owlet_of, raised }
 
@@ -150,4 +154,54 @@ test "a season that the browser had no room to enter is entered once there's roo
   start_over(tab)
   tab.reload()
   expect rows(tab) == [first_wild]
+}
+
+// Takes in this many owlets, in each of the three ways in turn, and gives their natures.
+fn natures_taken_in(tab: BrowserTab, count: Size) -> List<Text> {
+  var natures = List<Text>()
+  for i in 0..count {
+    match i {
+      0 => {
+        tab.store(:local, "owl", none)
+        tab.click("Take her in")
+      }
+      1 => {
+        load_season(tab, 1, nights(40, 4, :openly) + [:step_away(1)])
+        tab.click("Take in another owlet")
+        tab.click("Yes, start over")
+      }
+      else => start_over(tab)
+    }
+
+    natures.push(json.parse(tab.stored(:local, "owl") else "").at("owlet").at("nature").text())
+  }
+
+  natures
+}
+
+fn book_with_wild(natures: [Nature]) -> Text {
+  var book = Book()
+  for nature in natures {
+    book.enter(nature.name, Visit { ending: :wild, nights: [], nature })
+  }
+
+  json.encode(book)
+}
+
+test "a new owlet is steady until the book has a wild one, and then of a nature that it lacks" {
+  set_time_limit(120s)
+  tab = open_season(1, [])
+  cases: List<(List<Nature>, Size, List<Text>)> = [
+    ([], 5, ["steady"]),
+    ([:steady], 16, ["clingy", "quick", "slow"]),
+    ([:steady, :quick, :clingy], 5, ["slow"]),
+    ([:steady, :quick, :clingy, :slow], 20, ["clingy", "quick", "slow", "steady"]),
+  ]
+
+  for (wild, count, expected) in cases {
+    // The tab needn't have heard of the latest entry.
+    tab.store(:local, "ringing-book", book_with_wild(wild), is_heard: false)
+    drawn = natures_taken_in(tab, count)
+    expect drawn.all(nature => expected.has(nature)) and expected.all(nature => drawn.has(nature))
+  }
 }
