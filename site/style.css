@@ -169,6 +169,9 @@ dialog { background: var(--dusk); border-color: var(--line) }
 .book h3 { font-size: 1.15rem }
 .book :is(table, thead, tr, th, td) { background: var(--dusk); border-color: var(--line) }
 .book td:last-child { white-space: normal }
+.lost-book { display: flex; align-items: center; justify-content: space-between; gap: 0.6rem; padding: 0.5rem 0.8rem; border: 1px solid var(--gold); border-radius: var(--radius); font-size: 0.85rem }
+.lost-book strong { color: var(--gold) }
+.lost-book button { flex: none }
 .natures { display: grid; gap: 0.7rem }
 .natures dt { display: flex; align-items: center; gap: 0.7rem; color: var(--gold); font: 1.1rem var(--serif) }
 .natures dd { margin: 0; color: var(--mist); font-size: 0.9rem }

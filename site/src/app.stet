@@ -5,7 +5,7 @@ import ./journal { Journal }
 import ./pellet_tray { PelletTray }
 import ./planner { Planner }
 import ./report { Report }
-import ./ringing_book { RingingBook }
+import ./ringing_book { LostBookNote, RingingBook }
 import ./spring { SpringVisit }
 import ./stage { Stage }
 
@@ -22,6 +22,7 @@ view Page() {
         }
       </div>
     </header>
+    <LostBookNote/>
     <div class="play">
       <div class="view">
         <Stage/>

@@ -54,16 +54,25 @@ pub live tonight = {
 
 // However the spring visit comes to be shown, by a move, a reload or another tab, it's entered.
 task keep_book {
-  restart on @now.is_spring(), @saved.value.owlet_id(), @book
+  restart on @now.is_spring(), @saved.value.owlet_id(), @book, @saved_book.is_unreadable
 
-  enter_season()
-}
-
-fn enter_season() {
+  read_book()
   visit = @now.spring_visit else return
   owlet_id = @saved.value.owlet_id()
   if not @book.has(owlet_id) { @saved_book.change(it => it.enter(owlet_id, visit)) }
 }
+
+// Left to itself, the slot would carry on from the last book that it could read, and say nothing. It
+// keeps the unread text as it saves the new book.
+fn read_book() {
+  @saved_book.read_again()
+
+  // If there was no room for the new book, it has been begun, though the bad text is still there.
+  has_begun_anew = @saved_book.has_failed and @book.has_note
+  if @saved_book.is_unreadable and not has_begun_anew { @saved_book.set(Book(has_note: true)) }
+}
+
+pub fn put_away_book_note() { @saved_book.change(it => it.has_note = false) }
 
 pub fn choose(plan: Plan) { @chosen = plan }
 
@@ -76,7 +85,7 @@ pub fn mark_opened(pellet: FoundPellet) {
 }
 
 pub fn begin() {
-  @saved_book.read_again()
+  read_book()
   natures = @book.natures_to_draw()
   owlet = Owlet { id: page.uuid(), nature: natures[Random.below(natures.size)] }
   @saved.set(Saved(Random.below(1_000_000), owlet))

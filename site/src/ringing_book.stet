@@ -38,6 +38,18 @@ pub view RingingBook(on.close) {
   </dialog.Dialog>
 }
 
+pub view LostBookNote() {
+  if not game.book.has_note { return }
+
+  <div class="lost-book">
+    <p role="status">
+      <strong>"Your ringing book couldn't be read."</strong>
+      " Its text has been kept in this browser, and a new book has been begun."
+    </p>
+    <button class="ghost" on.click={game.put_away_book_note()}>"All right"</button>
+  </div>
+}
+
 view Natures() {
   <dl class="natures">
     for nature in Nature.all {

@@ -205,3 +205,81 @@ test "a new owlet is steady until the book has a wild one, and then of a nature 
     expect drawn.all(nature => expected.has(nature)) and expected.all(nature => drawn.has(nature))
   }
 }
+
+fn has_note(tab: BrowserTab) -> Bool { tab.is_visible("Your ringing book couldn't be read.") }
+
+// Every text that's been kept of a book that couldn't be read.
+fn kept_texts(tab: BrowserTab) -> List<Text> {
+  ["", ".2", ".3"].filter_map(suffix => tab.stored(:local, "ringing-book.unread{suffix}"))
+}
+
+test "a book that goes bad in mid-season is kept, the page says so, and the season carries on" {
+  set_time_limit(120s)
+  for is_heard in [true, false] {
+    tab = open_season(4, raised() + left_alone())
+    load_season(tab, 4, raised() + nights(20, 1, :unseen), owlet: owlet_of(:clingy))
+    expect rows(tab) == [first_wild] and not has_note(tab)
+
+    tab.store(:local, "ringing-book", "nonsense", is_heard: is_heard)
+    expect has_note(tab) == is_heard
+    tab.click("Wait for spring")
+    tab.click("Skip ahead")
+    for _ in 0..2 {
+      expect has_note(tab) and kept_texts(tab) == ["nonsense"] and marked(tab).is_empty()
+      expect rows(tab) == ["1 | Clingy | Night 21 | She's so pleased to see you"]
+      tab.reload()
+    }
+
+    tab.click("All right")
+    tab.reload()
+    expect not has_note(tab) and rows(tab).size == 1
+    for key in ["owl", "ringing-book", "ringing-book.unread"] { tab.store(:local, key, none) }
+    tab.close()
+  }
+}
+
+test "whatever is wrong with the book as the page opens, there's a note and a new book" {
+  set_time_limit(120s)
+  good = book_with_wild([:steady, :slow])
+  tab = open_season(4, raised()[..4])
+  for text in [
+    "nonsense",
+    "",
+    "\{}",
+    "null",
+    good[..good.size - 1],
+    good.replace(`"wild"`, `"lost"`),
+    good.replace(`"owlet_id":"slow"`, `"owlet_id":"steady"`),
+  ] {
+    tab.store(:local, "ringing-book.unread", none)
+    tab.store(:local, "ringing-book", text, is_heard: false)
+    tab.reload()
+    expect has_note(tab) and kept_texts(tab) == [text] and rows(tab).is_empty()
+    expect tab.texts(css(".tonight h2")) == ["Night 5 of 40"]
+  }
+}
+
+test "two tabs at the spring visit begin one new book, with that season in it once" {
+  set_time_limit(120s)
+  first = open_season(4, raised() + left_alone())
+  second = open_tab("/")
+  second.set_frame_rate(4)
+  first.store(:local, "ringing-book", "nonsense")
+  for tab in [first, second] { expect has_note(tab) and rows(tab) == [first_wild] }
+  expect kept_texts(first) == ["nonsense"]
+}
+
+test "with no room to keep a bad book's text, it's left where it is, and the page still says so" {
+  set_time_limit(120s)
+  tab = open_season(4, raised() + left_alone())
+  tab.store(:local, "ringing-book", "nonsense", is_heard: false)
+  tab.set_storage_full(true)
+  tab.reload()
+  expect has_note(tab) and rows(tab) == [first_wild]
+  expect tab.stored(:local, "ringing-book") == "nonsense"
+
+  tab.set_storage_full(false)
+  start_over(tab)
+  tab.reload()
+  expect has_note(tab) and rows(tab) == [first_wild] and kept_texts(tab) == ["nonsense"]
+}

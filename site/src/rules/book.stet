@@ -8,7 +8,11 @@ import ./nature { Nature }
 pub data Record { owlet_id: Text, nature: Nature, first_free_night: Int?, ending: Ending }
 
 // The records are in order of entry, so an owl's number is her place among them, from 1.
-pub type Book { pub readonly records: List<Record> }
+pub type Book {
+  pub readonly records: List<Record>,
+  // This book was begun because the last couldn't be read, and the player hasn't yet put that note away.
+  pub has_note: Bool = false,
+}
   // No season is in the book twice.
   // allow(slow-guard): each record takes a whole season of play, so a book stays small.
   claim every j in 0..@records.size {
@@ -17,7 +21,7 @@ pub type Book { pub readonly records: List<Record> }
 
 pub Book is Json
 
-pub fn Book.new() -> Book { Book { records: [] } }
+pub fn Book.new(has_note: Bool = false) -> Book { Book { records: [], has_note } }
 
 pub fn Book.has(self, owlet_id: Str) -> Bool { @records.any(record => record.owlet_id == owlet_id) }
 
