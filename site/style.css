@@ -134,7 +134,7 @@ dialog { background: var(--dusk); border-color: var(--line) }
 .chart text { fill: var(--faint); font-size: 11px }
 .chart path { fill: none; stroke-linejoin: round }
 .chart .rule { stroke: var(--ruling) }
-.chart .door { stroke: var(--faint); stroke-dasharray: 4 4 }
+.chart path.door { stroke: var(--faint); stroke-dasharray: 4 4 }
 .chart .weights { stroke: var(--ink); stroke-width: 1.5 }
 .chart .truth { stroke: #6f8fc4; stroke-width: 1.5 }
 .chart rect.too-light { fill: #f1d9c9 }

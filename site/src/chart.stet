@@ -34,7 +34,7 @@ fn line_through(weights: [Int?]) -> Text {
 
 pub view Chart() {
   <div class="chart" tabindex="0" role="group" aria-label="Chart">
-    <svg viewBox="0 -6 1000 260" role="img" aria-label="Her weight and the shelf, night by night">
+    <svg viewBox="0 -20 1000 274" role="img" aria-label="Her weight and the shelf, night by night">
       <Axes/>
       if game.now.spring_visit is some(visit) {
         <path class="truth" d={line_through(visit.nights.map(night => some(night.weight)))}/>
@@ -72,8 +72,11 @@ view Axes() {
   <text x={left - 8.0} y={shelf_floor + 17.0} text-anchor="end">"Night"</text>
   if game.now.entries.first_where(entry => entry.home == :fields) is some(first) {
     x = x_of(first.night) - @column / 2.0
-    <path class="door" d="M{x} 0V{shelf_floor}"/>
-    <text x={x - 6.0} y="100" text-anchor="end">"Door opened"</text>
+    <path class="door" d="M{x} -16V{shelf_floor}"/>
+
+    // This is above any weight that she can reach, and on the side that has more room.
+    is_late = first.night > @span / 2
+    <text class="door" x={if is_late { x - 6.0 } else { x + 6.0 }} y="-7" text-anchor={if is_late { "end" } else { "start" }}>"Door opened"</text>
   }
 }
 

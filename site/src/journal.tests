@@ -68,3 +68,26 @@ test "the rows say which nights were the neighbor's, in winter, before the frost
   tab.click("Next page")
   expect doings(tab) == List.filled(10, Text("The neighbor put out 4 mice."))
 }
+
+test "the door's label is inside the chart, and clear of her weights" {
+  set_time_limit(120s)
+  tab = open_season(4, [])
+  for moves in [
+    // Her line used to run through the label when she had been light before the door was opened.
+    nights(4, 4, :openly)
+      + nights(5, 2, :openly)
+      + nights(2, 3, :openly)
+      + [:open_door]
+      + nights(3, 4, :unseen),
+    nights(39, 4, :openly) + [:open_door] + nights(1, 4, :unseen),
+    raised() + nights(20, 4, :unseen) + [:step_away(4)],
+  ] {
+    load_season(tab, 4, moves)
+    (chart, label) = (tab.bounding_box(css(".chart")), tab.bounding_box(css("text.door")))
+    expect chart.x <= label.x
+      and label.x + label.width <= chart.x + chart.width
+      and chart.y <= label.y
+    expect tab.bounding_boxes(css(".chart :is(.weights, .truth, circle)"))
+      .all(mark => label.y + label.height < mark.y)
+  }
+}
