@@ -129,8 +129,7 @@ dialog { background: var(--dusk); border-color: var(--line) }
 .journal td .too-light { color: #a0402c; white-space: nowrap }
 .journal .link { min-width: 10rem; justify-content: start; text-align: start }
 
-.chart { overflow-x: auto }
-.chart svg { display: block; width: 100%; min-width: 44rem }
+.chart svg { display: block; width: 100%; aspect-ratio: 1000 / 274; min-height: 274px }
 .chart text { fill: var(--faint); font-size: 11px }
 .chart path { fill: none; stroke-linejoin: round }
 .chart .rule { stroke: var(--ruling) }
@@ -170,6 +169,7 @@ dialog { background: var(--dusk); border-color: var(--line) }
 .book :is(table, thead, tr, th, td) { background: var(--dusk); border-color: var(--line) }
 .book td:last-child { white-space: normal }
 .lost-book { display: flex; align-items: center; justify-content: space-between; gap: 0.6rem; padding: 0.5rem 0.8rem; border: 1px solid var(--gold); border-radius: var(--radius); font-size: 0.85rem }
+.lost-book p { margin: 0 }
 .lost-book strong { color: var(--gold) }
 .lost-book button { flex: none }
 .natures { display: grid; gap: 0.7rem }

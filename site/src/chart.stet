@@ -1,17 +1,27 @@
 // Her weight above, and the shelf below, night by night.
+import browser
+
 import ./game
 import ./rules/calendar
 import ./rules/night { low_weight }
 import ./rules/notebook { Entry }
 
+const full_width = 1000.0
 const left = 50.0
-const right = 990.0
 const shelf_floor = 232.0
 const mouse_height = 12.0
 
+// On a narrow screen the nights move closer together, so that they all show and the words keep their size.
+var width = full_width
+live right = @width - 10.0
+
+fn follow_width(element: HTMLElement) {
+  ResizeObserver(_ => @width = F64(element.client_width).clamp(200.0, full_width)).observe(element)
+}
+
 // The chart covers the autumn, and stretches once she's past it.
 live span = max(game.now.entries.size, calendar.last_autumn_night)
-live column = (right - left) / F64(@span)
+live column = (@right - left) / F64(@span)
 
 fn x_of(night: Int) -> F64 { left + @column * (F64(night) - 0.5) }
 
@@ -33,8 +43,8 @@ fn line_through(weights: [Int?]) -> Text {
 }
 
 pub view Chart() {
-  <div class="chart" tabindex="0" role="group" aria-label="Chart">
-    <svg viewBox="0 -20 1000 274" role="img" aria-label="Her weight and the shelf, night by night">
+  <div class="chart" on.mount={follow_width(element)}>
+    <svg viewBox="0 -20 {@width} 274" role="img" aria-label="Her weight and the shelf, night by night">
       <Axes/>
       if game.now.spring_visit is some(visit) {
         <path class="truth" d={line_through(visit.nights.map(night => some(night.weight)))}/>
@@ -56,26 +66,32 @@ pub view Chart() {
 }
 
 view Axes() {
-  <rect class="too-light" x={left} y={y_of(low_weight)} width={right - left} height="60"/>
-  <text class="too-light" x={left + 8.0} y={y_of(low_weight) + 54}>"Too light"</text>
+  live first_free = game.now.entries.first_where(entry => entry.home == :fields)
+  live door_x = @first_free.map(entry => x_of(entry.night) - @column / 2.0)
+
+  // These words move past the door's line if it would cross them.
+  live too_light_x = if @door_x is some(x) and x < left + 60.0 { x + 8.0 } else { left + 8.0 }
+  live nights_per_label = (if @span > 60 { 20 } else { 5 }) * (if @width < 400.0 { 2 } else { 1 })
+
+  <rect class="too-light" x={left} y={y_of(low_weight)} width={@right - left} height="60"/>
+  <text class="too-light" x={@too_light_x} y={y_of(low_weight) + 54}>"Too light"</text>
   for weight in [low_weight, 300, 350] {
-    <path class="rule" d="M{left} {y_of(weight)}H{right}"/>
+    <path class="rule" d="M{left} {y_of(weight)}H{@right}"/>
     <text x={left - 8.0} y={y_of(weight) + 4} text-anchor="end">"{weight} g"</text>
   }
-  <path class="rule" d="M{left} {shelf_floor}H{right}"/>
+  <path class="rule" d="M{left} {shelf_floor}H{@right}"/>
   <text x={left - 8.0} y={shelf_floor - 16.0} text-anchor="end">"Shelf"</text>
   for night in 1..=@span {
-    if night % (if @span > 60 { 20 } else { 5 }) == 0 {
+    if night % @nights_per_label == 0 {
       <text x={x_of(night)} y={shelf_floor + 17.0} text-anchor="middle">"{night}"</text>
     }
   }
   <text x={left - 8.0} y={shelf_floor + 17.0} text-anchor="end">"Night"</text>
-  if game.now.entries.first_where(entry => entry.home == :fields) is some(first) {
-    x = x_of(first.night) - @column / 2.0
+  if @door_x is some(x) {
     <path class="door" d="M{x} -16V{shelf_floor}"/>
 
     // This is above any weight that she can reach, and on the side that has more room.
-    is_late = first.night > @span / 2
+    is_late = x > @width / 2.0
     <text class="door" x={if is_late { x - 6.0 } else { x + 6.0 }} y="-7" text-anchor={if is_late { "end" } else { "start" }}>"Door opened"</text>
   }
 }

@@ -1,4 +1,4 @@
-import test_tabs { BrowserTab, css, in_row }
+import test_tabs { BrowserTab, css, in_row, wait }
 
 import ./rules/volunteers { play_out }
 import ./saves { load_season, nights, open_season, raised }
@@ -75,7 +75,8 @@ test "the door's label is inside the chart, and clear of her weights" {
   for moves in [
     // Her line used to run through the label when she had been light before the door was opened.
     nights(4, 4, :openly)
-      + nights(5, 2, :openly)
+      + nights(3, 2, :openly)
+      + nights(2, 1, :openly)
       + nights(2, 3, :openly)
       + [:open_door]
       + nights(3, 4, :unseen),
@@ -89,5 +90,29 @@ test "the door's label is inside the chart, and clear of her weights" {
       and chart.y <= label.y
     expect tab.bounding_boxes(css(".chart :is(.weights, .truth, circle)"))
       .all(mark => label.y + label.height < mark.y)
+  }
+}
+
+test "on a phone, the chart shows every night up to the latest, with nothing to scroll" {
+  set_time_limit(120s)
+  tab = open_season(4, [])
+  for width in [320, 390, 700] {
+    tab.resize(width, 700)
+    for (moves, count) in [
+      // There's a mark for each mouse: 64 in the aviary, and then one a night.
+      (raised() + nights(20, 1, :unseen), 84),
+      (raised() + saves.left_alone(), 226),
+    ] {
+      load_season(tab, 4, moves)
+      wait(500ms)
+      expect not tab.overflows_horizontally(css("html"))
+        and not tab.overflows_horizontally(css(".chart"))
+      chart = tab.bounding_box(css(".chart"))
+      expect tab.count(css(".chart rect:not(.too-light)")) == count
+      expect tab.bounding_boxes(css(".chart svg *"))
+        .all(mark => chart.x <= mark.x and mark.x + mark.width <= chart.x + chart.width)
+      (words, door) = (tab.bounding_box(css("text.too-light")), tab.bounding_box(css("path.door")))
+      expect words.height >= 11.0 and not (words.x <= door.x <= words.x + words.width)
+    }
   }
 }
