@@ -11,7 +11,8 @@ const left = 50.0
 const shelf_floor = 232.0
 const mouse_height = 12.0
 
-// On a narrow screen the nights move closer together, so that they all show and the words keep their size.
+// On a narrow screen the nights move closer together, so that they all show and the words keep
+// their size.
 var width = full_width
 live right = @width - 10.0
 
@@ -44,7 +45,11 @@ fn line_through(weights: [Int?]) -> Text {
 
 pub view Chart() {
   <div class="chart" on.mount={follow_width(element)}>
-    <svg viewBox="0 -20 {@width} 274" role="img" aria-label="Her weight and the shelf, night by night">
+    <svg
+      viewBox="0 -20 {@width} 274"
+      role="img"
+      aria-label="Her weight and the shelf, night by night"
+    >
       <Axes/>
       if game.now.spring_visit is some(visit) {
         <path class="truth" d={line_through(visit.nights.map(night => some(night.weight)))}/>
@@ -92,7 +97,14 @@ view Axes() {
 
     // This is above any weight that she can reach, and on the side that has more room.
     is_late = x > @width / 2.0
-    <text class="door" x={if is_late { x - 6.0 } else { x + 6.0 }} y="-7" text-anchor={if is_late { "end" } else { "start" }}>"Door opened"</text>
+    <text
+      class="door"
+      x={if is_late { x - 6.0 } else { x + 6.0 }}
+      y="-7"
+      text-anchor={if is_late { "end" } else { "start" }}
+    >
+      "Door opened"
+    </text>
   }
 }
 

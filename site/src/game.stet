@@ -62,8 +62,8 @@ task keep_book {
   if not @book.has(owlet_id) { @saved_book.change(it => it.enter(owlet_id, visit)) }
 }
 
-// Left to itself, the slot would carry on from the last book that it could read, and say nothing. It
-// keeps the unread text as it saves the new book.
+// Left to itself, the slot would carry on from the last book that it could read, and say nothing.
+// It keeps the unread text as it saves the new book.
 fn read_book() {
   @saved_book.read_again()
 
@@ -92,7 +92,9 @@ pub fn begin() {
   forget_evening()
 
   // The last season's record may not have fitted in the browser until its moves were dropped.
-  if @saved_book.has_failed { @saved_book.change(_ => {}) }
+  if @saved_book.has_failed {
+    @saved_book.change(_ => {})
+  }
 }
 
 fn forget_evening() {

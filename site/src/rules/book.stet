@@ -10,7 +10,8 @@ pub data Record { owlet_id: Text, nature: Nature, first_free_night: Int?, ending
 // The records are in order of entry, so an owl's number is her place among them, from 1.
 pub type Book {
   pub readonly records: List<Record>,
-  // This book was begun because the last couldn't be read, and the player hasn't yet put that note away.
+  // This book was begun because the last couldn't be read, and the player hasn't yet put that note
+  // away.
   pub has_note: Bool = false,
 }
   // No season is in the book twice.

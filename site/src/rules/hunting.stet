@@ -92,6 +92,14 @@ table skill_from_pounce(nature: Nature, is_catch: Bool) -> Int {
 pub fn Craft.practice(edit self, drill: Drill, is_catch: Bool, nature: Nature) {
   claim @skill >= old @skill and @local_knowledge == old @local_knowledge
 
+  spec usual = if is_catch { 2 } else { 1 }
+  claim if old @skill < drill.ceiling and (old self).chance_at(drill) > 0 {
+    @skill - old @skill
+      == if nature == :slow { 1 } else if nature == :quick { 2 * usual } else { usual }
+  } else {
+    @skill == old @skill
+  }
+
   if @skill < drill.ceiling and @chance_at(drill) > 0 {
     @skill += skill_from_pounce(nature, is_catch)
   }

@@ -69,6 +69,11 @@ pub fn Owl.spend_night(edit self, evening: Evening, edit rng: Rng) -> List<Trip>
     @memory.fondness >= old @memory.fondness
   }
 
+  claim if evening.night <= 40 {
+    change = fondness_due(@nature, evening.plan.approach, result, found_it_bare)
+    @memory.fondness == max(0, min(old @memory.fondness + change, 100))
+  }
+
   claim if evening.night > 40 and evening.is_free { @craft.skill == old @craft.skill }
   claim if evening.night > 40 { @memory.fondness == old @memory.fondness }
 
@@ -106,7 +111,26 @@ pub fn Owl.spend_night(edit self, evening: Evening, edit rng: Rng) -> List<Trip>
   trips
 }
 
+// This is written out apart from `Owl.fondness_from`, so that it can catch a slip in it.
+spec fn fondness_due(
+  nature: Nature,
+  approach: Approach,
+  trips: [Trip],
+  found_it_bare: Bool,
+) -> Int {
+  was_fed = any trip in trips { trip.place == :shelf and trip.catches > 0 }
+  (usual, if_clingy) = match approach {
+    :openly => if was_fed { (6, 12) } else { (3, 6) }
+    :screened => if was_fed { (1, 2) } else { (0, 0) }
+    :unseen => (-3, -2)
+  }
+
+  if nature != :clingy { usual } else if found_it_bare { 6 } else { if_clingy }
+}
+
 pub fn Owl.spend_night_in_care(edit self, night: Int) -> Trip {
+  claim @memory.fondness
+    == min(old @memory.fondness + (if @nature == :clingy { 12 } else { 6 }), 100)
   claim @body.weight == old @body.weight - old @body.weight / 12 + 45
   claim choice.grams_from(result) == 45 and @body.pellets == old @body.pellets
   claim @body.diet() == (old @body).diet() + dated(night, result.prey)
@@ -228,6 +252,7 @@ fn Owl.practice(edit self, drill: Drill, evening: Evening, edit rng: Rng) -> Tri
   claim @body.weight == old @body.weight + choice.grams_from(result)
   claim @body.diet() == (old @body).diet() + dated(evening.night, result.prey)
   claim result.ate_its_catches(evening.plan)
+  claim before Craft.practice(_, _, _, nature) { nature == old @nature }
 
   var trip = Trip { place: :practice, tries: 0, catches: 0 }
   while trip.tries < evening.plan.approach.practice_tries and @body.hunger() > 0 {
@@ -268,6 +293,10 @@ fn Owl.hunt(edit self, field: Field, evening: Evening, edit rng: Rng) -> Trip {
 
   // Every strike is rolled at her chance in that field, in tonight's weather.
   claim before strike_lands(rolled_at, _) { rolled_at == odds }
+  claim before Craft.hunt(_, _, _, night, nature) {
+    night == evening.night and nature == old @nature
+  }
+
   claim result.tries == strike_lands.calls.size
   claim result.tries == 4 or @body.weight >= 350
   claim @body.weight >= old @body.weight

@@ -40,7 +40,11 @@ fn Saved.nature(self) -> Nature { @owlet?.nature else :steady }
 // What the book knows this season by. Only one season can be left from before there were ids.
 pub fn Saved.owlet_id(self) -> Text { @owlet?.id else "seed {@seed else 0}" }
 
-pub fn Saved.season(self) -> Season { season.replay(@seed else 0, @moves, nature: @nature()) }
+pub fn Saved.season(self) -> Season {
+  claim result.owl.nature == if @owlet is some(owlet) { owlet.nature } else { :steady }
+
+  season.replay(@seed else 0, @moves, nature: @nature())
+}
 
 pub fn Saved.add_move(edit self, move: Move) {
   claim @seed == old @seed and @opened_pellets == old @opened_pellets and @owlet == old @owlet

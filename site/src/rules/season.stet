@@ -63,6 +63,8 @@ pub type Season {
       night.follows_from(@nights[i - 1].weight, @nights[i - 1].memory)
     }
   }
+  // She keeps her nature for the whole season.
+  claim every method { @owl.nature == old @owl.nature }
   // No move makes her a worse hunter.
   claim every method { @owl.craft.is_no_worse_than(old @owl.craft) }
   // No move rewrites the past.
@@ -224,6 +226,7 @@ fn Season.spend_night(edit self, plan: Plan, is_neighbors: Bool) {
   proved require plan.ration >= 1 or not @is_winter()
   claim @nights.size == old @nights.size + 1 and @is_free == old @is_free
   claim @nights[old @nights.size].plan == plan
+  claim @nights[old @nights.size].is_neighbors == is_neighbors
   claim before Owl.spend_night(_, met, _) { met.weather == (old self).forecast() }
   claim @nights[old @nights.size].home == if @is_free { :fields } else { :aviary }
   claim if old @owl.body.weight >= low_weight { not @is_critical() }
@@ -270,6 +273,7 @@ fn Season.wait_for_spring(edit self, ration: Ration) {
   claim @is_free == old @is_free
   claim every i in old @nights.size..@nights.size {
     @nights[i].home == (if @is_free { :fields } else { :aviary })
+      and @nights[i].is_neighbors
       and @nights[i].plan.ration == if @is_free { ration } else { 4 }
   }
 
@@ -284,7 +288,10 @@ fn Season.wait_for_spring(edit self, ration: Ration) {
 
 fn Season.nurse(edit self) {
   claim not @is_free and @owl.body.weight >= recovered_weight
-  claim every i in old @nights.size..@nights.size { @nights[i].home == :care_room }
+  claim every i in old @nights.size..@nights.size {
+    @nights[i].home == :care_room and not @nights[i].is_neighbors
+  }
+
   claim @nights.size == old @nights.size + nights_of_care(old @owl.body.weight)
 
   @is_free = false
@@ -313,6 +320,8 @@ fn Season.nurse(edit self) {
 
 // A game is saved as its seed and its moves, so a damaged save can't hold an impossible owl.
 pub fn replay(seed: Int, moves: [Move], nature: Nature = :steady) -> Season {
+  claim result.owl.nature == nature
+
   var season = Season(seed, nature: nature)
   for move in moves { season.play(move) }
   season

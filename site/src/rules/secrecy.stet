@@ -1,4 +1,5 @@
-// The proof that a free owl gives nothing away, except by her visits and her pellets.
+// The proof that an owl gives away nothing, not even her nature, but by what she's seen to do. Once
+// she's free, that's her visits and her pellets.
 part of notebook
 
 // The two nights may differ in all that she did and learned in the fields, and if she stayed away
@@ -10,16 +11,18 @@ spec fn look_alike(a: Night, b: Night) -> Bool {
     and a.trips.filter(trip => trip.place is :shelf | :practice)
       == b.trips.filter(trip => trip.place is :shelf | :practice)
     and if was_seen {
-      a.weight == b.weight and a.memory.fondness == b.memory.fondness
+      a.weight == b.weight and manner_of(a.memory.fondness) == manner_of(b.memory.fondness)
     }
 }
 
-// This compares whole notebooks, so it covers any field that's added later.
+// This compares whole notebooks, so it covers any field that's added later. Nothing is required of
+// the two owls' natures.
 pub proof fn same_signs_give_the_same_notebook(a: Season, b: Season) {
   spec found_of_a = a.owl.body.pellets.filter(pellet => pellet.is_found)
   spec found_of_b = b.owl.body.pellets.filter(pellet => pellet.is_found)
 
-  require a.is_free and b.is_free and not a.is_spring()
+  require a.is_free == b.is_free and not a.is_spring()
+  require a.is_free or a.owl.craft.best_drill() == b.owl.craft.best_drill()
   require a.forecast() == b.forecast()
   require a.nights.size == b.nights.size
   require every i, night in a.nights { look_alike(night, b.nights[i]) }
