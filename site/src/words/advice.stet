@@ -19,7 +19,7 @@ const nights_to_find_nerve = 6
 pub table Advice | words: Str {
   hand_feed      | "She's thin and frightened, and won't feed herself yet. Let her see you, put out four mice, and bring the lure."
   feed_up        | "She's lighter than I'd like. Put out one more mouse if there's room, before you ask more of her."
-  step_back      | "She's settled enough to take food from a glove. Time that she saw less of your face."
+  step_back      | "She's settled enough to take food from a glove. Get behind the screen, so that she sees less of your face."
   try_lure       | "She'll never be too young to chase something. Try the lure."
   try_crickets   | "A barn owl hunts by ear, and crickets are what she needs now."
   try_live_mice  | "Give her live mice. What she catches is dinner, so the shelf can hold one fewer."
