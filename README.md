@@ -4,7 +4,8 @@ A small game about raising an orphaned barn owl until she has no use for you. Yo
 before the frost. Each evening you choose how many mice go on the shelf, how much of you she sees,
 and what she practices on. From the twelfth night you can open the door, and after that you have only
 the shelf and her pellets to go by. Drag across a pellet to find the bones. Then the winter passes,
-and a spring visit finds one of five endings.
+and a spring visit finds one of five endings. Each owlet has one of four natures, which you have to read
+from what she does, and the ringing book lists those that you've raised.
 
 Morag, the warden, will advise you if you ask. A press on the picture or the main button skips a
 night's film, and for a moment after a film no press makes a move. The game is saved in the browser
@@ -20,11 +21,11 @@ game's owl, and no guide to caring for a real one.
 
 ## Its rules
 
-The proofs are about site/src/rules/, and hold for any seed and any moves. Every move is proved to
+The proofs are about site/src/rules/, and hold for any seed, nature and moves. Every move is proved to
 end, but not to be free of panics, and a proof says nothing about a call that panics. Overflow is
 checked as the game runs.
 
-The page is given one value, a `Notebook`, and the proofs stop there. What the page draws from it, the
+The page is given a `Notebook` and a `Book`, and the proofs stop there. What it draws from them, the
 replaying of moves and the use of the browser's storage are only tested.
 
 **She chooses where to feed from her hunger and her own remembered successes.**
@@ -37,7 +38,6 @@ replaying of moves and the use of the browser's storage are only tested.
   of how each place has gone. Her own trips make that memory, and nothing else changes it. It carries
   over from night to night, through nursing and the winter. rules/choice.stet gives the formulas.
 - Proved: a trip to the shelf or a field on which she ate nothing never raises her hopes of it.
-- Only tested: how much fonder each way of approaching makes her.
 
 **Every pellet contains only prey that she really ate, and no meal appears twice.**
 - Proved: each meal in a pellet is one of those that her weight is made of, and no meal is in one
@@ -66,14 +66,14 @@ replaying of moves and the use of the browser's storage are only tested.
   never over 65%. No move lowers her chances. Each of her first fifteen trips to a field raises her
   chance there, weather and season aside, even if she catches nothing, unless it was at its floor of 3%.
 - Only tested: that strikes land as often as that chance says, and that this adds up to a fair game.
-  Simulated volunteers who wean her at the right pace, or do just as Morag says, get a wild owl in at
-  least nine seasons of ten. Those who dote, overfeed, skip her practice or never open the door get the
+  Simulated volunteers who wean a steady owlet at the right pace get a wild owl in at least nine
+  seasons of ten. Those who dote, overfeed, skip her practice or never open the door get the
   other endings.
 
 **Once she's free, only shelf visits and pellets tell how she's doing,** until the spring.
 - Proved: before the spring, two free owls give the very same notebook, and allow the same moves, if
   they had the same weather, plans, nights in the aviary, shelf visits and found pellets. A visit counts
-  as showing her weight and her fondness the next morning, so it includes what she caught later that
+  as showing her weight and her manner the next morning, so it includes what she caught later that
   night. An entry has her weight and manner on just those nights when she was in or came to the shelf.
 - Checked by the compiler: no code outside rules/ can read a season's owl or its nights, until the
   spring visit hands them over, and only game.stet can play a season.
@@ -94,17 +94,20 @@ her turning down food that is there. The neighbor leaves 1 to 4 mice, and only a
 spend yourself may have none.
 - Proved: each night of a wait has the number that you asked for, which is at least one, whether you left
   at the frost, after a warning or early. An owl who winters in the aviary gets four. No free owl has a
-  bare shelf on any winter night.
+  bare shelf on any winter night. The notebook marks just the nights of a wait as the neighbor's.
 - Only tested: the winter's choice has no 0, and starts at the number last picked, or at 1 if that was 0.
   If 0 is picked when you leave early, the question says 1 mouse, and "Not yet" leaves 0 picked. The
-  winter's film shows the mice that are put out.
+  winter's film shows the mice that are put out, and the rows say that the neighbor put them there.
 
 **A saved season never opens as a different one, and none is dropped without a word.** A save is a
-seed, the moves, and a 64-bit fingerprint of the whole notebook. It needn't outlast a change of the rules.
+seed, the owlet, the moves, and a 64-bit fingerprint of the owlet and the whole notebook. It needn't
+outlast a change of the rules.
 - Proved: a new season and each move are saved with the fingerprint of the notebook that they lead to. A
   save with a seed and a fingerprint opens just when playing it again gives that fingerprint.
 - Only tested: that different notebooks have different fingerprints, so that a season opens with the
-  nights, weights, pellets and ending that were last seen, or not at all.
+  nature, nights, weights, pellets and ending that it last had, or not at all.
+- Only tested: a save from before there were natures carries on with no note. It keeps the kind of
+  fingerprint that it had, which doesn't cover whose each night was.
 - Only tested: a save from before there were fingerprints opens unchecked, and is checked from its next
   move on. But it doesn't open if the neighbor was asked for no mice. Nobody was asked if she was in the
   aviary, so that one still opens.
@@ -114,27 +117,44 @@ seed, the moves, and a 64-bit fingerprint of the whole notebook. It needn't outl
   open carries on with it. If the browser has no room to save, the page says so and the game goes on, but
   a reload then goes back to the last move that was saved.
 
-**Each owlet has one of four natures, for her whole season.** A seed's weather and luck are the same for all.
-- A steady owlet goes by the plain rules.
-- For a clingy one, whatever makes her fonder counts double, nursing too, and staying away takes off 2
-  points, not 3. A night on which she comes to a bare shelf makes her 6 points fonder, in place of its
-  usual change, wherever you are.
-- For a slow one, a catch in practice gives 1 point of skill, not 2, and catches in the fields sharpen her
-  skill only once she's "Ready for the fields".
-- For a quick one, practice gives twice the skill, but catches in the fields stop sharpening it after
-  night 25.
-- She's steady until the book has a wild steady owl. After that she's drawn evenly from the natures with no
-  wild owl in the book, or from all four once each has one. A season saved before there were natures is steady.
+**Each owlet has one of four natures, for her whole season.** Every rule above holds for all four, and a
+seed's weather and luck are the same for each.
 
-**Nothing names her nature before spring.** Given the same book, two owlets who have been seen to do the
-same things give the same page. The spring visit names it, and says what such an owl needs. Morag knows
-only the notebook, and doing just as she says gets a wild owl in nine seasons of ten, for each nature.
+| Nature | How she differs |
+|-|-|
+| Steady | She doesn't. A season saved before there were natures has a steady owlet. |
+| Clingy | Whatever makes her fonder counts double, nursing too, and staying away takes off 2 points, not 3. A night on which she comes to a bare shelf makes her 6 points fonder, in place of its usual change, wherever you are. |
+| Slow | A catch in practice gives 1 point of skill, not 2. Catches in the fields sharpen her skill only once she's "Ready for the fields". |
+| Quick | Practice gives twice the skill, but catches in the fields stop sharpening it after night 25. |
 
-**Every season that reaches its spring visit is in the ringing book exactly once,** with its true nature
-and ending, and no other season is.
-- A season is entered when its visit is first shown. The book can be opened at any time.
-- It outlasts reloads, starting over, a lost season and a change of the rules. If it can't be read, the page
-  says so, keeps its text, and begins a new book.
+- Proved: no move changes her nature, and a save is played again with the one that it holds. Each night
+  changes her fondness, and each pounce and each trip to a field her skill, as the table says.
+- Proved: the next owlet's choice of natures is just steady until the book has a wild steady owl. After
+  that it's those with no wild owl in the book, or all four once each has one, and each is listed once.
+- Only tested: that every way of taking her in draws from that list. The draw is one `Random.below`.
+- Only tested: doing just as Morag says gets a wild owl in at least nine seasons of ten for each nature,
+  with no warning and no bare shelf. Over 5,000 seeds, it was 96 to 97 in 100 for each.
+
+**Nothing names her nature before spring.** The visit then names it, and says what such an owl needs.
+- Proved: before the spring, two owlets of any natures give the very same notebook if they've been seen to
+  do the same things. In the aviary, that includes which practice they're ready for. Morag is given only
+  the notebook. The spring visit has her true nature.
+- Only tested: that two such owlets give the same page, and that no words name her nature. It's there in
+  the browser's storage, for anyone who looks.
+
+**Every season that reaches its spring visit is in the ringing book exactly once,** and no other is.
+- Proved: no book has an owlet twice. Entering a new one adds a record at the end, with her visit's nature
+  and ending and her first free night, and changes no other. A nature counts as wild just when a record
+  says so.
+- Only tested: that a season is entered when its visit is first shown, and not during the winter's film,
+  with two tabs open, after a reload, or if it was saved before there was a book. That the book opens at
+  any time, shows its rows newest first, and fits a phone.
+- Only tested: the book outlasts reloads, starting over and a lost season. It's saved apart from the season,
+  as plain facts, so a change of the rules leaves it alone. If the browser has no room for a record, the
+  page says so, and tries again when the next owlet is taken in.
+- Only tested: if the book can't be read, the page says so until you press "All right", and begins a new
+  one. The text is kept under "ringing-book.unread", or "ringing-book.unread.2" and so on. A season that's
+  still showing its spring visit is the new book's first.
 
 ## What the brief left open
 
@@ -152,7 +172,9 @@ and ending, and no other season is.
   the last thirty nights. So a wet March can make a lodger of a good hunter.
 - Every night of a wait for spring is the neighbor's, and its row says so, even before the frost or in
   the aviary.
-- The chart always has the latest night in view, and "Door opened" stands clear of its lines.
+- The chart never scrolls. On a phone its nights move closer together, so the latest is always in view.
+- A slow owl who is let out before she's ready gains no skill in the fields at all, so Morag waits until
+  night 31 before she says "now or next year".
 
 ## The code
 
@@ -162,8 +184,8 @@ the state, and the other files are the page's parts.
 
 To show something new about her, add it to `Notebook`, and rules/secrecy.stet has to prove that it
 gives nothing away. Any change to `Notebook`'s fields changes the fingerprints, and so ends the seasons
-in progress, with the note. rules/choice.stet and rules/trip.stet state some rules a second time, for
-the claims. Retuning one means changing both, so don't merge them with the code.
+in progress, with the note, unless its JSON skips the field. rules/choice.stet, rules/trip.stet and
+`fondness_due` state some rules a second time, for the claims. Retuning one means changing both, so don't merge them with the code.
 
 It uses Stet's look, icons, dialogs and data table. It leaves toasts, because a warning mustn't fade,
 and tooltips, because each hint has to show on a touch screen too. It leaves tabs, since the chart and
