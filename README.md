@@ -128,7 +128,8 @@ seed's weather and luck are the same for each.
 | Quick | Practice gives twice the skill, but catches in the fields stop sharpening it after night 25. |
 
 - Proved: no move changes her nature, and a save is played again with the one that it holds. Each night
-  changes her fondness, and each pounce and each trip to a field her skill, as the table says.
+  changes her fondness as the table says, and what a pounce or a trip to a field teaches her goes by it too.
+- Only tested: that a night's skill adds up from all of its pounces and catches.
 - Proved: the next owlet's choice of natures is just steady until the book has a wild steady owl. After
   that it's those with no wild owl in the book, or all four once each has one, and each is listed once.
 - Only tested: that every way of taking her in draws from that list. The draw is one `Random.below`.
@@ -185,7 +186,8 @@ the state, and the other files are the page's parts.
 To show something new about her, add it to `Notebook`, and rules/secrecy.stet has to prove that it
 gives nothing away. Any change to `Notebook`'s fields changes the fingerprints, and so ends the seasons
 in progress, with the note, unless its JSON skips the field. rules/choice.stet, rules/trip.stet and
-`fondness_due` state some rules a second time, for the claims. Retuning one means changing both, so don't merge them with the code.
+`fondness_due` state some rules a second time, for the claims. Retuning one means changing both, so don't
+merge them with the code.
 
 It uses Stet's look, icons, dialogs and data table. It leaves toasts, because a warning mustn't fade,
 and tooltips, because each hint has to show on a touch screen too. It leaves tabs, since the chart and
