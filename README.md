@@ -7,9 +7,9 @@ the shelf and her pellets to go by. Drag across a pellet to find the bones. Then
 and a spring visit finds one of five endings. Each owlet has one of four natures, which you have to read
 from what she does, and the ringing book lists those that you've raised.
 
-Morag, the warden, will advise you if you ask. A press on the picture or the main button skips a
-night's film, and for a moment after a film no press makes a move. The game is saved in the browser
-after every move.
+Morag, the warden, will advise you if you ask. "Keep this up" spends up to five nights on one plan. A
+press on the picture or the main button skips a film, and for a moment after a film no press makes a
+move. The game is saved in the browser after every move.
 
     stet run --watch    # serves it at http://127.0.0.1:8080
     stet test           # needs Node 22.15 or later, and Chromium
@@ -157,6 +157,15 @@ seed's weather and luck are the same for each.
   one. The text is kept under "ringing-book.unread", or "ringing-book.unread.2" and so on. A season that's
   still showing its spring visit is the new book's first.
 
+**"Keep this up" spends up to five of your own nights on the plan that's picked,** just as if each were
+spent alone.
+- It ends early after night 40, and after a night that brings news: the "Toward you" or "Hunting" reading
+  has changed, or "Open the door" or "Leave her until spring" is offered and wasn't the evening before.
+- It also ends on any morning when she's too light, since you're always warned.
+- One film covers its nights, and is about as long as one night's. The report is then the last night's.
+  After more than one night, it begins "Nights 3 to 5 passed." until the next move or a reload.
+- Each night has its usual row, its place on the chart and its unopened pellet. The plan stays picked.
+
 ## What the brief left open
 
 - Her weight can be read after release because the shelf stands on a scale. A visit shows her weight
@@ -176,6 +185,8 @@ seed's weather and luck are the same for each.
 - The chart never scrolls. On a phone its nights move closer together, so the latest is always in view.
 - A slow owl who is let out before she's ready gains no skill in the fields at all, so Morag waits until
   night 31 before she says "now or next year".
+- The counts of nights in the book's signs suppose four nights in plain sight and then the screen, and the
+  book says so.
 
 ## The code
 
