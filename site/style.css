@@ -175,6 +175,7 @@ dialog { background: var(--dusk); border-color: var(--line) }
 .natures { display: grid; gap: 0.7rem }
 .natures dt { display: flex; align-items: center; gap: 0.7rem; color: var(--gold); font: 1.1rem var(--serif) }
 .natures dd { margin: 0; color: var(--mist); font-size: 0.9rem }
+.book .counts { margin: 0; color: var(--mist); font: italic 0.95rem/1.35 var(--serif) }
 .gone-wild { display: inline-flex; align-items: center; gap: 0.25rem; color: var(--moss); font: 0.8rem var(--font-sans) }
 
 /* Pellets */

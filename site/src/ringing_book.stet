@@ -64,6 +64,7 @@ view Natures() {
       </div>
     }
   </dl>
+  <p class="counts">{natures.counts_suppose}</p>
 }
 
 view Seasons() {

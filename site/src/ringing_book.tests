@@ -40,6 +40,18 @@ test "the book opens from the welcome page, with four natures and no owls" {
   expect tab.count(css(".book")) == 0 and rows(tab).is_empty()
 }
 
+test "the book says what its counts suppose, and that fits a phone" {
+  tab = open_tab("/")
+  tab.resize(320, 600)
+  tab.click("Ringing book")
+  expect tab.has_text(css(".book .counts"), "four nights in plain sight and then the screen")
+  (book, counts) = (tab.bounding_box(css(".book")), tab.bounding_box(css(".counts")))
+  expect book.x >= 0.0 and book.x + book.width <= 320.0
+  expect book.y >= 0.0 and book.y + book.height <= 600.0
+  expect counts.y + counts.height <= book.y + book.height
+    and not tab.overflows_horizontally(css(".book"))
+}
+
 test "a season that's finished with two tabs open is entered once, and the next goes on top" {
   set_time_limit(120s)
   first = open_season(4, raised()[..20], owlet: owlet_of(:steady))

@@ -15,6 +15,11 @@ pub table signs_of(nature: Nature) -> Str {
   :quick  => "Learns fast, but is soon set in her ways. She masters the lure in five or six nights."
 }
 
+// She gets more pounces a night once you're behind the screen, so going there sooner shortens them.
+pub const counts_suppose =
+  "These counts of nights are for four nights in plain sight and then the screen, with the lure "
+    + "from the start."
+
 pub table needs_of(nature: Nature) -> Str {
   :steady => "Such an owl needs each lesson in its turn, and then a little less of you and the shelf."
   :clingy => "Such an owl needs you to keep away early, and never to find the shelf bare."
