@@ -5,7 +5,9 @@ import xxh
 
 import ./nature { Nature }
 import ./notebook { Notebook }
+import ./plan { Plan }
 import ./season { Move, Season }
+import ./stretch
 
 // `id` tells her from any other owlet, even one with the same seed.
 pub data Owlet { id: Text, nature: Nature }
@@ -54,6 +56,15 @@ pub fn Saved.add_move(edit self, move: Move) {
   if @seed is none { return }
   @moves.push(move)
   @take_fingerprint()
+}
+
+// Spends a stretch of nights, and returns how many. Each is saved as a move of its own, so nothing
+// tells them from nights that were spent one at a time.
+pub fn Saved.keep_up(edit self, plan: Plan) -> Size {
+  if @seed is none { return 0 }
+  count = stretch.length_of(@season(), plan)
+  for _ in 0..count { @add_move(:spend_night(plan)) }
+  count
 }
 
 fn Saved.take_fingerprint(edit self) { @fingerprint = @fingerprint_due() }

@@ -1,4 +1,5 @@
 import ../saves { nights, owlet_of, raised }
+import ../words/diary
 import ./volunteers { Volunteer, play_out }
 
 fn played(seed: Int, moves: [Move], owlet: Owlet? = none) -> Saved {
@@ -83,4 +84,54 @@ test "a save never opens with the neighbor's nights as yours" {
   changed = Saved { ..saved, moves: autumn + nights(3, 1, :unseen) + [:step_away(1)] }
   expect Notebook(changed.season()).fingerprint() == Notebook(saved.season()).fingerprint()
   expect opened(saved) is not none and opened(changed) is none
+}
+
+// A player who spends the nights one at a time, reading the page each morning.
+fn kept_up_by_hand(start: Saved, plan: Plan) -> Saved {
+  var saved = start
+  for _ in 0..5 {
+    evening = Notebook(saved.season())
+    if evening.tonight() > 40 or evening.is_critical { break }
+    saved.add_move(:spend_night(plan))
+    morning = Notebook(saved.season())
+    if morning.warning is not none or readings_in(morning) != readings_in(evening) { break }
+    if offers_in(morning).any(offer => not offers_in(evening).has(offer)) { break }
+  }
+
+  saved
+}
+
+fn readings_in(known: Notebook) -> List<Text> {
+  var readings: List<Text> = [diary.manner_in_words(known.manner())]
+  if not known.is_free { readings.push(diary.progress_in_words(known.best_drill)) }
+  readings
+}
+
+fn offers_in(known: Notebook) -> List<Text> {
+  var offers = List<Text>()
+  if known.can_open_door { offers.push("Open the door") }
+  if known.can_step_away { offers.push("Leave her until spring") }
+  offers
+}
+
+test "keeping a plan up leaves the save that its nights would leave one at a time" (
+  volunteer: Volunteer,
+  seed: u16,
+  nature: Nature?,
+  length: u8,
+  plans: [Plan; 3],
+) {
+  whole = play_out(volunteer, seed)
+  var saved = Saved { seed, moves: whole[..Int(length) % whole.size], owlet: nature.map(owlet_of) }
+  for plan in plans {
+    expected = kept_up_by_hand(saved, plan)
+    nights_due = expected.moves.size - saved.moves.size
+    expect saved.keep_up(plan) == nights_due and saved == expected
+    expect opened(saved) == Notebook(expected.season())
+  }
+}
+
+test "nothing is kept up in a save that has been erased" {
+  var saved = Saved.empty()
+  expect saved.keep_up(Plan { ration: 4, approach: :openly }) == 0 and saved == Saved.empty()
 }
