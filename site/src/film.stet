@@ -27,16 +27,31 @@ pub type Deed = fly(from: Spot) | gulp | pounce | sit
 // One thing that she does, at `spot` or on her way there.
 pub data Shot { deed: Deed, spot: Spot, seconds: F64 }
 
-pub type Film = night(Entry, List<Shot>) | time_lapse(from: Notebook, nights: Int, mice: Int)
+// All that the camera saw of one night.
+pub data Reel { entry: Entry, shots: List<Shot> }
 
-// `before` is the notebook as it stood at dusk.
-pub fn of_night(before: Notebook, entry: Entry) -> Film {
-  start = match staging.resting_place(before) {
+fn Reel.seconds(self) -> F64 { @shots.sum(shot => shot.seconds) }
+
+// Several nights are run that many times as fast, so that they take about as long as one.
+pub type Film = nights(List<Reel>) | time_lapse(from: Notebook, nights: Int, mice: Int)
+
+// `before` is the notebook as it stood at the first dusk.
+pub fn of_nights(before: Notebook, entries: [Entry]) -> Film {
+  require not entries.is_empty()
+
+  var start = match staging.resting_place(before) {
     none => Spot.far_away
     some(at) => if at == aviary.perch { Spot.perch } else { Spot.shelf }
   }
 
-  :night(entry, shots_of(entry, start))
+  var reels = List<Reel>()
+  for entry in entries {
+    shots = shots_of(entry, start)
+    start = shots.last()?.spot else start
+    reels.push(Reel { entry, shots })
+  }
+
+  :nights(reels)
 }
 
 fn shots_of(entry: Entry, start: Spot) -> List<Shot> {
@@ -76,7 +91,7 @@ fn fly_to(edit shots: List<Shot>, spot: Spot) {
 
 pub fn Film.seconds(self) -> F64 {
   match self {
-    :night(_, shots) => shots.sum(shot => shot.seconds)
+    :nights(reels) => reels.sum(reel => reel.seconds()) / F64(reels.size)
     :time_lapse(_, nights, _) => 1.0 + F64(nights) / 40.0
   }
 }
@@ -85,11 +100,26 @@ pub fn Film.seconds(self) -> F64 {
 pub fn Film.scene_at(self, elapsed: F64) -> Scene {
   darkness = ease(min(elapsed, @seconds() - elapsed) / twilight)
   match self {
-    :night(entry, shots) => night_scene(entry, shots, elapsed, darkness)
+    :nights(reels) => scene_among(reels, elapsed, darkness)
     :time_lapse(from, nights, mice) => {
       passed = (F64(nights) * elapsed / @seconds()).to_int_clamped(0, max(nights, 0))
       time_lapse_scene(from, from.tonight() + passed, mice, darkness)
     }
+  }
+}
+
+// It stays dark from the first dusk to the last dawn, or the picture would flash.
+fn scene_among(reels: [Reel], elapsed: F64, darkness: F64) -> Scene {
+  var left = elapsed * F64(reels.size), at = 0
+  while at < reels.size - 1 and left >= reels[at].seconds() {
+    left -= reels[at].seconds()
+    at += 1
+  }
+
+  reel = reels[at]
+  Scene {
+    ..night_scene(reel.entry, reel.shots, left, darkness),
+    caption: if reels.size > 1 { "Night {reel.entry.night}" } else { "" },
   }
 }
 

@@ -111,7 +111,7 @@ pub fn play(move: Move) {
   @saved.change(it => it.add_move(move))
   entry = @latest.entries.last() else return
   match move {
-    :spend_night(_) => show(film.of_night(before, entry), before)
+    :spend_night(_) => show(film.of_nights(before, [entry]), before)
     :step_away(_) =>
       show(:time_lapse(before, entry.night - before.entries.size, entry.plan.ration), before)
     // The plan that made her ill isn't offered again.
