@@ -71,6 +71,11 @@ h1 { margin: 0; font-size: 1.65rem; font-style: italic }
 .moves button { min-height: 2.75rem; font-size: 1rem }
 .moves button:not(.primary) { background: none; border: 1px solid var(--gold); color: var(--gold) }
 .moves .primary { background: var(--gold); color: var(--night) }
+.moves small { color: var(--mist); font-size: 0.8rem }
+
+/* Only the main button's label changes, so neither button moves during a film. */
+.nights { display: grid; grid-template-columns: 1fr auto; gap: inherit }
+.nights button { padding-inline: 0.6rem; white-space: normal }
 
 .low-weight {
   display: grid;

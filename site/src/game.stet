@@ -31,6 +31,9 @@ var chosen: Plan? = none
 pub var showing: Showing? = none
 pub var examined: FoundPellet? = none
 
+// The first and the last night, if the latest move kept a plan up for more than one.
+pub var kept_up: (Int, Int)? = none
+
 pub live has_begun = @saved.value.seed is not none
 
 // Something is saved, but it isn't a season that can be carried on.
@@ -100,15 +103,21 @@ pub fn begin() {
 fn forget_evening() {
   @chosen = none
   @examined = none
+  @kept_up = none
   @showing = none
   show.stop()
   wait_out_grace.stop()
 }
 
+fn can_play(move: Move) -> Bool {
+  @showing is none and not wait_out_grace.running and @hidden.allows(move)
+}
+
 pub fn play(move: Move) {
-  if @showing is not none or wait_out_grace.running or not @hidden.allows(move) { return }
+  if not can_play(move) { return }
   before = copy @now
   @saved.change(it => it.add_move(move))
+  @kept_up = none
   entry = @latest.entries.last() else return
   match move {
     :spend_night(_) => show(film.of_nights(before, [entry]), before)
@@ -117,6 +126,19 @@ pub fn play(move: Move) {
     // The plan that made her ill isn't offered again.
     :bring_back => @chosen = none
     :open_door => {}
+  }
+}
+
+pub fn keep_up(plan: Plan) {
+  if not can_play(:spend_night(plan)) { return }
+  before = copy @now
+
+  // The nights are counted in the newest save, since another tab may just have moved.
+  count = @saved.change(it => it.keep_up(plan))
+  last = @latest.entries.size
+  @kept_up = if count > 1 { (last - count + 1, last) } else { none }
+  if count > 0 {
+    show(film.of_nights(before, @latest.entries[last - count..]), before)
   }
 }
 

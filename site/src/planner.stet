@@ -107,7 +107,20 @@ view AutumnPlan() {
         "Leave her until spring"
       </button>
     }
-    <MainButton label="Let the night pass" move={:spend_night(game.tonight)}/>
+    <div class="nights">
+      <MainButton label="Let the night pass" move={:spend_night(game.tonight)}/>
+      <button
+        aria-describedby="keep-up-hint"
+        disabled={game.showing is not none}
+        on.click={game.keep_up(game.tonight)}
+      >
+        "Keep this up"
+      </button>
+    </div>
+    <small id="keep-up-hint">
+      "“Keep this up” spends up to five nights on the plan you've picked, and stops early for news "
+      "or a warning."
+    </small>
   </div>
 }
 

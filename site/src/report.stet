@@ -14,6 +14,7 @@ pub view Report() {
       } else if game.now.spring_visit is some(visit) {
         {spring.closing_account(visit, game.now.is_free)}
       } else if game.now.entries.last() is some(entry) {
+        if game.kept_up is some((first, last)) { "Nights {first} to {last} passed. " }
         {diary.account_of(entry)}
       } else {
         "She came in a shoebox, and hasn't stopped staring since."

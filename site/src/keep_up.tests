@@ -1,0 +1,159 @@
+// "Keep this up", as the player meets it.
+import test_tabs { BrowserTab, css, open_tab, wait }
+
+import ./rules/nature { Nature }
+import ./saves {
+  account, lessons, load_season, nights, open_season, owlet_of, pass_night, raised, readings,
+}
+
+with test_tabs
+
+// Presses the button, skips the film, and gives the report's sentence about the nights, if any.
+fn press(tab: BrowserTab) -> Text {
+  tab.click("Keep this up")
+  tab.click("Skip ahead")
+  wait(400ms)
+  nights_passed(tab)
+}
+
+fn nights_passed(tab: BrowserTab) -> Text {
+  (sentence, _) = account(tab).cut('.')
+  if account(tab).contains("passed") { "{sentence}." } else { "" }
+}
+
+fn title(tab: BrowserTab) -> Text { tab.texts(css(".tonight h2")).join("") }
+
+// One column of the notebook's rows, from the newest night back to the first.
+fn column(tab: BrowserTab, number: Int) -> List<Text> {
+  var cells = tab.texts(css("tbody td:nth-child({number})")), pages_turned = 0
+  while tab.is_enabled("Next page") {
+    tab.click("Next page")
+    cells += tab.texts(css("tbody td:nth-child({number})"))
+    pages_turned += 1
+  }
+
+  for _ in 0..pages_turned { tab.click("Previous page") }
+  cells
+}
+
+test "a hand-fed owlet's nights stop for each change in her, for the door, and at the frost" {
+  set_time_limit(120s)
+  tab = open_season(4, [], owlet: owlet_of(:steady))
+  for (sentence, weight, manner) in [
+    ("Nights 1 to 2 passed.", "301 g", "Watches you"),
+    ("Nights 3 to 5 passed.", "332 g", "Waits for you"),
+    ("Nights 6 to 9 passed.", "354 g", "Calls out for you"),
+  ] {
+    expect press(tab) == sentence and readings(tab)[..2] == [weight, manner]
+  }
+
+  expect not tab.is_visible("Open the door")
+  expect press(tab) == "Nights 10 to 11 passed." and tab.is_visible("Open the door")
+  expect account(tab) == "Nights 10 to 11 passed. She took 3 of the 4 mice."
+  expect column(tab, 6) == List.filled(11, "Not opened yet")
+
+  for (first, last) in [(12, 16), (17, 21), (22, 26), (27, 31), (32, 36), (37, 40)] {
+    expect press(tab) == "Nights {first} to {last} passed."
+  }
+
+  expect title(tab) == "Winter" and not tab.screen().contains("Keep this up")
+  expect column(tab, 3) == List.filled(40, "Put out 4 mice in plain sight.")
+}
+
+test "a clingy owlet's first press spends one night, and the report says nothing of nights" {
+  tab = open_season(4, [], owlet: owlet_of(:clingy))
+  expect press(tab) == "" and title(tab) == "Night 2 of 40"
+  expect account(tab) == "She took all 4 mice." and readings(tab)[..2] == ["289 g", "Watches you"]
+  expect press(tab) == "Nights 2 to 3 passed." and readings(tab)[1] == "Waits for you"
+}
+
+test "the nights go by the plan that's picked, which stays picked, and stop once she has learned" {
+  set_time_limit(120s)
+  tab = open_season(4, [])
+  for (nature, sentence, next, hunting) in [
+    (Nature.steady, "Nights 5 to 7 passed.", 8, "Ready for crickets"),
+    (Nature.quick, "", 6, "Ready for crickets"),
+    (Nature.slow, "Nights 5 to 9 passed.", 10, "A beginner"),
+  ] {
+    load_season(tab, 4, lessons(4, 4, :openly, :lure), owlet: owlet_of(nature))
+    for label in ["3 mice", "Behind a screen"] { tab.click(label) }
+    expect press(tab) == sentence and title(tab) == "Night {next} of 40"
+    expect readings(tab)[2] == hunting
+    expect tab.texts(css("[aria-pressed=true]")) == ["3", "Behind a screen", "Lure"]
+  }
+}
+
+// Which of the ten latest nights have a pellet waiting.
+fn nights_with_pellets(tab: BrowserTab) -> List<Text> {
+  tab.texts(css("tbody tr:has(.link) td:nth-child(1)"))
+}
+
+test "a free owl's nights stop only for what could be seen, and are all there after a reload" {
+  set_time_limit(120s)
+  tab = open_season(4, raised()[..20], owlet: owlet_of(:steady))
+  for label in ["Open the door", "Open it", "1 mouse", "Stay away"] { tab.click(label) }
+  expect press(tab) == "Nights 21 to 24 passed." and readings(tab)[..2] == ["358 g", "Watches you"]
+  expect nights_with_pellets(tab)[..3] == ["24", "22", "20"]
+  expect press(tab) == "Nights 25 to 29 passed." and readings(tab)[0] == "349 g"
+  expect tab.is_visible("Weight on night 28")
+  expect nights_with_pellets(tab) == ["29", "28", "24", "22", "20"]
+
+  rows = tab.texts(css("tbody tr"))
+  tab.reload()
+  expect title(tab) == "Night 30 of 40" and tab.texts(css("tbody tr")) == rows
+
+  for _ in 30..=34 { pass_night(tab) }
+  expect not tab.is_visible("Leave her until spring")
+  expect press(tab) == "Nights 35 to 37 passed." and tab.is_visible("Leave her until spring")
+  expect press(tab) == "Nights 38 to 40 passed."
+  tab.click("Wait for spring")
+  tab.click("Skip ahead")
+  expect title(tab) == "She has no use for you"
+  expect account(tab) == "Nothing has touched the shelf since 18 November."
+}
+
+test "two seasons of ten presses each make two rows in the book" {
+  set_time_limit(120s)
+  tab = open_tab("/")
+  tab.set_frame_rate(4)
+  tab.click("Take her in")
+  for _ in 0..2 {
+    expect account(tab) == "She came in a shoebox, and hasn't stopped staring since."
+    for _ in 0..9 { _ = press(tab) }
+    expect press(tab) == "Nights 37 to 40 passed." and title(tab) == "Winter"
+    for label in ["Wait for spring", "Skip ahead", "Take in another owlet", "Yes, start over"] {
+      tab.click(label)
+    }
+  }
+
+  tab.click("Ringing book")
+  expect tab.texts(css(".book tbody td")).chunks(4).map(cells => cells.join(" | "))
+    == ["2 | Steady | Never | She's staying", "1 | Steady | Never | She's staying"]
+}
+
+test "the nights stop at each warning, while there's still a choice" {
+  tab = open_season(1, nights(12, 4, :openly))
+  tab.click("0 mice")
+  expect press(tab) == "Nights 13 to 16 passed."
+  expect tab.has_text(css(".low-weight"), "She's down to 253 g")
+  expect tab.is_enabled("Bring her back") and tab.is_enabled("Let the night pass")
+
+  expect press(tab) == "" and tab.has_text(css(".low-weight"), "She's down to 232 g")
+  expect press(tab) == "" and tab.has_text(css(".low-weight"), "She's down to 213 g")
+  expect not tab.is_visible("Keep this up")
+}
+
+test "the buttons are side by side on a phone, with their hint, and stay put during a film" {
+  tab = open_season(4, nights(11, 4, :openly))
+  tab.resize(320, 600)
+  expect tab.has_text(css(".moves small"), "spends up to five nights on the plan you've picked")
+  (main, other) = (tab.bounding_box("Let the night pass"), tab.bounding_box("Keep this up"))
+  row = tab.bounding_box(css(".moves"))
+  expect main.y == other.y and main.width > other.width and other.height >= 44.0
+  expect main.x + main.width < other.x and other.x + other.width <= row.x + row.width + 0.5
+  expect not tab.overflows_horizontally(css("html"))
+    and not tab.overflows_horizontally(css(".moves"))
+
+  tab.click("Keep this up")
+  expect tab.bounding_box("Keep this up").x == other.x
+}
