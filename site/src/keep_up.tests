@@ -157,3 +157,130 @@ test "the buttons are side by side on a phone, with their hint, and stay put dur
   tab.click("Keep this up")
   expect tab.bounding_box("Keep this up").x == other.x
 }
+
+test "one film covers five nights, and the report waits for it" {
+  tab = open_season(4, nights(11, 4, :openly))
+  tab.click("Keep this up")
+  wait(2500ms)
+  expect account(tab) == "The light goes…" and title(tab) == "Night 12 of 40"
+  expect tab.is_disabled("Keep this up") and tab.is_visible("Skip ahead")
+  wait(1s)
+  expect nights_passed(tab) == "Nights 12 to 16 passed." and tab.is_enabled("Keep this up")
+}
+
+test "its film is skipped like any other, and a press just after a film makes no move" {
+  set_time_limit(120s)
+  tab = open_season(4, nights(11, 4, :openly))
+  tab.click("Keep this up")
+  tab.click(css(".stage"))
+  for label in ["Keep this up", "Let the night pass"] {
+    tab.click(label)
+    expect nights_passed(tab) == "Nights 12 to 16 passed."
+  }
+
+  wait(400ms)
+  tab.click("Keep this up")
+  tab.reload()
+  expect title(tab) == "Night 22 of 40"
+
+  tab.set_reduced_motion(true)
+  tab.double_click("Keep this up")
+  expect nights_passed(tab) == "Nights 22 to 26 passed."
+}
+
+test "the sentence about the nights outlasts a new plan or a pellet, and goes at any move" {
+  set_time_limit(120s)
+  tab = open_season(4, [])
+  tab.set_reduced_motion(true)
+  cases: List<(Text, List<Text>)> = [
+    ("4 mice", ["Let the night pass"]),
+    ("4 mice", ["Open the door", "Open it"]),
+    ("4 mice", ["Start over", "Yes, start over"]),
+    ("0 mice", ["Bring her back"]),
+  ]
+
+  for (mice, move) in cases {
+    load_season(tab, 4, nights(11, 4, :openly))
+    for label in [mice, "Keep this up", "Lure"] { tab.click(label) }
+    if mice != "0 mice" {
+      for label in ["Look at her pellet", "Tease it apart", "Put it away"] { tab.click(label) }
+    }
+
+    wait(400ms)
+    expect nights_passed(tab).starts_with("Nights 12 to ")
+    for label in move { tab.click(label) }
+    expect nights_passed(tab) == ""
+  }
+}
+
+// The page's words, the line of its chart, and the save.
+fn all_that_is_left(tab: BrowserTab) -> List<Text> {
+  [tab.screen(), tab.attribute(css(".weights"), "d") else "", tab.stored(:local, "owl") else ""]
+}
+
+test "a press leaves the page and the save that its nights would leave one at a time" {
+  set_time_limit(120s)
+  start = raised() + nights(4, 1, :unseen)
+  tab = open_season(4, start, owlet: owlet_of(:steady))
+  for _ in 25..=29 { pass_night(tab) }
+  expected = all_that_is_left(tab)
+
+  load_season(tab, 4, start, owlet: owlet_of(:steady))
+  expect press(tab) == "Nights 25 to 29 passed."
+  expect all_that_is_left(tab).map(text => text.replace("Nights 25 to 29 passed. ", "")) == expected
+  tab.reload()
+  expect all_that_is_left(tab) == expected
+}
+
+test "a season that an earlier release saved is kept up to the save that that release would make" {
+  set_time_limit(120s)
+  tab = open_season(1, [])
+  tab.store(:local, "owl", saves.old_save_on_night_21())
+  tab.reload()
+  for label in ["Open the door", "Open it", "1 mouse", "Stay away"] { tab.click(label) }
+  while title(tab) != "Winter" { _ = press(tab) }
+  tab.click("Wait for spring")
+  expect tab.stored(:local, "owl") == saves.old_save_in_spring()
+}
+
+test "a tab that hasn't heard of another's nights goes on from them, and names only its own" {
+  set_time_limit(120s)
+  first = open_season(4, [])
+  second = open_tab("/")
+  second.set_frame_rate(4)
+  start = first.stored(:local, "owl")
+  expect press(second) == "Nights 1 to 2 passed."
+  after_two = second.stored(:local, "owl")
+
+  first.store(:local, "owl", start)
+  first.store(:local, "owl", after_two, is_heard: false)
+  expect title(first) == "Night 1 of 40"
+  expect press(first) == "Nights 3 to 5 passed."
+  expect title(second) == "Night 6 of 40" and nights_passed(second) == ""
+}
+
+test "a tab that hasn't heard of the frost, or that its save was erased, spends no nights" {
+  tab = open_season(4, nights(40, 4, :openly))
+  at_frost = tab.stored(:local, "owl")
+  load_season(tab, 4, nights(38, 4, :openly))
+  tab.store(:local, "owl", at_frost, is_heard: false)
+  tab.click("Keep this up")
+  expect title(tab) == "Winter" and nights_passed(tab) == "" and tab.is_visible("Wait for spring")
+
+  load_season(tab, 4, nights(38, 4, :openly))
+  tab.store(:local, "owl", none, is_heard: false)
+  tab.click("Keep this up")
+  expect tab.is_visible("Take her in")
+}
+
+test "the button can be pressed again from the keyboard once its film is over, and not before" {
+  tab = open_season(4, [])
+  tab.focus("Keep this up")
+  for sentence in ["Nights 1 to 2 passed.", "Nights 3 to 5 passed."] {
+    tab.press("enter")
+    wait(1s)
+    tab.press("enter")
+    wait(3s)
+    expect nights_passed(tab) == sentence
+  }
+}

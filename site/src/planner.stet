@@ -109,9 +109,10 @@ view AutumnPlan() {
     }
     <div class="nights">
       <MainButton label="Let the night pass" move={:spend_night(game.tonight)}/>
+      // With `disabled`, it would lose the keyboard's focus at every press.
       <button
         aria-describedby="keep-up-hint"
-        disabled={game.showing is not none}
+        aria-disabled={game.showing is not none}
         on.click={game.keep_up(game.tonight)}
       >
         "Keep this up"
