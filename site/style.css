@@ -64,7 +64,7 @@ h1 { margin: 0; font-size: 1.65rem; font-style: italic }
 .picker legend { margin-bottom: 0.35rem; padding: 0; font-size: 0.9rem; font-weight: 600 }
 .picker small { color: var(--mist); font-size: 0.8rem }
 .picker .segmented { display: flex; width: 100%; background: var(--night) }
-.picker button { flex: auto; min-height: 2.25rem; padding-inline: 0.4rem; font-size: 0.85rem; color: var(--mist) }
+.picker button { flex: auto; min-height: 2.25rem; padding-inline: 0.4rem; font-size: 0.85rem; color: var(--mist); white-space: normal }
 .picker button[aria-pressed="true"] { background: var(--moonlight); color: var(--night) }
 
 .moves { display: grid; gap: 0.5rem; margin-top: auto }

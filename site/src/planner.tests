@@ -37,6 +37,15 @@ test "five nights with an untouched shelf let the player leave early" {
   expect earlier.has_text(css("dialog"), "put 1 mouse on the shelf")
 }
 
+test "every choice stays inside the panel on a narrow phone" {
+  tab = open_season(1, [])
+  tab.resize(320, 600)
+  picker = tab.bounding_box(css(".picker:first-of-type"))
+  for box in tab.bounding_boxes(css(".picker button")) {
+    expect box.x + box.width <= picker.x + picker.width
+  }
+}
+
 test "starting over asks first" {
   tab = open_season(1, nights(3, 3, :openly))
   tab.click("Start over")
