@@ -61,6 +61,11 @@ pub fn Saved.add_move(edit self, move: Move) {
 // Spends a stretch of nights, and returns how many. Each is saved as a move of its own, so nothing
 // tells them from nights that were spent one at a time.
 pub fn Saved.keep_up(edit self, plan: Plan) -> Size {
+  claim @seed == old @seed and @opened_pellets == old @opened_pellets and @owlet == old @owlet
+  claim result == if @seed is none { 0 } else { stretch.length_of((old self).season(), plan) }
+  claim @moves == old @moves + List.filled(result, Move.spend_night(plan))
+  claim if result > 0 { @is_vouched_for() } else { identical(self, old self) }
+
   if @seed is none { return 0 }
   count = stretch.length_of(@season(), plan)
   for _ in 0..count { @add_move(:spend_night(plan)) }
