@@ -34,6 +34,7 @@ internal fn length_of(season: Season, plan: Plan) -> Size {
       night.plan == plan and not night.is_neighbors and night.number <= 40 and night.weight >= 260
     }
 
+    // The loop comes round again only after a quiet night.
     invariant every earlier in 1..=count { not stops_after(season, plan, earlier) }
     decreases most_nights - count
 
