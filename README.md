@@ -158,13 +158,22 @@ seed's weather and luck are the same for each.
   still showing its spring visit is the new book's first.
 
 **"Keep this up" spends up to five of your own nights on the plan that's picked,** just as if each were
-spent alone.
-- It ends early after night 40, and after a night that brings news: the "Toward you" or "Hunting" reading
-  has changed, or "Open the door" or "Leave her until spring" is offered and wasn't the evening before.
-- It also ends on any morning when she's too light, since you're always warned.
-- One film covers its nights, and is about as long as one night's. The report is then the last night's.
-  After more than one night, it begins "Nights 3 to 5 passed." until the next move or a reload.
-- Each night has its usual row, its place on the chart and its unopened pellet. The plan stays picked.
+spent alone. It ends early after night 40, and after a night that brings news: the "Toward you" or "Hunting"
+reading has changed, or "Open the door" or "Leave her until spring" is offered and wasn't the evening
+before. It also ends on every morning when she's too light, since you're always warned.
+- Proved: a press ends on the first night that calls for it by those rules, or else on the fifth. It spends
+  none just when the frost has come or she's very weak. Its nights are all in the autumn, on that plan, and
+  not the neighbor's.
+- Proved: it never runs on past a light morning, and never takes a healthy owl so low that bringing her
+  back is the only move.
+- Proved: it adds just those nights to the save, each as the move that "Let the night pass" makes, with the
+  fingerprint that they lead to. It opens no pellet.
+- Only tested: that the page and the save are then the same as after single nights, also after a reload or
+  in a season from an earlier release. That a tab which hasn't heard of another's move goes on from it.
+- Only tested: one film shows the nights in turn, takes about as long as one night's, and is skipped in the
+  same ways. The report is then the last night's. After more than one night, it begins "Nights 3 to 5
+  passed." until the next move, a reload or a change from another tab. The plan stays picked, and the
+  buttons fit a phone.
 
 ## What the brief left open
 
@@ -186,7 +195,8 @@ spent alone.
 - A slow owl who is let out before she's ready gains no skill in the fields at all, so Morag waits until
   night 31 before she says "now or next year".
 - The counts of nights in the book's signs suppose four nights in plain sight and then the screen, and the
-  book says so.
+  book says so. Even then, about one steady owlet in 25 masters the lure in six nights, as a quick one may.
+- "Keep this up" doesn't stop for Morag, so you hear only what she has to say on its last morning.
 
 ## The code
 
