@@ -206,9 +206,9 @@ the state, and the other files are the page's parts.
 
 To show something new about her, add it to `Notebook`, and rules/secrecy.stet has to prove that it
 gives nothing away. Any change to `Notebook`'s fields changes the fingerprints, and so ends the seasons
-in progress, with the note, unless its JSON skips the field. rules/choice.stet, rules/trip.stet and
-`fondness_due` state some rules a second time, for the claims. Retuning one means changing both, so don't
-merge them with the code.
+in progress, with the note, unless its JSON skips the field. rules/choice.stet, rules/trip.stet,
+`fondness_due` and `stops_after` state some rules a second time, for the claims. Retuning one means changing
+both, so don't merge them with the code.
 
 It uses Stet's look, icons, dialogs and data table. It leaves toasts, because a warning mustn't fade,
 and tooltips, because each hint has to show on a touch screen too. It leaves tabs, since the chart and
