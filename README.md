@@ -25,13 +25,17 @@ The proofs are about site/src/rules/, and hold for any seed, nature and moves. E
 end, but not to be free of panics, and a proof says nothing about a call that panics. Overflow is
 checked as the game runs.
 
-The page is given a `Notebook` and a `Book`, and the proofs stop there. What it draws from them, the
-replaying of moves and the use of the browser's storage are only tested.
+The proofs stop at the notebook, which is all that the page is told of a season, and at the ringing book.
+These are only tested: what the page shows of them, which move each button makes, playing a save's moves
+again, and the use of the browser's storage. So is the working out of the "Toward you" and "Hunting"
+readings, which the proofs take as given.
+
+A healthy owl weighs 260 g or more. Under that she's too light, and under 225 g she's very weak.
 
 **She chooses where to feed from her hunger and her own remembered successes.**
 - Proved, for every night that she isn't being nursed: each trip goes to the place with the strongest
-  pull, among all that are open to her and that she hasn't yet tried that night. The shelf is always
-  open, practice is if you set it up in the aviary, and all three fields are while the door is, in any
+  pull, among those that she can reach and hasn't yet tried that night. She can always reach the shelf. In
+  the aviary she has any practice that you set up, and once she's free she has all three fields, in any
   weather. She stops only when she's full or nowhere is worth the flight, and never when she's starving
   with somewhere left to try.
 - Proved: a pull comes from nothing but her weight at that moment, her fondness for you, and her memory
@@ -50,21 +54,24 @@ replaying of moves and the use of the browser's storage are only tested.
 - Only tested: how often a pellet is found, that no meal is left out of the pellets, and that the tray
   and the rows show a pellet's contents rightly.
 
-**If her weight falls too low, you're always warned, and can bring her back.** Too low is under 260 g.
-- Proved: on just those mornings, the notebook has a warning with her real weight, and that night's
-  entry is marked. That's so even when she's free, since she always tries the shelf, and its scale,
-  before she gets that light. Skipping through the winter stops at the first one, and spring doesn't
-  come while she's underweight. Bringing her back is then always allowed, and leaves her in the aviary
-  at 295 g or more. The first warning comes before she's so weak that it's the only move left, and she
-  never falls to 200 g. The notebook says rightly whether nursing her would run into the frost.
+**If her weight falls too low, you're always warned, and can bring her back.**
+- Proved: the notebook has a warning just when she's too light. It gives her real weight, and that
+  night's entry is marked. That's so even when she's free, since she always tries the shelf, and its
+  scale, before she gets that light. The wait for spring stops at each warning, and spring doesn't come
+  while there is one.
+- Proved: whenever she's too light you can bring her back, which leaves her in the aviary at 295 g or
+  more. The notebook says rightly whether nursing her would run into the frost.
+- Proved: once she's very weak, bringing her back is the only move. The first warning always comes before
+  that, and she never falls to 200 g.
 - Only tested: that the page draws the warning and a button that works, at each weight that
   hand-feeding can bring her to. That it brings the warning into view on each such morning, even after
   a reload, and writes "Too light" in the marked rows.
 
 **The fields are harder than the shelf, but improve with effort.**
 - Proved: each strike in a field is rolled at her chance for that field, weather and season, which is
-  never over 65%. No move lowers her chances. Each of her first fifteen trips to a field raises her
-  chance there, weather and season aside, even if she catches nothing, unless it was at its floor of 3%.
+  never over 65%.
+- Proved: bad weather and the winter aside, her chances never fall. Each of her first fifteen trips to a
+  field raises her chance there, even if she catches nothing, unless it was at its floor of 3%.
 - Only tested: that strikes land as often as that chance says, and that this adds up to a fair game.
   Simulated volunteers who wean a steady owlet at the right pace get a wild owl in at least nine
   seasons of ten. Those who dote, overfeed, skip her practice or never open the door get the
@@ -82,11 +89,12 @@ replaying of moves and the use of the browser's storage are only tested.
 
 **The best sign is an untouched shelf.**
 - Proved: the count of untouched nights is just the latest run of those on which she was free, there
-  were mice out, and she didn't come. Before the frost, you can leave her, with mice, just when that's
-  five or more, and she isn't very weak. A healthy owl can be let out on any night from the twelfth to
-  the frost.
-- Proved: she's called wild just when she meets the test below. Each of the other four endings says
-  truly whether she's free, and whether she waits for people.
+  were mice out, and she didn't come. Before the frost, you can leave her until spring just when that
+  count is five or more, and she isn't very weak. A healthy owl can be let out on any night from the
+  twelfth to the frost.
+- Proved: she's called wild just when she's free, doesn't wait for people, and came to the shelf on at
+  most three of the last thirty nights. Each of the other four endings says truly whether she's free,
+  and whether she waits for people.
 - Only tested: the words and figures of the spring visit.
 
 **On every night that you've left her to the neighbor, there's a mouse on the shelf.** The game is about
@@ -102,9 +110,9 @@ spend yourself may have none.
 **A saved season never opens as a different one, and none is dropped without a word.** A save is a
 seed, the owlet, the moves, and a 64-bit fingerprint of the owlet and the whole notebook. It needn't
 outlast a change of the rules.
-- Proved: a new season and each move are saved with the fingerprint of the notebook that they lead to. A
-  save with a seed and a fingerprint opens just when playing it again gives that fingerprint.
-- Only tested: that different notebooks have different fingerprints, so that a season opens with the
+- Proved: the fingerprint is taken afresh for a new season and after each move. It's checked each time a
+  save is opened, and a save that has one opens just when it still matches.
+- Only tested: that the fingerprint really tells one season from another, so that a season opens with the
   nature, nights, weights, pellets and ending that it last had, or not at all.
 - Only tested: a save from before there were natures carries on with no note. It keeps the kind of
   fingerprint that it had, which doesn't cover whose each night was.
@@ -116,6 +124,8 @@ outlast a change of the rules.
   "owl.unread", or "owl.unread.2" and so on. A first visit has no note. A tab that already has a season
   open carries on with it. If the browser has no room to save, the page says so and the game goes on, but
   a reload then goes back to the last move that was saved.
+- Known bug: if "Start over?" is left open while another tab takes in a new owlet, saying yes erases her
+  season, though the question was about the last one. REVIEWS.md has the steps.
 
 **Each owlet has one of four natures, for her whole season.** Every rule above holds for all four, and a
 seed's weather and luck are the same for each.
@@ -127,19 +137,24 @@ seed's weather and luck are the same for each.
 | Slow | A catch in practice gives 1 point of skill, not 2. Catches in the fields sharpen her skill only once she's "Ready for the fields". |
 | Quick | Practice gives twice the skill, but catches in the fields stop sharpening it after night 25. |
 
-- Proved: no move changes her nature, and a save is played again with the one that it holds. Each night
-  changes her fondness as the table says, and what a pounce or a trip to a field teaches her goes by it too.
-- Only tested: that a night's skill adds up from all of its pounces and catches.
-- Proved: the next owlet's choice of natures is just steady until the book has a wild steady owl. After
-  that it's those with no wild owl in the book, or all four once each has one, and each is listed once.
-- Only tested: that every way of taking her in draws from that list. The draw is one `Random.below`.
-- Only tested: doing just as Morag says gets a wild owl in at least nine seasons of ten for each nature,
-  with no warning and no bare shelf. Over 5,000 seeds, it was 96 to 97 in 100 for each.
+- Proved: no move changes her nature, and a save is played again with the one that it holds.
+- Proved: the table holds for each step taken alone: what one autumn night or one night of nursing does to
+  her fondness, and what one pounce or one trip to a field teaches her.
+- Only tested: that her fondness and skill over a season add up from those steps, and that she meets you
+  as you picked: in plain sight, behind the screen or not at all.
+- Proved: the next owlet can only be steady until the book has a wild steady owl. After that she can have
+  any nature with no wild owl in the book, or any of the four once each has one.
+- Only tested: that every way of taking her in draws at random from those natures.
+- Only tested: doing just as Morag says, one night at a time, gets a wild owl in at least nine seasons of
+  ten for each nature, with no warning and no bare shelf. Over 5,000 seeds, it was 96 to 97 in 100 for each.
+  That doesn't hold with "Keep this up", which skips her advice. Pressing it whenever the plan is last
+  night's gets a wild owl from only about six slow owlets in ten.
 
 **Nothing names her nature before spring.** The visit then names it, and says what such an owl needs.
 - Proved: before the spring, two owlets of any natures give the very same notebook if they've been seen to
-  do the same things. In the aviary, that includes which practice they're ready for. Morag is given only
-  the notebook. The spring visit has her true nature.
+  do the same things. In the aviary, that includes which practice they're ready for. The spring visit has
+  her true nature.
+- Checked by the compiler: Morag is given only the notebook.
 - Only tested: that two such owlets give the same page, and that no words name her nature. It's there in
   the browser's storage, for anyone who looks.
 
@@ -147,9 +162,9 @@ seed's weather and luck are the same for each.
 - Proved: no book has an owlet twice. Entering a new one adds a record at the end, with her visit's nature
   and ending and her first free night, and changes no other. A nature counts as wild just when a record
   says so.
-- Only tested: that a season is entered when its visit is first shown, and not during the winter's film,
-  with two tabs open, after a reload, or if it was saved before there was a book. That the book opens at
-  any time, shows its rows newest first, and fits a phone.
+- Only tested: a season is entered when its visit is first shown, so starting over during the winter's film
+  enters nothing. It's entered once even with two tabs open, after a reload, or if it was saved before
+  there was a book. The book opens at any time, shows its rows newest first, and fits a phone.
 - Only tested: the book outlasts reloads, starting over and a lost season. It's saved apart from the season,
   as plain facts, so a change of the rules leaves it alone. If the browser has no room for a record, the
   page says so, and tries again when the next owlet is taken in.
@@ -164,10 +179,8 @@ before. It also ends on every morning when she's too light, since you're always 
 - Proved: a press ends on the first night that calls for it by those rules, or else on the fifth. It spends
   none just when the frost has come or she's very weak. Its nights are all in the autumn, on that plan, and
   not the neighbor's.
-- Proved: it never runs on past a light morning, and never takes a healthy owl so low that bringing her
-  back is the only move.
-- Proved: it adds just those nights to the save, each as the move that "Let the night pass" makes, with the
-  fingerprint that they lead to. It opens no pellet.
+- Proved: it never runs on past a warning, and never leaves a healthy owl very weak.
+- Proved: it adds just those nights to the save, each as a single night's move. It opens no pellet.
 - Only tested: that the page and the save are then the same as after single nights, also after a reload or
   in a season from an earlier release. That a tab which hasn't heard of another's move goes on from it.
 - Only tested: one film shows the nights in turn, takes about as long as one night's, and is skipped in the
@@ -187,8 +200,8 @@ before. It also ends on every morning when she's too light, since you're always 
   practice, meadow, hedgerow and riverbank.
 - The winter is played night by night by the same rules, except that hunting is harder, and neither
   her skill nor her feeling for people changes unless she's nursed. She goes on learning the fields.
-- She counts as wild if she's free, doesn't wait for people, and came to the shelf on at most three of
-  the last thirty nights. So a wet March can make a lodger of a good hunter.
+- The test for a wild owl counts her visits in any weather, so a wet March can make a lodger of a good
+  hunter.
 - Every night of a wait for spring is the neighbor's, and its row says so, even before the frost or in
   the aviary.
 - The chart never scrolls. On a phone its nights move closer together, so the latest is always in view.
