@@ -62,3 +62,58 @@ These follow the tickets or README.md, but could hurt a player.
 
 One small slip of wording: a rescue in April gives "She has been back in the aviary since Late spring."
 It took seed 40, an untaught owl let out on night 40, and 57 waits with 2 mice.
+
+## 2027-01-09, of 800ec11
+
+This one looked where the review above didn't. One new bug was found, and it takes a browser that's killed.
+The code hasn't changed since that review, so its bug is still open.
+
+### What was tried
+
+All of this was on the built site, in Chromium, but for the counts over many seeds.
+- Quitting the browser and killing it, and then opening it again. A tab that comes back by the Back button,
+  or after being frozen, once another tab has played. Plain HTTP under a name other than localhost.
+- Seasons played on real builds of 9c02cb5, 262cad6, 525e3c5 and 9927066. Each opens today with the same
+  ending, and is entered in the book. A tab left open on one of the last three didn't harm a newer season.
+- Morag's words against the notebook, and the endings that follow, in 8,000 seasons. A quarter did just as
+  she said, half stayed near once the owl was free, and a quarter strayed from her plan at random.
+- A drag that leaves the pellet tray, sorting by grams, and a rescue by keyboard alone. A book of 121 owls at
+  320 px, a phone on its side, high contrast, a processor six times as slow, and a warning that comes while
+  a dialog is open.
+
+### Bugs
+
+**1. If the browser is killed, the season silently goes back many nights, and a finished one leaves the book.**
+- Input: in a new browser profile, press "Take her in". Press "Keep this up" ten times, about 2.5 seconds
+  apart, and then "Wait for spring". The visit says "She's staying", and the book has her row. Wait ten
+  seconds, kill the browser's processes with SIGKILL, as a force quit does, and open the game again. Reduced
+  motion was on, so there were no films.
+- Right answer: the spring visit and her row, or else a word that something was lost. README.md says that
+  the game is saved after every move, that a season opens with the nights and ending that it last had or not
+  at all, and that every season that reaches its spring visit is in the book. The only time that it allows
+  for going back is when there's no room to save, and the page then says so.
+- What it did: it opened on "Night 6 of 40", with an empty book and no note.
+- A season on night 22 also went back to night 6, when the kill came 2, 10 or 30 seconds after its last
+  move. After 70 seconds nothing was lost, and nor was anything on a normal quit or SIGTERM.
+
+### For the owner to decide
+
+These are all about what the page tells the player. No written rule forbids them.
+
+1. **Morag can say "I think that she's done with us" of an owl who will end tame.** Seed 5, steady: 4 mice, in
+   plain sight and the lure on nights 1 to 4. Then 3 mice and the screen, with crickets to night 10 and live
+   mice to night 20. Open the door, and put out 1 mouse from behind the screen. On night 40 she says it
+   unasked, right under "Calls out for you". Leave then, and the ending is "She's so pleased to see you".
+   For a player who follows her but keeps to the screen after release, 218 of the 1,056 owls that she said
+   it of ended tame. For one who always follows her, none did.
+2. **"Feed her well tonight" can't be done with mice alone, and the warning doesn't say so.** Seed 4: put out
+   4 mice and stay away from night 1. She takes none, and falls to 253, 232 and 213 g. Behind the screen,
+   4 mice bring five warnings in a row. All the while the hint for 4 mice says "She'll put on weight", and
+   Morag, who would say to let her see you, is silent beside a warning. The only clues are the report's
+   "didn't dare" and the hints for where you'll be.
+3. **Morag may never mention the last night for the door.** Seed 4: spend 39 nights on 4 mice in plain sight.
+   On night 40 she says only "Get behind the screen", and a night spent that way shuts the owl in until spring.
+4. **Morag says "She won't practice on a full stomach" of an owl who has just practiced.** Seed 0, steady: do as
+   she says for eight nights, and ask her. The report above it reads "She pounced 3 times at the crickets,
+   without a miss." In 2,000 seasons of following her she said it 4,480 times, always after a night of
+   practice. One mouse fewer is still good advice.
