@@ -5,6 +5,7 @@ import ./rules/nature { Nature }
 import ./saves {
   account, lessons, load_season, nights, open_season, owlet_of, pass_night, raised, readings,
 }
+import ./words/advice { Advice }
 
 with test_tabs
 
@@ -81,6 +82,49 @@ test "the nights go by the plan that's picked, which stays picked, and stop once
     expect readings(tab)[2] == hunting
     expect tab.texts(css("[aria-pressed=true]")) == ["3", "Behind a screen", "Lure"]
   }
+}
+
+// What Morag is saying, if anything.
+fn said(tab: BrowserTab) -> Advice? {
+  Advice.all.first_where(tip => tab.has_text(css(".advice"), tip.words))
+}
+
+// What she says from night 8 on, and what the player presses for it.
+const advice_to_spring: List<(Advice, List<Text>)> = [
+  (:too_full, ["3 mice", "Keep this up"]),
+  (:try_crickets, ["Crickets", "Keep this up"]),
+  (:too_full, ["2 mice", "Keep this up"]),
+  (:try_live_mice, ["1 mouse", "Live mice", "Keep this up"]),
+  (:carry_on, ["Keep this up"]),
+  (:open_door, ["Open the door", "Open it"]),
+  (:first_flight, ["2 mice", "Stay away", "Keep this up"]),
+  (:cut_back, ["1 mouse", "Keep this up"]),
+  (:be_patient, ["Keep this up"]),
+  (:good_sign, ["Keep this up"]),
+  (:let_go, ["Leave her until spring", "Leave her be"]),
+]
+
+test "a slow owlet goes wild for a player who does as Morag says, with a press each time" {
+  set_time_limit(120s)
+  tab = open_season(4, [], owlet: owlet_of(:slow))
+  tab.click("Lure")
+  expect press(tab) == "Nights 1 to 2 passed."
+  expect press(tab) == "Nights 3 to 4 passed." and readings(tab)[0] == "322 g"
+  expect said(tab) == :step_back
+  tab.click("Behind a screen")
+  expect press(tab) == "Nights 5 to 7 passed." and readings(tab)[0] == "333 g"
+  expect said(tab) == :too_full
+
+  for (tip, presses) in advice_to_spring {
+    if tab.is_visible("Ask her advice") { tab.click("Ask her advice") }
+    expect said(tab) == tip
+    for label in presses {
+      if label == "Keep this up" { _ = press(tab) } else { tab.click(label) }
+    }
+  }
+
+  tab.click("Skip ahead")
+  expect title(tab) == "She has no use for you"
 }
 
 // Which of the ten latest nights have a pellet waiting.
