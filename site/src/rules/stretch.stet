@@ -1,4 +1,5 @@
 // A stretch is the nights that one press of "Keep this up" spends, all on the same plan.
+import ../words/advice { Advice }
 import ./notebook { Notebook }
 import ./plan { Plan }
 import ./season { Move, Season }
@@ -24,6 +25,10 @@ internal fn length_of(season: Season, plan: Plan) -> Size {
   // No light morning goes by unseen, and the first comes while the player still has a choice.
   claim every i in season.nights.size..last.nights.size - 1 { last.nights[i].weight >= 260 }
   claim if season.owl.body.weight >= 260 { last.owl.body.weight >= 225 }
+
+  // The player misses no advice. On a morning that goes by unseen, the warden would only have said
+  // what she said before the press, or encouraged them.
+  claim every count in 1..result { is_nothing_new(season, plan, count) }
 
   move = Move.spend_night(plan)
   var ahead = copy season, count: Size = 0
@@ -78,4 +83,13 @@ spec fn stops_after(season: Season, plan: Plan, count: Int) -> Bool {
     or (dusk.manner(), dusk.best_drill) != (morning.manner(), morning.best_drill)
     or (dusk.can_open_door, morning.can_open_door) == (false, true)
     or (dusk.can_step_away, morning.can_step_away) == (false, true)
+}
+
+spec fn advice_after(season: Season, plan: Plan, count: Int) -> Advice? {
+  advice.advice_for(Notebook(after(season, plan, count)))
+}
+
+spec fn is_nothing_new(season: Season, plan: Plan, count: Int) -> Bool {
+  tip = advice_after(season, plan, count)
+  tip is none | some(:carry_on | :be_patient | :good_sign) or tip == advice_after(season, plan, 0)
 }

@@ -3,6 +3,7 @@ import ./notebook { Notebook }
 import ./owl { Owl }
 import ./plan { Approach, Drill, Plan }
 import ./season { Move, Season }
+import ./stretch
 
 pub type Volunteer = careful | doting | generous | hasty | untaught | jailer
 
@@ -20,6 +21,11 @@ pub fn play_out(volunteer: Volunteer, seed: Int) -> List<Move> {
 
 // The hidden owl, for a test outside this folder to compare the page with.
 pub fn real_owl(season: Season) -> Owl { season.owl }
+
+// One press of "Keep this up", without the cost of saving it.
+pub fn keep_up(edit season: Season, plan: Plan) {
+  for _ in 0..stretch.length_of(season, plan) { season.play(:spend_night(plan)) }
+}
 
 fn next_move(volunteer: Volunteer, season: Season) -> Move {
   if season.is_underweight() { return :bring_back }

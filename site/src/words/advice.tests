@@ -1,6 +1,7 @@
 import ../rules/nature { Nature }
 import ../rules/plan { Plan, Ration }
 import ../rules/season { Move, Season }
+import ../rules/volunteers
 
 // The smallest change to last night's plan that follows the advice.
 fn heeding(advice: Advice, plan: Plan) -> Plan {
@@ -20,8 +21,10 @@ fn heeding(advice: Advice, plan: Plan) -> Plan {
   }
 }
 
+type Pace = single_nights | presses
+
 // The neighbor is asked for whatever was last put out, since she says nothing about that.
-fn obedient_season(seed: Int, nature: Nature) -> Notebook {
+fn obedient_season(seed: Int, nature: Nature, pace: Pace) -> Notebook {
   var season = Season(seed, nature: nature), plan = Plan { ration: 0, approach: :unseen }
   loop {
     known = Notebook(season)
@@ -37,20 +40,33 @@ fn obedient_season(seed: Int, nature: Nature) -> Notebook {
     }
 
     expect season.allows(move)
-    season.play(move)
+    if pace == :presses and move is :spend_night(_) {
+      volunteers.keep_up(edit season, plan)
+    } else {
+      season.play(move)
+    }
   }
 }
 
-test "a player who does just as the warden says is never warned, and nearly always succeeds" {
-  set_time_limit(120s)
+fn expect_obedience_to_pay(pace: Pace) {
   for nature in Nature.all {
-    seasons = List.filled_by(300, seed => obedient_season(seed, nature))
+    seasons = List.filled_by(300, seed => obedient_season(seed, nature, pace))
     expect seasons.count(known => known.spring_visit?.ending == some(:wild)) >= 270
     expect seasons.all(
       known => known.spring_visit is some(visit)
         and visit.nights.all(night => night.weight >= 260 and night.plan.ration >= 1)
     )
   }
+}
+
+test "a player who does just as the warden says is never warned, and nearly always succeeds" {
+  set_time_limit(120s)
+  expect_obedience_to_pay(:single_nights)
+}
+
+test "so does one who spends every night by keeping a plan up" {
+  set_time_limit(120s)
+  expect_obedience_to_pay(:presses)
 }
 
 test "the warden never names a nature" (advice: Advice, nature: Nature) {
