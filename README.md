@@ -145,10 +145,9 @@ seed's weather and luck are the same for each.
 - Proved: the next owlet can only be steady until the book has a wild steady owl. After that she can have
   any nature with no wild owl in the book, or any of the four once each has one.
 - Only tested: that every way of taking her in draws at random from those natures.
-- Only tested: doing just as Morag says, one night at a time, gets a wild owl in at least nine seasons of
-  ten for each nature, with no warning and no bare shelf. Over 5,000 seeds, it was 96 to 97 in 100 for each.
-  That doesn't hold with "Keep this up", which skips her advice. Pressing it whenever the plan is last
-  night's gets a wild owl from only about six slow owlets in ten.
+- Only tested: doing just as Morag says, by single nights or by "Keep this up" alone, gets a wild owl in at
+  least nine seasons of ten for each nature, with no warning and no bare shelf. Over 5,000 seeds, it was 95
+  to 97 in 100 for each.
 
 **Nothing names her nature before spring.** The visit then names it, and says what such an owl needs.
 - Proved: before the spring, two owlets of any natures give the very same notebook if they've been seen to
@@ -175,14 +174,20 @@ seed's weather and luck are the same for each.
 **"Keep this up" spends up to five of your own nights on the plan that's picked,** just as if each were
 spent alone. It ends early after night 40, and after a night that brings news: the "Toward you" or "Hunting"
 reading has changed, or "Open the door" or "Leave her until spring" is offered and wasn't the evening
-before. It also ends on every morning when she's too light, since you're always warned.
+before. It ends on a morning when Morag's advice, asked for or not, differs from the evening before, unless
+it's one of her three encouragements: "That's the way", "Every miss teaches her" and "It feels like being
+jilted". It also ends on every morning when she's too light, since you're always warned.
 - Proved: a press ends on the first night that calls for it by those rules, or else on the fifth. It spends
   none just when the frost has come or she's very weak. Its nights are all in the autumn, on that plan, and
   not the neighbor's.
 - Proved: it never runs on past a warning, and never leaves a healthy owl very weak.
+- Proved: it skips no advice. On each morning that it runs past, Morag would only have encouraged you, or
+  said what she said before the press.
 - Proved: it adds just those nights to the save, each as a single night's move. It opens no pellet.
 - Only tested: that the page and the save are then the same as after single nights, also after a reload or
   in a season from an earlier release. That a tab which hasn't heard of another's move goes on from it.
+- Only tested: when a press ends on new advice, Morag gives it unasked that morning, though not after a
+  reload. The button's hint says that it stops for her.
 - Only tested: one film shows the nights in turn, takes about as long as one night's, and is skipped in the
   same ways. The report is then the last night's. After more than one night, it begins "Nights 3 to 5
   passed." until the next move, a reload or a change from another tab. The plan stays picked, and the
@@ -209,13 +214,14 @@ before. It also ends on every morning when she's too light, since you're always 
   night 31 before she says "now or next year".
 - The counts of nights in the book's signs suppose four nights in plain sight and then the screen, and the
   book says so. Even then, about one steady owlet in 25 masters the lure in six nights, as a quick one may.
-- "Keep this up" doesn't stop for Morag, so you hear only what she has to say on its last morning.
+- Morag says nothing beside a warning, so her first advice after one is new, and ends a press.
 
 ## The code
 
 In site/src/, rules/ has the game, with no vars or views. words/ turns it into sentences and advice,
 and art/ draws on the canvas. staging.stet and film.stet say what the picture shows, game.stet holds
-the state, and the other files are the page's parts.
+the state, and the other files are the page's parts. rules/stretch.stet asks words/advice.stet whether
+Morag has something new to say. She stays outside rules/, so that the compiler keeps the owl from her.
 
 To show something new about her, add it to `Notebook`, and rules/secrecy.stet has to prove that it
 gives nothing away. Any change to `Notebook`'s fields changes the fingerprints, and so ends the seasons

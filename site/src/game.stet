@@ -8,6 +8,7 @@ import ./rules/notebook { FoundPellet, Notebook }
 import ./rules/plan { Plan, for_neighbor }
 import ./rules/save { Owlet, Saved }
 import ./rules/season { Move }
+import ./words/advice
 
 pub data Showing { film: Film, before: Notebook, began: Moment }
 
@@ -33,6 +34,9 @@ pub var examined: FoundPellet? = none
 
 // The first and the last night, if the latest move kept a plan up for more than one.
 pub var kept_up: (Int, Int)? = none
+
+// Whether the latest move kept a plan up until the warden had new advice.
+pub var has_new_advice = false
 
 pub live has_begun = @saved.value.seed is not none
 
@@ -104,6 +108,7 @@ fn forget_evening() {
   @chosen = none
   @examined = none
   @kept_up = none
+  @has_new_advice = false
   @showing = none
   show.stop()
   wait_out_grace.stop()
@@ -118,6 +123,7 @@ pub fn play(move: Move) {
   before = copy @now
   @saved.change(it => it.add_move(move))
   @kept_up = none
+  @has_new_advice = false
   entry = @latest.entries.last() else return
   match move {
     :spend_night(_) => show(film.of_nights(before, [entry]), before)
@@ -138,6 +144,7 @@ pub fn keep_up(plan: Plan) {
   last = @latest.entries.size
   @kept_up = if count > 1 { (last - count + 1, last) } else { none }
   if count > 0 {
+    @has_new_advice = advice.has_changed(Notebook(@saved.value.season_before_last_move()), @latest)
     show(film.of_nights(before, @latest.entries[last - count..]), before)
   }
 }

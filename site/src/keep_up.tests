@@ -2,6 +2,7 @@
 import test_tabs { BrowserTab, css, open_tab, wait }
 
 import ./rules/nature { Nature }
+import ./rules/season { Move }
 import ./saves {
   account, lessons, load_season, nights, open_season, owlet_of, pass_night, raised, readings,
 }
@@ -37,12 +38,13 @@ fn column(tab: BrowserTab, number: Int) -> List<Text> {
   cells
 }
 
-test "a hand-fed owlet's nights stop for each change in her, for the door, and at the frost" {
+test "a hand-fed owlet's nights stop for each change in her, new advice, the door and the frost" {
   set_time_limit(120s)
   tab = open_season(4, [], owlet: owlet_of(:steady))
   for (sentence, weight, manner) in [
     ("Nights 1 to 2 passed.", "301 g", "Watches you"),
-    ("Nights 3 to 5 passed.", "332 g", "Waits for you"),
+    ("Nights 3 to 4 passed.", "322 g", "Watches you"),
+    ("", "332 g", "Waits for you"),
     ("Nights 6 to 9 passed.", "354 g", "Calls out for you"),
   ] {
     expect press(tab) == sentence and readings(tab)[..2] == [weight, manner]
@@ -61,11 +63,11 @@ test "a hand-fed owlet's nights stop for each change in her, for the door, and a
   expect column(tab, 3) == List.filled(40, "Put out 4 mice in plain sight.")
 }
 
-test "a clingy owlet's first press spends one night, and the report says nothing of nights" {
+test "a clingy owlet's first two presses spend a night each, and the report says nothing of nights" {
   tab = open_season(4, [], owlet: owlet_of(:clingy))
   expect press(tab) == "" and title(tab) == "Night 2 of 40"
   expect account(tab) == "She took all 4 mice." and readings(tab)[..2] == ["289 g", "Watches you"]
-  expect press(tab) == "Nights 2 to 3 passed." and readings(tab)[1] == "Waits for you"
+  expect press(tab) == "" and title(tab) == "Night 3 of 40"
 }
 
 test "the nights go by the plan that's picked, which stays picked, and stop once she has learned" {
@@ -127,6 +129,38 @@ test "a slow owlet goes wild for a player who does as Morag says, with a press e
   expect title(tab) == "She has no use for you"
 }
 
+test "Morag offers her new advice after a press, until the next morning, and only then" {
+  set_time_limit(120s)
+  start = lessons(4, 4, :openly, :lure) + lessons(2, 4, :screened, :lure)
+  tab = open_season(4, start, owlet: owlet_of(:slow))
+
+  // What she thinks of the evening isn't given away while the film runs.
+  tab.click("Keep this up")
+  expect said(tab) is none
+  wait(6s)
+  expect title(tab) == "Night 8 of 40" and said(tab) == :too_full
+
+  tab.click("Let the night pass")
+  expect said(tab) == :too_full
+  wait(6s)
+  expect tab.is_visible("Ask her advice")
+
+  // The same morning, reached by a single night, and then by a press with no film.
+  tab.set_reduced_motion(true)
+  for label in ["Let the night pass", "Keep this up"] {
+    load_season(tab, 4, start, owlet: owlet_of(:slow))
+    tab.click(label)
+    expect title(tab) == "Night 8 of 40" and (said(tab) is none) == (label != "Keep this up")
+  }
+
+  // This one ends for her manner, with advice that she has already given.
+  wait(400ms)
+  tab.click("Keep this up")
+  expect tab.is_visible("Ask her advice")
+  tab.click("Ask her advice")
+  expect said(tab) == :too_full
+}
+
 // Which of the ten latest nights have a pellet waiting.
 fn nights_with_pellets(tab: BrowserTab) -> List<Text> {
   tab.texts(css("tbody tr:has(.link) td:nth-child(1)"))
@@ -156,14 +190,14 @@ test "a free owl's nights stop only for what could be seen, and are all there af
   expect account(tab) == "Nothing has touched the shelf since 18 November."
 }
 
-test "two seasons of ten presses each make two rows in the book" {
+test "two seasons of eleven presses each make two rows in the book" {
   set_time_limit(120s)
   tab = open_tab("/")
   tab.set_frame_rate(4)
   tab.click("Take her in")
   for _ in 0..2 {
     expect account(tab) == "She came in a shoebox, and hasn't stopped staring since."
-    for _ in 0..9 { _ = press(tab) }
+    for _ in 0..10 { _ = press(tab) }
     expect press(tab) == "Nights 37 to 40 passed." and title(tab) == "Winter"
     for label in ["Wait for spring", "Skip ahead", "Take in another owlet", "Yes, start over"] {
       tab.click(label)
@@ -178,8 +212,8 @@ test "two seasons of ten presses each make two rows in the book" {
 test "the nights stop at each warning, while there's still a choice" {
   tab = open_season(1, nights(12, 4, :openly))
   tab.click("0 mice")
-  expect press(tab) == "Nights 13 to 16 passed."
-  expect tab.has_text(css(".low-weight"), "She's down to 253 g")
+  expect press(tab) == "Nights 13 to 15 passed." and said(tab) == :feed_up
+  expect press(tab) == "" and tab.has_text(css(".low-weight"), "She's down to 253 g")
   expect tab.is_enabled("Bring her back") and tab.is_enabled("Let the night pass")
 
   expect press(tab) == "" and tab.has_text(css(".low-weight"), "She's down to 232 g")
@@ -191,6 +225,7 @@ test "the buttons are side by side on a phone, with their hint, and stay put dur
   tab = open_season(4, nights(11, 4, :openly))
   tab.resize(320, 600)
   expect tab.has_text(css(".moves small"), "spends up to five nights on the plan you've picked")
+  expect tab.has_text(css(".moves small"), "new advice from Morag")
   (main, other) = (tab.bounding_box("Let the night pass"), tab.bounding_box("Keep this up"))
   row = tab.bounding_box(css(".moves"))
   expect main.y == other.y and main.width > other.width and other.height >= 44.0
@@ -236,22 +271,24 @@ test "the sentence about the nights outlasts a new plan or a pellet, and goes at
   set_time_limit(120s)
   tab = open_season(4, [])
   tab.set_reduced_motion(true)
-  cases: List<(Text, List<Text>)> = [
-    ("4 mice", ["Let the night pass"]),
-    ("4 mice", ["Open the door", "Open it"]),
-    ("4 mice", ["Start over", "Yes, start over"]),
-    ("0 mice", ["Bring her back"]),
+  fed = nights(11, 4, :openly)
+  cases: List<(List<Move>, Text, List<Text>)> = [
+    (fed, "4 mice", ["Let the night pass"]),
+    (fed, "4 mice", ["Open the door", "Open it"]),
+    (fed, "4 mice", ["Start over", "Yes, start over"]),
+    // Morag is already asking for more mice, so the press runs on to the warning.
+    (fed[..9] + nights(2, 0, :openly) + nights(1, 2, :openly), "0 mice", ["Bring her back"]),
   ]
 
-  for (mice, move) in cases {
-    load_season(tab, 4, nights(11, 4, :openly))
+  for (start, mice, move) in cases {
+    load_season(tab, 4, start)
     for label in [mice, "Keep this up", "Lure"] { tab.click(label) }
     if mice != "0 mice" {
       for label in ["Look at her pellet", "Tease it apart", "Put it away"] { tab.click(label) }
     }
 
     wait(400ms)
-    expect nights_passed(tab).starts_with("Nights 12 to ")
+    expect nights_passed(tab).starts_with("Nights {start.size + 1} to ")
     for label in move { tab.click(label) }
     expect nights_passed(tab) == ""
   }
@@ -299,8 +336,8 @@ test "a tab that hasn't heard of another's nights goes on from them, and names o
   first.store(:local, "owl", start)
   first.store(:local, "owl", after_two, is_heard: false)
   expect title(first) == "Night 1 of 40"
-  expect press(first) == "Nights 3 to 5 passed."
-  expect title(second) == "Night 6 of 40" and nights_passed(second) == ""
+  expect press(first) == "Nights 3 to 4 passed."
+  expect title(second) == "Night 5 of 40" and nights_passed(second) == ""
 }
 
 test "a tab that hasn't heard of the frost, or that its save was erased, spends no nights" {
@@ -320,7 +357,7 @@ test "a tab that hasn't heard of the frost, or that its save was erased, spends 
 test "the button can be pressed again from the keyboard once its film is over, and not before" {
   tab = open_season(4, [])
   tab.focus("Keep this up")
-  for sentence in ["Nights 1 to 2 passed.", "Nights 3 to 5 passed."] {
+  for sentence in ["Nights 1 to 2 passed.", "Nights 3 to 4 passed."] {
     tab.press("enter")
     wait(1s)
     tab.press("enter")

@@ -119,8 +119,8 @@ view AutumnPlan() {
       </button>
     </div>
     <small id="keep-up-hint">
-      "“Keep this up” spends up to five nights on the plan you've picked, and stops early for news "
-      "or a warning."
+      "“Keep this up” spends up to five nights on the plan you've picked, and stops early for news, "
+      "a warning, or new advice from Morag."
     </small>
   </div>
 }

@@ -71,14 +71,15 @@ view Readings() {
 }
 
 view Warden(tip: Advice) {
-  var was_asked = false
+  // This is settled as the morning comes, since the next move is made while she's still showing.
+  var is_speaking = game.has_new_advice
 
   <p class="advice" aria-live="polite" tabindex="-1">
     <strong>"Morag, the warden"</strong>
-    if @was_asked or tip.is_unasked() {
+    if @is_speaking or tip.is_unasked() {
       <span>{tip.words}</span>
     } else {
-      <button class="link" on.click={@was_asked = true}>"Ask her advice"</button>
+      <button class="link" on.click={@is_speaking = true}>"Ask her advice"</button>
     }
   </p>
 }

@@ -48,6 +48,12 @@ pub fn Saved.season(self) -> Season {
   season.replay(@seed else 0, @moves, nature: @nature())
 }
 
+pub fn Saved.season_before_last_move(self) -> Season {
+  require not @moves.is_empty()
+
+  season.replay(@seed else 0, @moves[..@moves.size - 1], nature: @nature())
+}
+
 pub fn Saved.add_move(edit self, move: Move) {
   claim @seed == old @seed and @opened_pellets == old @opened_pellets and @owlet == old @owlet
   claim if @seed is not none { @moves == old @moves + [move] and @is_vouched_for() }

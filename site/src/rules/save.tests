@@ -1,4 +1,5 @@
 import ../saves { nights, owlet_of, raised }
+import ../words/advice
 import ../words/diary
 import ./volunteers { Volunteer, play_out }
 
@@ -96,6 +97,7 @@ fn kept_up_by_hand(start: Saved, plan: Plan) -> Saved {
     morning = Notebook(saved.season())
     if morning.warning is not none or readings_in(morning) != readings_in(evening) { break }
     if offers_in(morning).any(offer => not offers_in(evening).has(offer)) { break }
+    if advice_in(morning) != advice_in(evening) and not is_encouraging(advice_in(morning)) { break }
   }
 
   saved
@@ -105,6 +107,14 @@ fn readings_in(known: Notebook) -> List<Text> {
   var readings: List<Text> = [diary.manner_in_words(known.manner())]
   if not known.is_free { readings.push(diary.progress_in_words(known.best_drill)) }
   readings
+}
+
+fn advice_in(known: Notebook) -> Text { advice.advice_for(known)?.words else "" }
+
+fn is_encouraging(words: Str) -> Bool {
+  ["That's the way", "Every miss teaches her", "It feels like being jilted"].any(
+    phrase => words.contains(phrase)
+  )
 }
 
 fn offers_in(known: Notebook) -> List<Text> {

@@ -41,6 +41,7 @@ internal fn length_of(season: Season, plan: Plan) -> Size {
 
     // The loop comes round again only after a quiet night.
     invariant every earlier in 1..=count { not stops_after(season, plan, earlier) }
+    invariant every earlier in 0..=count { is_nothing_new(season, plan, earlier) }
     decreases most_nights - count
 
     dusk = Notebook(ahead)
@@ -63,6 +64,7 @@ fn brings_news(dusk: Notebook, morning: Notebook) -> Bool {
     or morning.best_drill != dusk.best_drill
     or (morning.can_open_door and not dusk.can_open_door)
     or (morning.can_step_away and not dusk.can_step_away)
+    or advice.has_changed(dusk, morning)
 }
 
 // The season once that many nights have been spent on the plan, one at a time.
@@ -83,6 +85,8 @@ spec fn stops_after(season: Season, plan: Plan, count: Int) -> Bool {
     or (dusk.manner(), dusk.best_drill) != (morning.manner(), morning.best_drill)
     or (dusk.can_open_door, morning.can_open_door) == (false, true)
     or (dusk.can_step_away, morning.can_step_away) == (false, true)
+    or (is_instruction(advice_after(season, plan, count))
+      and advice_after(season, plan, count) != advice_after(season, plan, count - 1))
 }
 
 spec fn advice_after(season: Season, plan: Plan, count: Int) -> Advice? {
@@ -91,5 +95,9 @@ spec fn advice_after(season: Season, plan: Plan, count: Int) -> Advice? {
 
 spec fn is_nothing_new(season: Season, plan: Plan, count: Int) -> Bool {
   tip = advice_after(season, plan, count)
-  tip is none | some(:carry_on | :be_patient | :good_sign) or tip == advice_after(season, plan, 0)
+  not is_instruction(tip) or tip == advice_after(season, plan, 0)
+}
+
+spec fn is_instruction(tip: Advice?) -> Bool {
+  tip is not none | some(:carry_on | :be_patient | :good_sign)
 }

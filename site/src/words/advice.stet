@@ -43,6 +43,13 @@ pub fn Advice.is_unasked(self) -> Bool {
     | :one_will_do | :let_go
 }
 
+// Whether she has something to say this morning that she didn't say at dusk, other than to cheer
+// you on.
+pub fn has_changed(dusk: Notebook, morning: Notebook) -> Bool {
+  tip = advice_for(morning) else return false
+  tip is not :carry_on | :be_patient | :good_sign and advice_for(dusk) != tip
+}
+
 // There's none in winter, or beside a warning, which says enough.
 pub fn advice_for(known: Notebook) -> Advice? {
   if known.is_winter() or known.warning is not none { return none }
