@@ -190,6 +190,12 @@ test "a free owl's nights stop only for what could be seen, and are all there af
   expect account(tab) == "Nothing has touched the shelf since 18 November."
 }
 
+test "the report of several nights names the one that it tells of" {
+  tab = open_season(4, raised() + nights(4, 1, :unseen), owlet: owlet_of(:steady))
+  _ = press(tab)
+  expect account(tab) == "Nights 25 to 29 passed. On night 29, the shelf was untouched."
+}
+
 test "two seasons of eleven presses each make two rows in the book" {
   set_time_limit(120s)
   tab = open_tab("/")
