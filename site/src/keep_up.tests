@@ -196,6 +196,27 @@ test "the report of several nights names the one that it tells of" {
   expect account(tab) == "Nights 25 to 29 passed. On night 29, the shelf was untouched."
 }
 
+test "whatever a press reports of one night is that night's row, under that night's number" (
+  seed: u8,
+  nature: Nature,
+  length: u8,
+) {
+  set_time_limit(120s)
+  tab = open_season(
+    seed,
+    (raised() + nights(18, 1, :unseen))[..Int(length) % 40],
+    owlet: owlet_of(nature),
+  )
+  tab.set_reduced_motion(true)
+  if not tab.is_visible("Keep this up") { return }
+  first = (tab.texts(css("tbody td:nth-child(1)")).first()?.to_int() else 0) + 1
+  tab.click("Keep this up")
+  (last, row) =
+    (tab.texts(css("tbody td:nth-child(1)"))[0], tab.texts(css("tbody td:nth-child(4)"))[0])
+  lead = if last == "{first}" { "" } else { "Nights {first} to {last} passed. On night {last}, " }
+  expect account(tab).lower_ascii() == "{lead}{row}".lower_ascii()
+}
+
 test "two seasons of eleven presses each make two rows in the book" {
   set_time_limit(120s)
   tab = open_tab("/")
