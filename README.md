@@ -189,9 +189,9 @@ jilted". It also ends on every morning when she's too light, since you're always
 - Only tested: when a press ends on new advice, Morag gives it unasked that morning, though not after a
   reload. The button's hint says that it stops for her.
 - Only tested: one film shows the nights in turn, takes about as long as one night's, and is skipped in the
-  same ways. The report is then the last night's. After more than one night, it begins "Nights 3 to 5
-  passed." until the next move, a reload or a change from another tab. The plan stays picked, and the
-  buttons fit a phone.
+  same ways. The report is then the last night's. After more than one night, it begins "Nights 25 to 29
+  passed. On night 29," until the next move, a reload or a change from another tab. The plan stays picked,
+  and the buttons fit a phone.
 
 ## What the brief left open
 

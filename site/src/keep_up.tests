@@ -52,7 +52,7 @@ test "a hand-fed owlet's nights stop for each change in her, new advice, the doo
 
   expect not tab.is_visible("Open the door")
   expect press(tab) == "Nights 10 to 11 passed." and tab.is_visible("Open the door")
-  expect account(tab) == "Nights 10 to 11 passed. She took 3 of the 4 mice."
+  expect account(tab) == "Nights 10 to 11 passed. On night 11, she took 3 of the 4 mice."
   expect column(tab, 6) == List.filled(11, "Not opened yet")
 
   for (first, last) in [(12, 16), (17, 21), (22, 26), (27, 31), (32, 36), (37, 40)] {
@@ -196,25 +196,23 @@ test "the report of several nights names the one that it tells of" {
   expect account(tab) == "Nights 25 to 29 passed. On night 29, the shelf was untouched."
 }
 
-test "whatever a press reports of one night is that night's row, under that night's number" (
-  seed: u8,
-  nature: Nature,
-  length: u8,
-) {
+fn newest_cell(tab: BrowserTab, number: Int) -> Text {
+  tab.texts(css("tbody tr:first-child td:nth-child({number})")).join("")
+}
+
+test "whatever a press reports of one night is that night's row, under that night's number" {
   set_time_limit(120s)
-  tab = open_season(
-    seed,
-    (raised() + nights(18, 1, :unseen))[..Int(length) % 40],
-    owlet: owlet_of(nature),
-  )
+  moves = raised() + nights(18, 1, :unseen)
+  tab = open_season(0, [])
   tab.set_reduced_motion(true)
-  if not tab.is_visible("Keep this up") { return }
-  first = (tab.texts(css("tbody td:nth-child(1)")).first()?.to_int() else 0) + 1
-  tab.click("Keep this up")
-  (last, row) =
-    (tab.texts(css("tbody td:nth-child(1)"))[0], tab.texts(css("tbody td:nth-child(4)"))[0])
-  lead = if last == "{first}" { "" } else { "Nights {first} to {last} passed. On night {last}, " }
-  expect account(tab).lower_ascii() == "{lead}{row}".lower_ascii()
+  for length in 0..moves.size {
+    load_season(tab, length, moves[..length], owlet: owlet_of(Nature.all[length % 4]))
+    first = (newest_cell(tab, 1).to_int() else 0) + 1
+    tab.click("Keep this up")
+    (last, row) = (newest_cell(tab, 1), newest_cell(tab, 4))
+    lead = if last == "{first}" { "" } else { "Nights {first} to {last} passed. On night {last}, " }
+    expect account(tab).lower_ascii() == "{lead}{row}".lower_ascii()
+  }
 }
 
 test "two seasons of eleven presses each make two rows in the book" {
@@ -335,7 +333,8 @@ test "a press leaves the page and the save that its nights would leave one at a 
 
   load_season(tab, 4, start, owlet: owlet_of(:steady))
   expect press(tab) == "Nights 25 to 29 passed."
-  expect all_that_is_left(tab).map(text => text.replace("Nights 25 to 29 passed. ", "")) == expected
+  lead = "Nights 25 to 29 passed. On night 29, the"
+  expect all_that_is_left(tab).map(text => text.replace(lead, "The")) == expected
   tab.reload()
   expect all_that_is_left(tab) == expected
 }

@@ -14,8 +14,11 @@ pub view Report() {
       } else if game.now.spring_visit is some(visit) {
         {spring.closing_account(visit, game.now.is_free)}
       } else if game.now.entries.last() is some(entry) {
-        if game.kept_up is some((first, last)) { "Nights {first} to {last} passed. " }
-        {diary.account_of(entry)}
+        if game.kept_up is some((first, last)) {
+          "Nights {first} to {last} passed. {diary.dated_account_of(entry)}"
+        } else {
+          {diary.account_of(entry)}
+        }
       } else {
         "She came in a shoebox, and hasn't stopped staring since."
       }

@@ -28,6 +28,11 @@ pub fn account_of(entry: Entry) -> Text {
   "{at_shelf} {practice_sentence(drill, entry.trip_to(:practice))}"
 }
 
+pub fn dated_account_of(entry: Entry) -> Text {
+  account = account_of(entry)
+  "On night {entry.night}, {account[..1].lower_ascii()}{account[1..]}"
+}
+
 fn shelf_sentence(entry: Entry) -> Text {
   trip = entry.trip_to(:shelf) else {
     if entry.plan.ration == 0 { return "She didn't come to the bare shelf." }
