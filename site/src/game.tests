@@ -160,6 +160,25 @@ test "two tabs that move at the same moment leave a save that opens, with both n
   expect readings(first)[0] == "301 g" and readings(second)[0] == "301 g"
 }
 
+// `:unsent` is the one area that outlasts a killed browser. test/killed_browser.mjs shows that it
+// does.
+test "whatever is done on the page, nothing is kept where a killed browser would lose it" {
+  set_time_limit(120s)
+  tab = open_tab("/")
+  tab.set_frame_rate(4)
+  tab.set_reduced_motion(true)
+  tab.click("Take her in")
+  while tab.is_visible("Keep this up") {
+    tab.click("Keep this up")
+    wait(400ms)
+  }
+
+  tab.click("Wait for spring")
+  tab.run_random_steps(20)
+  expect tab.stored_keys(:local) == [] and tab.stored_keys(:device) == []
+  expect tab.stored_keys(:unsent) == ["owl", "ringing-book"]
+}
+
 test "a save with no fingerprint opens as it did, unless the neighbor was asked for no mice" {
   autumn = raised() + nights(19, 1, :unseen) + nights(1, 0, :unseen)
   tab = open_season(4, autumn + [:step_away(1)])
