@@ -12,7 +12,7 @@ press on the picture or the main button skips a film, and for a moment after a f
 move. The game is saved in the browser after every move.
 
     stet run --watch    # serves it at http://127.0.0.1:8080
-    stet test           # needs Node 22.15 or later, and Chromium
+    stet test           # needs Node 22.15 or later, and Chromium; --scripts also kills a browser
     stet prove
     stet release        # writes the site to site/dist
 
@@ -126,6 +126,17 @@ outlast a change of the rules.
   a reload then goes back to the last move that was saved.
 - Known bug: if "Start over?" is left open while another tab takes in a new owlet, saying yes erases her
   season, though the question was about the last one. REVIEWS.md has the steps.
+
+**A move or a row of the book that's two seconds old outlasts a killed browser.** Both are saved in Stet's
+`:unsent` area, which is copied to IndexedDB. The keys named here are in that area.
+- Only tested, by killing a real Chromium in test/killed_browser.mjs: nights, a spring visit, its row and a
+  new owlet all come back, also in a season and a book that an earlier release began.
+- Only tested: what an earlier release saved is copied over as the page opens, and carries on with no note.
+  If there's no room for the copy, it's used where it is, and a kill can undo a minute of it.
+- A kill can still lose the last two seconds, or a minute if the browser refuses IndexedDB. After a kill,
+  an older night may show for a moment as the page opens, and a move made in that moment is lost.
+- A tab that's still running an earlier release saves to its own copy. Its moves are taken in when the page
+  is next opened, but only if nothing has been played in this release yet.
 
 **Each owlet has one of four natures, for her whole season.** Every rule above holds for all four, and a
 seed's weather and luck are the same for each.

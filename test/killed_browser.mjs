@@ -11,7 +11,7 @@ import { tmpdir } from "node:os";
 import { extname, join } from "node:path";
 import { setTimeout as sleep } from "node:timers/promises";
 
-// What the release before this one kept in localStorage: a second owlet on night 3, and the first's
+// What an earlier release kept in localStorage: a second owlet on night 3, and the first's
 // row in the book.
 const olderRelease = {
   "owl": `{"seed":546572,"moves":[{"spend_night":{"ration":4,"approach":"openly"}},{"spend_night":{"ration":4,"approach":"openly"}}],"opened_pellets":[],"fingerprint":"1a22ced1574178a7","owlet":{"id":"cfa179f3-d1fa-42be-8b1b-6d2a45a687bf","nature":"steady"}}`,
@@ -23,7 +23,9 @@ const server = createServer(async (request, response) => {
   const path = request.url === "/" ? "/index.html" : request.url;
   response.setHeader("content-type", types[extname(path)] ?? "text/plain");
   response.end(await readFile(join(process.env.SITE, path)).catch(() => "Not here."));
-}).listen(process.env.PORT, "127.0.0.1");
+}).listen(0, "127.0.0.1");
+await once(server, "listening");
+const origin = `http://127.0.0.1:${server.address().port}`;
 
 // One tab, in a profile that lasts from one launch to the next.
 class Browser {
@@ -47,7 +49,7 @@ class Browser {
       for (const message of messages.map(JSON.parse)) this.waiting[message.id]?.(message.result);
     });
 
-    const { targetId } = await this.send("Target.createTarget", { url: process.env.URL + path });
+    const { targetId } = await this.send("Target.createTarget", { url: origin + path });
     this.tab = (await this.send("Target.attachToTarget", { targetId, flatten: true })).sessionId;
     await this.until(`document.body?.innerText`);
   }

@@ -45,7 +45,7 @@ test "a night goes as it was planned, and is still there after a reload" {
 
 test "a save that can't be read gives a fresh start" {
   tab = open_tab("/")
-  tab.store(:local, "owl", `{"seed":1,"moves":[{"step_away":99}]}`)
+  tab.store(:unsent, "owl", `{"seed":1,"moves":[{"step_away":99}]}`)
   tab.reload()
   expect tab.is_visible("Take her in")
 }

@@ -3,6 +3,7 @@ import page
 import storage
 
 import ./film { Film }
+import ./older_saves
 import ./rules/book { Book }
 import ./rules/notebook { FoundPellet, Notebook }
 import ./rules/plan { Plan, for_neighbor }
@@ -18,10 +19,18 @@ const grace = 400ms
 
 const first_plan = Plan { ration: 4, approach: :openly }
 
-live saved =
-  storage.slot("owl", Saved.empty(), from_text: save.read, on.outside_change: forget_evening())
+var season_area = older_saves.carry_over("owl")
+var book_area = older_saves.carry_over("ringing-book")
 
-live saved_book = storage.slot("ringing-book", Book())
+live saved = storage.slot(
+  "owl",
+  Saved.empty(),
+  from_text: save.read,
+  area: @season_area,
+  on.outside_change: forget_evening(),
+)
+
+live saved_book = storage.slot("ringing-book", Book(), area: @book_area)
 
 pub live book = @saved_book.value
 

@@ -16,17 +16,17 @@ test "a save that can't be read leaves a note, until a new owlet is taken in" {
   expect tab.is_visible("Take her in") and not has_note(tab)
 
   lost = `{"seed":8,"moves":["nonsense"]}`
-  tab.store(:local, "owl", lost)
+  tab.store(:unsent, "owl", lost)
   for _ in 0..2 {
     tab.reload()
-    expect has_note(tab) and tab.stored(:local, "owl") == lost
+    expect has_note(tab) and tab.stored(:unsent, "owl") == lost
   }
 
   tab.click("Take her in")
   expect tab.texts(css(".tonight h2")) == ["Night 1 of 40"] and not has_note(tab)
   tab.reload()
   expect tab.texts(css(".tonight h2")) == ["Night 1 of 40"] and not has_note(tab)
-  expect tab.stored(:local, "owl.unread") == lost
+  expect tab.stored(:unsent, "owl.unread") == lost
 }
 
 // The text as it would be if it were cut short, or had lost a few characters, at any point.
@@ -40,25 +40,25 @@ test "whatever text is saved, the page has either a season or the note, and a lo
   tab = open_season(8, [])
   for text in damaged(`{"seed":8,"moves":["bring_back"]}`) + ["\{}", "null", `{"seed":null}`] {
     // A tab that has a season open would carry on with it.
-    tab.store(:local, "owl", none)
-    tab.store(:local, "owl", text)
+    tab.store(:unsent, "owl", none)
+    tab.store(:unsent, "owl", text)
     expect has_note(tab) != tab.is_visible("Start over")
     if has_note(tab) {
       tab.click("Take her in")
-      expect tab.stored(:local, "owl.unread") == text
-      tab.store(:local, "owl.unread", none)
+      expect tab.stored(:unsent, "owl.unread") == text
+      tab.store(:unsent, "owl.unread", none)
     }
   }
 }
 
 test "a tab whose save goes bad carries on, and one whose save is erased unheard gives the note" {
   tab = open_season(1, nights(1, 4, :openly))
-  tab.store(:local, "owl", "nonsense", is_heard: false)
+  tab.store(:unsent, "owl", "nonsense", is_heard: false)
   pass_night(tab)
   tab.reload()
-  expect readings(tab)[0] == "301 g" and tab.stored(:local, "owl.unread") == "nonsense"
+  expect readings(tab)[0] == "301 g" and tab.stored(:unsent, "owl.unread") == "nonsense"
 
-  tab.store(:local, "owl", none, is_heard: false)
+  tab.store(:unsent, "owl", none, is_heard: false)
   tab.click("Let the night pass")
   expect has_note(tab)
   tab.reload()
@@ -93,12 +93,12 @@ test "twenty nights outlast a reload, and a change of the rules doesn't rewrite 
   expect twenty_weights(tab)[4] == "323"
 
   // Another seed stands for other rules, by which she'd have weighed 324 g on night 5.
-  changed = (tab.stored(:local, "owl") else "").replace(`"seed":8,`, `"seed":9,`)
-  tab.store(:local, "owl", changed)
+  changed = (tab.stored(:unsent, "owl") else "").replace(`"seed":8,`, `"seed":9,`)
+  tab.store(:unsent, "owl", changed)
   tab.reload()
   expect has_note(tab) and tab.count(css("tbody td")) == 0
   tab.click("Take her in")
-  expect tab.stored(:local, "owl.unread") == changed
+  expect tab.stored(:unsent, "owl.unread") == changed
 }
 
 // The page's words, and the lines of its chart.
@@ -131,14 +131,14 @@ test "from its next move on, a season opens as it was last seen or not at all" {
   for (count, presses) in stages {
     load_season(tab, 3, moves[..count])
     for label in presses { tab.click(label) }
-    (seen, text) = (all_that_shows(tab), tab.stored(:local, "owl") else "")
+    (seen, text) = (all_that_shows(tab), tab.stored(:unsent, "owl") else "")
     for (from, to) in rewrites {
-      tab.store(:local, "owl", none)
-      tab.store(:local, "owl", text.replace(from, to))
+      tab.store(:unsent, "owl", none)
+      tab.store(:unsent, "owl", text.replace(from, to))
       expect has_note(tab) or all_that_shows(tab) == seen
     }
 
-    tab.store(:local, "owl", text)
+    tab.store(:unsent, "owl", text)
     tab.reload()
     expect all_that_shows(tab) == seen
   }
@@ -147,13 +147,13 @@ test "from its next move on, a season opens as it was last seen or not at all" {
 test "two tabs that move at the same moment leave a save that opens, with both nights" {
   first = open_season(1, [])
   second = open_tab("/")
-  start = first.stored(:local, "owl")
+  start = first.stored(:unsent, "owl")
   pass_night(second)
-  after_one = second.stored(:local, "owl")
+  after_one = second.stored(:unsent, "owl")
 
   // The first tab moves before it has heard of the second's move.
-  first.store(:local, "owl", start)
-  first.store(:local, "owl", after_one, is_heard: false)
+  first.store(:unsent, "owl", start)
+  first.store(:unsent, "owl", after_one, is_heard: false)
   expect readings(first)[0] == "276 g"
   pass_night(first)
   second.reload()
@@ -194,12 +194,12 @@ test "a season from before there were natures carries on to its ending, with no 
   set_time_limit(120s)
   tab = open_season(1, [])
   tab.set_reduced_motion(true)
-  tab.store(:local, "owl", saves.old_save_on_night_21())
+  tab.store(:unsent, "owl", saves.old_save_on_night_21())
   tab.reload()
   expect tab.texts(css(".tonight h2")) == ["Night 21 of 40"] and not has_note(tab)
   let_her_go(tab)
   tab.reload()
   expect tab.texts(css(".tonight h2")) == ["She has no use for you"]
   expect account(tab) == "Nothing has touched the shelf since 18 November."
-  expect tab.stored(:local, "owl") == saves.old_save_in_spring()
+  expect tab.stored(:unsent, "owl") == saves.old_save_in_spring()
 }

@@ -321,7 +321,7 @@ test "the sentence about the nights outlasts a new plan or a pellet, and goes at
 
 // The page's words, the line of its chart, and the save.
 fn all_that_is_left(tab: BrowserTab) -> List<Text> {
-  [tab.screen(), tab.attribute(css(".weights"), "d") else "", tab.stored(:local, "owl") else ""]
+  [tab.screen(), tab.attribute(css(".weights"), "d") else "", tab.stored(:unsent, "owl") else ""]
 }
 
 test "a press leaves the page and the save that its nights would leave one at a time" {
@@ -342,12 +342,12 @@ test "a press leaves the page and the save that its nights would leave one at a 
 test "a season that an earlier release saved is kept up to the save that that release would make" {
   set_time_limit(120s)
   tab = open_season(1, [])
-  tab.store(:local, "owl", saves.old_save_on_night_21())
+  tab.store(:unsent, "owl", saves.old_save_on_night_21())
   tab.reload()
   for label in ["Open the door", "Open it", "1 mouse", "Stay away"] { tab.click(label) }
   while title(tab) != "Winter" { _ = press(tab) }
   tab.click("Wait for spring")
-  expect tab.stored(:local, "owl") == saves.old_save_in_spring()
+  expect tab.stored(:unsent, "owl") == saves.old_save_in_spring()
 }
 
 test "a tab that hasn't heard of another's nights goes on from them, and names only its own" {
@@ -355,12 +355,12 @@ test "a tab that hasn't heard of another's nights goes on from them, and names o
   first = open_season(4, [])
   second = open_tab("/")
   second.set_frame_rate(4)
-  start = first.stored(:local, "owl")
+  start = first.stored(:unsent, "owl")
   expect press(second) == "Nights 1 to 2 passed."
-  after_two = second.stored(:local, "owl")
+  after_two = second.stored(:unsent, "owl")
 
-  first.store(:local, "owl", start)
-  first.store(:local, "owl", after_two, is_heard: false)
+  first.store(:unsent, "owl", start)
+  first.store(:unsent, "owl", after_two, is_heard: false)
   expect title(first) == "Night 1 of 40"
   expect press(first) == "Nights 3 to 4 passed."
   expect title(second) == "Night 5 of 40" and nights_passed(second) == ""
@@ -368,14 +368,14 @@ test "a tab that hasn't heard of another's nights goes on from them, and names o
 
 test "a tab that hasn't heard of the frost, or that its save was erased, spends no nights" {
   tab = open_season(4, nights(40, 4, :openly))
-  at_frost = tab.stored(:local, "owl")
+  at_frost = tab.stored(:unsent, "owl")
   load_season(tab, 4, nights(38, 4, :openly))
-  tab.store(:local, "owl", at_frost, is_heard: false)
+  tab.store(:unsent, "owl", at_frost, is_heard: false)
   tab.click("Keep this up")
   expect title(tab) == "Winter" and nights_passed(tab) == "" and tab.is_visible("Wait for spring")
 
   load_season(tab, 4, nights(38, 4, :openly))
-  tab.store(:local, "owl", none, is_heard: false)
+  tab.store(:unsent, "owl", none, is_heard: false)
   tab.click("Keep this up")
   expect tab.is_visible("Take her in")
 }

@@ -96,7 +96,7 @@ test "the winter offers no bare shelf, so a lodger's shelf has really been fille
 
 // The mice that were put out on each night from this one to the spring, as the saved season has it.
 fn rations_since(tab: BrowserTab, night: Int) -> List<Ration> {
-  saved = save.read(tab.stored(:local, "owl") else "") else panic("the save doesn't open")
+  saved = save.read(tab.stored(:unsent, "owl") else "") else panic("the save doesn't open")
   Notebook(saved.season()).entries[night - 1..].map(entry => entry.plan.ration)
 }
 

@@ -85,14 +85,14 @@ test "a season that's finished with two tabs open is entered once, and the next 
 
 test "two tabs that each show the visit before hearing of the other's entry make one between them" {
   first = open_season(4, raised() + left_alone(), owlet: owlet_of(:steady))
-  entered = first.stored(:local, "ringing-book")
+  entered = first.stored(:unsent, "ringing-book")
   load_season(first, 4, [], owlet: owlet_of(:steady))
-  first.store(:local, "ringing-book", none)
+  first.store(:unsent, "ringing-book", none)
   expect rows(first).is_empty()
 
-  first.store(:local, "ringing-book", entered, is_heard: false)
+  first.store(:unsent, "ringing-book", entered, is_heard: false)
   load_season(first, 4, raised() + left_alone(), owlet: owlet_of(:steady))
-  expect rows(first) == [first_wild] and first.stored(:local, "ringing-book") == entered
+  expect rows(first) == [first_wild] and first.stored(:unsent, "ringing-book") == entered
 }
 
 test "a season isn't entered while the winter's film runs, and starting over then enters nothing" {
@@ -125,8 +125,8 @@ test "a season from before there was a book is entered once, if it's already at 
 
 test "the book outlasts a season that's lost to a change of the rules" {
   tab = open_season(1, [])
-  tab.store(:local, "owl", saves.old_save_in_spring())
-  tab.store(:local, "owl", saves.old_save_in_spring().replace(`"seed":4,`, `"seed":5,`))
+  tab.store(:unsent, "owl", saves.old_save_in_spring())
+  tab.store(:unsent, "owl", saves.old_save_in_spring().replace(`"seed":4,`, `"seed":5,`))
   tab.reload()
   expect tab.count(css(".lost-season")) == 1 and rows(tab) == [first_wild]
 }
@@ -159,7 +159,7 @@ test "a season that the browser had no room to enter is entered once there's roo
   tab.click("Wait for spring")
   tab.set_storage_full(true)
   tab.click("Skip ahead")
-  expect rows(tab) == [first_wild] and tab.stored(:local, "ringing-book") is none
+  expect rows(tab) == [first_wild] and tab.stored(:unsent, "ringing-book") is none
   expect tab.has_text(css("body"), "Your changes couldn't be saved on this device.")
 
   tab.set_storage_full(false)
@@ -174,7 +174,7 @@ fn natures_taken_in(tab: BrowserTab, count: Size) -> List<Text> {
   for i in 0..count {
     match i {
       0 => {
-        tab.store(:local, "owl", none)
+        tab.store(:unsent, "owl", none)
         tab.click("Take her in")
       }
       1 => {
@@ -185,7 +185,7 @@ fn natures_taken_in(tab: BrowserTab, count: Size) -> List<Text> {
       else => start_over(tab)
     }
 
-    natures.push(json.parse(tab.stored(:local, "owl") else "").at("owlet").at("nature").text())
+    natures.push(json.parse(tab.stored(:unsent, "owl") else "").at("owlet").at("nature").text())
   }
 
   natures
@@ -212,7 +212,7 @@ test "a new owlet is steady until the book has a wild one, and then of a nature 
 
   for (wild, count, expected) in cases {
     // The tab needn't have heard of the latest entry.
-    tab.store(:local, "ringing-book", book_with_wild(wild), is_heard: false)
+    tab.store(:unsent, "ringing-book", book_with_wild(wild), is_heard: false)
     drawn = natures_taken_in(tab, count)
     expect drawn.all(nature => expected.has(nature)) and expected.all(nature => drawn.has(nature))
   }
@@ -222,7 +222,7 @@ fn has_note(tab: BrowserTab) -> Bool { tab.is_visible("Your ringing book couldn'
 
 // Every text that's been kept of a book that couldn't be read.
 fn kept_texts(tab: BrowserTab) -> List<Text> {
-  ["", ".2", ".3"].filter_map(suffix => tab.stored(:local, "ringing-book.unread{suffix}"))
+  ["", ".2", ".3"].filter_map(suffix => tab.stored(:unsent, "ringing-book.unread{suffix}"))
 }
 
 test "a book that goes bad in mid-season is kept, the page says so, and the season carries on" {
@@ -232,7 +232,7 @@ test "a book that goes bad in mid-season is kept, the page says so, and the seas
     load_season(tab, 4, raised() + nights(20, 1, :unseen), owlet: owlet_of(:clingy))
     expect rows(tab) == [first_wild] and not has_note(tab)
 
-    tab.store(:local, "ringing-book", "nonsense", is_heard: is_heard)
+    tab.store(:unsent, "ringing-book", "nonsense", is_heard: is_heard)
     expect has_note(tab) == is_heard
     tab.click("Wait for spring")
     tab.click("Skip ahead")
@@ -245,7 +245,7 @@ test "a book that goes bad in mid-season is kept, the page says so, and the seas
     tab.click("All right")
     tab.reload()
     expect not has_note(tab) and rows(tab).size == 1
-    for key in ["owl", "ringing-book", "ringing-book.unread"] { tab.store(:local, key, none) }
+    for key in ["owl", "ringing-book", "ringing-book.unread"] { tab.store(:unsent, key, none) }
     tab.close()
   }
 }
@@ -263,8 +263,8 @@ test "whatever is wrong with the book as the page opens, there's a note and a ne
     good.replace(`"wild"`, `"lost"`),
     good.replace(`"owlet_id":"slow"`, `"owlet_id":"steady"`),
   ] {
-    tab.store(:local, "ringing-book.unread", none)
-    tab.store(:local, "ringing-book", text, is_heard: false)
+    tab.store(:unsent, "ringing-book.unread", none)
+    tab.store(:unsent, "ringing-book", text, is_heard: false)
     tab.reload()
     expect has_note(tab) and kept_texts(tab) == [text] and rows(tab).is_empty()
     expect tab.texts(css(".tonight h2")) == ["Night 5 of 40"]
@@ -276,7 +276,7 @@ test "two tabs at the spring visit begin one new book, with that season in it on
   first = open_season(4, raised() + left_alone())
   second = open_tab("/")
   second.set_frame_rate(4)
-  first.store(:local, "ringing-book", "nonsense")
+  first.store(:unsent, "ringing-book", "nonsense")
   for tab in [first, second] { expect has_note(tab) and rows(tab) == [first_wild] }
   expect kept_texts(first) == ["nonsense"]
 }
@@ -284,11 +284,11 @@ test "two tabs at the spring visit begin one new book, with that season in it on
 test "with no room to keep a bad book's text, it's left where it is, and the page still says so" {
   set_time_limit(120s)
   tab = open_season(4, raised() + left_alone())
-  tab.store(:local, "ringing-book", "nonsense", is_heard: false)
+  tab.store(:unsent, "ringing-book", "nonsense", is_heard: false)
   tab.set_storage_full(true)
   tab.reload()
   expect has_note(tab) and rows(tab) == [first_wild]
-  expect tab.stored(:local, "ringing-book") == "nonsense"
+  expect tab.stored(:unsent, "ringing-book") == "nonsense"
 
   tab.set_storage_full(false)
   start_over(tab)

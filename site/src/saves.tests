@@ -11,7 +11,7 @@ import ./rules/season { Move }
 // The page takes this as another tab's save, which is much quicker than opening it again. With no
 // owlet, it's a save from before there were natures.
 pub fn load_season(tab: BrowserTab, seed: Int, moves: List<Move>, owlet: Owlet? = none) {
-  tab.store(:local, "owl", json.fill(`{"seed":?,"moves":?,"owlet":?}`, seed, moves, owlet))
+  tab.store(:unsent, "owl", json.fill(`{"seed":?,"moves":?,"owlet":?}`, seed, moves, owlet))
 }
 
 pub fn owlet_of(nature: Nature) -> Owlet { Owlet { id: "an owlet who is {nature.name}", nature } }
@@ -19,8 +19,11 @@ pub fn owlet_of(nature: Nature) -> Owlet { Owlet { id: "an owlet who is {nature.
 pub fn open_season(seed: Int, moves: List<Move>, owlet: Owlet? = none) -> BrowserTab {
   tab = open_blank_tab()
   tab.set_frame_rate(4)
-  load_season(tab, seed, moves, owlet: owlet)
+
+  // A test can reach `:unsent` only once the page is open.
   tab.visit("/")
+  load_season(tab, seed, moves, owlet: owlet)
+  tab.reload()
   tab
 }
 
