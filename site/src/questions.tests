@@ -1,7 +1,10 @@
 // The three questions that the page asks, while another tab plays.
+import json
 import test_tabs { BrowserTab, css, open_tab, wait }
 
-import ./saves { nights, open_season, owlet_of }
+import ./rules/save { Owlet, Saved }
+import ./rules/season { Move }
+import ./saves { nights, open_season, owlet_of, pass_night, raised }
 
 with test_tabs
 
@@ -33,4 +36,96 @@ test "a question about a finished season closes when another tab takes in an owl
   expect title(first) == "Night 17 of 40" and title(second) == "Night 17 of 40"
   first.click("Ringing book")
   expect first.texts(css(".book tbody td")) == ["1", "Steady", "Never", "She's staying"]
+}
+
+table Question | button: Str              | yes: Str {
+  start_over   | "Start over"             | "Yes, start over"
+  door         | "Open the door"          | "Open it"
+  leaving      | "Leave her until spring" | "Leave her be"
+}
+
+// Seed 4's moves, up to an evening on which it can be asked, and again on the next.
+fn moves_before(question: Question) -> List<Move> {
+  if question == :leaving { raised() + nights(17, 1, :unseen) } else { raised()[..20] }
+}
+
+test "each question closes when another tab spends a night, which is the only move made" {
+  set_time_limit(120s)
+  for question in Question.all {
+    first = open_season(4, moves_before(question))
+    second = open_tab("/")
+    second.set_frame_rate(4)
+    first.click(question.button)
+    pass_night(second)
+    expect not is_asking(first)
+    expect title(first) == if question == :leaving { "Night 39 of 40" } else { "Night 22 of 40" }
+
+    // It can be asked again, about the new evening.
+    first.click(question.button)
+    expect is_asking(first)
+    for tab in [first, second] { tab.close() }
+  }
+}
+
+// What another tab may do while a question is open. A twin is a new owlet with the same seed, who
+// has been played in the same way.
+type Meanwhile =
+  | nothing
+  | opens_pellet
+  | spends_night
+  | says_yes
+  | starts_over
+  | raises_twin
+  | erases
+
+fn save_of(owlet: Owlet, moves: [Move]) -> Saved {
+  var saved = Saved(4, owlet)
+  for move in moves { saved.add_move(move) }
+  saved
+}
+
+fn text_after(meanwhile: Meanwhile, question: Question) -> Text? {
+  (owlet, next) = (owlet_of(:steady), Owlet { id: "the next", nature: :steady })
+  moves = moves_before(question)
+  var saved = save_of(owlet, moves)
+  match meanwhile {
+    :nothing => {}
+    :opens_pellet => saved.opened_pellets.push(20)
+    :spends_night => saved.add_move(nights(1, 1, :unseen)[0])
+    :says_yes => saved.add_move(if question == :leaving { :step_away(1) } else { :open_door })
+    :starts_over => saved = save_of(next, [])
+    :raises_twin => saved = save_of(next, moves)
+    :erases => return none
+  }
+
+  json.encode(saved)
+}
+
+test "a yes acts just when it's still the same owl and evening, whether or not the tab has heard" {
+  set_time_limit(120s)
+  tab = open_other_tab()
+  for question in Question.all {
+    for meanwhile in Meanwhile.all {
+      for is_heard in [true, false] {
+        tab.store(:unsent, "owl", text_after(:nothing, question))
+        tab.click(question.button)
+        text = text_after(meanwhile, question)
+        tab.store(:unsent, "owl", text, is_heard: is_heard)
+
+        still_applies = meanwhile is :nothing | :opens_pellet
+        expect is_asking(tab) == (still_applies or not is_heard)
+        if is_asking(tab) { tab.click(question.yes) }
+        expect not is_asking(tab) and (tab.stored(:unsent, "owl") != text) == still_applies
+        if meanwhile == :starts_over { expect title(tab) == "Night 1 of 40" }
+      }
+    }
+  }
+}
+
+test "the welcome page doesn't take in an owlet over one that it hasn't heard of" {
+  tab = open_other_tab()
+  text = text_after(:nothing, :door)
+  tab.store(:unsent, "owl", text, is_heard: false)
+  tab.click("Take her in")
+  expect tab.stored(:unsent, "owl") == text and title(tab) == "Night 21 of 40"
 }
