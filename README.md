@@ -124,8 +124,14 @@ outlast a change of the rules.
   "owl.unread", or "owl.unread.2" and so on. A first visit has no note. A tab that already has a season
   open carries on with it. If the browser has no room to save, the page says so and the game goes on, but
   a reload then goes back to the last move that was saved.
-- Known bug: if "Start over?" is left open while another tab takes in a new owlet, saying yes erases her
-  season, though the question was about the last one. REVIEWS.md has the steps.
+
+**An answer to a question acts only on the owl and the evening that it asked about.** The questions are
+"Start over?", "Open the door?" and "Leave her until spring?".
+- Proved: the page asks no yes-or-no question but through `game.ask`, which has the check.
+- Only tested: a question closes, and does nothing, when another tab makes a move or takes in an owlet. A yes
+  that's given before this tab has heard of that does nothing either, and nor does "Take her in". Opening a
+  pellet isn't a move, and leaves the question open.
+- A browser has no lock on its storage, so a yes can't know of a move made in the last few milliseconds.
 
 **A move or a row of the book that's two seconds old outlasts a killed browser.** Both are saved in Stet's
 `:unsent` area, which is copied to IndexedDB. The keys named here are in that area.

@@ -9,6 +9,9 @@ import ./ringing_book { LostBookNote, RingingBook }
 import ./spring { SpringVisit }
 import ./stage { Stage }
 
+// A question that went around `game.ask` could be answered for another owl or another evening.
+claim never uses dialog.confirm except [game.ask]
+
 view Page() {
   var is_book_open = false
 
@@ -45,23 +48,14 @@ view Page() {
   </main>
 }
 
-action start_over() {
-  skip if running
-
+fn start_over() {
   detail = if game.now.is_spring() {
     "Her notebook will be put away, but she stays in the ringing book."
   } else {
     "This owl's season will be forgotten."
   }
 
-  if await dialog.confirm(
-    "Start over?",
-    detail: detail,
-    accept: "Yes, start over",
-    is_destructive: true,
-  ) {
-    game.begin()
-  }
+  game.ask("Start over?", detail, "Yes, start over", :start_over)
 }
 
 view Welcome() {
@@ -81,6 +75,6 @@ view Welcome() {
   </p>
   <p>"The best thing that you can hope to find is a feeding shelf that nobody has touched."</p>
   <div class="moves">
-    <button class="primary" on.click={game.begin()}>"Take her in"</button>
+    <button class="primary" on.click={game.take_in_first_owlet()}>"Take her in"</button>
   </div>
 }

@@ -1,6 +1,7 @@
 // The game in progress, which is kept in the browser.
 import page
 import storage
+import widgets/dialog
 
 import ./film { Film }
 import ./older_saves
@@ -100,11 +101,54 @@ pub fn mark_opened(pellet: FoundPellet) {
   if not has_opened(pellet) { @saved.change(it => it.opened_pellets.push(pellet.night)) }
 }
 
-pub fn begin() {
+// What a yes to a question does.
+pub type Deed = start_over | make(Move)
+
+live occasion = @saved.value.occasion()
+
+// Every question goes through here, so that its answer acts only on the owl and the evening that it
+// asked about.
+pub action ask(title: Str, detail: Str, accept: Str, deed: Deed) {
+  skip if running
+
+  asked_about = copy @occasion
+  is_yes = await dialog.confirm(
+    title,
+    detail: detail,
+    accept: accept,
+    decline: if deed == :start_over { none } else { "Not yet" },
+    is_destructive: deed == :start_over,
+  )
+
+  // Another tab may have played, though this one hasn't yet heard.
+  @saved.read_again()
+  if not is_yes or @occasion != asked_about { return }
+  match deed {
+    :start_over => begin()
+    :make(move) => play(move)
+  }
+}
+
+task withdraw_question {
+  restart on @occasion
+
+  ask.stop()
+}
+
+// The welcome page may not yet have heard that another tab has taken one in.
+pub fn take_in_first_owlet() {
+  @saved.read_again()
+  if not @has_begun { begin() }
+}
+
+fn begin() {
   read_book()
   natures = @book.natures_to_draw()
   owlet = Owlet { id: page.uuid(), nature: natures[Random.below(natures.size)] }
-  @saved.set(Saved(Random.below(1_000_000), owlet))
+  fresh = Saved(Random.below(1_000_000), owlet)
+
+  // A tab whose last save failed hears nothing from the others, and `set` would erase their season.
+  @saved.change(it => it = copy fresh)
   forget_evening()
 
   // The last season's record may not have fitted in the browser until its moves were dropped.

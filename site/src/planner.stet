@@ -1,6 +1,5 @@
 // The controls for an evening.
 import icons { Icon }
-import widgets/dialog
 
 import ./game
 import ./rules/calendar { Weather }
@@ -146,29 +145,16 @@ view MainButton(label: Str, move: Move) {
   </button>
 }
 
-action open_door() {
-  skip if running
-
+fn open_door() {
   detail = "It stays open. From then on, you'll have only the shelf and her pellets to go by."
-  if await dialog.confirm("Open the door?", detail: detail, accept: "Open it", decline: "Not yet") {
-    game.play(:open_door)
-  }
+  game.ask("Open the door?", detail, "Open it", :make(:open_door))
 }
 
-action leave_early() {
-  skip if running
-
+fn leave_early() {
   ration = for_neighbor(game.tonight.ration)
   detail = "A neighbor will put {ration.with_noun("mouse", "mice")} on the shelf each night, and "
     + "call you if the scale ever shows her too light."
-  if await dialog.confirm(
-    "Leave her until spring?",
-    detail: detail,
-    accept: "Leave her be",
-    decline: "Not yet",
-  ) {
-    game.play(:step_away(ration))
-  }
+  game.ask("Leave her until spring?", detail, "Leave her be", :make(:step_away(ration)))
 }
 
 view RationPicker() {

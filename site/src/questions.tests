@@ -129,3 +129,15 @@ test "the welcome page doesn't take in an owlet over one that it hasn't heard of
   tab.click("Take her in")
   expect tab.stored(:unsent, "owl") == text and title(tab) == "Night 21 of 40"
 }
+
+test "starting over in a tab that had no room to save doesn't erase what another has saved since" {
+  tab = open_season(4, [])
+  tab.set_storage_full(true)
+  pass_night(tab)
+  tab.set_storage_full(false)
+  tab.click("Start over")
+  text = text_after(:raises_twin, :door)
+  tab.store(:unsent, "owl", text)
+  if is_asking(tab) { tab.click("Yes, start over") }
+  expect tab.stored(:unsent, "owl") == text
+}

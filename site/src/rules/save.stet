@@ -42,6 +42,11 @@ fn Saved.nature(self) -> Nature { @owlet?.nature else :steady }
 // What the book knows this season by. Only one season can be left from before there were ids.
 pub fn Saved.owlet_id(self) -> Text { @owlet?.id else "seed {@seed else 0}" }
 
+// One owl on one evening. Any move or new owlet makes another, and opening a pellet doesn't.
+pub type Occasion { seed: Int?, owlet: Owlet?, moves: List<Move> }
+
+pub fn Saved.occasion(self) -> Occasion { Occasion { seed: @seed, owlet: @owlet, moves: @moves } }
+
 pub fn Saved.season(self) -> Season {
   claim result.owl.nature == if @owlet is some(owlet) { owlet.nature } else { :steady }
 
