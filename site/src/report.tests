@@ -3,7 +3,7 @@ import test_tabs { css }
 import ./rules/plan { Plan }
 import ./rules/season { Move }
 import ./rules/volunteers { play_out, real_owl }
-import ./saves { nights, open_season, pass_night, readings }
+import ./saves { load_season, nights, open_season, pass_night, raised, readings }
 
 with test_tabs
 
@@ -30,4 +30,18 @@ test "while she stays away, her manner and her weight are those of her last visi
 
   tab = open_season(3, moves)
   expect readings(tab) == ["348 g", "Keeps her distance", "2 nights in a row"]
+}
+
+test "the warden says that she's done with us only if she can't be fond of you" {
+  set_time_limit(120s)
+  tab = open_season(4, [])
+  for (seed, moves, manner, words) in [
+    (5, nights(19, 1, :screened), "Calls out for you", "may still be fond of you"),
+    (6, nights(10, 1, :unseen) + nights(8, 1, :openly), "Watches you", "may still be fond of you"),
+    (4, nights(17, 1, :unseen), "Keeps her distance", "I think that she's done with us."),
+  ] {
+    load_season(tab, seed, raised() + moves)
+    expect readings(tab)[1] == manner and tab.has_text(css(".advice"), words)
+    expect tab.is_visible("Leave her until spring")
+  }
 }
