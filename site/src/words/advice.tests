@@ -1,7 +1,8 @@
 import ../rules/nature { Nature }
-import ../rules/plan { Plan, Ration }
+import ../rules/plan { Approach, Plan, Ration }
 import ../rules/season { Move, Season }
 import ../rules/volunteers
+import ../saves { raised }
 
 // The smallest change to last night's plan that follows the advice.
 fn heeding(advice: Advice, plan: Plan) -> Plan {
@@ -87,5 +88,22 @@ test "the warden has something to say on any autumn evening" (
     season.play(move)
     known = Notebook(season)
     expect (advice_for(known) is none) == (known.is_winter() or known.warning is not none)
+  }
+}
+
+// The player goes their own way once she's free, keeping up each habit for a week.
+test "an owl who is left on the warden's word that she's done with us never ends tame" (
+  seed: u16,
+  nature: Nature,
+  habits: [Approach; 3],
+) {
+  var played = season.replay(seed, raised(), nature: nature)
+  for night in 0..20 {
+    played.play(:spend_night(Plan { ration: 1, approach: habits[night / 7] }))
+    if advice_for(Notebook(played)) != :let_go { continue }
+    var left = copy played
+    left.play(:step_away(2))
+    expect volunteers.real_owl(played).memory.fondness < 40
+    expect Notebook(left).spring_visit?.ending != some(:tame)
   }
 }
