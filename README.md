@@ -97,6 +97,11 @@ A healthy owl weighs 260 g or more. Under that she's too light, and under 225 g 
   and whether she waits for people.
 - Only tested: the words and figures of the spring visit.
 
+**Morag says "I think that she's done with us" only of an owl who isn't fond of you.** "Toward you" has to
+read "Keeps her distance" or "Watches you", with no night in plain sight since she was last seen. Otherwise
+Morag says in its place, unasked, that the owl may still be fond of you, and to keep away.
+- Only tested: those words, and that an owl who is left on her word never ends tame.
+
 **On every night that you've left her to the neighbor, there's a mouse on the shelf.** The game is about
 her turning down food that is there. The neighbor leaves 1 to 4 mice, and only an autumn night that you
 spend yourself may have none.

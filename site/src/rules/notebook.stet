@@ -114,6 +114,12 @@ pub fn Notebook.would_winter_indoors(self) -> Bool {
 // How she was toward people when she was last seen.
 pub fn Notebook.manner(self) -> Manner { last_sighting(@entries)?.1.manner else :wary }
 
+// The reading of her manner is as old as her last visit, and she may have seen you about since.
+pub fn Notebook.may_be_fond(self) -> Bool {
+  (night, seen) = last_sighting(@entries) else return true
+  seen.manner is :expectant | :devoted or @entries[night..].any(entry => entry.plan.approach == :openly)
+}
+
 // How she behaves toward people.
 pub type Manner = wary | watchful | expectant | devoted
 

@@ -35,12 +35,13 @@ pub table Advice | words: Str {
   good_sign      | "Nothing taken. It feels like being jilted, I know. It's the best news there is."
   one_will_do    | "Nothing taken! One mouse will do from now on. Any more would only tempt her back."
   let_go         | "All these nights, and not so much as a look. I think that she's done with us."
+  still_fond     | "She's leaving the shelf alone, but she may still be fond of you. Keep away."
 }
 
 // The warden speaks up at the turning points, and leaves the pace to you unless you ask.
 pub fn Advice.is_unasked(self) -> Bool {
   self is :hand_feed | :step_back | :try_lure | :running_late | :first_flight | :good_sign
-    | :one_will_do | :let_go
+    | :one_will_do | :let_go | :still_fond
 }
 
 // Whether she has something to say this morning that she didn't say at dusk, other than to cheer
@@ -54,7 +55,7 @@ pub fn has_changed(dusk: Notebook, morning: Notebook) -> Bool {
 pub fn advice_for(known: Notebook) -> Advice? {
   if known.is_winter() or known.warning is not none { return none }
   last = known.entries.last() else return :hand_feed
-  if known.is_free { when_free(last, known.untouched_streak) } else { in_aviary(last, known) }
+  if known.is_free { when_free(last, known) } else { in_aviary(last, known) }
 }
 
 fn in_aviary(last: Entry, known: Notebook) -> Advice {
@@ -104,10 +105,14 @@ fn took_to_you_at_once(entries: [Entry]) -> Bool {
   )
 }
 
-fn when_free(last: Entry, untouched_streak: Int) -> Advice {
+fn when_free(last: Entry, known: Notebook) -> Advice {
+  untouched_streak = known.untouched_streak
   if last.home != :fields { return :first_flight }
   if untouched_streak > 0 and last.plan.ration > 1 { return :one_will_do }
-  if untouched_streak >= season.nights_to_be_sure { return :let_go }
+  if untouched_streak >= season.nights_to_be_sure {
+    return if known.may_be_fond() { :still_fond } else { :let_go }
+  }
+
   if untouched_streak > 0 { return :good_sign }
   if last.plan.ration == 0 { return :keep_a_mouse }
 

@@ -2,7 +2,7 @@ import ../rules/nature { Nature }
 import ../rules/plan { Approach, Plan, Ration }
 import ../rules/season { Move, Season }
 import ../rules/volunteers
-import ../saves { raised }
+import ../saves { nights, raised }
 
 // The smallest change to last night's plan that follows the advice.
 fn heeding(advice: Advice, plan: Plan) -> Plan {
@@ -15,7 +15,7 @@ fn heeding(advice: Advice, plan: Plan) -> Plan {
     :try_crickets => Plan { ..plan, drill: :crickets }
     :try_live_mice => Plan { ..fewer, drill: :live_mouse }
     :too_full | :cut_back => fewer
-    :let_her_forget => Plan { ..plan, approach: :unseen }
+    :let_her_forget | :still_fond => Plan { ..plan, approach: :unseen }
     :first_flight => Plan { ration: 2, approach: :unseen }
     :keep_a_mouse | :one_will_do => Plan { ..plan, ration: 1 }
     else => plan
@@ -105,5 +105,14 @@ test "an owl who is left on the warden's word that she's done with us never ends
     left.play(:step_away(2))
     expect volunteers.real_owl(played).memory.fondness < 40
     expect Notebook(left).spring_visit?.ending != some(:tame)
+  }
+}
+
+test "a night in plain sight counts against you only if she hasn't been seen since" {
+  // She's last seen on night 32.
+  for (open_night, tip) in [(32, Advice.let_go), (33, Advice.still_fond), (37, Advice.still_fond)] {
+    moves = raised() + nights(open_night - 21, 1, :unseen) + nights(1, 1, :openly)
+    known = Notebook(season.replay(4, moves + nights(37 - open_night, 1, :unseen)))
+    expect known.untouched_streak == 5 and advice_for(known) == tip and tip.is_unasked()
   }
 }
