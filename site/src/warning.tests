@@ -181,3 +181,19 @@ test "however a light morning arrives, and on any screen, its whole warning is i
     }
   }
 }
+
+fn mice_hint(tab: BrowserTab) -> Text { tab.texts(css(".picker:first-of-type small")).join("") }
+
+test "a player who stays away from a new owlet is told that she won't eat, and what to do" {
+  tab = open_season(4, [])
+  tab.click("Stay away")
+  expect mice_hint(tab) == "She won't dare take them all. She'll eat more if she sees you."
+  pass_night(tab)
+  expect tab.has_text(css(".low-weight"), "She's down to 253 g")
+  expect tab.has_text(css(".low-weight"), "Feed her in plain sight")
+
+  tab.click("In plain sight")
+  expect mice_hint(tab) == "She'll put on weight, but a full owl won't hunt."
+  pass_night(tab)
+  expect readings(tab)[0] == "268 g" and tab.count(css(".low-weight")) == 0
+}
