@@ -67,6 +67,11 @@ A healthy owl weighs 260 g or more. Under that she's too light, and under 225 g 
   hand-feeding can bring her to. That it brings the warning into view on each such morning, even after
   a reload, and writes "Too light" in the marked rows.
 
+**The page says when she won't dare to eat.** At first she takes a full meal only if she sees you.
+- Only tested: just when she wouldn't dare take all the mice that are picked, with you where you've picked,
+  their hint says so instead, and that she'll eat more if she sees you.
+- Only tested: before night 7, a warning that offers feeding says to feed her in plain sight.
+
 **The fields are harder than the shelf, but improve with effort.**
 - Proved: each strike in a field is rolled at her chance for that field, weather and season, which is
   never over 65%.

@@ -10,12 +10,14 @@ import ./warning { Warning }
 const rations: [Ration; 5] = [0, 1, 2, 3, 4]
 const drills: [Drill?; 4] = [none, :lure, :crickets, :live_mouse]
 
-table ration_hint(ration: Ration, is_free: Bool) -> Str {
-  0 | false => "She'll have only what she catches."
-  0 | true  => "A bare shelf can't show that she doesn't need it."
-  1 | _     => "A safety net. She has to catch the rest."
-  2 | _     => "Not enough on its own."
-  3 | _     => "Enough to hold her weight, with an edge of hunger."
+table ration_hint(ration: Ration, is_free: Bool, would_dare: Bool) -> Str {
+  1 | _ | false => "She won't dare take it. She'll eat more if she sees you."
+  _ | _ | false => "She won't dare take them all. She'll eat more if she sees you."
+  0 | false | _ => "She'll have only what she catches."
+  0 | true | _ => "A bare shelf can't show that she doesn't need it."
+  1 | _ | _    => "A safety net. She has to catch the rest."
+  2 | _  | _   => "Not enough on its own."
+  3 | _  | _   => "Enough to hold her weight, with an edge of hunger."
   else      => "She'll put on weight, but a full owl won't hunt."
 }
 
@@ -158,7 +160,9 @@ fn leave_early() {
 }
 
 view RationPicker() {
-  <Picker legend="Mice on the shelf" hint={ration_hint(game.tonight.ration, game.now.is_free)}>
+  live hint = ration_hint(game.tonight.ration, game.now.is_free, game.now.would_dare(game.tonight))
+
+  <Picker legend="Mice on the shelf" hint={@hint}>
     for ration in rations {
       if ration == 0 and game.now.is_winter() { continue }
       <button

@@ -4,6 +4,7 @@ import icons { Icon }
 
 import ./game
 import ./rules/night { low_weight }
+import ./rules/plan { Plan }
 
 // After a reload, the browser would put back the old scroll position, and so scroll a warning away.
 task take_over_scrolling { window.history.scroll_restoration = :manual }
@@ -17,8 +18,13 @@ pub view Warning() {
       if game.now.is_critical {
         "She's too weak for another night like that. She has to come indoors now."
       } else {
-        "Under {low_weight} g is too light. Feed her well tonight, or nurse her indoors, which "
-        "is safe but makes her fonder of you."
+        "Under {low_weight} g is too light. "
+        if game.now.would_dare(Plan { ration: 4, approach: :screened }) {
+          "Feed her well tonight, "
+        } else {
+          "Feed her in plain sight tonight, so that she dares to eat well, "
+        }
+        "or nurse her indoors, which is safe but makes her fonder of you."
       }
       if game.now.would_winter_indoors() { " She would stay in until spring." }
     </p>

@@ -7,6 +7,7 @@ import ./calendar { Weather }
 import ./ending { Visit }
 import ./mind { Score }
 import ./night { Home, Night, low_weight }
+import ./owl { mice_dared }
 import ./plan { Drill, Plan, Ration }
 import ./prey { Prey }
 import ./season { Season, nights_of_care }
@@ -109,6 +110,12 @@ pub fn Notebook.is_spring(self) -> Bool { @spring_visit is not none }
 // Whether bringing her back this morning would keep her in until spring.
 pub fn Notebook.would_winter_indoors(self) -> Bool {
   @warning is some(weight) and calendar.is_winter(@tonight() + nights_of_care(weight))
+}
+
+// Whether she'd dare take all of that plan's mice tonight. Any owlet's nerve grows by the night, so
+// this gives nothing away.
+pub fn Notebook.would_dare(self, plan: Plan) -> Bool {
+  plan.ration <= mice_dared(@entries.size, plan.approach)
 }
 
 // How she was toward people when she was last seen.

@@ -207,13 +207,13 @@ fn worth_of(trip: Trip, grams_eaten: Int, is_full: Bool) -> Int {
 fn Owl.visit_shelf(edit self, evening: Evening) -> Trip {
   // A mouse on the shelf is certain. She leaves one only if she's full, or doesn't dare.
   claim @body.weight >= 350
-    or result.catches == min(evening.plan.ration, (old self).mice_dared(evening.plan.approach))
+    or result.catches == min(evening.plan.ration, mice_dared(old @nerve, evening.plan.approach))
   claim @body.weight >= old @body.weight
   claim @body.weight == old @body.weight + choice.grams_from(result)
   claim @body.diet() == (old @body).diet() + dated(evening.night, result.prey)
   claim result.ate_its_catches(evening.plan)
 
-  most = min(evening.plan.ration, @mice_dared(evening.plan.approach))
+  most = min(evening.plan.ration, mice_dared(@nerve, evening.plan.approach))
   var trip = Trip { place: :shelf, tries: evening.plan.ration, catches: 0 }
   while trip.catches < most and @body.hunger() > 0 {
     // Her meals keep step with the trip's list.
@@ -238,11 +238,11 @@ fn Owl.eat(edit self, prey: Prey, night: Int, edit trip: Trip) {
 }
 
 // At first she'll only eat a full meal from your hand.
-fn Owl.mice_dared(self, approach: Approach) -> Int {
+internal fn mice_dared(nerve: Size, approach: Approach) -> Int {
   match approach {
     :openly => 4
-    :screened => 1 + @nerve / 2
-    :unseen => @nerve / 3
+    :screened => 1 + nerve / 2
+    :unseen => nerve / 3
   }
 }
 
