@@ -21,7 +21,7 @@ game's owl, and no guide to caring for a real one.
 
 ## Its rules
 
-The proofs are about site/src/rules/, and hold for any seed, nature and moves. Every move is proved to
+The proofs are about site/src/rules/ and Morag's advice, and hold for any seed, nature and moves. Every move is proved to
 end, but not to be free of panics, and a proof says nothing about a call that panics. Overflow is
 checked as the game runs.
 
@@ -68,6 +68,8 @@ A healthy owl weighs 260 g or more. Under that she's too light, and under 225 g 
   a reload, and writes "Too light" in the marked rows.
 
 **The page says when she won't dare to eat.** At first she takes a full meal only if she sees you.
+- Proved: the notebook says rightly whether she'd dare take all of any plan's mice tonight. If she's still
+  hungry, she leaves a mouse on the shelf only because she doesn't dare.
 - Only tested: just when she wouldn't dare take all the mice that are picked, with you where you've picked,
   their hint says so instead, and that she'll eat more if she sees you.
 - Only tested: before night 7, a warning that offers feeding says to feed her in plain sight.
@@ -105,7 +107,10 @@ A healthy owl weighs 260 g or more. Under that she's too light, and under 225 g 
 **Morag says "I think that she's done with us" only of an owl who isn't fond of you.** "Toward you" has to
 read "Keeps her distance" or "Watches you", with no night in plain sight since she was last seen. Otherwise
 Morag says in its place, unasked, that the owl may still be fond of you, and to keep away.
-- Only tested: those words, and that an owl who is left on her word never ends tame.
+- Proved: whenever she says it, the real owl isn't fond enough to wait for people, however long ago she was
+  last seen.
+- Only tested: that she does say it when she may, her words otherwise, and that an owl who is left on her
+  word never ends tame.
 
 **On every night that you've left her to the neighbor, there's a mouse on the shelf.** The game is about
 her turning down food that is there. The neighbor leaves 1 to 4 mice, and only an autumn night that you
@@ -137,7 +142,7 @@ outlast a change of the rules.
 
 **An answer to a question acts only on the owl and the evening that it asked about.** The questions are
 "Start over?", "Open the door?" and "Leave her until spring?".
-- Proved: the page asks no yes-or-no question but through `game.ask`, which has the check.
+- Checked by the compiler: the page asks no yes-or-no question but through `game.ask`, which has the check.
 - Only tested: a question closes, and does nothing, when another tab makes a move or takes in an owlet. A yes
   that's given before this tab has heard of that does nothing either, and nor does "Take her in". Opening a
   pellet isn't a move, and leaves the question open.

@@ -11,14 +11,14 @@ const rations: [Ration; 5] = [0, 1, 2, 3, 4]
 const drills: [Drill?; 4] = [none, :lure, :crickets, :live_mouse]
 
 table ration_hint(ration: Ration, is_free: Bool, would_dare: Bool) -> Str {
-  1 | _ | false => "She won't dare take it. She'll eat more if she sees you."
-  _ | _ | false => "She won't dare take them all. She'll eat more if she sees you."
-  0 | false | _ => "She'll have only what she catches."
-  0 | true | _ => "A bare shelf can't show that she doesn't need it."
-  1 | _ | _    => "A safety net. She has to catch the rest."
-  2 | _  | _   => "Not enough on its own."
-  3 | _  | _   => "Enough to hold her weight, with an edge of hunger."
-  else      => "She'll put on weight, but a full owl won't hunt."
+  1 | _     | false => "She won't dare take it. She'll eat more if she sees you."
+  _ | _     | false => "She won't dare take them all. She'll eat more if she sees you."
+  0 | false | _     => "She'll have only what she catches."
+  0 | true  | _     => "A bare shelf can't show that she doesn't need it."
+  1 | _     | _     => "A safety net. She has to catch the rest."
+  2 | _     | _     => "Not enough on its own."
+  3 | _     | _     => "Enough to hold her weight, with an edge of hunger."
+  else              => "She'll put on weight, but a full owl won't hunt."
 }
 
 table approach_label(approach: Approach) -> Str {

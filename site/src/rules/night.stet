@@ -35,6 +35,10 @@ pub fn Night.is_shelf_untouched(self) -> Bool {
   @home == :fields and @plan.ration > 0 and @trip_to_shelf() is none
 }
 
+pub spec fn Night.kept_apart(self) -> Bool {
+  @plan.approach != :openly and every trip in @trips { trip.place != :shelf }
+}
+
 // Each meal was a catch, and unless she was being nursed, the shelf held just what was put there.
 pub spec fn Night.ate_its_catches(self) -> Bool {
   every trip in @trips {

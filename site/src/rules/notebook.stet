@@ -66,6 +66,13 @@ pub fn Notebook.new(season: Season) -> Notebook {
   // The spring visit never comes early, and never takes the place of a warning.
   claim (result.spring_visit is not none) == (season.nights.size >= 182 and weight >= 260)
 
+  // It says rightly what she would dare to eat, and never passes a fond owl off as one who isn't.
+  claim every plan: Plan {
+    result.would_dare(plan) == (plan.ration <= mice_dared(season.owl.nerve, plan.approach))
+  }
+
+  claim if season.owl.memory.fondness >= 40 { result.may_be_fond() }
+
   // What's proved of these elsewhere holds for the page's copies too.
   claim result.entries == season.nights.map(observe)
   claim result.untouched_streak == season.untouched_streak()
@@ -124,7 +131,8 @@ pub fn Notebook.manner(self) -> Manner { last_sighting(@entries)?.1.manner else 
 // The reading of her manner is as old as her last visit, and she may have seen you about since.
 pub fn Notebook.may_be_fond(self) -> Bool {
   (night, seen) = last_sighting(@entries) else return true
-  seen.manner is :expectant | :devoted or @entries[night..].any(entry => entry.plan.approach == :openly)
+  seen.manner is :expectant | :devoted
+    or @entries[night..].any(entry => entry.plan.approach == :openly)
 }
 
 // How she behaves toward people.

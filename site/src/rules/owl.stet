@@ -76,6 +76,7 @@ pub fn Owl.spend_night(edit self, evening: Evening, edit rng: Rng) -> List<Trip>
 
   claim if evening.night > 40 and evening.is_free { @craft.skill == old @craft.skill }
   claim if evening.night > 40 { @memory.fondness == old @memory.fondness }
+  claim @nerve == old @nerve + if evening.night <= 40 { 1 } else { 0 }
 
   // Her new meals are just what her trips caught or took, and the shelf held what was put there.
   claim @body.diet() == (old @body).diet() + dated(evening.night, prey_from(result))
@@ -131,7 +132,7 @@ spec fn fondness_due(
 pub fn Owl.spend_night_in_care(edit self, night: Int) -> Trip {
   claim @memory.fondness
     == min(old @memory.fondness + (if @nature == :clingy { 12 } else { 6 }), 100)
-  claim @body.weight == old @body.weight - old @body.weight / 12 + 45
+  claim @body.weight == old @body.weight - old @body.weight / 12 + 45 and @nerve == old @nerve + 1
   claim choice.grams_from(result) == 45 and @body.pellets == old @body.pellets
   claim @body.diet() == (old @body).diet() + dated(night, result.prey)
   claim result.place == :shelf and every plan: Plan { result.ate_its_catches(plan) }

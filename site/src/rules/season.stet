@@ -63,6 +63,14 @@ pub type Season {
       night.follows_from(@nights[i - 1].weight, @nights[i - 1].memory)
     }
   }
+  // She gets no fonder while she stays away from the shelf and you stay out of plain sight.
+  claim every i, night in @nights {
+    if every j in i + 1..@nights.size { @nights[j].kept_apart() } {
+      @owl.memory.fondness <= night.memory.fondness
+    }
+  }
+  // Her nerve grows by the night, at least until the frost.
+  claim min(@nights.size, 40) <= @owl.nerve <= @nights.size
   // She keeps her nature for the whole season.
   claim every method { @owl.nature == old @owl.nature }
   // No move makes her a worse hunter.
@@ -299,6 +307,9 @@ fn Season.nurse(edit self) {
     invariant @nights.size + nights_of_care(@owl.body.weight)
       == old @nights.size + nights_of_care(old @owl.body.weight)
     invariant are_dated_in_order(@owl.body.pellets, @nights.size)
+    invariant @owl.body.diet()
+      == @nights.flat_map(night => dated(night.number, prey_from(night.trips)))
+    invariant min(@nights.size, 40) <= @owl.nerve <= @nights.size
     decreases recovered_weight - @owl.body.weight
 
     number = @tonight()

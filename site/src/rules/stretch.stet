@@ -50,8 +50,7 @@ internal fn length_of(season: Season, plan: Plan) -> Size {
 
     // A warning mustn't go by unseen, even if she was already too light the day before.
     morning = Notebook(ahead)
-    prove stops_after(season, plan, count)
-      == (morning.warning is not none or brings_news(dusk, morning))
+    proof stops_for_news(season, plan, count)
     if morning.warning is not none or brings_news(dusk, morning) { break }
   }
 
@@ -90,6 +89,8 @@ spec fn stops_after(season: Season, plan: Plan, count: Int) -> Bool {
 }
 
 spec fn advice_after(season: Season, plan: Plan, count: Int) -> Advice? {
+  opaque
+
   advice.advice_for(Notebook(after(season, plan, count)))
 }
 
@@ -100,4 +101,12 @@ spec fn is_nothing_new(season: Season, plan: Plan, count: Int) -> Bool {
 
 spec fn is_instruction(tip: Advice?) -> Bool {
   tip is not none | some(:carry_on | :be_patient | :good_sign)
+}
+
+proof fn stops_for_news(season: Season, plan: Plan, count: Int) {
+  spec dusk = Notebook(after(season, plan, count - 1))
+  spec morning = Notebook(after(season, plan, count))
+  claim if brings_news(dusk, morning) returns is_news {
+    stops_after(season, plan, count) == (morning.warning is not none or is_news)
+  }
 }

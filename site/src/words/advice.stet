@@ -53,6 +53,8 @@ pub fn has_changed(dusk: Notebook, morning: Notebook) -> Bool {
 
 // There's none in winter, or beside a warning, which says enough.
 pub fn advice_for(known: Notebook) -> Advice? {
+  claim if result == :let_go { not known.may_be_fond() }
+
   if known.is_winter() or known.warning is not none { return none }
   last = known.entries.last() else return :hand_feed
   if known.is_free { when_free(last, known) } else { in_aviary(last, known) }
