@@ -96,9 +96,12 @@ pub fn Owl.spend_night(edit self, evening: Evening, edit rng: Rng) -> List<Trip>
       every i in 0..j { Int(places[i]) < Int(places[j]) }
     }
 
+    // Each trip so far has taught her its field.
     invariant has_learned(@craft, trips, old @craft)
     invariant every i, trip in trips { dusk.goes_next(trips[..i], trip.place) }
     invariant @body.diet() == (old @body).diet() + dated(evening.night, prey_from(trips))
+
+    // Each has fed her just what it caught.
     invariant every trip in trips {
       trip.ate_its_catches(evening.plan)
         and if trip.place == :shelf { trip.tries == evening.plan.ration }

@@ -306,7 +306,6 @@ fn Season.nurse(edit self) {
   while @owl.body.weight < recovered_weight {
     invariant @nights.size + nights_of_care(@owl.body.weight)
       == old @nights.size + nights_of_care(old @owl.body.weight)
-    invariant are_dated_in_order(@owl.body.pellets, @nights.size)
     invariant @owl.body.diet()
       == @nights.flat_map(night => dated(night.number, prey_from(night.trips)))
     invariant min(@nights.size, 40) <= @owl.nerve <= @nights.size

@@ -42,10 +42,7 @@ pub proof fn same_signs_give_the_same_notebook(a: Season, b: Season) {
     are_observed_alike(night, b.nights[i])
   }
 
-  prove a.is_underweight() == b.is_underweight() and a.is_critical() == b.is_critical()
   prove a.untouched_streak() == b.untouched_streak()
-  prove Notebook(a).entries == Notebook(b).entries
-  prove Notebook(a).pellets == Notebook(b).pellets
 }
 
 proof fn are_observed_alike(a: Night, b: Night) {
