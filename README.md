@@ -7,9 +7,9 @@ the shelf and her pellets to go by. Drag across a pellet to find the bones. Then
 and a spring visit finds one of five endings. Each owlet has one of four natures, which you have to read
 from what she does, and the ringing book lists those that you've raised.
 
-Morag, the warden, will advise you if you ask. "Keep this up" spends up to five nights on one plan. A
-press on the picture or the main button skips a film, and for a moment after a film no press makes a
-move. The game is saved in the browser after every move.
+Morag, the warden, will advise you if you ask. "Keep this up" spends up to five nights on one plan, and
+stops when she has something new to say. A press on the picture or the main button skips a film, and for
+a moment after a film no press makes a move. The game is saved in the browser after every move.
 
     stet run --watch    # serves it at http://127.0.0.1:8080
     stet test           # needs Node 22.15 or later, and Chromium; --scripts also kills a browser
@@ -178,8 +178,8 @@ seed's weather and luck are the same for each.
   any nature with no wild owl in the book, or any of the four once each has one.
 - Only tested: that every way of taking her in draws at random from those natures.
 - Only tested: doing just as Morag says, by single nights or by "Keep this up" alone, gets a wild owl in at
-  least nine seasons of ten for each nature, with no warning and no bare shelf. Over 5,000 seeds, it was 95
-  to 97 in 100 for each.
+  least nine seasons of ten for each nature, with no warning and no bare shelf. Over 5,000 seeds, it was 96
+  to 97 in 100 for each, either way.
 
 **Nothing names her nature before spring.** The visit then names it, and says what such an owl needs.
 - Proved: before the spring, two owlets of any natures give the very same notebook if they've been seen to
@@ -258,8 +258,8 @@ Morag has something new to say. She stays outside rules/, so that the compiler k
 To show something new about her, add it to `Notebook`, and rules/secrecy.stet has to prove that it
 gives nothing away. Any change to `Notebook`'s fields changes the fingerprints, and so ends the seasons
 in progress, with the note, unless its JSON skips the field. rules/choice.stet, rules/trip.stet,
-`fondness_due` and `stops_after` state some rules a second time, for the claims. Retuning one means changing
-both, so don't merge them with the code.
+`fondness_due`, `stops_after` and `is_instruction` state some rules a second time, for the claims. Retuning
+one means changing both, so don't merge them with the code.
 
 It uses Stet's look, icons, dialogs and data table. It leaves toasts, because a warning mustn't fade,
 and tooltips, because each hint has to show on a touch screen too. It leaves tabs, since the chart and
