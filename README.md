@@ -21,9 +21,9 @@ game's owl, and no guide to caring for a real one.
 
 ## Its rules
 
-The proofs are about site/src/rules/ and Morag's advice, and hold for any seed, nature and moves. Every move is proved to
-end, but not to be free of panics, and a proof says nothing about a call that panics. Overflow is
-checked as the game runs.
+The proofs are about site/src/rules/ and Morag's advice, and hold for any seed, nature and moves. Every
+move is proved to end, but not to be free of panics, and a proof says nothing about a call that panics.
+Overflow is checked as the game runs.
 
 The proofs stop at the notebook, which is all that the page is told of a season, and at the ringing book.
 These are only tested: what the page shows of them, which move each button makes, playing a save's moves
