@@ -4,13 +4,14 @@ import ./art/aviary
 import ./art/land
 import ./art/paint { Point }
 import ./rules/calendar { Weather }
+import ./rules/moves { nights, owlet_of, raised }
 import ./rules/nature { Nature }
 import ./rules/save { Owlet }
 import ./rules/season { Move }
 import ./rules/twins { quick_release, twin_seeds }
-import ./saves {
-  account, color_in_scene, nights, open_season, owlet_of, pass_night, raised, readings,
-}
+import ./testing/picture { color_in_scene }
+import ./testing/reading { account, readings }
+import ./testing/tabs { open_season, pass_night }
 
 with test_tabs
 

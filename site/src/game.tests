@@ -1,9 +1,10 @@
 import test_tabs { BrowserTab, css, open_tab, wait }
 
+import ./rules/moves { nights, raised }
 import ./rules/volunteers { play_out }
-import ./saves {
-  account, let_her_go, load_season, nights, open_season, pass_night, raised, readings,
-}
+import ./testing/old_saves { old_save_in_spring, old_save_on_night_21 }
+import ./testing/reading { account, readings }
+import ./testing/tabs { let_her_go, load_season, open_season, pass_night }
 
 with test_tabs
 
@@ -194,12 +195,12 @@ test "a season from before there were natures carries on to its ending, with no 
   set_time_limit(120s)
   tab = open_season(1, [])
   tab.set_reduced_motion(true)
-  tab.store(:unsent, "owl", saves.old_save_on_night_21())
+  tab.store(:unsent, "owl", old_save_on_night_21())
   tab.reload()
   expect tab.texts(css(".tonight h2")) == ["Night 21 of 40"] and not has_note(tab)
   let_her_go(tab)
   tab.reload()
   expect tab.texts(css(".tonight h2")) == ["She has no use for you"]
   expect account(tab) == "Nothing has touched the shelf since 18 November."
-  expect tab.stored(:unsent, "owl") == saves.old_save_in_spring()
+  expect tab.stored(:unsent, "owl") == old_save_in_spring()
 }

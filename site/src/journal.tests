@@ -1,7 +1,8 @@
 import test_tabs { BrowserTab, css, in_row, wait }
 
+import ./rules/moves { left_alone, nights, raised }
 import ./rules/volunteers { play_out }
-import ./saves { load_season, nights, open_season, raised }
+import ./testing/tabs { load_season, open_season }
 
 with test_tabs
 
@@ -101,7 +102,7 @@ test "on a phone, the chart shows every night up to the latest, with nothing to 
     for (moves, count) in [
       // There's a mark for each mouse: 64 in the aviary, and then one a night.
       (raised() + nights(20, 1, :unseen), 84),
-      (raised() + saves.left_alone(), 226),
+      (raised() + left_alone(), 226),
     ] {
       load_season(tab, 4, moves)
       wait(500ms)

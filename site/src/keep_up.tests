@@ -1,11 +1,12 @@
 // "Keep this up", as the player meets it.
 import test_tabs { BrowserTab, css, open_tab, wait }
 
+import ./rules/moves { lessons, nights, owlet_of, raised }
 import ./rules/nature { Nature }
 import ./rules/season { Move }
-import ./saves {
-  account, lessons, load_season, nights, open_season, owlet_of, pass_night, raised, readings,
-}
+import ./testing/old_saves { old_save_in_spring, old_save_on_night_21 }
+import ./testing/reading { account, readings }
+import ./testing/tabs { load_season, open_season, pass_night }
 import ./words/advice { Advice }
 
 with test_tabs
@@ -342,12 +343,12 @@ test "a press leaves the page and the save that its nights would leave one at a 
 test "a season that an earlier release saved is kept up to the save that that release would make" {
   set_time_limit(120s)
   tab = open_season(1, [])
-  tab.store(:unsent, "owl", saves.old_save_on_night_21())
+  tab.store(:unsent, "owl", old_save_on_night_21())
   tab.reload()
   for label in ["Open the door", "Open it", "1 mouse", "Stay away"] { tab.click(label) }
   while title(tab) != "Winter" { _ = press(tab) }
   tab.click("Wait for spring")
-  expect tab.stored(:unsent, "owl") == saves.old_save_in_spring()
+  expect tab.stored(:unsent, "owl") == old_save_in_spring()
 }
 
 test "a tab that hasn't heard of another's nights goes on from them, and names only its own" {

@@ -1,11 +1,11 @@
 // Seasons with each kind of owlet, as the page shows them.
 import test_tabs { BrowserTab, css }
 
+import ./rules/moves { left_alone, lessons, nights, owlet_of, raised }
 import ./rules/nature { Nature }
 import ./rules/season { Move }
-import ./saves {
-  account, left_alone, lessons, load_season, nights, open_season, owlet_of, raised, readings,
-}
+import ./testing/reading { account, readings }
+import ./testing/tabs { load_season, open_season }
 
 with test_tabs
 

@@ -1,7 +1,9 @@
 import json
 import test_tabs { BrowserTab, css, open_blank_tab }
 
-import ./saves { nights, old_save_on_night_21, pass_night }
+import ./rules/moves { nights }
+import ./testing/old_saves { old_save_on_night_21 }
+import ./testing/tabs { pass_night }
 
 with test_tabs
 

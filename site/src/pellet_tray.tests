@@ -1,7 +1,9 @@
 import test_tabs { BrowserTab, css, in_row, wait }
 
+import ./rules/moves { nights }
 import ./rules/volunteers { play_out }
-import ./saves { load_season, nights, open_season, pass_night, readings }
+import ./testing/reading { readings }
+import ./testing/tabs { load_season, open_season, pass_night }
 
 with test_tabs
 

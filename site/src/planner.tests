@@ -1,10 +1,13 @@
 import test_tabs { BrowserTab, css, open_tab, wait }
 
+import ./rules/moves { nights, raised }
 import ./rules/notebook { Notebook }
 import ./rules/plan { Ration }
 import ./rules/save
 import ./rules/volunteers { play_out }
-import ./saves { account, mice_drawn, nights, open_season, pass_night, raised, readings }
+import ./testing/picture { mice_drawn }
+import ./testing/reading { account, readings }
+import ./testing/tabs { open_season, pass_night }
 
 with test_tabs
 

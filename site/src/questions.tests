@@ -2,9 +2,10 @@
 import json
 import test_tabs { BrowserTab, css, open_tab, wait }
 
+import ./rules/moves { nights, owlet_of, raised }
 import ./rules/save { Owlet, Saved }
 import ./rules/season { Move }
-import ./saves { nights, open_season, owlet_of, pass_night, raised }
+import ./testing/tabs { open_season, pass_night }
 
 with test_tabs
 

@@ -1,9 +1,10 @@
 import test_tabs { css }
 
-import ./rules/plan { Plan }
-import ./rules/season { Move }
+import ./rules/moves { lessons, nights, raised }
+import ./rules/season
 import ./rules/volunteers { play_out, real_owl }
-import ./saves { load_season, nights, open_season, pass_night, raised, readings }
+import ./testing/reading { readings }
+import ./testing/tabs { load_season, open_season, pass_night }
 
 with test_tabs
 
@@ -13,8 +14,7 @@ test "the warden speaks up on the first evening" {
 }
 
 test "later she has to be asked, afresh each evening" {
-  practice = List.filled(6, Move.spend_night(Plan { ration: 3, approach: :screened, drill: :lure }))
-  tab = open_season(3, nights(4, 4, :openly) + practice)
+  tab = open_season(3, nights(4, 4, :openly) + lessons(6, 3, :screened, :lure))
   expect readings(tab)[2] == "Ready for crickets" and not tab.has_text(css(".advice"), "crickets")
   tab.click("Ask her advice")
   expect tab.has_text(css(".advice"), "crickets")

@@ -3,9 +3,11 @@ import test_tabs { BrowserTab, css, open_tab, wait }
 
 import ./rules/book { Book }
 import ./rules/ending { Visit }
+import ./rules/moves { left_alone, nights, owlet_of, raised }
 import ./rules/nature { Nature }
 import ./rules/save { Owlet }
-import ./saves { left_alone, let_her_go, load_season, nights, open_season, owlet_of, raised }
+import ./testing/old_saves { old_save_in_spring }
+import ./testing/tabs { let_her_go, load_season, open_season }
 
 with test_tabs
 
@@ -115,7 +117,7 @@ test "a season from before there was a book is entered once, if it's already at 
   set_time_limit(120s)
   tab = test_tabs.open_blank_tab()
   tab.set_frame_rate(4)
-  tab.store(:local, "owl", saves.old_save_in_spring())
+  tab.store(:local, "owl", old_save_in_spring())
   tab.visit("/")
   expect tab.texts(css(".tonight h2")) == ["She has no use for you"]
   expect tab.count(css(".lost-season")) == 0 and rows(tab) == [first_wild]
@@ -125,8 +127,8 @@ test "a season from before there was a book is entered once, if it's already at 
 
 test "the book outlasts a season that's lost to a change of the rules" {
   tab = open_season(1, [])
-  tab.store(:unsent, "owl", saves.old_save_in_spring())
-  tab.store(:unsent, "owl", saves.old_save_in_spring().replace(`"seed":4,`, `"seed":5,`))
+  tab.store(:unsent, "owl", old_save_in_spring())
+  tab.store(:unsent, "owl", old_save_in_spring().replace(`"seed":4,`, `"seed":5,`))
   tab.reload()
   expect tab.count(css(".lost-season")) == 1 and rows(tab) == [first_wild]
 }

@@ -1,11 +1,14 @@
 import test_tabs { css, wait }
 
 import ./art/paint { Point }
+import ./rules/moves { nights }
 import ./rules/notebook { Notebook }
 import ./rules/plan { Approach }
 import ./rules/season { Move }
 import ./rules/volunteers { Volunteer, play_out, real_owl }
-import ./saves { account, is_pale, load_season, mice_drawn, nights, open_season }
+import ./testing/picture { is_pale, mice_drawn }
+import ./testing/reading { account }
+import ./testing/tabs { load_season, open_season }
 
 with test_tabs
 

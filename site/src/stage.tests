@@ -1,8 +1,9 @@
 import test_tabs { becomes_true, css, role, wait }
 
-import ./saves {
-  color_in_scene, is_owl_on_perch, load_season, mice_drawn, nights, open_season, raised, readings,
-}
+import ./rules/moves { nights, raised }
+import ./testing/picture { color_in_scene, is_owl_on_perch, mice_drawn }
+import ./testing/reading { readings }
+import ./testing/tabs { load_season, open_season }
 
 with test_tabs
 

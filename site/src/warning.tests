@@ -1,9 +1,11 @@
 import test_tabs { BrowserTab, css, wait }
 
+import ./rules/moves { nights }
 import ./rules/notebook { Notebook }
 import ./rules/plan { Approach }
 import ./rules/season { Move }
-import ./saves { account, load_season, nights, open_season, pass_night, readings }
+import ./testing/reading { account, readings }
+import ./testing/tabs { load_season, open_season, pass_night }
 
 with test_tabs
 

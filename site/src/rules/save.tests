@@ -1,6 +1,6 @@
-import ../saves { nights, owlet_of, raised }
 import ../words/advice
 import ../words/diary
+import ./moves { nights, owlet_of, raised }
 import ./volunteers { Volunteer, play_out }
 
 fn played(seed: Int, moves: [Move], owlet: Owlet? = none) -> Saved {

@@ -1,4 +1,4 @@
-import ../saves { lessons, nights, raised }
+import ./moves { lessons, nights, raised }
 import ./nature { Nature }
 
 const by_hand = Plan { ration: 4, approach: :openly }

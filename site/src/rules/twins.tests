@@ -1,18 +1,15 @@
 // Finds seasons that left the same signs, though the two owls fared differently in the fields.
+import ./moves { lessons, nights }
 import ./night { Night }
-import ./plan { Drill, Plan, Ration }
 import ./season { Move, Season }
-
-fn training(count: Size, ration: Ration, drill: Drill) -> List<Move> {
-  List.filled(count, Move.spend_night(Plan { ration, approach: :screened, drill }))
-}
 
 // The shorter the season, the more often two seeds play out alike.
 pub fn quick_release() -> List<Move> {
-  training(5, 3, :lure)
-    + training(4, 2, :crickets)
-    + training(5, 3, :live_mouse)
-    + [:open_door, :spend_night(Plan { ration: 1, approach: :unseen })]
+  lessons(5, 3, :screened, :lure)
+    + lessons(4, 2, :screened, :crickets)
+    + lessons(5, 3, :screened, :live_mouse)
+    + [:open_door]
+    + nights(1, 1, :unseen)
 }
 
 // Pairs of seeds whose owls stay away from the shelf on the last night, and end it at different

@@ -1,8 +1,8 @@
+import ../rules/moves { nights, raised }
 import ../rules/nature { Nature }
 import ../rules/plan { Approach, Plan, Ration }
 import ../rules/season { Move, Season }
 import ../rules/volunteers
-import ../saves { nights, raised }
 
 // The smallest change to last night's plan that follows the advice.
 fn heeding(advice: Advice, plan: Plan) -> Plan {

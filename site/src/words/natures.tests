@@ -1,6 +1,6 @@
+import ../rules/moves { lessons }
 import ../rules/notebook { Notebook }
 import ../rules/season
-import ../saves { lessons }
 
 // The morning on which she's first ready for crickets, if you go behind the screen after that many
 // nights.
