@@ -10,7 +10,7 @@ import ./rules/save { Owlet }
 import ./rules/season { Move }
 import ./rules/twins { quick_release, twin_seeds }
 import ./testing/picture { color_in_scene }
-import ./testing/reading { account, readings }
+import ./testing/reading { account, picked, readings, title }
 import ./testing/tabs { open_season, pass_night }
 
 with test_tabs
@@ -21,7 +21,7 @@ test "the page opens on an owlet at dusk, who can be taken in" {
   box = tab.bounding_box(css(".stage"))
   expect tab.color_at(css(".stage"), box.width * 0.408, box.height * 0.5).r > 200
   tab.click("Take her in")
-  expect tab.texts(css(".tonight h2")) == ["Night 1 of 40"]
+  expect title(tab) == "Night 1 of 40"
   expect readings(tab)[..2] == ["276 g", "Keeps her distance"]
 }
 
@@ -40,8 +40,8 @@ test "a night goes as it was planned, and is still there after a reload" {
   expect account(tab) == "She took 1 of the 3 mice." and readings(tab)[0] == "274 g"
 
   tab.reload()
-  expect tab.texts(css(".tonight h2")) == ["Night 3 of 40"] and readings(tab)[0] == "274 g"
-  expect tab.texts(css("[aria-pressed=true]")) == ["3", "Behind a screen", "None"]
+  expect title(tab) == "Night 3 of 40" and readings(tab)[0] == "274 g"
+  expect picked(tab) == ["3", "Behind a screen", "None"]
 }
 
 test "a save that can't be read gives a fresh start" {
@@ -79,7 +79,7 @@ test "random presses never break the page" {
 }
 
 // The page's words, its chart, and the picture at each place where she could be drawn.
-fn all_that_shows(tab: BrowserTab) -> List<Text> {
+fn all_but_the_weather(tab: BrowserTab) -> List<Text> {
   var words = tab.screen()
   for weather in Weather.all { words = words.replace(weather.label, "") }
 
@@ -101,7 +101,7 @@ fn page_after(seed: Int, moves: List<Move>, owlet: Owlet? = none) -> List<Text> 
   tab = open_season(seed, moves, owlet: owlet)
   tab.set_reduced_motion(true)
   wait(1s)
-  shown = all_that_shows(tab)
+  shown = all_but_the_weather(tab)
   tab.close()
   shown
 }

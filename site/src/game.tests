@@ -3,30 +3,28 @@ import test_tabs { BrowserTab, css, open_tab, wait }
 import ./rules/moves { nights, raised }
 import ./rules/volunteers { play_out }
 import ./testing/old_saves { old_save_in_spring, old_save_on_night_21 }
-import ./testing/reading { account, readings }
-import ./testing/tabs { let_her_go, load_season, open_season, pass_night }
+import ./testing/reading {
+  account, readings, says_season_is_lost, title, whole_column, words_and_chart,
+}
+import ./testing/tabs { let_her_go, load_season, open_page, open_season, pass_night }
 
 with test_tabs
 
-fn has_note(tab: BrowserTab) -> Bool {
-  tab.has_text(css(".panel"), "Your last season couldn't be carried on.")
-}
-
 test "a save that can't be read leaves a note, until a new owlet is taken in" {
   tab = open_tab("/")
-  expect tab.is_visible("Take her in") and not has_note(tab)
+  expect tab.is_visible("Take her in") and not says_season_is_lost(tab)
 
   lost = `{"seed":8,"moves":["nonsense"]}`
   tab.store(:unsent, "owl", lost)
   for _ in 0..2 {
     tab.reload()
-    expect has_note(tab) and tab.stored(:unsent, "owl") == lost
+    expect says_season_is_lost(tab) and tab.stored(:unsent, "owl") == lost
   }
 
   tab.click("Take her in")
-  expect tab.texts(css(".tonight h2")) == ["Night 1 of 40"] and not has_note(tab)
+  expect title(tab) == "Night 1 of 40" and not says_season_is_lost(tab)
   tab.reload()
-  expect tab.texts(css(".tonight h2")) == ["Night 1 of 40"] and not has_note(tab)
+  expect title(tab) == "Night 1 of 40" and not says_season_is_lost(tab)
   expect tab.stored(:unsent, "owl.unread") == lost
 }
 
@@ -43,8 +41,8 @@ test "whatever text is saved, the page has either a season or the note, and a lo
     // A tab that has a season open would carry on with it.
     tab.store(:unsent, "owl", none)
     tab.store(:unsent, "owl", text)
-    expect has_note(tab) != tab.is_visible("Start over")
-    if has_note(tab) {
+    expect says_season_is_lost(tab) != tab.is_visible("Start over")
+    if says_season_is_lost(tab) {
       tab.click("Take her in")
       expect tab.stored(:unsent, "owl.unread") == text
       tab.store(:unsent, "owl.unread", none)
@@ -61,16 +59,9 @@ test "a tab whose save goes bad carries on, and one whose save is erased unheard
 
   tab.store(:unsent, "owl", none, is_heard: false)
   tab.click("Let the night pass")
-  expect has_note(tab)
+  expect says_season_is_lost(tab)
   tab.reload()
-  expect has_note(tab)
-}
-
-// The weights in the notebook's rows, from the first night to the twentieth.
-fn twenty_weights(tab: BrowserTab) -> List<Text> {
-  later = tab.texts(css("tbody td:nth-child(5)"))
-  tab.click("Next page")
-  (later + tab.texts(css("tbody td:nth-child(5)"))).reversed()
+  expect says_season_is_lost(tab)
 }
 
 test "twenty nights outlast a reload, and a change of the rules doesn't rewrite them" {
@@ -90,21 +81,16 @@ test "twenty nights outlast a reload, and a change of the rules doesn't rewrite 
   }
 
   tab.reload()
-  expect tab.texts(css(".tonight h2")) == ["Night 21 of 40"] and not has_note(tab)
-  expect twenty_weights(tab)[4] == "323"
+  expect title(tab) == "Night 21 of 40" and not says_season_is_lost(tab)
+  expect whole_column(tab, :grams).reversed()[4] == "323"
 
   // Another seed stands for other rules, by which she'd have weighed 324 g on night 5.
   changed = (tab.stored(:unsent, "owl") else "").replace(`"seed":8,`, `"seed":9,`)
   tab.store(:unsent, "owl", changed)
   tab.reload()
-  expect has_note(tab) and tab.count(css("tbody td")) == 0
+  expect says_season_is_lost(tab) and tab.count(css("tbody td")) == 0
   tab.click("Take her in")
   expect tab.stored(:unsent, "owl.unread") == changed
-}
-
-// The page's words, and the lines of its chart.
-fn all_that_shows(tab: BrowserTab) -> List<Text> {
-  [tab.screen(), tab.attribute(css(".weights"), "d") else ""]
 }
 
 // Each stands for some change of the rules: to her luck, her meals, her lessons or the winter.
@@ -132,16 +118,16 @@ test "from its next move on, a season opens as it was last seen or not at all" {
   for (count, presses) in stages {
     load_season(tab, 3, moves[..count])
     for label in presses { tab.click(label) }
-    (seen, text) = (all_that_shows(tab), tab.stored(:unsent, "owl") else "")
+    (seen, text) = (words_and_chart(tab), tab.stored(:unsent, "owl") else "")
     for (from, to) in rewrites {
       tab.store(:unsent, "owl", none)
       tab.store(:unsent, "owl", text.replace(from, to))
-      expect has_note(tab) or all_that_shows(tab) == seen
+      expect says_season_is_lost(tab) or words_and_chart(tab) == seen
     }
 
     tab.store(:unsent, "owl", text)
     tab.reload()
-    expect all_that_shows(tab) == seen
+    expect words_and_chart(tab) == seen
   }
 }
 
@@ -165,8 +151,7 @@ test "two tabs that move at the same moment leave a save that opens, with both n
 // does.
 test "whatever is done on the page, nothing is kept where a killed browser would lose it" {
   set_time_limit(120s)
-  tab = open_tab("/")
-  tab.set_frame_rate(4)
+  tab = open_page()
   tab.set_reduced_motion(true)
   tab.click("Take her in")
   while tab.is_visible("Keep this up") {
@@ -183,12 +168,12 @@ test "whatever is done on the page, nothing is kept where a killed browser would
 test "a save with no fingerprint opens as it did, unless the neighbor was asked for no mice" {
   autumn = raised() + nights(19, 1, :unseen) + nights(1, 0, :unseen)
   tab = open_season(4, autumn + [:step_away(1)])
-  expect tab.texts(css(".tonight h2")) == ["She has no use for you"] and not has_note(tab)
+  expect title(tab) == "She has no use for you" and not says_season_is_lost(tab)
   expect account(tab) == "Nothing has touched the shelf since 18 November."
 
   load_season(tab, 4, autumn + [:step_away(0)])
   tab.reload()
-  expect has_note(tab) and tab.is_visible("Take her in")
+  expect says_season_is_lost(tab) and tab.is_visible("Take her in")
 }
 
 test "a season from before there were natures carries on to its ending, with no note" {
@@ -197,10 +182,10 @@ test "a season from before there were natures carries on to its ending, with no 
   tab.set_reduced_motion(true)
   tab.store(:unsent, "owl", old_save_on_night_21())
   tab.reload()
-  expect tab.texts(css(".tonight h2")) == ["Night 21 of 40"] and not has_note(tab)
+  expect title(tab) == "Night 21 of 40" and not says_season_is_lost(tab)
   let_her_go(tab)
   tab.reload()
-  expect tab.texts(css(".tonight h2")) == ["She has no use for you"]
+  expect title(tab) == "She has no use for you"
   expect account(tab) == "Nothing has touched the shelf since 18 November."
   expect tab.stored(:unsent, "owl") == old_save_in_spring()
 }

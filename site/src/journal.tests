@@ -2,6 +2,7 @@ import test_tabs { BrowserTab, css, in_row, wait }
 
 import ./rules/moves { left_alone, nights, raised }
 import ./rules/volunteers { play_out }
+import ./testing/reading { column }
 import ./testing/tabs { load_season, open_season }
 
 with test_tabs
@@ -18,9 +19,9 @@ test "the chart and the rows agree with two nights worked out by hand" {
   expect tab.attribute(css(".weights"), "d") == "M61.8 81L85.3 96"
   expect tab.count(css(`circle[cy="81"]`)) == 1 and tab.count(css(`circle[cy="96"]`)) == 1
   expect tab.count(css("rect.taken")) == 5 and tab.count(css("rect.left")) == 2
-  expect tab.texts(css("tbody td:nth-child(3)"))
+  expect column(tab, :plan)
     == ["Put out 3 mice from behind a screen.", "Put out 4 mice in plain sight."]
-  expect tab.texts(css("tbody td:nth-child(5)")) == ["274", "289"]
+  expect column(tab, :grams) == ["274", "289"]
 }
 
 test "an old pellet can be opened from its row, which tells nothing until then" {
@@ -39,35 +40,32 @@ test "her weight is missing for the nights she stayed away, until the spring fil
 
   // Of 36 nights, she stayed away on night 29 and on the last five.
   expect tab.count(css("circle.weighed")) == 30 and tab.count(css("rect.untouched")) == 6
-  expect tab.texts(css("tbody td:nth-child(5)"))[..6] == ["", "", "", "", "", "348"]
+  expect column(tab, :grams)[..6] == ["", "", "", "", "", "348"]
   expect tab.count(css("path.truth")) == 0
 
   spring = open_season(3, moves)
   expect (spring.attribute(css("path.truth"), "d") else "").split('L').list().size == 182
 }
 
-// The latest ten rows' words for what was done, newest first.
-fn doings(tab: BrowserTab) -> List<Text> { tab.texts(css("tbody td:nth-child(3)")) }
-
 test "the rows say which nights were the neighbor's, in winter, before the frost and in the aviary" {
   set_time_limit(120s)
 
   // A warning stops this wait after nine nights.
   tab = open_season(16, raised() + nights(20, 3, :unseen) + [:step_away(1)])
-  expect doings(tab)
+  expect column(tab, :plan)
     == List.filled(9, Text("The neighbor put out 1 mouse.")) + ["Put out 3 mice and stayed away."]
 
   // She's left after night 37, with the very plan that you had kept to yourself.
   load_season(tab, 8, raised() + nights(17, 1, :unseen) + [:step_away(1)])
   tab.click("Night")
   for _ in 0..3 { tab.click("Next page") }
-  expect doings(tab)
+  expect column(tab, :plan)
     == List.filled(7, Text("Put out 1 mouse and stayed away."))
       + List.filled(3, Text("The neighbor put out 1 mouse."))
 
   load_season(tab, 1, nights(40, 4, :openly) + [:step_away(1)])
   tab.click("Next page")
-  expect doings(tab) == List.filled(10, Text("The neighbor put out 4 mice."))
+  expect column(tab, :plan) == List.filled(10, Text("The neighbor put out 4 mice."))
 }
 
 test "the door's label is inside the chart, and clear of her weights" {

@@ -5,38 +5,23 @@ import ./rules/moves { lessons, nights, owlet_of, raised }
 import ./rules/nature { Nature }
 import ./rules/season { Move }
 import ./testing/old_saves { old_save_in_spring, old_save_on_night_21 }
-import ./testing/reading { account, readings }
-import ./testing/tabs { load_season, open_season, pass_night }
+import ./testing/reading {
+  account, book_rows, column, picked, readings, title, whole_column, words_and_chart,
+}
+import ./testing/tabs { load_season, open_page, open_season, pass_night, press_and_skip }
 import ./words/advice { Advice }
 
 with test_tabs
 
-// Presses the button, skips the film, and gives the report's sentence about the nights, if any.
-fn press(tab: BrowserTab) -> Text {
-  tab.click("Keep this up")
-  tab.click("Skip ahead")
-  wait(400ms)
+// Gives the report's sentence about the nights of one press, if it has one.
+fn keep_up(tab: BrowserTab) -> Text {
+  press_and_skip(tab, "Keep this up")
   nights_passed(tab)
 }
 
 fn nights_passed(tab: BrowserTab) -> Text {
   (sentence, _) = account(tab).cut('.')
   if account(tab).contains("passed") { "{sentence}." } else { "" }
-}
-
-fn title(tab: BrowserTab) -> Text { tab.texts(css(".tonight h2")).join("") }
-
-// One column of the notebook's rows, from the newest night back to the first.
-fn column(tab: BrowserTab, number: Int) -> List<Text> {
-  var cells = tab.texts(css("tbody td:nth-child({number})")), pages_turned = 0
-  while tab.is_enabled("Next page") {
-    tab.click("Next page")
-    cells += tab.texts(css("tbody td:nth-child({number})"))
-    pages_turned += 1
-  }
-
-  for _ in 0..pages_turned { tab.click("Previous page") }
-  cells
 }
 
 test "a hand-fed owlet's nights stop for each change in her, new advice, the door and the frost" {
@@ -48,27 +33,27 @@ test "a hand-fed owlet's nights stop for each change in her, new advice, the doo
     ("", "332 g", "Waits for you"),
     ("Nights 6 to 9 passed.", "354 g", "Calls out for you"),
   ] {
-    expect press(tab) == sentence and readings(tab)[..2] == [weight, manner]
+    expect keep_up(tab) == sentence and readings(tab)[..2] == [weight, manner]
   }
 
   expect not tab.is_visible("Open the door")
-  expect press(tab) == "Nights 10 to 11 passed." and tab.is_visible("Open the door")
+  expect keep_up(tab) == "Nights 10 to 11 passed." and tab.is_visible("Open the door")
   expect account(tab) == "Nights 10 to 11 passed. On night 11, she took 3 of the 4 mice."
-  expect column(tab, 6) == List.filled(11, "Not opened yet")
+  expect whole_column(tab, :pellet) == List.filled(11, "Not opened yet")
 
   for (first, last) in [(12, 16), (17, 21), (22, 26), (27, 31), (32, 36), (37, 40)] {
-    expect press(tab) == "Nights {first} to {last} passed."
+    expect keep_up(tab) == "Nights {first} to {last} passed."
   }
 
   expect title(tab) == "Winter" and not tab.screen().contains("Keep this up")
-  expect column(tab, 3) == List.filled(40, "Put out 4 mice in plain sight.")
+  expect whole_column(tab, :plan) == List.filled(40, "Put out 4 mice in plain sight.")
 }
 
 test "a clingy owlet's first two presses spend a night each, and the report says nothing of nights" {
   tab = open_season(4, [], owlet: owlet_of(:clingy))
-  expect press(tab) == "" and title(tab) == "Night 2 of 40"
+  expect keep_up(tab) == "" and title(tab) == "Night 2 of 40"
   expect account(tab) == "She took all 4 mice." and readings(tab)[..2] == ["289 g", "Watches you"]
-  expect press(tab) == "" and title(tab) == "Night 3 of 40"
+  expect keep_up(tab) == "" and title(tab) == "Night 3 of 40"
 }
 
 test "the nights go by the plan that's picked, which stays picked, and stop once she has learned" {
@@ -81,9 +66,9 @@ test "the nights go by the plan that's picked, which stays picked, and stop once
   ] {
     load_season(tab, 4, lessons(4, 4, :openly, :lure), owlet: owlet_of(nature))
     for label in ["3 mice", "Behind a screen"] { tab.click(label) }
-    expect press(tab) == sentence and title(tab) == "Night {next} of 40"
+    expect keep_up(tab) == sentence and title(tab) == "Night {next} of 40"
     expect readings(tab)[2] == hunting
-    expect tab.texts(css("[aria-pressed=true]")) == ["3", "Behind a screen", "Lure"]
+    expect picked(tab) == ["3", "Behind a screen", "Lure"]
   }
 }
 
@@ -111,18 +96,18 @@ test "a slow owlet goes wild for a player who does as Morag says, with a press e
   set_time_limit(120s)
   tab = open_season(4, [], owlet: owlet_of(:slow))
   tab.click("Lure")
-  expect press(tab) == "Nights 1 to 2 passed."
-  expect press(tab) == "Nights 3 to 4 passed." and readings(tab)[0] == "322 g"
+  expect keep_up(tab) == "Nights 1 to 2 passed."
+  expect keep_up(tab) == "Nights 3 to 4 passed." and readings(tab)[0] == "322 g"
   expect said(tab) == :step_back
   tab.click("Behind a screen")
-  expect press(tab) == "Nights 5 to 7 passed." and readings(tab)[0] == "333 g"
+  expect keep_up(tab) == "Nights 5 to 7 passed." and readings(tab)[0] == "333 g"
   expect said(tab) == :too_full
 
   for (tip, presses) in advice_to_spring {
     if tab.is_visible("Ask her advice") { tab.click("Ask her advice") }
     expect said(tab) == tip
     for label in presses {
-      if label == "Keep this up" { _ = press(tab) } else { tab.click(label) }
+      if label == "Keep this up" { press_and_skip(tab, label) } else { tab.click(label) }
     }
   }
 
@@ -171,9 +156,10 @@ test "a free owl's nights stop only for what could be seen, and are all there af
   set_time_limit(120s)
   tab = open_season(4, raised()[..20], owlet: owlet_of(:steady))
   for label in ["Open the door", "Open it", "1 mouse", "Stay away"] { tab.click(label) }
-  expect press(tab) == "Nights 21 to 24 passed." and readings(tab)[..2] == ["358 g", "Watches you"]
+  expect keep_up(tab) == "Nights 21 to 24 passed."
+    and readings(tab)[..2] == ["358 g", "Watches you"]
   expect nights_with_pellets(tab)[..3] == ["24", "22", "20"]
-  expect press(tab) == "Nights 25 to 29 passed." and readings(tab)[0] == "349 g"
+  expect keep_up(tab) == "Nights 25 to 29 passed." and readings(tab)[0] == "349 g"
   expect tab.is_visible("Weight on night 28")
   expect nights_with_pellets(tab) == ["29", "28", "24", "22", "20"]
 
@@ -183,8 +169,8 @@ test "a free owl's nights stop only for what could be seen, and are all there af
 
   for _ in 30..=34 { pass_night(tab) }
   expect not tab.is_visible("Leave her until spring")
-  expect press(tab) == "Nights 35 to 37 passed." and tab.is_visible("Leave her until spring")
-  expect press(tab) == "Nights 38 to 40 passed."
+  expect keep_up(tab) == "Nights 35 to 37 passed." and tab.is_visible("Leave her until spring")
+  expect keep_up(tab) == "Nights 38 to 40 passed."
   tab.click("Wait for spring")
   tab.click("Skip ahead")
   expect title(tab) == "She has no use for you"
@@ -193,12 +179,8 @@ test "a free owl's nights stop only for what could be seen, and are all there af
 
 test "the report of several nights names the one that it tells of" {
   tab = open_season(4, raised() + nights(4, 1, :unseen), owlet: owlet_of(:steady))
-  _ = press(tab)
+  _ = keep_up(tab)
   expect account(tab) == "Nights 25 to 29 passed. On night 29, the shelf was untouched."
-}
-
-fn newest_cell(tab: BrowserTab, number: Int) -> Text {
-  tab.texts(css("tbody tr:first-child td:nth-child({number})")).join("")
 }
 
 test "whatever a press reports of one night is that night's row, under that night's number" {
@@ -208,9 +190,9 @@ test "whatever a press reports of one night is that night's row, under that nigh
   tab.set_reduced_motion(true)
   for length in 0..moves.size {
     load_season(tab, length, moves[..length], owlet: owlet_of(Nature.all[length % 4]))
-    first = (newest_cell(tab, 1).to_int() else 0) + 1
+    first = (column(tab, :night).first()?.to_int() else 0) + 1
     tab.click("Keep this up")
-    (last, row) = (newest_cell(tab, 1), newest_cell(tab, 4))
+    (last, row) = (column(tab, :night)[0], column(tab, :account)[0])
     lead = if last == "{first}" { "" } else { "Nights {first} to {last} passed. On night {last}, " }
     expect account(tab).lower_ascii() == "{lead}{row}".lower_ascii()
   }
@@ -218,32 +200,30 @@ test "whatever a press reports of one night is that night's row, under that nigh
 
 test "two seasons of eleven presses each make two rows in the book" {
   set_time_limit(120s)
-  tab = open_tab("/")
-  tab.set_frame_rate(4)
+  tab = open_page()
   tab.click("Take her in")
   for _ in 0..2 {
     expect account(tab) == "She came in a shoebox, and hasn't stopped staring since."
-    for _ in 0..10 { _ = press(tab) }
-    expect press(tab) == "Nights 37 to 40 passed." and title(tab) == "Winter"
+    for _ in 0..10 { _ = keep_up(tab) }
+    expect keep_up(tab) == "Nights 37 to 40 passed." and title(tab) == "Winter"
     for label in ["Wait for spring", "Skip ahead", "Take in another owlet", "Yes, start over"] {
       tab.click(label)
     }
   }
 
-  tab.click("Ringing book")
-  expect tab.texts(css(".book tbody td")).chunks(4).map(cells => cells.join(" | "))
+  expect book_rows(tab)
     == ["2 | Steady | Never | She's staying", "1 | Steady | Never | She's staying"]
 }
 
 test "the nights stop at each warning, while there's still a choice" {
   tab = open_season(1, nights(12, 4, :openly))
   tab.click("0 mice")
-  expect press(tab) == "Nights 13 to 15 passed." and said(tab) == :feed_up
-  expect press(tab) == "" and tab.has_text(css(".low-weight"), "She's down to 253 g")
+  expect keep_up(tab) == "Nights 13 to 15 passed." and said(tab) == :feed_up
+  expect keep_up(tab) == "" and tab.has_text(css(".low-weight"), "She's down to 253 g")
   expect tab.is_enabled("Bring her back") and tab.is_enabled("Let the night pass")
 
-  expect press(tab) == "" and tab.has_text(css(".low-weight"), "She's down to 232 g")
-  expect press(tab) == "" and tab.has_text(css(".low-weight"), "She's down to 213 g")
+  expect keep_up(tab) == "" and tab.has_text(css(".low-weight"), "She's down to 232 g")
+  expect keep_up(tab) == "" and tab.has_text(css(".low-weight"), "She's down to 213 g")
   expect not tab.is_visible("Keep this up")
 }
 
@@ -320,9 +300,8 @@ test "the sentence about the nights outlasts a new plan or a pellet, and goes at
   }
 }
 
-// The page's words, the line of its chart, and the save.
-fn all_that_is_left(tab: BrowserTab) -> List<Text> {
-  [tab.screen(), tab.attribute(css(".weights"), "d") else "", tab.stored(:unsent, "owl") else ""]
+fn page_and_save(tab: BrowserTab) -> List<Text> {
+  words_and_chart(tab) + [tab.stored(:unsent, "owl") else ""]
 }
 
 test "a press leaves the page and the save that its nights would leave one at a time" {
@@ -330,14 +309,14 @@ test "a press leaves the page and the save that its nights would leave one at a 
   start = raised() + nights(4, 1, :unseen)
   tab = open_season(4, start, owlet: owlet_of(:steady))
   for _ in 25..=29 { pass_night(tab) }
-  expected = all_that_is_left(tab)
+  expected = page_and_save(tab)
 
   load_season(tab, 4, start, owlet: owlet_of(:steady))
-  expect press(tab) == "Nights 25 to 29 passed."
+  expect keep_up(tab) == "Nights 25 to 29 passed."
   lead = "Nights 25 to 29 passed. On night 29, the"
-  expect all_that_is_left(tab).map(text => text.replace(lead, "The")) == expected
+  expect page_and_save(tab).map(text => text.replace(lead, "The")) == expected
   tab.reload()
-  expect all_that_is_left(tab) == expected
+  expect page_and_save(tab) == expected
 }
 
 test "a season that an earlier release saved is kept up to the save that that release would make" {
@@ -346,7 +325,7 @@ test "a season that an earlier release saved is kept up to the save that that re
   tab.store(:unsent, "owl", old_save_on_night_21())
   tab.reload()
   for label in ["Open the door", "Open it", "1 mouse", "Stay away"] { tab.click(label) }
-  while title(tab) != "Winter" { _ = press(tab) }
+  while title(tab) != "Winter" { _ = keep_up(tab) }
   tab.click("Wait for spring")
   expect tab.stored(:unsent, "owl") == old_save_in_spring()
 }
@@ -354,16 +333,15 @@ test "a season that an earlier release saved is kept up to the save that that re
 test "a tab that hasn't heard of another's nights goes on from them, and names only its own" {
   set_time_limit(120s)
   first = open_season(4, [])
-  second = open_tab("/")
-  second.set_frame_rate(4)
+  second = open_page()
   start = first.stored(:unsent, "owl")
-  expect press(second) == "Nights 1 to 2 passed."
+  expect keep_up(second) == "Nights 1 to 2 passed."
   after_two = second.stored(:unsent, "owl")
 
   first.store(:unsent, "owl", start)
   first.store(:unsent, "owl", after_two, is_heard: false)
   expect title(first) == "Night 1 of 40"
-  expect press(first) == "Nights 3 to 4 passed."
+  expect keep_up(first) == "Nights 3 to 4 passed."
   expect title(second) == "Night 5 of 40" and nights_passed(second) == ""
 }
 

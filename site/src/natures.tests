@@ -4,12 +4,10 @@ import test_tabs { BrowserTab, css }
 import ./rules/moves { left_alone, lessons, nights, owlet_of, raised }
 import ./rules/nature { Nature }
 import ./rules/season { Move }
-import ./testing/reading { account, readings }
+import ./testing/reading { account, column, readings, title }
 import ./testing/tabs { load_season, open_season }
 
 with test_tabs
-
-fn title(tab: BrowserTab) -> Text { tab.texts(css(".tonight h2")).join("") }
 
 fn nature_told(tab: BrowserTab) -> Text { tab.texts(css(".nature")).join("") }
 
@@ -44,7 +42,7 @@ test "the usual way ends differently for each nature, and the visit names it" {
 
   load_season(tab, 4, raised() + left_alone(), owlet: owlet_of(:slow))
   expect tab.has_text(css(".low-weight"), "She's down to 251 g") and nature_told(tab) == ""
-  expect tab.texts(css("tbody td:nth-child(1)"))[0] == "60"
+  expect column(tab, :night)[0] == "60"
 }
 
 // The natures whose page has these words among its readings, after that many nights of the usual

@@ -3,7 +3,8 @@ import test_tabs { BrowserTab, css, open_blank_tab }
 
 import ./rules/moves { nights }
 import ./testing/old_saves { old_save_on_night_21 }
-import ./testing/tabs { pass_night }
+import ./testing/reading { book_rows, says_book_is_lost, says_season_is_lost, title }
+import ./testing/tabs { blank_tab, pass_night, start_over }
 
 with test_tabs
 
@@ -12,20 +13,16 @@ const older_book =
 
 // A tab with no page yet, in a browser where an earlier release has saved these.
 fn tab_after_older_release(season: Str, book: Str) -> BrowserTab {
-  tab = open_blank_tab()
-  tab.set_frame_rate(4)
+  tab = blank_tab()
   tab.store(:local, "owl", season)
   tab.store(:local, "ringing-book", book)
   tab
 }
 
-fn notes(tab: BrowserTab) -> Int { tab.count(css(".lost-season, .lost-book")) }
-
 fn expect_carried_on(tab: BrowserTab, night: Int) {
-  expect tab.texts(css(".tonight h2")) == ["Night {night} of 40"] and notes(tab) == 0
-  tab.click("Ringing book")
-  expect tab.texts(css(".book tbody td")) == ["1", "Steady", "Never", "She's staying"]
-  tab.click("Close")
+  expect title(tab) == "Night {night} of 40"
+  expect not says_season_is_lost(tab) and not says_book_is_lost(tab)
+  expect book_rows(tab) == ["1 | Steady | Never | She's staying"]
 }
 
 test "a season and a book from an earlier release carry on, and never come back over later play" {
@@ -40,7 +37,7 @@ test "a season and a book from an earlier release carry on, and never come back 
   tab.reload()
   expect_carried_on(tab, 22)
 
-  for label in ["Start over", "Yes, start over"] { tab.click(label) }
+  start_over(tab)
   tab.reload()
   expect_carried_on(tab, 1)
 }
@@ -79,9 +76,10 @@ test "what an earlier release saved and can't be read still gets its note, and i
   set_time_limit(120s)
   tab = tab_after_older_release("nonsense", "rubbish")
   tab.visit("/")
-  expect notes(tab) == 2
+  expect says_season_is_lost(tab) and says_book_is_lost(tab)
   for label in ["Take her in", "All right"] { tab.click(label) }
   tab.reload()
-  expect notes(tab) == 0 and tab.stored(:unsent, "owl.unread") == "nonsense"
+  expect not says_season_is_lost(tab) and not says_book_is_lost(tab)
+  expect tab.stored(:unsent, "owl.unread") == "nonsense"
   expect tab.stored(:unsent, "ringing-book.unread") == "rubbish"
 }

@@ -2,7 +2,7 @@ import test_tabs { BrowserTab, css, in_row, wait }
 
 import ./rules/moves { nights }
 import ./rules/volunteers { play_out }
-import ./testing/reading { readings }
+import ./testing/reading { readings, title }
 import ./testing/tabs { load_season, open_season, pass_night }
 
 with test_tabs
@@ -80,8 +80,7 @@ test "a pellet that wasn't found is offered nowhere, so staying away has its cos
 
   // She casts one on each of the nights from 27 to 36, but only those of 27, 30 and 35 are found.
   tab = open_season(3, moves[..36])
-  expect tab.texts(css(".tonight h2")) == ["Night 36 of 40"]
-    and tab.is_visible("Look at her pellet")
+  expect title(tab) == "Night 36 of 40" and tab.is_visible("Look at her pellet")
   load_season(tab, 3, moves[..37])
   expect not tab.is_visible("Look at her pellet")
   expect tab.texts(css("tbody tr:has(button) > :first-child")) == ["35", "30", "27"]

@@ -6,8 +6,8 @@ import ./rules/plan { Ration }
 import ./rules/save
 import ./rules/volunteers { play_out }
 import ./testing/picture { mice_drawn }
-import ./testing/reading { account, readings }
-import ./testing/tabs { open_season, pass_night }
+import ./testing/reading { account, column, picked, readings, title }
+import ./testing/tabs { open_season, pass_night, press_and_skip, start_over }
 
 with test_tabs
 
@@ -53,11 +53,10 @@ test "starting over asks first" {
   tab = open_season(1, nights(3, 3, :openly))
   tab.click("Start over")
   tab.press("escape")
-  expect tab.texts(css(".tonight h2")) == ["Night 4 of 40"]
-  tab.click("Start over")
-  tab.click("Yes, start over")
-  expect tab.texts(css(".tonight h2")) == ["Night 1 of 40"]
-  expect tab.texts(css("[aria-pressed=true]")) == ["4", "In plain sight", "None"]
+  expect title(tab) == "Night 4 of 40"
+  start_over(tab)
+  expect title(tab) == "Night 1 of 40"
+  expect picked(tab) == ["4", "In plain sight", "None"]
 }
 
 test "two tabs share one owl" {
@@ -72,7 +71,7 @@ test "the forecast is for the coming night, and says what it means for her hunti
   tab = open_season(3, play_out(:careful, 3)[..21])
   expect tab.has_text(css(".tonight"), "Rain") and tab.has_text(css(".weather-note"), "waterproof")
   pass_night(tab)
-  expect tab.texts(css("tbody td:nth-child(2)"))[0] == "Rain"
+  expect column(tab, :weather)[0] == "Rain"
   expect tab.has_text(css(".tonight"), "Cloudy") and tab.has_text(css(".weather-note"), "quiet")
 }
 
@@ -82,18 +81,12 @@ fn ration_picked(tab: BrowserTab) -> Text {
   tab.texts(css(".picker:first-of-type [aria-pressed=true]")).join("")
 }
 
-fn press_and_skip(tab: BrowserTab, label: Str) {
-  tab.click(label)
-  tab.click("Skip ahead")
-  wait(400ms)
-}
-
 test "the winter offers no bare shelf, so a lodger's shelf has really been filled" {
   tab = open_season(24, raised() + nights(20, 3, :unseen))
   expect rations_offered(tab) == ["1", "2", "3", "4"] and ration_picked(tab) == "3"
   tab.click("1 mouse")
   press_and_skip(tab, "Wait for spring")
-  expect tab.texts(css(".tonight h2")) == ["She still comes for dinner"]
+  expect title(tab) == "She still comes for dinner"
   expect account(tab) == "She came to the shelf on 18 of the last 30 nights."
 }
 
@@ -115,7 +108,7 @@ test "after a bare shelf on the last night of autumn, the winter starts at one m
 
   press_and_skip(tab, "Wait for spring")
   expect rations_since(tab, 40) == [0] + List.filled(142, 1)
-  expect tab.texts(css(".tonight h2")) == ["She has no use for you"]
+  expect title(tab) == "She has no use for you"
   expect account(tab) == "Nothing has touched the shelf since 18 November."
 }
 

@@ -3,22 +3,14 @@ import json
 import test_tabs { BrowserTab, css, open_tab, wait }
 
 import ./rules/moves { nights, owlet_of, raised }
-import ./rules/save { Owlet, Saved }
+import ./rules/save { Owlet, played }
 import ./rules/season { Move }
-import ./testing/tabs { open_season, pass_night }
+import ./testing/reading { book_rows, title }
+import ./testing/tabs { open_page, open_season, pass_night }
 
 with test_tabs
 
-fn title(tab: BrowserTab) -> Text { tab.texts(css(".tonight h2")).join("") }
-
 fn is_asking(tab: BrowserTab) -> Bool { tab.count(css("dialog[open]")) > 0 }
-
-fn open_other_tab() -> BrowserTab {
-  tab = open_tab("/")
-  tab.set_frame_rate(4)
-  tab.set_reduced_motion(true)
-  tab
-}
 
 test "a question about a finished season closes when another tab takes in an owlet" {
   set_time_limit(120s)
@@ -26,7 +18,8 @@ test "a question about a finished season closes when another tab takes in an owl
   first.click("Take in another owlet")
   expect is_asking(first)
 
-  second = open_other_tab()
+  second = open_page()
+  second.set_reduced_motion(true)
   for label in ["Take in another owlet", "Yes, start over"] { second.click(label) }
   for _ in 0..6 {
     second.click("Keep this up")
@@ -35,8 +28,7 @@ test "a question about a finished season closes when another tab takes in an owl
 
   expect not is_asking(first)
   expect title(first) == "Night 17 of 40" and title(second) == "Night 17 of 40"
-  first.click("Ringing book")
-  expect first.texts(css(".book tbody td")) == ["1", "Steady", "Never", "She's staying"]
+  expect book_rows(first) == ["1 | Steady | Never | She's staying"]
 }
 
 table Question | button: Str              | yes: Str {
@@ -54,8 +46,7 @@ test "each question closes when another tab spends a night, which is the only mo
   set_time_limit(120s)
   for question in Question.all {
     first = open_season(4, moves_before(question))
-    second = open_tab("/")
-    second.set_frame_rate(4)
+    second = open_page()
     first.click(question.button)
     pass_night(second)
     expect not is_asking(first)
@@ -79,23 +70,17 @@ type Meanwhile =
   | raises_twin
   | erases
 
-fn save_of(owlet: Owlet, moves: [Move]) -> Saved {
-  var saved = Saved(4, owlet)
-  for move in moves { saved.add_move(move) }
-  saved
-}
-
 fn text_after(meanwhile: Meanwhile, question: Question) -> Text? {
   (owlet, next) = (owlet_of(:steady), Owlet { id: "the next", nature: :steady })
   moves = moves_before(question)
-  var saved = save_of(owlet, moves)
+  var saved = played(4, moves, owlet: owlet)
   match meanwhile {
     :nothing => {}
     :opens_pellet => saved.opened_pellets.push(20)
     :spends_night => saved.add_move(nights(1, 1, :unseen)[0])
     :says_yes => saved.add_move(if question == :leaving { :step_away(1) } else { :open_door })
-    :starts_over => saved = save_of(next, [])
-    :raises_twin => saved = save_of(next, moves)
+    :starts_over => saved = played(4, [], owlet: next)
+    :raises_twin => saved = played(4, moves, owlet: next)
     :erases => return none
   }
 
@@ -104,7 +89,8 @@ fn text_after(meanwhile: Meanwhile, question: Question) -> Text? {
 
 test "a yes acts just when it's still the same owl and evening, whether or not the tab has heard" {
   set_time_limit(120s)
-  tab = open_other_tab()
+  tab = open_page()
+  tab.set_reduced_motion(true)
   for question in Question.all {
     for meanwhile in Meanwhile.all {
       for is_heard in [true, false] {
@@ -124,7 +110,8 @@ test "a yes acts just when it's still the same owl and evening, whether or not t
 }
 
 test "the welcome page doesn't take in an owlet over one that it hasn't heard of" {
-  tab = open_other_tab()
+  tab = open_page()
+  tab.set_reduced_motion(true)
   text = text_after(:nothing, :door)
   tab.store(:unsent, "owl", text, is_heard: false)
   tab.click("Take her in")

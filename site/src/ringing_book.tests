@@ -7,28 +7,12 @@ import ./rules/moves { left_alone, nights, owlet_of, raised }
 import ./rules/nature { Nature }
 import ./rules/save { Owlet }
 import ./testing/old_saves { old_save_in_spring }
-import ./testing/tabs { let_her_go, load_season, open_season }
+import ./testing/reading { book_rows, in_book, says_book_is_lost, says_season_is_lost, title }
+import ./testing/tabs { blank_tab, let_her_go, load_season, open_page, open_season, start_over }
 
 with test_tabs
 
-// Opens the book, reads what the selector finds there, and shuts it again.
-fn in_book(tab: BrowserTab, selector: Str) -> List<Text> {
-  tab.click("Ringing book")
-  found = tab.texts(css(".book {selector}"))
-  tab.click("Close")
-  found
-}
-
-fn rows(tab: BrowserTab) -> List<Text> {
-  in_book(tab, "tbody td").chunks(4).map(cells => cells.join(" | "))
-}
-
 fn marked(tab: BrowserTab) -> List<Text> { in_book(tab, "dt:has(.gone-wild)") }
-
-fn start_over(tab: BrowserTab) {
-  tab.click("Start over")
-  tab.click("Yes, start over")
-}
 
 const first_wild = "1 | Steady | Night 21 | She has no use for you"
 
@@ -39,7 +23,7 @@ test "the book opens from the welcome page, with four natures and no owls" {
   expect tab.texts(css(".book dd"))[2].contains("still a beginner")
   expect tab.is_visible("No owl is entered until her spring visit.")
   tab.press("escape")
-  expect tab.count(css(".book")) == 0 and rows(tab).is_empty()
+  expect tab.count(css(".book")) == 0 and book_rows(tab).is_empty()
 }
 
 test "the book says what its counts suppose, and that fits a phone" {
@@ -58,18 +42,17 @@ test "a season that's finished with two tabs open is entered once, and the next 
   set_time_limit(120s)
   first = open_season(4, raised()[..20], owlet: owlet_of(:steady))
   first.set_reduced_motion(true)
-  second = open_tab("/")
-  second.set_frame_rate(4)
+  second = open_page()
   let_her_go(first)
   for tab in [first, second] { tab.reload() }
   for tab in [first, second] {
-    expect rows(tab) == [first_wild] and marked(tab) == ["Steady Raised wild"]
+    expect book_rows(tab) == [first_wild] and marked(tab) == ["Steady Raised wild"]
   }
 
   second.close()
   load_season(first, 4, raised() + left_alone(), owlet: owlet_of(:clingy))
   both: List<Text> = ["2 | Clingy | Night 21 | She's so pleased to see you", first_wild]
-  expect rows(first) == both and marked(first) == ["Steady Raised wild"]
+  expect book_rows(first) == both and marked(first) == ["Steady Raised wild"]
 
   first.click("Take in another owlet")
   expect first.has_text(css("dialog"), "she stays in the ringing book")
@@ -79,10 +62,10 @@ test "a season that's finished with two tabs open is entered once, and the next 
     wait(400ms)
   }
 
-  expect first.texts(css(".tonight h2")) == ["Night 5 of 40"]
+  expect title(first) == "Night 5 of 40"
   start_over(first)
   first.reload()
-  expect rows(first) == both
+  expect book_rows(first) == both
 }
 
 test "two tabs that each show the visit before hearing of the other's entry make one between them" {
@@ -90,11 +73,11 @@ test "two tabs that each show the visit before hearing of the other's entry make
   entered = first.stored(:unsent, "ringing-book")
   load_season(first, 4, [], owlet: owlet_of(:steady))
   first.store(:unsent, "ringing-book", none)
-  expect rows(first).is_empty()
+  expect book_rows(first).is_empty()
 
   first.store(:unsent, "ringing-book", entered, is_heard: false)
   load_season(first, 4, raised() + left_alone(), owlet: owlet_of(:steady))
-  expect rows(first) == [first_wild] and first.stored(:unsent, "ringing-book") == entered
+  expect book_rows(first) == [first_wild] and first.stored(:unsent, "ringing-book") == entered
 }
 
 test "a season isn't entered while the winter's film runs, and starting over then enters nothing" {
@@ -102,27 +85,26 @@ test "a season isn't entered while the winter's film runs, and starting over the
   autumn = raised() + nights(20, 1, :unseen)
   tab = open_season(4, autumn, owlet: owlet_of(:steady))
   tab.click("Wait for spring")
-  expect rows(tab).is_empty() and tab.is_visible("Skip ahead")
+  expect book_rows(tab).is_empty() and tab.is_visible("Skip ahead")
   start_over(tab)
   wait(6s)
-  expect rows(tab).is_empty()
+  expect book_rows(tab).is_empty()
 
   load_season(tab, 4, autumn, owlet: owlet_of(:steady))
   tab.click("Wait for spring")
   wait(6s)
-  expect rows(tab) == [first_wild]
+  expect book_rows(tab) == [first_wild]
 }
 
 test "a season from before there was a book is entered once, if it's already at the spring visit" {
   set_time_limit(120s)
-  tab = test_tabs.open_blank_tab()
-  tab.set_frame_rate(4)
+  tab = blank_tab()
   tab.store(:local, "owl", old_save_in_spring())
   tab.visit("/")
-  expect tab.texts(css(".tonight h2")) == ["She has no use for you"]
-  expect tab.count(css(".lost-season")) == 0 and rows(tab) == [first_wild]
+  expect title(tab) == "She has no use for you"
+  expect not says_season_is_lost(tab) and book_rows(tab) == [first_wild]
   tab.reload()
-  expect rows(tab) == [first_wild]
+  expect book_rows(tab) == [first_wild]
 }
 
 test "the book outlasts a season that's lost to a change of the rules" {
@@ -130,7 +112,7 @@ test "the book outlasts a season that's lost to a change of the rules" {
   tab.store(:unsent, "owl", old_save_in_spring())
   tab.store(:unsent, "owl", old_save_in_spring().replace(`"seed":4,`, `"seed":5,`))
   tab.reload()
-  expect tab.count(css(".lost-season")) == 1 and rows(tab) == [first_wild]
+  expect says_season_is_lost(tab) and book_rows(tab) == [first_wild]
 }
 
 test "owlets with the very same season each get a row, and a long book fits a phone" {
@@ -141,7 +123,7 @@ test "owlets with the very same season each get a row, and a long book fits a ph
     load_season(tab, 4, caged, owlet: Owlet { id: "{id}", nature: :slow })
   }
 
-  expect rows(tab) == List.filled_by(10, i => "{11 - i} | Slow | Never | She's staying")
+  expect book_rows(tab) == List.filled_by(10, i => "{11 - i} | Slow | Never | She's staying")
 
   tab.resize(320, 600)
   expect not tab.overflows_horizontally(css("html"))
@@ -161,13 +143,13 @@ test "a season that the browser had no room to enter is entered once there's roo
   tab.click("Wait for spring")
   tab.set_storage_full(true)
   tab.click("Skip ahead")
-  expect rows(tab) == [first_wild] and tab.stored(:unsent, "ringing-book") is none
+  expect book_rows(tab) == [first_wild] and tab.stored(:unsent, "ringing-book") is none
   expect tab.has_text(css("body"), "Your changes couldn't be saved on this device.")
 
   tab.set_storage_full(false)
   start_over(tab)
   tab.reload()
-  expect rows(tab) == [first_wild]
+  expect book_rows(tab) == [first_wild]
 }
 
 // Takes in this many owlets, in each of the three ways in turn, and gives their natures.
@@ -220,8 +202,6 @@ test "a new owlet is steady until the book has a wild one, and then of a nature 
   }
 }
 
-fn has_note(tab: BrowserTab) -> Bool { tab.is_visible("Your ringing book couldn't be read.") }
-
 // Every text that's been kept of a book that couldn't be read.
 fn kept_texts(tab: BrowserTab) -> List<Text> {
   ["", ".2", ".3"].filter_map(suffix => tab.stored(:unsent, "ringing-book.unread{suffix}"))
@@ -232,21 +212,21 @@ test "a book that goes bad in mid-season is kept, the page says so, and the seas
   for is_heard in [true, false] {
     tab = open_season(4, raised() + left_alone())
     load_season(tab, 4, raised() + nights(20, 1, :unseen), owlet: owlet_of(:clingy))
-    expect rows(tab) == [first_wild] and not has_note(tab)
+    expect book_rows(tab) == [first_wild] and not says_book_is_lost(tab)
 
     tab.store(:unsent, "ringing-book", "nonsense", is_heard: is_heard)
-    expect has_note(tab) == is_heard
+    expect says_book_is_lost(tab) == is_heard
     tab.click("Wait for spring")
     tab.click("Skip ahead")
     for _ in 0..2 {
-      expect has_note(tab) and kept_texts(tab) == ["nonsense"] and marked(tab).is_empty()
-      expect rows(tab) == ["1 | Clingy | Night 21 | She's so pleased to see you"]
+      expect says_book_is_lost(tab) and kept_texts(tab) == ["nonsense"] and marked(tab).is_empty()
+      expect book_rows(tab) == ["1 | Clingy | Night 21 | She's so pleased to see you"]
       tab.reload()
     }
 
     tab.click("All right")
     tab.reload()
-    expect not has_note(tab) and rows(tab).size == 1
+    expect not says_book_is_lost(tab) and book_rows(tab).size == 1
     for key in ["owl", "ringing-book", "ringing-book.unread"] { tab.store(:unsent, key, none) }
     tab.close()
   }
@@ -268,18 +248,20 @@ test "whatever is wrong with the book as the page opens, there's a note and a ne
     tab.store(:unsent, "ringing-book.unread", none)
     tab.store(:unsent, "ringing-book", text, is_heard: false)
     tab.reload()
-    expect has_note(tab) and kept_texts(tab) == [text] and rows(tab).is_empty()
-    expect tab.texts(css(".tonight h2")) == ["Night 5 of 40"]
+    expect says_book_is_lost(tab) and kept_texts(tab) == [text] and book_rows(tab).is_empty()
+    expect title(tab) == "Night 5 of 40"
   }
 }
 
 test "two tabs at the spring visit begin one new book, with that season in it once" {
   set_time_limit(120s)
   first = open_season(4, raised() + left_alone())
-  second = open_tab("/")
-  second.set_frame_rate(4)
+  second = open_page()
   first.store(:unsent, "ringing-book", "nonsense")
-  for tab in [first, second] { expect has_note(tab) and rows(tab) == [first_wild] }
+  for tab in [first, second] {
+    expect says_book_is_lost(tab) and book_rows(tab) == [first_wild]
+  }
+
   expect kept_texts(first) == ["nonsense"]
 }
 
@@ -289,11 +271,13 @@ test "with no room to keep a bad book's text, it's left where it is, and the pag
   tab.store(:unsent, "ringing-book", "nonsense", is_heard: false)
   tab.set_storage_full(true)
   tab.reload()
-  expect has_note(tab) and rows(tab) == [first_wild]
+  expect says_book_is_lost(tab) and book_rows(tab) == [first_wild]
   expect tab.stored(:unsent, "ringing-book") == "nonsense"
 
   tab.set_storage_full(false)
   start_over(tab)
   tab.reload()
-  expect has_note(tab) and rows(tab) == [first_wild] and kept_texts(tab) == ["nonsense"]
+  expect says_book_is_lost(tab)
+    and book_rows(tab) == [first_wild]
+    and kept_texts(tab) == ["nonsense"]
 }

@@ -7,7 +7,7 @@ import ./rules/plan { Approach }
 import ./rules/season { Move }
 import ./rules/volunteers { Volunteer, play_out, real_owl }
 import ./testing/picture { is_pale, mice_drawn }
-import ./testing/reading { account }
+import ./testing/reading { account, title }
 import ./testing/tabs { load_season, open_season }
 
 with test_tabs
@@ -36,19 +36,19 @@ test "a careful season ends with her in the oak, and a mouse still on the shelf"
   tab.click("Put it away")
   tab.click("Take in another owlet")
   tab.click("Yes, start over")
-  expect tab.texts(css(".tonight h2")) == ["Night 1 of 40"]
+  expect title(tab) == "Night 1 of 40"
 }
 
 test "each other way of playing has its own ending" {
   set_time_limit(120s)
-  for (volunteer, title, last_words) in [
+  for (volunteer, ending, last_words) in [
     (Volunteer.doting, "She's so pleased to see you", "of the last 30 nights."),
     (Volunteer.generous, "She still comes for dinner", "on 30 of the last 30 nights."),
     (Volunteer.untaught, "There's always next summer", "the door is shut."),
     (Volunteer.jailer, "She's staying", "the door is shut."),
   ] {
     tab = open_season(3, play_out(volunteer, 3))
-    expect tab.texts(css(".tonight h2")) == [title] and account(tab).ends_with(last_words)
+    expect title(tab) == ending and account(tab).ends_with(last_words)
     expect tab.count(css(".grounds")) == (if volunteer == :jailer { 0 } else { 1 })
     tab.close()
   }

@@ -2,8 +2,8 @@ import test_tabs { becomes_true, css, role, wait }
 
 import ./rules/moves { nights, raised }
 import ./testing/picture { color_in_scene, is_owl_on_perch, mice_drawn }
-import ./testing/reading { readings }
-import ./testing/tabs { load_season, open_season }
+import ./testing/reading { readings, title }
+import ./testing/tabs { load_season, open_season, start_over }
 
 with test_tabs
 
@@ -67,8 +67,7 @@ test "a reload during the film keeps the night, and starting over during it drop
   expect readings(tab)[0] == "289 g"
 
   tab.click("Let the night pass")
-  tab.click("Start over")
-  tab.click("Yes, start over")
+  start_over(tab)
   expect readings(tab)[0] == "276 g" and tab.is_visible("Let the night pass")
 }
 
@@ -119,7 +118,7 @@ test "a double click on Skip ahead, on the last night of autumn, doesn't pass th
   wait(150ms)
   tab.click(css(".moves .primary"))
   wait(8s)
-  expect tab.texts(css(".tonight h2")) == ["Winter"]
+  expect title(tab) == "Winter"
 }
 
 type FilmEnd = runs_out | skipped_by_button | skipped_by_picture | never_shown
@@ -151,7 +150,7 @@ test "however a film ends, presses just after it make no move, and a later one d
       wait(400ms)
       tab.click(button)
       wait(3s)
-      expect tab.texts(css(".tonight h2")) == ["Night {next_night} of 40"]
+      expect title(tab) == "Night {next_night} of 40"
       tab.close()
     }
   }

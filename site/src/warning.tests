@@ -4,7 +4,7 @@ import ./rules/moves { nights }
 import ./rules/notebook { Notebook }
 import ./rules/plan { Approach }
 import ./rules/season { Move }
-import ./testing/reading { account, readings }
+import ./testing/reading { account, column, picked, readings, title }
 import ./testing/tabs { load_season, open_season, pass_night }
 
 with test_tabs
@@ -30,8 +30,8 @@ test "once she's very weak, bringing her back is all that's left" {
 
   tab.click("Bring her back")
   expect account(tab) == "She spent the night indoors, and took 5 mice from your hand."
-  expect readings(tab)[0] == "310 g" and tab.texts(css(".tonight h2")) == ["Night 8 of 40"]
-  expect tab.texts(css("[aria-pressed=true]"))[0] == "4"
+  expect readings(tab)[0] == "310 g" and title(tab) == "Night 8 of 40"
+  expect picked(tab)[0] == "4"
 }
 
 test "a free owl who is failing is brought back to the aviary" {
@@ -108,18 +108,18 @@ test "at every weight under 260 g she can be brought back from a warning, and at
 
 test "the notebook marks the rows of the light mornings, even those in care" {
   tab = open_season(1, nights(3, 0, :unseen) + [:bring_back])
-  expect tab.texts(css("tbody td:nth-child(5)"))
+  expect column(tab, :grams)
     == ["310", "289", "266", "241 Too light", "213 Too light", "232 Too light", "253 Too light"]
 
   for (weight, cell) in [(259, "259 Too light"), (260, "260")] {
     load_season(tab, 1, ways_to_each_weight()[weight])
-    expect tab.texts(css("tbody td:nth-child(5)"))[0] == cell
+    expect column(tab, :grams)[0] == cell
   }
 }
 
 test "two nights before the frost, the warning says that a rescue would keep her in until spring" {
   tab = open_season(1, nights(33, 3, :openly) + [:open_door] + nights(5, 0, :unseen))
-  expect tab.texts(css(".tonight h2")) == ["Night 39 of 40"]
+  expect title(tab) == "Night 39 of 40"
   expect tab.has_text(css(".low-weight"), "She would stay in until spring.")
 }
 
@@ -243,7 +243,7 @@ test "a warning that offers feeding says to be in plain sight, just until night 
     // Three mice and two by turns keep her within a bare shelf of a warning.
     fed = List.filled_by(night - 2, i => nights(1, 3 - i % 2, :openly)[0])
     load_season(tab, 4, fed + nights(1, 0, :unseen))
-    expect tab.texts(css(".tonight h2")) == ["Night {night} of 40"]
+    expect title(tab) == "Night {night} of 40"
     expect tab.has_text(css(".low-weight"), "Feed her in plain sight") == (night < 7)
     expect tab.has_text(css(".low-weight"), "Feed her well") == (night >= 7)
   }

@@ -3,8 +3,9 @@ import ../words/diary
 import ./moves { nights, owlet_of, raised }
 import ./volunteers { Volunteer, play_out }
 
-fn played(seed: Int, moves: [Move], owlet: Owlet? = none) -> Saved {
+pub fn played(seed: Int, moves: [Move], owlet: Owlet? = none) -> Saved {
   var saved = Saved { seed, owlet }
+  saved.take_fingerprint()
   for move in moves { saved.add_move(move) }
   saved
 }
