@@ -1,14 +1,18 @@
-import test_tabs { BrowserTab, css, open_tab, wait }
+import test_tabs { css, open_tab, wait }
 
-import ./rules/moves { nights, raised }
+import ./rules/moves { nights }
 import ./rules/volunteers { play_out }
-import ./testing/old_saves { old_save_in_spring, old_save_on_night_21 }
-import ./testing/reading {
-  account, readings, says_season_is_lost, title, whole_column, words_and_chart,
-}
-import ./testing/tabs { let_her_go, load_season, open_page, open_season, pass_night }
+import ./testing/reading { readings, says_season_is_lost, title, whole_column, words_and_chart }
+import ./testing/tabs { load_season, open_page, open_season, pass_night }
 
 with test_tabs
+
+test "a save that can't be read gives a fresh start" {
+  tab = open_tab("/")
+  tab.store(:unsent, "owl", `{"seed":1,"moves":[{"step_away":99}]}`)
+  tab.reload()
+  expect tab.is_visible("Take her in")
+}
 
 test "a save that can't be read leaves a note, until a new owlet is taken in" {
   tab = open_tab("/")
@@ -62,6 +66,15 @@ test "a tab whose save goes bad carries on, and one whose save is erased unheard
   expect says_season_is_lost(tab)
   tab.reload()
   expect says_season_is_lost(tab)
+}
+
+test "the game goes on when the browser has no room to save it" {
+  tab = open_season(1, [])
+  tab.set_storage_full(true)
+  pass_night(tab)
+  pass_night(tab)
+  expect readings(tab)[0] == "301 g"
+  expect tab.has_text(css("body"), "Your changes couldn't be saved on this device.")
 }
 
 test "twenty nights outlast a reload, and a change of the rules doesn't rewrite them" {
@@ -131,6 +144,14 @@ test "from its next move on, a season opens as it was last seen or not at all" {
   }
 }
 
+test "two tabs share one owl" {
+  first = open_season(1, [])
+  second = open_tab("/")
+  pass_night(first)
+  pass_night(second)
+  expect readings(first)[0] == "301 g" and readings(second)[0] == "301 g"
+}
+
 test "two tabs that move at the same moment leave a save that opens, with both nights" {
   first = open_season(1, [])
   second = open_tab("/")
@@ -163,29 +184,4 @@ test "whatever is done on the page, nothing is kept where a killed browser would
   tab.run_random_steps(20)
   expect tab.stored_keys(:local) == [] and tab.stored_keys(:device) == []
   expect tab.stored_keys(:unsent) == ["owl", "ringing-book"]
-}
-
-test "a save with no fingerprint opens as it did, unless the neighbor was asked for no mice" {
-  autumn = raised() + nights(19, 1, :unseen) + nights(1, 0, :unseen)
-  tab = open_season(4, autumn + [:step_away(1)])
-  expect title(tab) == "She has no use for you" and not says_season_is_lost(tab)
-  expect account(tab) == "Nothing has touched the shelf since 18 November."
-
-  load_season(tab, 4, autumn + [:step_away(0)])
-  tab.reload()
-  expect says_season_is_lost(tab) and tab.is_visible("Take her in")
-}
-
-test "a season from before there were natures carries on to its ending, with no note" {
-  set_time_limit(120s)
-  tab = open_season(1, [])
-  tab.set_reduced_motion(true)
-  tab.store(:unsent, "owl", old_save_on_night_21())
-  tab.reload()
-  expect title(tab) == "Night 21 of 40" and not says_season_is_lost(tab)
-  let_her_go(tab)
-  tab.reload()
-  expect title(tab) == "She has no use for you"
-  expect account(tab) == "Nothing has touched the shelf since 18 November."
-  expect tab.stored(:unsent, "owl") == old_save_in_spring()
 }

@@ -1,4 +1,4 @@
-import test_tabs { BrowserTab, css, in_row, wait }
+import test_tabs { css, in_row, wait }
 
 import ./rules/moves { left_alone, nights, raised }
 import ./rules/volunteers { play_out }

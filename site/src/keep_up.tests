@@ -1,10 +1,9 @@
 // "Keep this up", as the player meets it.
-import test_tabs { BrowserTab, css, open_tab, wait }
+import test_tabs { BrowserTab, css, wait }
 
 import ./rules/moves { lessons, nights, owlet_of, raised }
 import ./rules/nature { Nature }
 import ./rules/season { Move }
-import ./testing/old_saves { old_save_in_spring, old_save_on_night_21 }
 import ./testing/reading {
   account, book_rows, column, picked, readings, title, whole_column, words_and_chart,
 }
@@ -317,17 +316,6 @@ test "a press leaves the page and the save that its nights would leave one at a 
   expect page_and_save(tab).map(text => text.replace(lead, "The")) == expected
   tab.reload()
   expect page_and_save(tab) == expected
-}
-
-test "a season that an earlier release saved is kept up to the save that that release would make" {
-  set_time_limit(120s)
-  tab = open_season(1, [])
-  tab.store(:unsent, "owl", old_save_on_night_21())
-  tab.reload()
-  for label in ["Open the door", "Open it", "1 mouse", "Stay away"] { tab.click(label) }
-  while title(tab) != "Winter" { _ = keep_up(tab) }
-  tab.click("Wait for spring")
-  expect tab.stored(:unsent, "owl") == old_save_in_spring()
 }
 
 test "a tab that hasn't heard of another's nights goes on from them, and names only its own" {

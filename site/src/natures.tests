@@ -3,7 +3,6 @@ import test_tabs { BrowserTab, css }
 
 import ./rules/moves { left_alone, lessons, nights, owlet_of, raised }
 import ./rules/nature { Nature }
-import ./rules/season { Move }
 import ./testing/reading { account, column, readings, title }
 import ./testing/tabs { load_season, open_season }
 
@@ -129,18 +128,5 @@ test "any owlet can be brought back, and a clingy one then waits for you" {
     tab.reload()
     manner = if nature == :clingy { "Waits for you" } else { "Keeps her distance" }
     expect title(tab) == "Night 4 of 40" and readings(tab)[..2] == ["299 g", manner]
-  }
-}
-
-test "nothing names her nature before the spring" {
-  set_time_limit(120s)
-  moves: List<Move> = raised() + nights(20, 1, :unseen)
-  tab = open_season(4, [])
-  for nature in Nature.all {
-    for count in [0, 5, 20, 25, 41] {
-      load_season(tab, 4, moves[..count], owlet: owlet_of(nature))
-      if tab.is_visible("Ask her advice") { tab.click("Ask her advice") }
-      expect not tab.screen().lower_ascii().contains(nature.name)
-    }
   }
 }

@@ -1,12 +1,62 @@
 import json
-import test_tabs { BrowserTab, css, open_blank_tab }
+import test_tabs { BrowserTab }
 
-import ./rules/moves { nights }
-import ./testing/old_saves { old_save_on_night_21 }
-import ./testing/reading { book_rows, says_book_is_lost, says_season_is_lost, title }
-import ./testing/tabs { blank_tab, pass_night, start_over }
+import ./rules/moves { nights, raised }
+import ./testing/old_saves { old_save_in_spring, old_save_on_night_21 }
+import ./testing/reading { account, book_rows, says_book_is_lost, says_season_is_lost, title }
+import ./testing/tabs {
+  blank_tab, let_her_go, load_season, open_season, pass_night, press_and_skip, start_over,
+}
 
 with test_tabs
+
+test "a save with no fingerprint opens as it did, unless the neighbor was asked for no mice" {
+  autumn = raised() + nights(19, 1, :unseen) + nights(1, 0, :unseen)
+  tab = open_season(4, autumn + [:step_away(1)])
+  expect title(tab) == "She has no use for you" and not says_season_is_lost(tab)
+  expect account(tab) == "Nothing has touched the shelf since 18 November."
+
+  load_season(tab, 4, autumn + [:step_away(0)])
+  tab.reload()
+  expect says_season_is_lost(tab) and tab.is_visible("Take her in")
+}
+
+test "a season from before there were natures carries on to its ending, with no note" {
+  set_time_limit(120s)
+  tab = open_season(1, [])
+  tab.set_reduced_motion(true)
+  tab.store(:unsent, "owl", old_save_on_night_21())
+  tab.reload()
+  expect title(tab) == "Night 21 of 40" and not says_season_is_lost(tab)
+  let_her_go(tab)
+  tab.reload()
+  expect title(tab) == "She has no use for you"
+  expect account(tab) == "Nothing has touched the shelf since 18 November."
+  expect tab.stored(:unsent, "owl") == old_save_in_spring()
+}
+
+test "a season that an earlier release saved is kept up to the save that that release would make" {
+  set_time_limit(120s)
+  tab = open_season(1, [])
+  tab.store(:unsent, "owl", old_save_on_night_21())
+  tab.reload()
+  for label in ["Open the door", "Open it", "1 mouse", "Stay away"] { tab.click(label) }
+  while title(tab) != "Winter" { press_and_skip(tab, "Keep this up") }
+  tab.click("Wait for spring")
+  expect tab.stored(:unsent, "owl") == old_save_in_spring()
+}
+
+test "a season from before there was a book is entered once, if it's already at the spring visit" {
+  set_time_limit(120s)
+  tab = blank_tab()
+  tab.store(:local, "owl", old_save_in_spring())
+  tab.visit("/")
+  her_row = "1 | Steady | Night 21 | She has no use for you"
+  expect title(tab) == "She has no use for you"
+  expect not says_season_is_lost(tab) and book_rows(tab) == [her_row]
+  tab.reload()
+  expect book_rows(tab) == [her_row]
+}
 
 const older_book =
   `{"records":[{"owlet_id":"first","nature":"steady","ending":"resident"}],"has_note":false}`

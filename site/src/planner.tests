@@ -1,13 +1,14 @@
-import test_tabs { BrowserTab, css, open_tab, wait }
+import test_tabs { BrowserTab, css, wait }
 
 import ./rules/moves { nights, raised }
 import ./rules/notebook { Notebook }
-import ./rules/plan { Ration }
+import ./rules/plan { Approach, Ration }
 import ./rules/save
+import ./rules/season
 import ./rules/volunteers { play_out }
 import ./testing/picture { mice_drawn }
-import ./testing/reading { account, column, picked, readings, title }
-import ./testing/tabs { open_season, pass_night, press_and_skip, start_over }
+import ./testing/reading { account, column, readings, title }
+import ./testing/tabs { load_season, open_season, pass_night, press_and_skip }
 
 with test_tabs
 
@@ -47,24 +48,6 @@ test "every choice stays inside the panel on a narrow phone" {
   for box in tab.bounding_boxes(css(".picker button")) {
     expect box.x + box.width <= picker.x + picker.width
   }
-}
-
-test "starting over asks first" {
-  tab = open_season(1, nights(3, 3, :openly))
-  tab.click("Start over")
-  tab.press("escape")
-  expect title(tab) == "Night 4 of 40"
-  start_over(tab)
-  expect title(tab) == "Night 1 of 40"
-  expect picked(tab) == ["4", "In plain sight", "None"]
-}
-
-test "two tabs share one owl" {
-  first = open_season(1, [])
-  second = open_tab("/")
-  pass_night(first)
-  pass_night(second)
-  expect readings(first)[0] == "301 g" and readings(second)[0] == "301 g"
 }
 
 test "the forecast is for the coming night, and says what it means for her hunting" {
@@ -145,4 +128,54 @@ test "an owl who winters in the aviary is fed in full, even if none was the last
   tab = open_season(1, nights(39, 4, :openly) + nights(1, 0, :openly))
   press_and_skip(tab, "Wait for spring")
   expect rations_since(tab, 41) == List.filled(142, 4)
+}
+
+fn mice_hint(tab: BrowserTab) -> Text { tab.texts(css(".picker:first-of-type small")).join("") }
+
+test "a player who stays away from a new owlet is told that she won't eat, and what to do" {
+  tab = open_season(4, [])
+  tab.click("Stay away")
+  expect mice_hint(tab) == "She won't dare take them all. She'll eat more if she sees you."
+  pass_night(tab)
+  expect tab.has_text(css(".low-weight"), "She's down to 253 g")
+  expect tab.has_text(css(".low-weight"), "Feed her in plain sight")
+
+  tab.click("In plain sight")
+  expect mice_hint(tab) == "She'll put on weight, but a full owl won't hunt."
+  pass_night(tab)
+  expect readings(tab)[0] == "268 g" and tab.count(css(".low-weight")) == 0
+}
+
+const places: [(Approach, Str); 3] = [
+  (:openly, "In plain sight"), (:screened, "Behind a screen"), (:unseen, "Stay away"),
+]
+
+// Three mice a night keep her hungry enough for four, so any that she leaves are left from fear.
+test "the mice's hint says that she won't dare just when the night would leave some on the shelf" {
+  set_time_limit(120s)
+  tab = open_season(4, [])
+  var last_shown = Map<(Approach, Int), Int>()
+  starts = List.filled_by(14, count => nights(count, 3, :openly))
+    + [nights(1, 0, :unseen) + [:bring_back], nights(11, 3, :openly) + [:open_door]]
+  for start in starts {
+    load_season(tab, 4, start)
+    for (approach, label) in places {
+      tab.click(label)
+      for ration in 0..=4 {
+        tab.click(ration.with_noun("mouse", "mice"))
+        entry = Notebook(season.replay(4, start + nights(1, ration, approach))).entries.last()
+          else panic("a night was spent")
+        is_shown = mice_hint(tab).contains("won't dare")
+        expect is_shown == (entry.mice_left() > 0)
+        expect is_shown == mice_hint(tab).ends_with("if she sees you.")
+        if is_shown {
+          edit last = last_shown.get_or_insert((approach, ration), 0)
+          last = max(last, entry.night)
+        }
+      }
+    }
+  }
+
+  expect last_shown[(:screened, 4)] == 6 and last_shown[(:unseen, 4)] == 12
+  expect last_shown[(:unseen, 1)] == 3
 }

@@ -1,16 +1,26 @@
-// The three questions that the page asks, while another tab plays.
+// The three questions that the page asks, and what an answer does while another tab plays.
 import json
-import test_tabs { BrowserTab, css, open_tab, wait }
+import test_tabs { BrowserTab, css, wait }
 
 import ./rules/moves { nights, owlet_of, raised }
 import ./rules/save { Owlet, played }
 import ./rules/season { Move }
-import ./testing/reading { book_rows, title }
-import ./testing/tabs { open_page, open_season, pass_night }
+import ./testing/reading { book_rows, picked, title }
+import ./testing/tabs { open_page, open_season, pass_night, start_over }
 
 with test_tabs
 
 fn is_asking(tab: BrowserTab) -> Bool { tab.count(css("dialog[open]")) > 0 }
+
+test "starting over asks first" {
+  tab = open_season(1, nights(3, 3, :openly))
+  tab.click("Start over")
+  tab.press("escape")
+  expect title(tab) == "Night 4 of 40"
+  start_over(tab)
+  expect title(tab) == "Night 1 of 40"
+  expect picked(tab) == ["4", "In plain sight", "None"]
+}
 
 test "a question about a finished season closes when another tab takes in an owlet" {
   set_time_limit(120s)

@@ -8,7 +8,7 @@ import ./rules/nature { Nature }
 import ./rules/save { Owlet }
 import ./testing/old_saves { old_save_in_spring }
 import ./testing/reading { book_rows, in_book, says_book_is_lost, says_season_is_lost, title }
-import ./testing/tabs { blank_tab, let_her_go, load_season, open_page, open_season, start_over }
+import ./testing/tabs { let_her_go, load_season, open_page, open_season, start_over }
 
 with test_tabs
 
@@ -93,17 +93,6 @@ test "a season isn't entered while the winter's film runs, and starting over the
   load_season(tab, 4, autumn, owlet: owlet_of(:steady))
   tab.click("Wait for spring")
   wait(6s)
-  expect book_rows(tab) == [first_wild]
-}
-
-test "a season from before there was a book is entered once, if it's already at the spring visit" {
-  set_time_limit(120s)
-  tab = blank_tab()
-  tab.store(:local, "owl", old_save_in_spring())
-  tab.visit("/")
-  expect title(tab) == "She has no use for you"
-  expect not says_season_is_lost(tab) and book_rows(tab) == [first_wild]
-  tab.reload()
   expect book_rows(tab) == [first_wild]
 }
 

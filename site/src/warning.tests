@@ -1,8 +1,6 @@
 import test_tabs { BrowserTab, css, wait }
 
 import ./rules/moves { nights }
-import ./rules/notebook { Notebook }
-import ./rules/plan { Approach }
 import ./rules/season { Move }
 import ./testing/reading { account, column, picked, readings, title }
 import ./testing/tabs { load_season, open_season, pass_night }
@@ -184,56 +182,6 @@ test "however a light morning arrives, and on any screen, its whole warning is i
       tab.close()
     }
   }
-}
-
-fn mice_hint(tab: BrowserTab) -> Text { tab.texts(css(".picker:first-of-type small")).join("") }
-
-test "a player who stays away from a new owlet is told that she won't eat, and what to do" {
-  tab = open_season(4, [])
-  tab.click("Stay away")
-  expect mice_hint(tab) == "She won't dare take them all. She'll eat more if she sees you."
-  pass_night(tab)
-  expect tab.has_text(css(".low-weight"), "She's down to 253 g")
-  expect tab.has_text(css(".low-weight"), "Feed her in plain sight")
-
-  tab.click("In plain sight")
-  expect mice_hint(tab) == "She'll put on weight, but a full owl won't hunt."
-  pass_night(tab)
-  expect readings(tab)[0] == "268 g" and tab.count(css(".low-weight")) == 0
-}
-
-const places: [(Approach, Str); 3] = [
-  (:openly, "In plain sight"), (:screened, "Behind a screen"), (:unseen, "Stay away"),
-]
-
-// Three mice a night keep her hungry enough for four, so any that she leaves are left from fear.
-test "the mice's hint says that she won't dare just when the night would leave some on the shelf" {
-  set_time_limit(120s)
-  tab = open_season(4, [])
-  var last_shown = Map<(Approach, Int), Int>()
-  starts = List.filled_by(14, count => nights(count, 3, :openly))
-    + [nights(1, 0, :unseen) + [:bring_back], nights(11, 3, :openly) + [:open_door]]
-  for start in starts {
-    load_season(tab, 4, start)
-    for (approach, label) in places {
-      tab.click(label)
-      for ration in 0..=4 {
-        tab.click(ration.with_noun("mouse", "mice"))
-        entry = Notebook(season.replay(4, start + nights(1, ration, approach))).entries.last()
-          else panic("a night was spent")
-        is_shown = mice_hint(tab).contains("won't dare")
-        expect is_shown == (entry.mice_left() > 0)
-        expect is_shown == mice_hint(tab).ends_with("if she sees you.")
-        if is_shown {
-          edit last = last_shown.get_or_insert((approach, ration), 0)
-          last = max(last, entry.night)
-        }
-      }
-    }
-  }
-
-  expect last_shown[(:screened, 4)] == 6 and last_shown[(:unseen, 4)] == 12
-  expect last_shown[(:unseen, 1)] == 3
 }
 
 test "a warning that offers feeding says to be in plain sight, just until night 7" {

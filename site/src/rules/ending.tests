@@ -26,14 +26,6 @@ test "an owl who is never let out stays for good" {
   expect seasons_ending(:jailer, :resident) == 20
 }
 
-test "in a whole season, the pellets hold each meal once, in the order she ate them" {
-  for volunteer in Volunteer.all {
-    body = season.replay(7, play_out(volunteer, 7)).owl.body
-    in_pellets = body.pellets.flat_map(pellet => pellet.meals)
-    expect in_pellets == body.eaten[..in_pellets.size] and body.eaten.size - in_pellets.size <= 1
-  }
-}
-
 test "three visits in the last month are a wild owl's, and four are a lodger's" {
   seasons = List.filled_by(120, seed => season.replay(seed, play_out(:careful, seed)))
   for (visits, expected) in [(3, Ending.wild), (4, Ending.lodger)] {

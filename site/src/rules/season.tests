@@ -107,6 +107,14 @@ fn expect_meals_add_up(season: Season) {
   expect season.owl.body.eaten.count(meal => meal.night > last_cast) <= 1
 }
 
+test "in a whole season, the pellets hold each meal once, in the order she ate them" {
+  for volunteer in Volunteer.all {
+    her = replay(7, play_out(volunteer, 7)).owl.body
+    in_pellets = her.pellets.flat_map(pellet => pellet.meals)
+    expect in_pellets == her.eaten[..in_pellets.size] and her.eaten.size - in_pellets.size <= 1
+  }
+}
+
 test "her meals add up through a season with nursing in the autumn and in the winter" {
   var season = after(2, starve)
   for move in [Move.bring_back] + List.filled(34, by_hand) + [:open_door, by_hand] {

@@ -1,6 +1,6 @@
 import ../rules/moves { nights, raised }
 import ../rules/nature { Nature }
-import ../rules/plan { Approach, Plan, Ration }
+import ../rules/plan { Approach, Plan }
 import ../rules/season { Move, Season }
 import ../rules/volunteers
 
