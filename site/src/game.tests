@@ -32,6 +32,19 @@ test "a save that can't be read leaves a note, until a new owlet is taken in" {
   expect tab.stored(:unsent, "owl.unread") == lost
 }
 
+test "a second lost save is kept beside the first" {
+  tab = open_page()
+  for text in ["nonsense", "rubbish"] {
+    tab.store(:unsent, "owl", text)
+    tab.reload()
+    expect says_season_is_lost(tab)
+    tab.click("Take her in")
+  }
+
+  expect tab.stored(:unsent, "owl.unread") == "nonsense"
+  expect tab.stored(:unsent, "owl.unread.2") == "rubbish"
+}
+
 // The text as it would be if it were cut short, or had lost a few characters, at any point.
 fn damaged(text: Str) -> List<Text> {
   List.filled_by(text.size, at => Text(text[..at]))

@@ -1,6 +1,6 @@
 import test_tabs { css, in_row, wait }
 
-import ./rules/moves { left_alone, nights, raised }
+import ./rules/moves { left_alone, nights, owlet_of, raised }
 import ./rules/volunteers { play_out }
 import ./testing/reading { column }
 import ./testing/tabs { load_season, open_season }
@@ -66,6 +66,14 @@ test "the rows say which nights were the neighbor's, in winter, before the frost
   load_season(tab, 1, nights(40, 4, :openly) + [:step_away(1)])
   tab.click("Next page")
   expect column(tab, :plan) == List.filled(10, Text("The neighbor put out 4 mice."))
+}
+
+test "the nights of nursing have their rows, and a mark for each mouse that she was given" {
+  tab = open_season(4, nights(1, 0, :unseen), owlet: owlet_of(:steady))
+  tab.click("Bring her back")
+  expect column(tab, :night)[..2] == ["3", "2"] and column(tab, :grams)[..2] == ["299", "277"]
+  expect column(tab, :plan)[..2] == ["Nursed her.", "Nursed her."]
+  expect tab.count(css("rect.taken")) == 10 and tab.count(css("rect.left")) == 0
 }
 
 test "the door's label is inside the chart, and clear of her weights" {

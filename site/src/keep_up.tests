@@ -5,7 +5,7 @@ import ./rules/moves { lessons, nights, owlet_of, raised }
 import ./rules/nature { Nature }
 import ./rules/season { Move }
 import ./testing/reading {
-  account, book_rows, column, picked, readings, title, whole_column, words_and_chart,
+  account, advice_given, book_rows, column, picked, readings, title, whole_column, words_and_chart,
 }
 import ./testing/tabs { load_season, open_page, open_season, pass_night, press_and_skip }
 import ./words/advice { Advice }
@@ -71,9 +71,8 @@ test "the nights go by the plan that's picked, which stays picked, and stop once
   }
 }
 
-// What Morag is saying, if anything.
 fn said(tab: BrowserTab) -> Advice? {
-  Advice.all.first_where(tip => tab.has_text(css(".advice"), tip.words))
+  Advice.all.first_where(tip => tip.words == advice_given(tab))
 }
 
 // What she says from night 8 on, and what the player presses for it.

@@ -1,13 +1,13 @@
-import test_tabs { BrowserTab, css, wait }
+import test_tabs { BrowserTab, css, role, wait }
 
-import ./rules/moves { nights, raised }
+import ./rules/moves { nights, owlet_of, raised }
 import ./rules/notebook { Notebook }
 import ./rules/plan { Approach, Ration }
 import ./rules/save
 import ./rules/season
 import ./rules/volunteers { play_out }
 import ./testing/picture { mice_drawn }
-import ./testing/reading { account, column, readings, title }
+import ./testing/reading { account, advice_given, column, readings, title }
 import ./testing/tabs { load_season, open_season, pass_night, press_and_skip }
 
 with test_tabs
@@ -144,6 +144,20 @@ test "a player who stays away from a new owlet is told that she won't eat, and w
   expect mice_hint(tab) == "She'll put on weight, but a full owl won't hunt."
   pass_night(tab)
   expect readings(tab)[0] == "268 g" and tab.count(css(".low-weight")) == 0
+}
+
+test "a player who leaves a free owl nothing is told what that costs, before the night and after" {
+  tab = open_season(4, raised(), owlet: owlet_of(:steady))
+  for label in ["0 mice", "Stay away"] { tab.click(label) }
+  expect tab.texts(css(".picker small")) == [
+    "A bare shelf can't show that she doesn't need it.",
+    "You'll miss half of her pellets, but she'll forget you.",
+  ]
+
+  pass_night(tab)
+  tab.click("Ask her advice")
+  expect advice_given(tab).starts_with("Leave one mouse out.")
+  expect tab.is_visible(role(:img, "The aviary, with its door open. She's nowhere to be seen."))
 }
 
 const places: [(Approach, Str); 3] = [

@@ -22,6 +22,31 @@ test "starting over asks first" {
   expect picked(tab) == ["4", "In plain sight", "None"]
 }
 
+test "a question says what a yes would do, and has buttons of its own" {
+  tab = open_season(4, raised()[..20], owlet: owlet_of(:steady))
+  for (button, heading, detail, no, yes) in [
+    (
+      "Start over",
+      "Start over?",
+      "This owl's season will be forgotten.",
+      "Cancel",
+      "Yes, start over",
+    ),
+    (
+      "Open the door",
+      "Open the door?",
+      "It stays open. From then on, you'll have only the shelf and her pellets to go by.",
+      "Not yet",
+      "Open it",
+    ),
+  ] {
+    tab.click(button)
+    expect tab.is_visible(heading) and tab.is_visible(detail)
+    expect tab.texts(css("dialog[open] button")) == [no, yes]
+    tab.click(no)
+  }
+}
+
 test "a question about a finished season closes when another tab takes in an owlet" {
   set_time_limit(120s)
   first = open_season(4, nights(40, 4, :openly) + [:step_away(1)], owlet: owlet_of(:steady))

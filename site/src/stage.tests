@@ -1,6 +1,6 @@
 import test_tabs { becomes_true, css, role, wait }
 
-import ./rules/moves { nights, raised }
+import ./rules/moves { nights, owlet_of, raised }
 import ./testing/picture { color_in_scene, is_owl_on_perch, mice_drawn }
 import ./testing/reading { readings, title }
 import ./testing/tabs { load_season, open_season, start_over }
@@ -14,6 +14,12 @@ test "the shelf shows the mice that are picked" {
     wait(600ms)
     expect mice_drawn(tab) == count
   }
+}
+
+test "the shelf is full for a winter in the aviary, even if none was the last number picked" {
+  tab = open_season(4, nights(39, 4, :openly) + nights(1, 0, :openly), owlet: owlet_of(:steady))
+  wait(600ms)
+  expect tab.is_visible("Wait for spring") and mice_drawn(tab) == 4
 }
 
 test "your red hat is in the picture unless you stay away" {

@@ -11,6 +11,9 @@ pub fn readings(tab: BrowserTab) -> List<Text> { tab.texts(css(".readings dd")) 
 
 pub fn account(tab: BrowserTab) -> Text { tab.texts(css(".account")).join("") }
 
+// What Morag is saying, which is nothing if she has yet to be asked.
+pub fn advice_given(tab: BrowserTab) -> Text { tab.texts(css(".advice span")).join("") }
+
 // The plan, as the labels of the buttons that are picked.
 pub fn picked(tab: BrowserTab) -> List<Text> { tab.texts(css("[aria-pressed=true]")) }
 
