@@ -34,17 +34,16 @@ pub fn recent_visits(nights: [Night]) -> Size {
 }
 
 internal fn ending_of(season: Season) -> Ending {
-  // An owl who is caged, or who looks to people for food, is never called wild.
-  claim if result == :wild { season.is_free and season.owl.memory.fondness < 40 }
-
-  // Any other is wild if she came to the shelf on at most three of the last thirty nights.
+  // A free owl who doesn't wait for people is wild if she came to the shelf on at most three of the
+  // last thirty nights.
   claim if season.is_free and season.owl.memory.fondness < 40 {
     last_month = season.nights[max(0, season.nights.size - 30)..]
     (result == :wild)
       == (last_month.count(night => night.trips.any(trip => trip.place == :shelf)) <= 3)
   }
 
-  // The other endings say truly whether she's free, and whether she waits for people.
+  // Any other owl gets an ending that says truly whether she's caged, and whether she waits for
+  // people. So she's never called wild.
   claim (result is :second_chance | :resident) == not season.is_free
   claim (result is :tame | :resident) == (season.owl.memory.fondness >= 40)
 

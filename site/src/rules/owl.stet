@@ -11,6 +11,8 @@ import ./plan { Approach, Drill, Plan }
 import ./prey { Prey }
 import ./trip { Trip, prey_from }
 
+part owl_spec
+
 const strikes_per_trip = 4
 
 // How much fonder a clingy owl gets by going to look for you.
@@ -57,19 +59,12 @@ pub fn Owl.spend_night(edit self, evening: Evening, edit rng: Rng) -> List<Trip>
   // She never goes badly hungry without trying the shelf, so its scale always catches a low weight.
   claim if @body.weight <= 290 { result.any(trip => trip.place == :shelf) }
 
-  // She learns each field that she tries, catch or no catch, and forgets nothing.
+  claim are_her_meals(result, @body, old @body, evening)
   claim has_learned(@craft, result, old @craft)
 
-  // Only being seen makes her fonder of you, unless she's clingy and finds the shelf bare. The
-  // winter changes neither that nor her skill.
-  spec found_it_bare = evening.plan.ration == 0 and result.any(trip => trip.place == :shelf)
-  claim if evening.plan.approach == :unseen and not (@nature == :clingy and found_it_bare) {
-    @memory.fondness <= old @memory.fondness
-  } else {
-    @memory.fondness >= old @memory.fondness
-  }
-
+  // Her feeling for you changes by the table. The winter changes neither that nor her skill.
   claim if evening.night <= 40 {
+    found_it_bare = evening.plan.ration == 0 and result.any(trip => trip.place == :shelf)
     change = fondness_due(@nature, evening.plan.approach, result, found_it_bare)
     @memory.fondness == max(0, min(old @memory.fondness + change, 100))
   }
@@ -78,34 +73,12 @@ pub fn Owl.spend_night(edit self, evening: Evening, edit rng: Rng) -> List<Trip>
   claim if evening.night > 40 { @memory.fondness == old @memory.fondness }
   claim @nerve == old @nerve + if evening.night <= 40 { 1 } else { 0 }
 
-  // Her new meals are just what her trips caught or took, and the shelf held what was put there.
-  claim @body.diet() == (old @body).diet() + dated(evening.night, prey_from(result))
-  claim every trip in result {
-    trip.ate_its_catches(evening.plan)
-      and if trip.place == :shelf { trip.tries == evening.plan.ration }
-  }
-
   @body.pass_day()
   var trips = List<Trip>(), places = places_open(evening)
   while mind.choose(@body.hunger(), @memory, places) is some(place) {
-    invariant places.has(:shelf) or trips.any(trip => trip.place == :shelf)
-    invariant @body.weight == dusk.weight_after(trips) and @memory.fondness == old @memory.fondness
-    invariant every each: Place { @memory.successes[Int(each)] == dusk.success(trips, each) }
-    invariant every each: Place { places.has(each) == dusk.is_open(trips, each) }
-    invariant every j in 0..places.size {
-      every i in 0..j { Int(places[i]) < Int(places[j]) }
-    }
-
-    // Each trip so far has taught her its field.
+    invariant has_chosen(trips, self, dusk) and are_left_to_try(places, trips, dusk)
+    invariant are_her_meals(trips, @body, old @body, evening)
     invariant has_learned(@craft, trips, old @craft)
-    invariant every i, trip in trips { dusk.goes_next(trips[..i], trip.place) }
-    invariant @body.diet() == (old @body).diet() + dated(evening.night, prey_from(trips))
-
-    // Each has fed her just what it caught.
-    invariant every trip in trips {
-      trip.ate_its_catches(evening.plan)
-        and if trip.place == :shelf { trip.tries == evening.plan.ration }
-    }
 
     trips.push(@visit(place, evening, edit rng))
     places.retain(other => other != place)
@@ -113,23 +86,6 @@ pub fn Owl.spend_night(edit self, evening: Evening, edit rng: Rng) -> List<Trip>
 
   if not calendar.is_winter(evening.night) { @get_used_to(evening.plan.approach, trips) }
   trips
-}
-
-// This is written out apart from `Owl.fondness_from`, so that it can catch a slip in it.
-spec fn fondness_due(
-  nature: Nature,
-  approach: Approach,
-  trips: [Trip],
-  found_it_bare: Bool,
-) -> Int {
-  was_fed = any trip in trips { trip.place == :shelf and trip.catches > 0 }
-  (usual, if_clingy) = match approach {
-    :openly => if was_fed { (6, 12) } else { (3, 6) }
-    :screened => if was_fed { (1, 2) } else { (0, 0) }
-    :unseen => (-3, -2)
-  }
-
-  if nature != :clingy { usual } else if found_it_bare { 6 } else { if_clingy }
 }
 
 pub fn Owl.spend_night_in_care(edit self, night: Int) -> Trip {
@@ -167,7 +123,7 @@ fn Owl.visit(edit self, place: Place, evening: Evening, edit rng: Rng) -> Trip {
   }
 
   claim @body.weight >= old @body.weight and result.place == place
-  claim @body.weight == old @body.weight + choice.grams_from(result)
+  claim was_fed_by(result, @body, old @body, evening)
   claim @memory.fondness == old @memory.fondness
   claim every other: Place {
     @memory.successes[Int(other)]
@@ -181,8 +137,6 @@ fn Owl.visit(edit self, place: Place, evening: Evening, edit rng: Rng) -> Trip {
   claim has_learned(@craft, [result], old @craft)
   claim if evening.night > 40 and place != :practice { @craft.skill == old @craft.skill }
   claim if place == :shelf { result.tries == evening.plan.ration }
-  claim @body.diet() == (old @body).diet() + dated(evening.night, result.prey)
-  claim result.ate_its_catches(evening.plan)
 
   weight_before = @body.weight
   trip = match place {
@@ -212,19 +166,12 @@ fn Owl.visit_shelf(edit self, evening: Evening) -> Trip {
   // A mouse on the shelf is certain. She leaves one only if she's full, or doesn't dare.
   claim @body.weight >= 350
     or result.catches == min(evening.plan.ration, mice_dared(old @nerve, evening.plan.approach))
-  claim @body.weight >= old @body.weight
-  claim @body.weight == old @body.weight + choice.grams_from(result)
-  claim @body.diet() == (old @body).diet() + dated(evening.night, result.prey)
-  claim result.ate_its_catches(evening.plan)
+  claim was_fed_by(result, @body, old @body, evening)
 
   most = min(evening.plan.ration, mice_dared(@nerve, evening.plan.approach))
   var trip = Trip { place: :shelf, tries: evening.plan.ration, catches: 0 }
   while trip.catches < most and @body.hunger() > 0 {
-    // Her meals keep step with the trip's list.
-    invariant @body.diet() == (old @body).diet() + dated(evening.night, trip.prey)
-
-    // The same goes for its catches.
-    invariant trip.ate_its_catches(evening.plan)
+    invariant was_fed_by(trip, @body, old @body, evening)
 
     trip.catches += 1
     @eat(:white_mouse, evening.night, edit trip)
@@ -252,19 +199,12 @@ internal fn mice_dared(nerve: Size, approach: Approach) -> Int {
 
 fn Owl.practice(edit self, drill: Drill, evening: Evening, edit rng: Rng) -> Trip {
   proved require evening.plan.drill == some(drill)
-  claim @body.weight >= old @body.weight
-  claim @body.weight == old @body.weight + choice.grams_from(result)
-  claim @body.diet() == (old @body).diet() + dated(evening.night, result.prey)
-  claim result.ate_its_catches(evening.plan)
+  claim was_fed_by(result, @body, old @body, evening)
   claim before Craft.practice(_, _, _, nature) { nature == old @nature }
 
   var trip = Trip { place: :practice, tries: 0, catches: 0 }
   while trip.tries < evening.plan.approach.practice_tries and @body.hunger() > 0 {
-    // Her meals keep step with the trip's list.
-    invariant @body.diet() == (old @body).diet() + dated(evening.night, trip.prey)
-
-    // The same goes for its catches.
-    invariant trip.ate_its_catches(evening.plan)
+    invariant was_fed_by(trip, @body, old @body, evening)
 
     is_catch = rng.below(100) < @craft.chance_at(drill)
     @craft.practice(drill, is_catch, @nature)
@@ -283,15 +223,6 @@ table place_of(field: Field) -> Place {
   :riverbank => :riverbank
 }
 
-spec fn has_learned(now: Craft, trips: [Trip], before: Craft) -> Bool {
-  now.skill >= before.skill and every field: Field {
-    known = before.local_knowledge[Int(field)]
-    now.local_knowledge[Int(field)] >= known and every trip in trips {
-      if trip.place == place_of(field) { now.local_knowledge[Int(field)] >= min(known + 1, 15) }
-    }
-  }
-}
-
 fn Owl.hunt(edit self, field: Field, evening: Evening, edit rng: Rng) -> Trip {
   spec odds = (old @craft).chance_in(field, evening.weather, evening.night > 40)
 
@@ -303,19 +234,12 @@ fn Owl.hunt(edit self, field: Field, evening: Evening, edit rng: Rng) -> Trip {
 
   claim result.tries == strike_lands.calls.size
   claim result.tries == 4 or @body.weight >= 350
-  claim @body.weight >= old @body.weight
-  claim @body.weight == old @body.weight + choice.grams_from(result)
-  claim @body.diet() == (old @body).diet() + dated(evening.night, result.prey)
-  claim result.ate_its_catches(evening.plan)
+  claim was_fed_by(result, @body, old @body, evening)
 
   chance = @craft.chance_in(field, evening.weather, calendar.is_winter(evening.night))
   var trip = Trip { place: place_of(field), tries: 0, catches: 0 }
   while trip.tries < strikes_per_trip and @body.hunger() > 0 {
-    // Her meals keep step with the trip's list.
-    invariant @body.diet() == (old @body).diet() + dated(evening.night, trip.prey)
-
-    // The same goes for its catches.
-    invariant trip.ate_its_catches(evening.plan)
+    invariant was_fed_by(trip, @body, old @body, evening)
 
     trip.tries += 1
     if not strike_lands(chance, edit rng) { continue }
