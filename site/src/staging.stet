@@ -73,7 +73,7 @@ pub fn down_on(night: Int) -> F64 {
 }
 
 // The pointer stands for you, so the fonder she is, the more closely she follows it.
-pub table attention_of(manner: Manner) -> F64 {
+table attention_of(manner: Manner) -> F64 {
   :wary      => 0.0
   :watchful  => 0.6
   :expectant => 0.9
@@ -81,7 +81,7 @@ pub table attention_of(manner: Manner) -> F64 {
 }
 
 // With no attention to spare for the pointer, she looks out at the fields.
-pub fn gaze_of(feet: Point, pointer: Point, attention: F64, seconds: F64) -> Point {
+fn gaze_of(feet: Point, pointer: Point, attention: F64, seconds: F64) -> Point {
   fields = Point { x: 0.55 + 0.45 * (seconds * 0.5).sin(), y: 0.3 * (seconds * 0.31).cos() }
   you = Point {
     x: ((pointer.x - feet.x) / 220.0).clamp(-1.0, 1.0),

@@ -5,7 +5,7 @@ import ../rules/plan { Drill }
 import ./aviary { tub }
 import ./paint { Point, disc, fill, oval, placed, scatter, stroke }
 
-pub fn place_of_mouse(index: Int) -> Point { Point { x: 674.0 - 27.0 * F64(index), y: 352.0 } }
+fn place_of_mouse(index: Int) -> Point { Point { x: 674.0 - 27.0 * F64(index), y: 352.0 } }
 
 pub fn draw_ration(pen: CanvasRenderingContext2D, mice: Int) {
   for i in 0..mice {

@@ -3,7 +3,7 @@ import ./prey { Prey }
 
 // All weights are in grams.
 pub const arrival_weight = 276
-pub const full_weight = 350
+const full_weight = 350
 
 // One small meal isn't enough for a pellet, so it waits for the next.
 const fewest_meals_in_pellet = 2
