@@ -9,7 +9,7 @@ import ./art/volunteer
 import ./rules/calendar
 import ./rules/ending { Ending }
 import ./rules/notebook { Manner, Notebook }
-import ./rules/plan { Plan }
+import ./rules/plan { Plan, aviary_winter_ration }
 
 pub fn at_dusk(known: Notebook, plan: Plan, pointer: Point, seconds: F64) -> Scene {
   is_winter = known.is_winter()
@@ -28,7 +28,7 @@ pub fn at_dusk(known: Notebook, plan: Plan, pointer: Point, seconds: F64) -> Sce
   Scene {
     sky: sky_on(known.tonight(), known.forecast),
     owls,
-    mice: if is_winter and not known.is_free { 4 } else { plan.ration },
+    mice: if is_winter and not known.is_free { aviary_winter_ration } else { plan.ration },
     approach: if is_winter { :unseen } else { plan.approach },
     drill: if is_winter { none } else { plan.drill },
   }

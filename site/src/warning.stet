@@ -4,7 +4,6 @@ import icons { Icon }
 
 import ./game
 import ./rules/night { low_weight }
-import ./rules/plan { Plan }
 
 // After a reload, the browser would put back the old scroll position, and so scroll a warning away.
 task take_over_scrolling { window.history.scroll_restoration = :manual }
@@ -19,10 +18,10 @@ pub view Warning() {
         "She's too weak for another night like that. She has to come indoors now."
       } else {
         "Under {low_weight} g is too light. "
-        if game.now.would_dare(Plan { ration: 4, approach: :screened }) {
-          "Feed her well tonight, "
-        } else {
+        if game.now.needs_hand_feeding() {
           "Feed her in plain sight tonight, so that she dares to eat well, "
+        } else {
+          "Feed her well tonight, "
         }
         "or nurse her indoors, which is safe but makes her fonder of you."
       }

@@ -19,7 +19,7 @@ pub data Visit { ending: Ending, nights: List<Night>, nature: Nature = :steady }
 // This is only for the notebook's fingerprint, which is older than that field.
 pub Visit is Json { skip nature }
 
-table ending_for(is_free: Bool, trusts_people: Bool, needs_shelf: Bool) -> Ending {
+table ending_for(is_free: Bool, is_fond: Bool, needs_shelf: Bool) -> Ending {
   true  | false | false => :wild
   true  | false | true  => :lodger
   true  | true  | _     => :tame
@@ -47,8 +47,8 @@ internal fn ending_of(season: Season) -> Ending {
   claim (result is :second_chance | :resident) == not season.is_free
   claim (result is :tame | :resident) == (season.owl.memory.fondness >= 40)
 
-  trusts_people = notebook.manner_of(season.owl.memory.fondness) is :expectant | :devoted
-  ending_for(season.is_free, trusts_people, recent_visits(season.nights) > most_visits_if_wild)
+  is_fond = notebook.manner_of(season.owl.memory.fondness).is_fond()
+  ending_for(season.is_free, is_fond, recent_visits(season.nights) > most_visits_if_wild)
 }
 
 // How many meals she got from a place, on the nights when she was free.

@@ -125,18 +125,27 @@ pub fn Notebook.would_dare(self, plan: Plan) -> Bool {
   plan.ration <= mice_dared(@entries.size, plan.approach)
 }
 
+// Until night 7, she daren't take a full meal unless you're in plain sight.
+pub fn Notebook.needs_hand_feeding(self) -> Bool {
+  claim result == (@tonight() < 7)
+
+  not @would_dare(Plan { ration: 4, approach: :screened })
+}
+
 // How she was toward people when she was last seen.
 pub fn Notebook.manner(self) -> Manner { last_sighting(@entries)?.1.manner else :wary }
 
 // The reading of her manner is as old as her last visit, and she may have seen you about since.
 pub fn Notebook.may_be_fond(self) -> Bool {
   (night, seen) = last_sighting(@entries) else return true
-  seen.manner is :expectant | :devoted
-    or @entries[night..].any(entry => entry.plan.approach == :openly)
+  seen.manner.is_fond() or @entries[night..].any(entry => entry.plan.approach == :openly)
 }
 
 // How she behaves toward people.
 pub type Manner = wary | watchful | expectant | devoted
+
+// A fond owl waits for people, so she can't be wild.
+pub fn Manner.is_fond(self) -> Bool { self is :expectant | :devoted }
 
 pub table manner_of(fondness: Score) -> Manner {
   0..=19  => :wary

@@ -15,9 +15,6 @@ part owl_spec
 
 const strikes_per_trip = 4
 
-// How much fonder a clingy owl gets by going to look for you.
-const fondness_from_searching = 6
-
 // Indoors she's fed by hand, and gets more than the shelf would ever hold.
 const mice_in_care = 5
 
@@ -253,23 +250,30 @@ fn Owl.hunt(edit self, field: Field, evening: Evening, edit rng: Rng) -> Trip {
 
 fn strike_lands(chance: Int, edit rng: Rng) -> Bool { rng.below(100) < chance }
 
-table fondness_gained(approach: Approach, was_fed: Bool) -> Int {
-  :openly   | true  => 6
-  :openly   | false => 3
-  :screened | true  => 1
-  :screened | false => 0
-  :unseen   | _     => -3
-}
-
-fn Owl.fondness_from(self, approach: Approach, trips: [Trip]) -> Int {
-  was_fed = trips.any(trip => trip.place == :shelf and trip.catches > 0)
-  usual = fondness_gained(approach, was_fed)
-  if @nature != :clingy { return usual }
-  if trips.any(trip => trip.place == :shelf and trip.tries == 0) { return fondness_from_searching }
-  if approach == :unseen { -2 } else { 2 * usual }
+// What one night does to her fondness. A clingy owl who finds the shelf bare goes looking for you.
+table fondness_gained(
+  nature: Nature,
+  approach: Approach,
+  was_fed: Bool,
+  found_it_bare: Bool,
+) -> Int {
+  :clingy | _         | _     | true => 6
+  :clingy | :openly   | true  | _    => 12
+  :clingy | :openly   | false | _    => 6
+  :clingy | :screened | true  | _    => 2
+  :clingy | :screened | false | _    => 0
+  :clingy | :unseen   | _     | _    => -2
+  _       | :openly   | true  | _    => 6
+  _       | :openly   | false | _    => 3
+  _       | :screened | true  | _    => 1
+  _       | :screened | false | _    => 0
+  _       | :unseen   | _     | _    => -3
 }
 
 fn Owl.get_used_to(edit self, approach: Approach, trips: [Trip]) {
-  @memory.fondness = (@memory.fondness + @fondness_from(approach, trips)).clamp(0, 100)
+  was_fed = trips.any(trip => trip.place == :shelf and trip.catches > 0)
+  found_it_bare = trips.any(trip => trip.place == :shelf and trip.tries == 0)
+  gained = fondness_gained(@nature, approach, was_fed, found_it_bare)
+  @memory.fondness = (@memory.fondness + gained).clamp(0, 100)
   @nerve += 1
 }

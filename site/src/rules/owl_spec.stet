@@ -45,7 +45,7 @@ spec fn are_left_to_try(places: [Place], trips: [Trip], dusk: Dusk) -> Bool {
     }
 }
 
-// This is written out apart from `Owl.fondness_from`, so that it can catch a slip in it.
+// This is written out apart from `fondness_gained`, so that it can catch a slip in it.
 spec fn fondness_due(
   nature: Nature,
   approach: Approach,

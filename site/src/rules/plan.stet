@@ -6,6 +6,9 @@ pub type Ration = Int where 0 <= it <= 4
 // What the neighbor is asked for when you've picked this many.
 pub fn for_neighbor(picked: Ration) -> Ration { max(picked, 1) }
 
+// An owl who winters in the aviary is fed in full, whatever the neighbor was asked for.
+pub const aviary_winter_ration: Ration = 4
+
 // `practice_tries` is how many pounces she gets in a night. She does little but stare while she can
 // see you, and with nobody there, nobody sets the practice up again.
 pub table Approach | practice_tries: Int {

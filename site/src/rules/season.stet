@@ -7,7 +7,7 @@ import ./calendar { fledging_night, last_winter_night }
 import ./nature { Nature }
 import ./night { Night, low_weight }
 import ./owl { Evening, Owl, first_memory }
-import ./plan { Plan, Ration }
+import ./plan { Plan, Ration, aviary_winter_ration }
 import ./trip { prey_from }
 
 // Below this weight, nothing can be done but to bring her back.
@@ -270,8 +270,7 @@ fn chance_of_pellet(evening: Evening) -> Int {
   }
 }
 
-// Stops early on the first morning that she's underweight. An owl who winters in the aviary is
-// always fed in full.
+// Stops early on the first morning that she's underweight.
 fn Season.wait_for_spring(edit self, ration: Ration) {
   proved require not @is_critical()
   proved require ration >= 1 or not @is_free
@@ -285,7 +284,7 @@ fn Season.wait_for_spring(edit self, ration: Ration) {
       and @nights[i].plan.ration == if @is_free { ration } else { 4 }
   }
 
-  plan = Plan { ration: if @is_free { ration } else { 4 }, approach: :unseen }
+  plan = Plan { ration: if @is_free { ration } else { aviary_winter_ration }, approach: :unseen }
   @spend_night(plan, is_neighbors: true)
   while not @is_underweight() and not @is_spring() {
     decreases last_winter_night - @nights.size

@@ -1,5 +1,5 @@
 // The warden's advice. She knows no more than the notebook does.
-import ../rules/notebook { Entry, Notebook, Sighting }
+import ../rules/notebook { Entry, Notebook }
 import ../rules/season
 
 // The warden would like her above the first weight, and thinks that she can spare a mouse above the
@@ -62,7 +62,7 @@ pub fn advice_for(known: Notebook) -> Advice? {
 
 fn in_aviary(last: Entry, known: Notebook) -> Advice {
   seen = last.sighting else panic("she's always seen in the aviary")
-  is_settled = last.night >= nights_to_settle or waits_for_you(seen)
+  is_settled = last.night >= nights_to_settle or seen.manner.is_fond()
   if seen.weight < thin_weight {
     return if is_settled { :feed_up } else { :hand_feed }
   }
@@ -89,7 +89,7 @@ fn in_aviary(last: Entry, known: Notebook) -> Advice {
   // Staying away costs her a pounce a night, which a slow learner can't spare. So it's for an owl
   // who is very fond of you, or who won't easily forget.
   is_too_fond =
-    seen.manner == :devoted or (waits_for_you(seen) and took_to_you_at_once(known.entries))
+    seen.manner == :devoted or (seen.manner.is_fond() and took_to_you_at_once(known.entries))
   if is_too_fond and last.night >= nights_to_find_nerve and last.plan.approach != :unseen {
     return :let_her_forget
   }
@@ -97,13 +97,11 @@ fn in_aviary(last: Entry, known: Notebook) -> Advice {
   :carry_on
 }
 
-fn waits_for_you(seen: Sighting) -> Bool { seen.manner is :expectant | :devoted }
-
 fn took_to_you_at_once(entries: [Entry]) -> Bool {
   entries.any(
     entry => entry.night <= nights_to_settle
       and entry.sighting is some(seen)
-      and waits_for_you(seen)
+      and seen.manner.is_fond()
   )
 }
 
@@ -121,7 +119,7 @@ fn when_free(last: Entry, known: Notebook) -> Advice {
   seen = last.sighting else panic("a stocked shelf that wasn't untouched was visited")
   if seen.weight < thin_weight { return :feed_up }
   if seen.weight > plump_weight and last.plan.ration > 1 { return :cut_back }
-  if waits_for_you(seen) and last.plan.approach != :unseen { return :let_her_forget }
+  if seen.manner.is_fond() and last.plan.approach != :unseen { return :let_her_forget }
 
   :be_patient
 }

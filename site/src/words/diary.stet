@@ -19,7 +19,7 @@ pub fn plan_of(entry: Entry) -> Text {
 
 pub fn account_of(entry: Entry) -> Text {
   if entry.home == :care_room {
-    return "She spent the night indoors, and took 5 mice from your hand."
+    return "She spent the night indoors, and took {entry.mice_taken()} mice from your hand."
   }
 
   at_shelf = shelf_sentence(entry)
