@@ -2,9 +2,9 @@
 import ./game
 import ./rules/body
 import ./rules/notebook
-import ./spring
 import ./words/advice { Advice }
 import ./words/diary
+import ./words/endings
 
 pub view Report() {
   <section class="report" aria-label="Morning report">
@@ -12,7 +12,7 @@ pub view Report() {
       if game.showing is not none {
         "The light goes…"
       } else if game.now.spring_visit is some(visit) {
-        {spring.closing_account(visit, game.now.is_free)}
+        {endings.closing_account(visit, game.now.is_free)}
       } else if game.now.entries.last() is some(entry) {
         if game.kept_up is some((first, last)) {
           "Nights {first} to {last} passed. {diary.dated_account_of(entry)}"

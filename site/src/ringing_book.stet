@@ -7,7 +7,7 @@ import widgets/dialog
 import ./game
 import ./rules/book { Record }
 import ./rules/nature { Nature }
-import ./spring
+import ./words/endings
 import ./words/natures
 
 data Row { number: Int, nature: Text, first_free_night: Text, ending: Text }
@@ -22,7 +22,7 @@ fn row_of(number: Int, record: Record) -> Row {
     } else {
       "Never"
     },
-    ending: spring.title_of(record.ending),
+    ending: endings.title_of(record.ending),
   }
 }
 

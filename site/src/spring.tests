@@ -1,6 +1,7 @@
 import test_tabs { css, wait }
 
 import ./art/paint { Point }
+import ./rules/ending { Ending }
 import ./rules/moves { nights }
 import ./rules/notebook { Notebook }
 import ./rules/plan { Approach }
