@@ -4,12 +4,12 @@ import storage
 import widgets/dialog
 
 import ./film { Film }
-import ./older_saves
 import ./rules/book { Book }
 import ./rules/notebook { FoundPellet, Notebook }
 import ./rules/plan { Plan, for_neighbor }
 import ./rules/save { Owlet, Saved }
 import ./rules/season { Move }
+import ./storage_areas
 import ./words/advice
 
 pub data Showing { film: Film, before: Notebook, began: Moment }
@@ -20,8 +20,8 @@ const grace = 400ms
 
 const first_plan = Plan { ration: 4, approach: :openly }
 
-var season_area = older_saves.carry_over("owl")
-var book_area = older_saves.carry_over("ringing-book")
+var season_area = storage_areas.carry_over("owl")
+var book_area = storage_areas.carry_over("ringing-book")
 
 live saved = storage.slot(
   "owl",

@@ -1,3 +1,4 @@
+// Each form that rules/older_saves.stet lists, as the page opens it.
 import json
 import test_tabs { BrowserTab }
 
@@ -56,6 +57,7 @@ test "a season from before there was a book is entered once, if it's already at 
   expect not says_season_is_lost(tab) and book_rows(tab) == [her_row]
   tab.reload()
   expect book_rows(tab) == [her_row]
+  expect (tab.stored(:unsent, "ringing-book") else "").contains(`"owlet_id":"seed 4"`)
 }
 
 const older_book =

@@ -16,7 +16,7 @@ pub type Ending = wild | lodger | tame | second_chance | resident
 // The whole truth comes out at last.
 pub data Visit { ending: Ending, nights: List<Night>, nature: Nature = :steady }
 
-// This is only for the notebook's fingerprint, which is older than that field.
+// This is only for the notebook's fingerprint. older_saves.stet says why it skips that field.
 pub Visit is Json { skip nature }
 
 table ending_for(is_free: Bool, is_fond: Bool, needs_shelf: Bool) -> Ending {

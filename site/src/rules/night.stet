@@ -25,7 +25,7 @@ pub data Night {
   is_neighbors: Bool = false,
 }
 
-// This is only for the notebook's fingerprint, which is older than that field.
+// This is only for the notebook's fingerprint. older_saves.stet says why it skips that field.
 pub Night is Json { skip is_neighbors }
 
 pub fn Night.trip_to_shelf(self) -> Trip? { @trips.first_where(trip => trip.place == :shelf) }

@@ -104,7 +104,7 @@ pub fn Notebook.new(season: Season) -> Notebook {
 }
 
 // Stands for all that the player can see of the season, including any field that's added later,
-// unless its type skips it. save.stet covers those.
+// unless its type skips it. `fingerprint_of` in save.stet adds those.
 internal fn Notebook.fingerprint(self) -> Text { xxh.xxh64(json.encode(self)).hex(16) }
 
 // The number of the night that's coming.
@@ -169,7 +169,7 @@ pub data Entry {
   is_neighbors: Bool = false,
 }
 
-// This is only for the notebook's fingerprint, which is older than that field.
+// This is only for the notebook's fingerprint. older_saves.stet says why it skips that field.
 Entry is Json { skip is_neighbors }
 
 fn observe(night: Night) -> Entry {

@@ -1,24 +1,28 @@
 // A season as it's kept in the browser. Its seed and moves are played again when it's opened, and
-// its fingerprint shows whether they still lead to what the player saw.
+// its fingerprint shows whether they still lead to what the player saw. This is today's save, and
+// older_saves.stet has all that's only for an earlier release's.
 import json { Json }
 import xxh
 
 import ./nature { Nature }
 import ./notebook { Notebook }
+import ./older_saves
 import ./plan { Plan }
 import ./season { Move, Season }
 import ./stretch
+
+// The welcome page's picture is of this seed's first evening.
+const welcome_seed = 0
 
 // `id` tells her from any other owlet, even one with the same seed.
 pub data Owlet { id: Text, nature: Nature }
 pub Owlet is Json
 
-// There's no seed until the player has taken her in. A pellet is known by its night. A save from
-// before there were fingerprints has none until its next move, and one from before there were
-// natures has no owlet.
+// It's empty until the player takes her in. From then on, today's save has all five fields.
 pub type Saved {
   pub readonly seed: Int? = none,
   moves: List<Move> = [],
+  // A pellet is known by its night.
   pub opened_pellets: List<Int> = [],
   fingerprint: Text? = none,
   owlet: Owlet? = none,
@@ -37,10 +41,12 @@ pub fn Saved.new(seed: Int, owlet: Owlet) -> Saved {
   saved
 }
 
-fn Saved.nature(self) -> Nature { @owlet?.nature else :steady }
+fn Saved.seed_in_play(self) -> Int { @seed else welcome_seed }
 
-// What the book knows this season by. Only one season can be left from before there were ids.
-pub fn Saved.owlet_id(self) -> Text { @owlet?.id else "seed {@seed else 0}" }
+fn Saved.owlet_in_play(self) -> Owlet { @owlet else older_saves.stand_in(@seed_in_play()) }
+
+// What the book knows this season by.
+pub fn Saved.owlet_id(self) -> Text { @owlet_in_play().id }
 
 // One owl on one evening. Any move or new owlet makes another, and opening a pellet doesn't.
 pub type Occasion { seed: Int?, owlet: Owlet?, moves: List<Move> }
@@ -50,13 +56,17 @@ pub fn Saved.occasion(self) -> Occasion { Occasion { seed: @seed, owlet: @owlet,
 pub fn Saved.season(self) -> Season {
   claim result.owl.nature == if @owlet is some(owlet) { owlet.nature } else { :steady }
 
-  season.replay(@seed else 0, @moves, nature: @nature())
+  @season_after(@moves)
 }
 
 pub fn Saved.season_before_last_move(self) -> Season {
   require not @moves.is_empty()
 
-  season.replay(@seed else 0, @moves[..@moves.size - 1], nature: @nature())
+  @season_after(@moves[..@moves.size - 1])
+}
+
+fn Saved.season_after(self, moves: [Move]) -> Season {
+  season.replay(@seed_in_play(), moves, nature: @owlet_in_play().nature)
 }
 
 pub fn Saved.add_move(edit self, move: Move) {
@@ -87,12 +97,15 @@ fn Saved.take_fingerprint(edit self) { @fingerprint = @fingerprint_due() }
 
 fn Saved.is_vouched_for(self) -> Bool { @fingerprint == @fingerprint_due() }
 
-// A season with no owlet keeps the fingerprint that it always had. Any other's also covers the
-// owlet and whose each night was, which the notebook's own leaves out for the sake of those older
-// saves.
 fn Saved.fingerprint_due(self) -> Text {
   known = Notebook(@season())
-  owlet = @owlet else return known.fingerprint()
+  owlet = @owlet else return older_saves.fingerprint_without_owlet(known)
+  fingerprint_of(owlet, known)
+}
+
+// Stands for the owlet and all that the player can see of her season. The notebook's own
+// fingerprint leaves out her nature and whose each night was, so those are added here.
+fn fingerprint_of(owlet: Owlet, known: Notebook) -> Text {
   whose = known.entries.map(entry => entry.is_neighbors)
   xxh.xxh64(known.fingerprint() + json.encode(owlet) + json.encode(whose)).hex(16)
 }
@@ -117,23 +130,11 @@ pub fn read(text: Str) -> Saved? {
 
   // Only a season that has begun is worth saving, so a text with no seed is a damaged one.
   if saved.seed is none { return none }
-  can_go_on = if saved.fingerprint is none {
-    not saved.left_shelf_bare()
-  } else {
+  can_go_on = if saved.fingerprint is not none {
     saved.is_vouched_for()
+  } else {
+    older_saves.opens_unchecked(saved.season_after([]), saved.moves)
   }
 
   if can_go_on { saved } else { none }
-}
-
-// The neighbor could once be asked for no mice. Such a move would now be passed over, which would
-// make another season of it.
-fn Saved.left_shelf_bare(self) -> Bool {
-  var so_far = Season(@seed else 0, nature: @nature())
-  for move in @moves {
-    if so_far.would_leave_shelf_bare(move) { return true }
-    so_far.play(move)
-  }
-
-  false
 }

@@ -1,5 +1,5 @@
 // Earlier releases saved in `:local`, where a killed browser can lose a minute of moves. This one
-// saves in `:unsent`, which outlasts that.
+// saves in `:unsent`, which outlasts that. rules/older_saves.stet lists every form of older save.
 import page { StorageArea }
 
 // Copies what an earlier release saved under this key, and gives the area to keep it in from now
