@@ -4,7 +4,7 @@ stet 56 sha384:658c0ceddce032c2ec93ad0d6c2df790ca35b82e3f3ce2910de0543e517042ed5
 limits site
   may connect to self
   // The views get a Notebook from game.stet, and can't play a season of their own to peek ahead.
-  only site/src/game, site/src/rules/ may use site/src/rules/season.stet
-  only site/src/game, site/src/rules/ may use site/src/rules/save.stet
+  only site/src/state/game, site/src/rules/ may use site/src/rules/season.stet
+  only site/src/state/game, site/src/rules/ may use site/src/rules/save.stet
 
 ui site/

@@ -1,6 +1,5 @@
 import widgets/dialog
 
-import ./game
 import ./journal { Journal }
 import ./pellet_tray { PelletTray }
 import ./planner { Planner }
@@ -8,6 +7,7 @@ import ./report { Report }
 import ./ringing_book { LostBookNote, RingingBook }
 import ./spring { SpringVisit }
 import ./stage { Stage }
+import ./state/game
 
 // A question that went around `game.ask` could be answered for another owl or another evening.
 claim never uses dialog.confirm except [game.ask]

@@ -1,10 +1,10 @@
 // Her weight above, and the shelf below, night by night.
 import browser
 
-import ./game
 import ./rules/calendar
 import ./rules/night { low_weight }
 import ./rules/notebook { Entry }
+import ./state/game
 
 const full_width = 1000.0
 const left = 50.0

@@ -3,8 +3,8 @@ import fields
 import extra/data_table
 
 import ./chart { Chart }
-import ./game
 import ./rules/notebook { Entry }
+import ./state/game
 import ./words/diary
 
 data Row { night: Int, weather: Text, plan: Text, account: Text, weight: Int?, is_warning: Bool }

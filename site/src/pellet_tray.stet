@@ -4,8 +4,9 @@ import widgets/dialog
 
 import ./art/paint { Point }
 import ./dissection { Dissection }
-import ./game
 import ./rules/notebook { FoundPellet }
+import ./state/game
+import ./state/projector
 import ./words/diary
 
 pub view PelletTray() {
@@ -34,7 +35,7 @@ view Tray(pellet: FoundPellet) {
       @work.draw(pen)
       frame = await Window.next_frame()
       if game.has_opened(pellet) { @work.open() }
-      @work.advance(if game.wants_stillness() { 1.0 } else { (frame - last_frame) / 1000.0 })
+      @work.advance(if projector.wants_stillness() { 1.0 } else { (frame - last_frame) / 1000.0 })
       last_frame = frame
     }
   }

@@ -1,10 +1,11 @@
 // The controls for an evening.
 import icons { Icon }
 
-import ./game
 import ./rules/calendar { Weather }
 import ./rules/plan { Approach, Drill, Plan, Ration, for_neighbor }
 import ./rules/season { Move }
+import ./state/game
+import ./state/projector
 import ./warning { Warning }
 import ./words/choices
 
@@ -56,10 +57,12 @@ view AutumnPlan() {
   }
   <div class="moves">
     if game.now.can_open_door {
-      <button disabled={game.showing is not none} on.click={open_door()}>"Open the door"</button>
+      <button disabled={projector.showing is not none} on.click={open_door()}>
+        "Open the door"
+      </button>
     }
     if game.now.can_step_away {
-      <button disabled={game.showing is not none} on.click={leave_early()}>
+      <button disabled={projector.showing is not none} on.click={leave_early()}>
         "Leave her until spring"
       </button>
     }
@@ -68,7 +71,7 @@ view AutumnPlan() {
       // With `disabled`, it would lose the keyboard's focus at every press.
       <button
         aria-describedby="keep-up-hint"
-        aria-disabled={game.showing is not none}
+        aria-disabled={projector.showing is not none}
         on.click={game.keep_up(game.tonight)}
       >
         "Keep this up"
@@ -98,7 +101,7 @@ view WinterPlan() {
 
 view MainButton(label: Str, move: Move) {
   <button class="primary" on.click={game.play_or_skip(move)}>
-    if game.showing is none { {label} } else { "Skip ahead" }
+    if projector.showing is none { {label} } else { "Skip ahead" }
   </button>
 }
 
@@ -162,7 +165,7 @@ view DrillPicker() {
 }
 
 view Picker(legend: Str, hint: Str, children: view()) {
-  <fieldset class="picker" disabled={game.showing is not none}>
+  <fieldset class="picker" disabled={projector.showing is not none}>
     <legend>{legend}</legend>
     <div class="segmented">children()</div>
     <small>{hint}</small>

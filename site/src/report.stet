@@ -1,7 +1,8 @@
 // What the volunteer knows this morning.
-import ./game
 import ./rules/body
 import ./rules/notebook
+import ./state/game
+import ./state/projector
 import ./words/advice { Advice }
 import ./words/diary
 import ./words/endings
@@ -9,7 +10,7 @@ import ./words/endings
 pub view Report() {
   <section class="report" aria-label="Morning report">
     <p class="account" role="status">
-      if game.showing is not none {
+      if projector.showing is not none {
         "The light goes…"
       } else if game.now.spring_visit is some(visit) {
         {endings.closing_account(visit, game.now.is_free)}

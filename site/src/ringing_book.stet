@@ -4,9 +4,9 @@ import icons { Icon }
 import extra/data_table
 import widgets/dialog
 
-import ./game
 import ./rules/book { Record }
 import ./rules/nature { Nature }
+import ./state/game
 import ./words/endings
 import ./words/natures
 

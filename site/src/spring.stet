@@ -1,8 +1,8 @@
 // The spring visit, when the player at last learns how she has been living.
-import ./game
 import ./rules/calendar
 import ./rules/ending { Visit }
 import ./rules/night { Night }
+import ./state/game
 import ./words/endings
 import ./words/natures
 

@@ -3,8 +3,9 @@ import browser
 
 import ./art/paint { Point, blend }
 import ./art/scene { Scene }
-import ./game
 import ./staging
+import ./state/game
+import ./state/projector
 
 // Where the pointer last was, in the scene's units.
 var pointer = Point { x: 392.0, y: 200.0 }
@@ -32,7 +33,7 @@ fn animate(canvas: HTMLCanvasElement) {
     watched = watched.toward(@pointer, min(1.0, 9.0 * elapsed))
     door = blend(door, door_wanted(), min(1.0, 2.0 * elapsed))
 
-    seconds = if game.wants_stillness() { 0.0 } else { frame / 1000.0 }
+    seconds = if projector.wants_stillness() { 0.0 } else { frame / 1000.0 }
 
     fit_to_screen(canvas)
     scene.draw(pen, Scene { ..current_scene(watched, seconds), door }, seconds)
@@ -53,7 +54,7 @@ fn door_wanted() -> F64 {
 }
 
 fn current_scene(watched: Point, seconds: F64) -> Scene {
-  if game.showing is some(showing) {
+  if projector.showing is some(showing) {
     return showing.film.scene_at(F64((Clock.now() - showing.began).ms()) / 1000.0)
   }
 
@@ -84,7 +85,7 @@ pub view Stage() {
     height="900"
     role="img"
     aria-label={description()}
-    on.pointerup={game.skip_film()}
+    on.pointerup={projector.skip_film()}
     on.mount={await animate(element)}
   ></canvas>
 }

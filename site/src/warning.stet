@@ -2,8 +2,9 @@
 import browser
 import icons { Icon }
 
-import ./game
 import ./rules/night { low_weight }
+import ./state/game
+import ./state/projector
 
 // After a reload, the browser would put back the old scroll position, and so scroll a warning away.
 task take_over_scrolling { window.history.scroll_restoration = :manual }
@@ -27,7 +28,7 @@ pub view Warning() {
       }
       if game.now.would_winter_indoors() { " She would stay in until spring." }
     </p>
-    <button disabled={game.showing is not none} on.click={game.play(:bring_back)}>
+    <button disabled={projector.showing is not none} on.click={game.play(:bring_back)}>
       "Bring her back"
     </button>
   </div>

@@ -6,7 +6,7 @@
 // 2. From before there were natures. It has no owlet and never gets one, so `stand_in` takes her
 //    place, and it keeps `fingerprint_without_owlet`.
 // 3. From before saves outlasted a killed browser. Its text is no different, but it's in another
-//    area of the browser's storage. storage_areas.stet copies it over, and the book too.
+//    area of the browser's storage. state/storage_areas.stet copies it over, and the book too.
 import ./notebook { Notebook }
 import ./save { Owlet }
 import ./season { Move, Season }

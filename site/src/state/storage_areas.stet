@@ -4,7 +4,7 @@ import page { StorageArea }
 
 // Copies what an earlier release saved under this key, and gives the area to keep it in from now
 // on. The text goes as it is, so one that can't be read still gets its note.
-pub fn carry_over(key: Str) -> StorageArea {
+internal fn carry_over(key: Str) -> StorageArea {
   older = Storage.get(:local, key) else return :unsent
 
   // A tab of that release may have played on since the last copy. Its text is taken again only if

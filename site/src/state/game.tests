@@ -1,9 +1,9 @@
 import test_tabs { css, open_tab, wait }
 
-import ./rules/moves { nights }
-import ./rules/volunteers { play_out }
-import ./testing/reading { readings, says_season_is_lost, title, whole_column, words_and_chart }
-import ./testing/tabs { load_season, open_page, open_season, pass_night }
+import ../rules/moves { nights }
+import ../rules/volunteers { play_out }
+import ../testing/reading { readings, says_season_is_lost, title, whole_column, words_and_chart }
+import ../testing/tabs { load_season, open_page, open_season, pass_night }
 
 with test_tabs
 

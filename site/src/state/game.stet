@@ -3,20 +3,15 @@ import page
 import storage
 import widgets/dialog
 
-import ./film { Film }
-import ./rules/book { Book }
-import ./rules/notebook { FoundPellet, Notebook }
-import ./rules/plan { Plan, for_neighbor }
-import ./rules/save { Owlet, Saved }
-import ./rules/season { Move }
+import ../film
+import ../rules/book { Book }
+import ../rules/notebook { FoundPellet, Notebook }
+import ../rules/plan { Plan, for_neighbor }
+import ../rules/save { Owlet, Saved }
+import ../rules/season { Move }
+import ../words/advice
+import ./projector
 import ./storage_areas
-import ./words/advice
-
-pub data Showing { film: Film, before: Notebook, began: Moment }
-
-// No move is taken for this long after a film, since a press that was meant to skip it may come
-// twice, or just too late.
-const grace = 400ms
 
 const first_plan = Plan { ration: 4, approach: :openly }
 
@@ -39,7 +34,6 @@ pub live book = @saved_book.value
 // night's.
 var chosen: Plan? = none
 
-pub var showing: Showing? = none
 pub var examined: FoundPellet? = none
 
 // The first and the last night, if the latest move kept a plan up for more than one.
@@ -57,7 +51,7 @@ live hidden = @saved.value.season()
 live latest = Notebook(@hidden)
 
 // A move is saved at once, but the page shows the evening before it until its film is over.
-pub live now = @showing?.before else @latest
+pub live now = projector.showing?.before else @latest
 
 // There's no practice once she's free, and no bare shelf once the neighbor has taken over.
 pub live tonight = {
@@ -162,14 +156,10 @@ fn forget_evening() {
   @examined = none
   @kept_up = none
   @has_new_advice = false
-  @showing = none
-  show.stop()
-  wait_out_grace.stop()
+  projector.switch_off()
 }
 
-fn can_play(move: Move) -> Bool {
-  @showing is none and not wait_out_grace.running and @hidden.allows(move)
-}
+fn can_play(move: Move) -> Bool { not projector.is_busy() and @hidden.allows(move) }
 
 pub fn play(move: Move) {
   if not can_play(move) { return }
@@ -179,9 +169,11 @@ pub fn play(move: Move) {
   @has_new_advice = false
   entry = @latest.entries.last() else return
   match move {
-    :spend_night(_) => show(film.of_nights(before, [entry]), before)
-    :step_away(_) =>
-      show(:time_lapse(before, entry.night - before.entries.size, entry.plan.ration), before)
+    :spend_night(_) => projector.show(film.of_nights(before, [entry]), before)
+    :step_away(_) => projector.show(
+      :time_lapse(before, entry.night - before.entries.size, entry.plan.ration),
+      before,
+    )
     // The plan that made her ill isn't offered again.
     :bring_back => @chosen = none
     :open_door => {}
@@ -198,41 +190,11 @@ pub fn keep_up(plan: Plan) {
   @kept_up = if count > 1 { (last - count + 1, last) } else { none }
   if count > 0 {
     @has_new_advice = advice.has_changed(Notebook(@saved.value.season_before_last_move()), @latest)
-    show(film.of_nights(before, @latest.entries[last - count..]), before)
+    projector.show(film.of_nights(before, @latest.entries[last - count..]), before)
   }
 }
 
 // The main button makes a move, and while that's being shown, it skips to the end.
 pub fn play_or_skip(move: Move) {
-  if @showing is not none { skip_film() } else { play(move) }
+  if projector.showing is not none { projector.skip_film() } else { play(move) }
 }
-
-action show(film: Film, before: Notebook) {
-  restart if running
-
-  if not wants_stillness() {
-    @showing = Showing { film, before, began: Clock.now() }
-
-    // On a narrow screen, the picture is well above the button.
-    if Window.matches_media("(max-width: 56rem)") { Window.scroll_into_view("stage") }
-    await sleep(Duration.from_ms((1000.0 * film.seconds()).to_int_clamped()))
-    @showing = none
-  }
-
-  wait_out_grace()
-}
-
-pub fn skip_film() {
-  if @showing is none { return }
-  show.stop()
-  @showing = none
-  wait_out_grace()
-}
-
-action wait_out_grace() {
-  restart if running
-
-  await sleep(grace)
-}
-
-pub fn wants_stillness() -> Bool { Window.matches_media("(prefers-reduced-motion: reduce)") }
