@@ -7,10 +7,11 @@ import ./report { Report }
 import ./ringing_book { LostBookNote, RingingBook }
 import ./spring { SpringVisit }
 import ./stage { Stage }
+import ./state/asking
 import ./state/game
 
-// A question that went around `game.ask` could be answered for another owl or another evening.
-claim never uses dialog.confirm except [game.ask]
+// A question that went around `asking.ask` could be answered for another owl or another evening.
+claim never uses dialog.confirm except [asking.ask]
 
 view Page() {
   var is_book_open = false
@@ -21,7 +22,7 @@ view Page() {
       <div class="row">
         <button class="ghost" on.click={@is_book_open = true}>"Ringing book"</button>
         if game.has_begun {
-          <button class="ghost" on.click={start_over()}>"Start over"</button>
+          <button class="ghost" on.click={asking.ask(:start_over)}>"Start over"</button>
         }
       </div>
     </header>
@@ -35,7 +36,7 @@ view Page() {
         if not game.has_begun {
           <Welcome/>
         } else if game.now.spring_visit is some(visit) {
-          <SpringVisit visit={visit} on.start_over={start_over()}/>
+          <SpringVisit visit={visit} on.start_over={asking.ask(:start_over)}/>
         } else {
           <Planner/>
         }
@@ -46,16 +47,6 @@ view Page() {
     if @is_book_open { <RingingBook on.close={@is_book_open = false}/> }
     <dialog.ConfirmDialog/>
   </main>
-}
-
-fn start_over() {
-  detail = if game.now.is_spring() {
-    "Her notebook will be put away, but she stays in the ringing book."
-  } else {
-    "This owl's season will be forgotten."
-  }
-
-  game.ask("Start over?", detail, "Yes, start over", :start_over)
 }
 
 view Welcome() {
@@ -75,6 +66,6 @@ view Welcome() {
   </p>
   <p>"The best thing that you can hope to find is a feeding shelf that nobody has touched."</p>
   <div class="moves">
-    <button class="primary" on.click={game.take_in_first_owlet()}>"Take her in"</button>
+    <button class="primary" on.click={asking.take_in_first_owlet()}>"Take her in"</button>
   </div>
 }

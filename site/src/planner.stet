@@ -4,6 +4,7 @@ import icons { Icon }
 import ./rules/calendar { Weather }
 import ./rules/plan { Approach, Drill, Plan, Ration, for_neighbor }
 import ./rules/season { Move }
+import ./state/asking
 import ./state/game
 import ./state/projector
 import ./warning { Warning }
@@ -57,12 +58,15 @@ view AutumnPlan() {
   }
   <div class="moves">
     if game.now.can_open_door {
-      <button disabled={projector.showing is not none} on.click={open_door()}>
+      <button disabled={projector.showing is not none} on.click={asking.ask(:open_door)}>
         "Open the door"
       </button>
     }
     if game.now.can_step_away {
-      <button disabled={projector.showing is not none} on.click={leave_early()}>
+      <button
+        disabled={projector.showing is not none}
+        on.click={asking.ask(:leave_early(for_neighbor(game.tonight.ration)))}
+      >
         "Leave her until spring"
       </button>
     }
@@ -103,18 +107,6 @@ view MainButton(label: Str, move: Move) {
   <button class="primary" on.click={game.play_or_skip(move)}>
     if projector.showing is none { {label} } else { "Skip ahead" }
   </button>
-}
-
-fn open_door() {
-  detail = "It stays open. From then on, you'll have only the shelf and her pellets to go by."
-  game.ask("Open the door?", detail, "Open it", :make(:open_door))
-}
-
-fn leave_early() {
-  ration = for_neighbor(game.tonight.ration)
-  detail = "A neighbor will put {ration.with_noun("mouse", "mice")} on the shelf each night, and "
-    + "call you if the scale ever shows her too light."
-  game.ask("Leave her until spring?", detail, "Leave her be", :make(:step_away(ration)))
 }
 
 view RationPicker() {

@@ -6,7 +6,7 @@ import widgets/dialog
 
 import ./rules/book { Record }
 import ./rules/nature { Nature }
-import ./state/game
+import ./state/bookkeeper
 import ./words/endings
 import ./words/natures
 
@@ -39,14 +39,14 @@ pub view RingingBook(on.close) {
 }
 
 pub view LostBookNote() {
-  if not game.book.has_note { return }
+  if not bookkeeper.book.has_note { return }
 
   <div class="lost-book">
     <p role="status">
       <strong>"Your ringing book couldn't be read."</strong>
       " Its text has been kept in this browser, and a new book has been begun."
     </p>
-    <button class="ghost" on.click={game.put_away_book_note()}>"All right"</button>
+    <button class="ghost" on.click={bookkeeper.put_away_note()}>"All right"</button>
   </div>
 }
 
@@ -56,7 +56,7 @@ view Natures() {
       <div>
         <dt>
           {natures.label_of(nature)}
-          if game.book.has_wild(nature) {
+          if bookkeeper.book.has_wild(nature) {
             " " <span class="gone-wild"><Icon name={icons.feather}/> "Raised wild"</span>
           }
         </dt>
@@ -75,8 +75,9 @@ view Seasons() {
     data_table.column("first_free_night", "First free", sortable: false),
     data_table.column("ending", "Ending", sortable: false),
   ]
-  live rows =
-    List.filled_by(game.book.records.size, i => row_of(i + 1, game.book.records[i])).reversed()
+  live rows = List
+    .filled_by(bookkeeper.book.records.size, i => row_of(i + 1, bookkeeper.book.records[i]))
+    .reversed()
   live table = data_table.table(
     @rows,
     row => "{row.number}",

@@ -1,10 +1,9 @@
 // The game in progress, which is kept in the browser.
 import page
 import storage
-import widgets/dialog
 
 import ../film
-import ../rules/book { Book }
+import ../rules/nature { Nature }
 import ../rules/notebook { FoundPellet, Notebook }
 import ../rules/plan { Plan, for_neighbor }
 import ../rules/save { Owlet, Saved }
@@ -15,20 +14,13 @@ import ./storage_areas
 
 const first_plan = Plan { ration: 4, approach: :openly }
 
-var season_area = storage_areas.carry_over("owl")
-var book_area = storage_areas.carry_over("ringing-book")
-
 live saved = storage.slot(
   "owl",
   Saved.empty(),
   from_text: save.read,
-  area: @season_area,
+  area: storage_areas.for_season,
   on.outside_change: forget_evening(),
 )
-
-live saved_book = storage.slot("ringing-book", Book(), area: @book_area)
-
-pub live book = @saved_book.value
 
 // What the player last picked. Until they pick something, tonight's plan is the same as last
 // night's.
@@ -47,6 +39,9 @@ pub live has_begun = @saved.value.seed is not none
 // Something is saved, but it isn't a season that can be carried on.
 pub live has_lost_season = not @has_begun and (@saved.is_unreadable or @saved.found is not none)
 
+internal live owlet_id = @saved.value.owlet_id()
+internal live occasion = @saved.value.occasion()
+
 live hidden = @saved.value.season()
 live latest = Notebook(@hidden)
 
@@ -63,28 +58,6 @@ pub live tonight = {
   }
 }
 
-// However the spring visit comes to be shown, by a move, a reload or another tab, it's entered.
-task keep_book {
-  restart on @now.is_spring(), @saved.value.owlet_id(), @book, @saved_book.is_unreadable
-
-  read_book()
-  visit = @now.spring_visit else return
-  owlet_id = @saved.value.owlet_id()
-  if not @book.has(owlet_id) { @saved_book.change(it => it.enter(owlet_id, visit)) }
-}
-
-// Left to itself, the slot would carry on from the last book that it could read, and say nothing.
-// It keeps the unread text as it saves the new book.
-fn read_book() {
-  @saved_book.read_again()
-
-  // If there was no room for the new book, it has been begun, though the bad text is still there.
-  has_begun_anew = @saved_book.has_failed and @book.has_note
-  if @saved_book.is_unreadable and not has_begun_anew { @saved_book.set(Book(has_note: true)) }
-}
-
-pub fn put_away_book_note() { @saved_book.change(it => it.has_note = false) }
-
 pub fn choose(plan: Plan) { @chosen = plan }
 
 pub fn examine(pellet: FoundPellet?) { @examined = pellet }
@@ -95,60 +68,17 @@ pub fn mark_opened(pellet: FoundPellet) {
   if not has_opened(pellet) { @saved.change(it => it.opened_pellets.push(pellet.night)) }
 }
 
-// What a yes to a question does.
-pub type Deed = start_over | make(Move)
+// Another tab may have played, though this one hasn't yet heard.
+internal fn catch_up() { @saved.read_again() }
 
-live occasion = @saved.value.occasion()
-
-// Every question goes through here, so that its answer acts only on the owl and the evening that it
-// asked about.
-pub action ask(title: Str, detail: Str, accept: Str, deed: Deed) {
-  skip if running
-
-  asked_about = copy @occasion
-  is_yes = await dialog.confirm(
-    title,
-    detail: detail,
-    accept: accept,
-    decline: if deed == :start_over { none } else { "Not yet" },
-    is_destructive: deed == :start_over,
-  )
-
-  // Another tab may have played, though this one hasn't yet heard.
-  @saved.read_again()
-  if not is_yes or @occasion != asked_about { return }
-  match deed {
-    :start_over => begin()
-    :make(move) => play(move)
-  }
-}
-
-task withdraw_question {
-  restart on @occasion
-
-  ask.stop()
-}
-
-// The welcome page may not yet have heard that another tab has taken one in.
-pub fn take_in_first_owlet() {
-  @saved.read_again()
-  if not @has_begun { begin() }
-}
-
-fn begin() {
-  read_book()
-  natures = @book.natures_to_draw()
+// Begins a new season, with an owlet of one of these natures.
+internal fn begin(natures: [Nature]) {
   owlet = Owlet { id: page.uuid(), nature: natures[Random.below(natures.size)] }
   fresh = Saved(Random.below(1_000_000), owlet)
 
   // A tab whose last save failed hears nothing from the others, and `set` would erase their season.
   @saved.change(it => it = copy fresh)
   forget_evening()
-
-  // The last season's record may not have fitted in the browser until its moves were dropped.
-  if @saved_book.has_failed {
-    @saved_book.change(_ => {})
-  }
 }
 
 fn forget_evening() {

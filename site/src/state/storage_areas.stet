@@ -2,9 +2,13 @@
 // saves in `:unsent`, which outlasts that. rules/older_saves.stet lists every form of older save.
 import page { StorageArea }
 
+// The season comes first, in case there's room for only one copy.
+internal var for_season = carry_over("owl")
+internal var for_book = carry_over("ringing-book")
+
 // Copies what an earlier release saved under this key, and gives the area to keep it in from now
 // on. The text goes as it is, so one that can't be read still gets its note.
-internal fn carry_over(key: Str) -> StorageArea {
+fn carry_over(key: Str) -> StorageArea {
   older = Storage.get(:local, key) else return :unsent
 
   // A tab of that release may have played on since the last copy. Its text is taken again only if

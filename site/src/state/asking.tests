@@ -2,11 +2,11 @@
 import json
 import test_tabs { BrowserTab, css, wait }
 
-import ./rules/moves { nights, owlet_of, raised }
-import ./rules/save { Owlet, played }
-import ./rules/season { Move }
-import ./testing/reading { book_rows, picked, title }
-import ./testing/tabs { open_page, open_season, pass_night, start_over }
+import ../rules/moves { nights, owlet_of, raised }
+import ../rules/save { Owlet, played }
+import ../rules/season { Move }
+import ../testing/reading { book_rows, picked, title }
+import ../testing/tabs { open_page, open_season, pass_night, start_over }
 
 with test_tabs
 
@@ -66,20 +66,20 @@ test "a question about a finished season closes when another tab takes in an owl
   expect book_rows(first) == ["1 | Steady | Never | She's staying"]
 }
 
-table Question | button: Str              | yes: Str {
-  start_over   | "Start over"             | "Yes, start over"
-  door         | "Open the door"          | "Open it"
-  leaving      | "Leave her until spring" | "Leave her be"
+table Asked  | button: Str              | yes: Str {
+  start_over | "Start over"             | "Yes, start over"
+  door       | "Open the door"          | "Open it"
+  leaving    | "Leave her until spring" | "Leave her be"
 }
 
 // Seed 4's moves, up to an evening on which it can be asked, and again on the next.
-fn moves_before(question: Question) -> List<Move> {
+fn moves_before(question: Asked) -> List<Move> {
   if question == :leaving { raised() + nights(17, 1, :unseen) } else { raised()[..20] }
 }
 
 test "each question closes when another tab spends a night, which is the only move made" {
   set_time_limit(120s)
-  for question in Question.all {
+  for question in Asked.all {
     first = open_season(4, moves_before(question))
     second = open_page()
     first.click(question.button)
@@ -105,7 +105,7 @@ type Meanwhile =
   | raises_twin
   | erases
 
-fn text_after(meanwhile: Meanwhile, question: Question) -> Text? {
+fn text_after(meanwhile: Meanwhile, question: Asked) -> Text? {
   (owlet, next) = (owlet_of(:steady), Owlet { id: "the next", nature: :steady })
   moves = moves_before(question)
   var saved = played(4, moves, owlet: owlet)
@@ -126,7 +126,7 @@ test "a yes acts just when it's still the same owl and evening, whether or not t
   set_time_limit(120s)
   tab = open_page()
   tab.set_reduced_motion(true)
-  for question in Question.all {
+  for question in Asked.all {
     for meanwhile in Meanwhile.all {
       for is_heard in [true, false] {
         tab.store(:unsent, "owl", text_after(:nothing, question))
