@@ -4,7 +4,9 @@ import test_tabs { BrowserTab, css, wait }
 import ./rules/moves { lessons, nights, owlet_of, raised }
 import ./rules/nature { Nature }
 import ./rules/season { Move }
-import ./testing/reading { account, advice_given, book_rows, column, picked, readings, title, whole_column, words_and_chart }
+import ./testing/reading {
+  account, advice_given, book_rows, column, picked, readings, title, whole_column, words_and_chart,
+}
 import ./testing/tabs { load_season, open_page, open_season, pass_night, press_and_skip }
 import ./words/advice { Advice }
 

@@ -15,8 +15,8 @@ pub view Report() {
       } else if game.now.spring_visit is some(visit) {
         {endings.closing_account(visit, game.now.is_free)}
       } else if game.now.entries.last() is some(entry) {
-        if game.kept_up is some((first, last)) {
-          "Nights {first} to {last} passed. {diary.dated_account_of(entry)}"
+        if game.last_press is some(press) and press.first_night < press.last_night {
+          "Nights {press.first_night} to {press.last_night} passed. {diary.dated_account_of(entry)}"
         } else {
           {diary.account_of(entry)}
         }
@@ -76,7 +76,7 @@ view Readings() {
 
 view Warden(tip: Advice) {
   // This is settled as the morning comes, since the next move is made while she's still showing.
-  var is_speaking = game.has_new_advice
+  var is_speaking = game.last_press?.has_new_advice else false
 
   <p class="advice" aria-live="polite" tabindex="-1">
     <strong>"Morag, the warden"</strong>

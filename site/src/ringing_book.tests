@@ -1,6 +1,5 @@
 import test_tabs { css, open_tab }
 
-import ./rules/book
 import ./rules/moves { left_alone, nights, owlet_of, raised }
 import ./rules/save { Owlet }
 import ./testing/reading { book_rows }

@@ -1,4 +1,6 @@
-// The game in progress, which is kept in the browser.
+// The season in progress, which is kept in the browser, and what the player has picked this
+// evening. This is the one file outside rules/ that can play a season. The others get only its
+// notebook.
 import page
 import storage
 
@@ -11,6 +13,9 @@ import ../rules/season { Move }
 import ../words/advice
 import ./projector
 import ./storage_areas
+
+// The nights that a press of "Keep this up" spent, and whether the warden then had new advice.
+pub data Press { first_night: Int, last_night: Int, has_new_advice: Bool }
 
 const first_plan = Plan { ration: 4, approach: :openly }
 
@@ -28,11 +33,8 @@ var chosen: Plan? = none
 
 pub var examined: FoundPellet? = none
 
-// The first and the last night, if the latest move kept a plan up for more than one.
-pub var kept_up: (Int, Int)? = none
-
-// Whether the latest move kept a plan up until the warden had new advice.
-pub var has_new_advice = false
+// There's one only if it was the latest move, and was made in this tab.
+pub var last_press: Press? = none
 
 pub live has_begun = @saved.value.seed is not none
 
@@ -84,8 +86,7 @@ internal fn begin(natures: [Nature]) {
 fn forget_evening() {
   @chosen = none
   @examined = none
-  @kept_up = none
-  @has_new_advice = false
+  @last_press = none
   projector.switch_off()
 }
 
@@ -95,8 +96,7 @@ pub fn play(move: Move) {
   if not can_play(move) { return }
   before = copy @now
   @saved.change(it => it.add_move(move))
-  @kept_up = none
-  @has_new_advice = false
+  @last_press = none
   entry = @latest.entries.last() else return
   match move {
     :spend_night(_) => projector.show(film.of_nights(before, [entry]), before)
@@ -116,12 +116,17 @@ pub fn keep_up(plan: Plan) {
 
   // The nights are counted in the newest save, since another tab may just have moved.
   count = @saved.change(it => it.keep_up(plan))
-  last = @latest.entries.size
-  @kept_up = if count > 1 { (last - count + 1, last) } else { none }
-  if count > 0 {
-    @has_new_advice = advice.has_changed(Notebook(@saved.value.season_before_last_move()), @latest)
-    projector.show(film.of_nights(before, @latest.entries[last - count..]), before)
+  @last_press = none
+  if count == 0 { return }
+  last_night = @latest.entries.size
+  last_dusk = Notebook(@saved.value.season_before_last_move())
+  @last_press = Press {
+    first_night: last_night - count + 1,
+    last_night,
+    has_new_advice: advice.has_changed(last_dusk, @latest),
   }
+
+  projector.show(film.of_nights(before, @latest.entries[last_night - count..]), before)
 }
 
 // The main button makes a move, and while that's being shown, it skips to the end.
