@@ -1,8 +1,8 @@
 import test_tabs { css, open_tab, wait }
 
 import ./rules/moves { nights }
-import ./testing/reading { account, picked, readings, title }
-import ./testing/tabs { open_season, pass_night }
+import ./testing/reading { account, advice_given, picked, readings, title }
+import ./testing/tabs { open_page, open_season, pass_night, press_and_skip }
 
 with test_tabs
 
@@ -14,6 +14,24 @@ test "the page opens on an owlet at dusk, who can be taken in" {
   tab.click("Take her in")
   expect title(tab) == "Night 1 of 40"
   expect readings(tab)[..2] == ["276 g", "Keeps her distance"]
+}
+
+test "a first game begins as README.md says" {
+  tab = open_page()
+  tab.click("Take her in")
+  expect readings(tab)[0] == "276 g" and picked(tab)[..2] == ["4", "In plain sight"]
+  pass_night(tab)
+  expect account(tab) == "She took all 4 mice." and readings(tab)[0] == "289 g"
+
+  for label in ["Look at her pellet", "Tease it apart"] { tab.click(label) }
+  expect tab.texts(css(".tray .contents")) == ["4 white mice."]
+  tab.click("Put it away")
+
+  press_and_skip(tab, "Keep this up")
+  expect title(tab) == "Night 3 of 40" and readings(tab)[1] == "Watches you"
+  press_and_skip(tab, "Keep this up")
+  expect account(tab).starts_with("Nights 3 to 4 passed.")
+  expect advice_given(tab).contains("Get behind the screen")
 }
 
 test "a night goes as it was planned, and is still there after a reload" {

@@ -125,7 +125,7 @@ pub fn Notebook.would_dare(self, plan: Plan) -> Bool {
   plan.ration <= mice_dared(@entries.size, plan.approach)
 }
 
-// Until night 7, she daren't take a full meal unless you're in plain sight.
+// Before night 7, she daren't take a full meal unless you're in plain sight.
 pub fn Notebook.needs_hand_feeding(self) -> Bool {
   claim result == (@tonight() < 7)
 
