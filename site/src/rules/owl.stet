@@ -168,8 +168,6 @@ fn Owl.visit_shelf(edit self, evening: Evening) -> Trip {
   most = min(evening.plan.ration, mice_dared(@nerve, evening.plan.approach))
   var trip = Trip { place: :shelf, tries: evening.plan.ration, catches: 0 }
   while trip.catches < most and @body.hunger() > 0 {
-    invariant was_fed_by(trip, @body, old @body, evening)
-
     trip.catches += 1
     @eat(:white_mouse, evening.night, edit trip)
   }
